@@ -1,0 +1,92 @@
+// File names, as TeX Live and MiKTeX print them.
+
+// Who wrote a file decides whether it's worth sending someone to look at it.
+pub type Origin = own | generated | library
+
+const generated_extensions: List<Text> = [
+  "aux", "bbl", "toc", "lof", "lot", "loa", "lol", "out", "ind", "gls", "acr", "nls",
+]
+
+const package_extensions: List<Text> = [
+  "sty", "cls", "clo", "def", "cfg", "fd", "ldf", "bbx", "cbx", "lbx", "dfu", "mkii",
+]
+
+const source_extensions: List<Text> = ["tex", "ltx", "tikz", "pgf", "pdf_tex", "txt"]
+
+// This bounds the search for the end of a name that has spaces in it.
+const longest_name = 400
+
+pub fn base_name(path: Str) -> Str {
+  (whole, name) = path.cut_last('/')
+  name else whole
+}
+
+pub fn extension(path: Str) -> Str { path.cut_last('.').1 else "" }
+
+pub fn has_known_extension(path: Str) -> Bool {
+  ending = extension(path).lower_ascii()
+  source_extensions.has(ending)
+    or package_extensions.has(ending)
+    or generated_extensions.has(ending)
+}
+
+// Gives each file one spelling, so that "./a.tex" and "a.tex" are counted together.
+pub fn tidy(path: Str) -> Text {
+  path.replace("\"", "").replace("\\", "/").replace("/./", "/").trim_prefix("./")
+}
+
+pub fn origin(path: Str) -> Origin {
+  lower = path.lower_ascii()
+  ending = extension(lower)
+  if ["texmf", "/texlive/", "/miktex"].any(folder => lower.contains(folder)) { return :library }
+  if package_extensions.has(ending) { return :library }
+  if generated_extensions.has(ending) { :generated } else { :own }
+}
+
+fn is_rooted(text: Str) -> Bool {
+  has_drive = text.get(1) == ':' and text.get(2) is some('/' | '\\')
+  has_drive or ["./", "../", "/", "~/", ".\\", "..\\"].any(root => text.starts_with(root))
+}
+
+// An extension begins with a letter, which tells "intro.tex" from "MiKTeX 2.9".
+fn has_extension(path: Str) -> Bool {
+  ending = extension(path)
+  ending.get(0) is some('a'..='z' | 'A'..='Z')
+    and ending.bytes.all(c => c is 'a'..='z' | 'A'..='Z' | '0'..='9' | '_' | '-')
+}
+
+// A name that starts at a folder may hold spaces and parentheses, as "./intro (copy).tex" does. It
+// ends at the first break where `is_whole` accepts it.
+fn rooted_name(text: Str, is_whole: fn(Str) -> Bool) -> Str? {
+  var depth = 0
+  for at in 0..min(text.size, longest_name) {
+    c = text[at]
+    if c is not (' ' | '(' | ')' | '[' | '{' | '<') { continue }
+    if depth == 0 and is_whole(text[..at]) { return text[..at] }
+    if is_rooted(text[at + 1..]) and c != ')' { return none }
+    if c == '(' { depth += 1 }
+    if c == ')' { depth -= 1 }
+    if depth < 0 { return none }
+  }
+
+  if text.size <= longest_name and is_whole(text) { text } else { none }
+}
+
+const name_breaks = ascii_set(" ()[\{<")
+
+// Returns the file name that the text begins with, exactly as it's printed.
+pub fn leading_name(text: Str) -> Str? {
+  if text.strip_prefix("\"") is some(rest) {
+    (name, some(_)) = rest.cut('"') else return none
+    return if is_rooted(name) or has_known_extension(name) { text[..name.size + 2] } else { none }
+  }
+
+  word = text.cut_in(name_breaks).0
+  if not is_rooted(text) {
+    return if has_known_extension(word) { word } else { none }
+  }
+
+  if rooted_name(text, has_known_extension) is some(name) { return name }
+  if rooted_name(text, has_extension) is some(name) { return name }
+  if word.starts_with("./") { word } else { none }
+}
