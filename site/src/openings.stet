@@ -1,0 +1,77 @@
+// How each kind of message in a log begins.
+import ./paths
+
+pub type Opening =
+  | error
+  | runaway  // "Runaway argument?", which quotes the text that ran away.
+  | warning
+  | engine_warning  // A warning from pdfTeX or LuaTeX itself.
+  | hbox
+  | vbox
+  | missing_character
+  | missing_file
+  | note  // Something that LaTeX says for the record.
+
+// An error's first line. It names a file and a line if TeX was run with -file-line-error.
+pub data ErrorLine { message: Str, named: (Str, Int)? = none }
+
+pub fn read_error_line(text: Str) -> ErrorLine? {
+  if ["! ", "!pdfTeX error"].any(start => text.starts_with(start)) {
+    return ErrorLine { message: text[1..].trim() }
+  }
+
+  (location, some(message)) = text.cut_text(": ") else return none
+  (file, some(digits)) = location.cut_last(':') else return none
+  line = try digits.parse_digits(10)
+  if paths.leading_name(file) != file { return none }
+  ErrorLine { message: message.trim(), named: (file, line) }
+}
+
+// Reads "Package natbib Warning: …" and its like, and returns who spoke and what they said.
+pub fn read_report(text: Str, level: Str) -> (Str, Str)? {
+  if not ["LaTeX", "Package ", "Class ", "Module "].any(start => text.starts_with(start)) {
+    return none
+  }
+
+  (speaker, some(message)) = text.cut_text(" {level}:") else return none
+  if speaker.count(" ") > 1 { return none }
+  (speaker.trim_prefix("Package ").trim_prefix("Class ").trim_prefix("Module "), message.trim())
+}
+
+const note_starts: List<Text> = [
+  "File: ",
+  "Package: ",
+  "Document Class: ",
+  "Language: ",
+  `\openout`,
+  "This is ",
+  "**",
+]
+
+pub fn opening(text: Str) -> Opening? {
+  if ["pdfTeX warning", "! pdfTeX warning", "warning  ("].any(start => text.starts_with(start)) {
+    return :engine_warning
+  }
+
+  if read_error_line(text) is not none { return :error }
+  if text.starts_with("Runaway ") and text.ends_with("?") { return :runaway }
+  if read_report(text, "Warning") is not none { return :warning }
+  if text.starts_with(`Overfull \hbox`) or text.starts_with(`Underfull \hbox`) { return :hbox }
+  if text.starts_with(`Overfull \vbox`) or text.starts_with(`Underfull \vbox`) { return :vbox }
+  if text.starts_with("Missing character: ") { return :missing_character }
+  if text.starts_with("No file ") { return :missing_file }
+  if read_report(text, "Info") is not none { return :note }
+  if note_starts.any(start => text.starts_with(start)) { :note } else { none }
+}
+
+// Reads "l.42 some text", by which TeX shows how far it had read in a line of the source.
+pub fn read_source_line(text: Str) -> (Int, Str)? {
+  (digits, source) = (try text.strip_prefix("l.")).cut(' ')
+  (try digits.parse_digits(10), source else "")
+}
+
+// Returns the engine that's named by a run's first line, such as "pdfTeX".
+pub fn read_banner(text: Str) -> Str? {
+  (name, some(_)) = (try text.strip_prefix("This is ")).cut_text(", Version") else return none
+  if name.ends_with("TeX") and not name.contains("BibTeX") { name } else { none }
+}

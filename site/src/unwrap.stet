@@ -1,0 +1,92 @@
+// TeX breaks its log at a fixed width, even in the middle of a word. This puts the lines together.
+import ./openings
+import ./paths
+
+const usual_width = 79
+
+pub data Line {
+  text: Text,
+  number: Int,               // Where it begins in the log, counting from 1.
+  may_run_on: Bool = false,  // It reached the margin, or would have but for a trimmed space.
+}
+
+type Ruler { width: Int, engine: Text }
+
+// pdfTeX counts bytes, and the other engines count characters.
+fn length(text: Str, engine: Str) -> Int {
+  if text.is_ascii() { return text.size }
+  if engine == "XeTeX" { return text.char_count() }
+
+  // A replacement character takes three bytes, and stands for one that couldn't be read.
+  text.size - 2 * text.count("\u{FFFD}")
+}
+
+// Returns none for a log that isn't wrapped, as when max_print_line has been raised.
+fn find_width(rows: [Str], engine: Str) -> Int? {
+  // The banner is never wrapped, so it says nothing about the width.
+  lengths = rows.map(row => if row.starts_with("This is ") { 0 } else { length(row, engine) })
+  if lengths.count(n => n == usual_width) >= lengths.count(n => n > usual_width + 1) {
+    return usual_width
+  }
+
+  longest = try lengths.max()
+  if lengths.count(n => n == longest) >= 3 { longest } else { none }
+}
+
+fn Ruler.is_full(self, row: Str) -> Bool {
+  size = length(row, @engine)
+  if size == @width or (size - 1 == @width and @engine.starts_with("Lua")) { return true }
+  not row.is_ascii() and row.char_count() == @width
+}
+
+// Whether a full line goes on in the next row, and didn't just happen to end at the margin.
+fn goes_on(line: Str, next: Str, line_above: Str) -> Bool {
+  // TeX ends these with a line break of its own, so there's always another row, if only a blank.
+  if openings.opening(line_above) == :hbox or openings.opening(line) == :warning { return true }
+
+  if openings.opening(next) is not none or openings.read_source_line(next) is not none {
+    return false
+  }
+
+  // The lower half of an error's context is cut to fit, and never wraps.
+  if line.starts_with("  ") and openings.read_source_line(line_above) is not none { return false }
+  not (paths.has_known_extension(line) and next.get(0) is some('A'..='Z' | '\\'))
+}
+
+// Says for each row whether it continues the row above.
+fn find_joins(rows: [Str], ruler: Ruler) -> List<Bool> {
+  var joins = List<Bool>(), line = "", line_above = "", is_full = false
+  for row in rows {
+    is_joined = is_full and goes_on(line, row, line_above)
+    if not is_joined { line_above = replace(edit line, "") }
+    line.add(row)
+    joins.push(is_joined)
+    is_full = ruler.is_full(row)
+  }
+
+  joins
+}
+
+spec fn all_text(lines: [Line]) -> [u8] { lines.flat_map(line => line.text.bytes.list()) }
+
+pub fn unwrap(rows: [Str], engine: Str = "pdfTeX", first_number: Size = 1) -> List<Line> {
+  // Whichever rows are joined, no text is lost, added or moved.
+  claim all_text(result) == rows.flat_map(row => row.bytes.list())
+
+  width = find_width(rows, engine) else Int.max_value()
+  joins = find_joins(rows, Ruler { width, engine })
+  var lines = List<Line>()
+  for at, row in rows {
+    invariant all_text(lines) == rows[..at].flat_map(done => done.bytes.list())
+
+    may_run_on = length(row, engine) >= width - 1
+    if joins[at] and edit lines.last() is some(line) {
+      line.text.add(row)
+      line.may_run_on = may_run_on
+    } else {
+      lines.push(Line { text: row, number: first_number + at, may_run_on })
+    }
+  }
+
+  lines
+}
