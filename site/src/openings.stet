@@ -61,6 +61,7 @@ pub fn opening(text: Str) -> Opening? {
   if text.starts_with("Missing character: ") { return :missing_character }
   if text.starts_with("No file ") { return :missing_file }
   if read_report(text, "Info") is not none { return :note }
+  if text.starts_with("***") { return none }  // This is the reason for an emergency stop.
   if note_starts.any(start => text.starts_with(start)) { :note } else { none }
 }
 

@@ -1,0 +1,167 @@
+// Works out who is speaking on each line of a log. That decides whose parentheses count.
+import ./openings { Opening }
+import ./paths
+import ./unwrap { Line }
+
+pub type Role =
+  | chatter  // TeX's running commentary, where files open and close.
+  | start(Opening)
+  | message     // The rest of a message's own words.
+  | quote       // Text from the document.
+  | open_quote  // A quote that TeX doesn't end, so that chatter may follow on the same line.
+  | help
+
+pub data Entry { text: Text, number: Int, role: Role }
+
+fn looks_like_chatter(text: Str) -> Bool {
+  rest = text.trim_prefix(" ")
+  if rest.strip_prefix("(") is some(name) { return paths.leading_name(name) is not none }
+  rest.starts_with(")") or (rest.starts_with("[") and rest.get(1) is some('0'..='9'))
+}
+
+fn ends_message(line: Line) -> Bool {
+  openings.opening(line.text) is not none or looks_like_chatter(line.text)
+}
+
+// TeX shows its context as pairs of lines, the text that it has read above the text that it hasn't.
+// The last pair is from the source file or the command line.
+fn is_last_context(line: Line) -> Bool {
+  openings.read_source_line(line.text) is not none or line.text.starts_with("<*>")
+}
+
+fn is_context(line: Line) -> Bool {
+  is_last_context(line) or ["<", `\`, "..."].any(start => line.text.starts_with(start))
+}
+
+// Counts the lines up to the end of a context, if the message has one.
+fn through_context(lines: [Line]) -> Int? {
+  last = try lines.find_where(line => is_last_context(line) or ends_message(line))
+  if not is_last_context(lines[last]) { return none }
+
+  // A lower half that's blank may have been lost in the copying.
+  lower = lines.get(last + 1) else return last + 1
+  if lower.text.is_empty() or lower.text.starts_with("  ") { last + 2 } else { last + 1 }
+}
+
+fn paragraph_size(lines: [Line]) -> Int {
+  lines.find_where(line => line.text.is_blank() or ends_message(line)) else lines.size
+}
+
+fn after_error(lines: [Line]) -> List<Role> {
+  end = through_context(lines) else return List.filled(paragraph_size(lines), Role.message)
+  context = lines[..end].find_where(is_context) else end
+  words = paragraph_size(lines[..context])
+
+  var roles = List.filled(words, Role.message)
+  roles.grow_by(context - words, :help)
+  roles.grow_by(end - context, :quote)
+  roles.grow_by(paragraph_size(lines[end..]), :help)
+  roles
+}
+
+// LaTeX indents the later lines of a message, after the name of the package if there is one.
+pub fn strip_indent(text: Str) -> Str? {
+  if text.is_blank() { return none }
+  if text.starts_with("    ") { return text.trim() }
+  (name, some(rest)) = (try text.strip_prefix("(")).cut(')') else return none
+  if not name.has(' ') and rest.starts_with("  ") { rest.trim() } else { none }
+}
+
+fn after_warning(lines: [Line]) -> List<Role> {
+  var end = 1
+  while end < lines.size and not lines[end].text.is_blank() {
+    if ends_message(lines[end]) and not lines[end - 1].may_run_on { break }
+    if openings.opening(lines[end].text) is not none { break }
+    end += 1
+  }
+
+  List.filled(end - 1, Role.message)
+}
+
+// A box's text is one line. It only seems to be several if spaces were trimmed at the margin, and
+// then the " []" below it shows where it ends.
+fn after_hbox(lines: [Line]) -> List<Role> {
+  for at, line in lines {
+    if at > 0 and line.text == " []" { return List.filled(at + 1, Role.quote) }
+    if at > 0 and not lines[at - 1].may_run_on { break }
+  }
+
+  List.filled(min(1, lines.size), Role.quote)
+}
+
+// The text that ran away is left out if it's empty, and an error always comes next.
+fn after_runaway(lines: [Line]) -> List<Role> {
+  match lines.first_items(2).map(line => openings.opening(line.text) == :error) {
+    [false, ..] | [true, true] => [:quote]
+    else => []
+  }
+}
+
+fn after_engine_warning(lines: [Line]) -> List<Role> {
+  if not lines.first_items(1).any(is_context) { return [] }
+  end = through_context(lines) else return []
+  List.filled(end - 1, Role.quote) + [Role.open_quote]
+}
+
+// Returns the roles of the lines that belong with the first one.
+fn roles_after(opening: Opening, lines: [Line]) -> List<Role> {
+  rest = lines[1..]
+  match opening {
+    :error => after_error(rest)
+    :runaway => after_runaway(rest)
+    :warning => after_warning(lines)
+    :engine_warning => after_engine_warning(rest)
+    :hbox => after_hbox(rest)
+    :note => List.filled(
+      rest.find_where(line => strip_indent(line.text) is none) else rest.size,
+      Role.message,
+    )
+    :vbox | :missing_character | :missing_file => []
+  }
+}
+
+// Returns the roles of the first line and those that belong with it.
+fn next_roles(lines: [Line]) -> List<Role> {
+  first = lines[0]
+  if openings.opening(first.text) is some(opening) {
+    return [Role.start(opening)] + roles_after(opening, lines)
+  }
+
+  // \show prints a context with no error above it, and \showbox lists a box's characters.
+  if is_last_context(first) {
+    return List.filled(through_context(lines) else 1, Role.quote)
+  }
+
+  if first.text.starts_with(".") and first.text.contains(`.\`) { [:quote] } else { [:chatter] }
+}
+
+// A few messages share a line with the chatter. Returns where to cut such a line in two.
+fn find_seam(text: Str) -> Int? {
+  seam = match openings.opening(text) {
+    none => try text.find_bytes("pdfTeX warning")
+    some(:vbox) => (try text.find_bytes("is active")) + "is active".size
+    some(:engine_warning) => try text.find_bytes(">]")
+    else => return none
+  }
+
+  if 0 < seam < text.size { seam } else { none }
+}
+
+pub fn classify(take lines: List<Line>) -> List<Entry> {
+  var entries = List<Entry>(), at = 0
+  while at < lines.size {
+    roles = next_roles(lines[at..])
+    if roles[0] != :quote and find_seam(lines[at].text) is some(seam) {
+      entries.push(Entry { text: lines[at].text[..seam], number: lines[at].number, role: roles[0] })
+      lines[at].text = lines[at].text[seam..]
+      continue
+    }
+
+    for role in roles {
+      entries.push(Entry { text: lines[at].text, number: lines[at].number, role })
+      at += 1
+    }
+  }
+
+  entries
+}

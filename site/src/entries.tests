@@ -1,0 +1,63 @@
+// Returns the lines whose parentheses would count.
+fn chatter(rows: [Str]) -> List<Text> {
+  classify(unwrap.unwrap(rows))
+    .filter(entry => entry.role == :chatter and not entry.text.is_blank())
+    .map(entry => entry.text)
+}
+
+test "an error has its words, both halves of its context, and its help" {
+  rows: List<Str> = [
+    "! Package x Error: Bad",
+    "(x)      thing.",
+    "",
+    "See the x package.",
+    "<argument> a)",
+    "     b)",
+    "l.4 one)",
+    "        (./two.tex",
+    "Try (this.",
+    "",
+    ")",
+  ]
+  expect classify(unwrap.unwrap(rows)).map(entry => entry.role) == [
+    :start(:error), :message, :help, :help, :quote, :quote, :quote, :quote, :help, :chatter,
+    :chatter,
+  ]
+}
+
+test "on a terminal, chatter follows a context or a box at once" {
+  next = each(")", "[3])", " (./b.tex")
+  expect chatter(["! Oh.", "l.4 a)", "       b)", next]) == [next]
+  expect chatter([`Overfull \hbox (1pt too wide)`, "a) b", next]) == [next]
+}
+
+test "a box's text is a quote, whatever it looks like" {
+  quoted = each("(./fake.tex", "! Oh)", ")", "", "a pdfTeX warning)")
+  expect chatter([`Overfull \hbox (1pt too wide)`, quoted, " []", "", ")"]) == [")"]
+}
+
+test "a quote is still whole when a space has been trimmed at the margin" {
+  trimmed = "x".repeat(78)
+  expect chatter([`Overfull \hbox (1pt too wide)`, trimmed, ") b", " []", "", "[2]"]) == ["[2]"]
+  expect chatter(["LaTeX Warning: {trimmed[15..]}", ") b", "", "[2]"]) == ["[2]"]
+}
+
+test "the text that ran away is a quote" {
+  expect chatter(["Runaway argument?", each("\{a) b", "! a)"), "! Oh.", "l.1 a", "", "", ")"])
+    == [")"]
+  expect classify(unwrap.unwrap(["Runaway argument?", "! Oh."]))[1].role == :start(:error)
+}
+
+test "parentheses in warnings, notes and missing characters don't count" {
+  expect chatter(["Package x Warning: a)", "(x)     b)", "c)", "", ")"]) == [")"]
+  expect chatter(["Package x Info: a)", "(x)     b)", ")"]) == [")"]
+  expect chatter(["Missing character: There is no ( in font nullfont!", ")"]) == [")"]
+  expect chatter([`..\OT1/cmr/m/n/10 (`, "l.3 a)", "       b)", ")"]) == [")"]
+}
+
+test "chatter that shares a line with a message is cut from it" {
+  expect chatter([`Underfull \vbox (badness 10000) has occurred while \output is active [4])`])
+    == [" [4])"]
+  expect chatter(["(./a.tocpdfTeX warning (ext4): twice", "l.3 a)", "       b"]) == ["(./a.toc"]
+  expect chatter(["pdfTeX warning: pdflatex (file ./b.pdf): page group>])"]) == [">])"]
+}
