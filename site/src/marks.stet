@@ -1,0 +1,55 @@
+// Finds the signs of files opening and closing in a line of chatter.
+import ./paths
+
+pub type Mark =
+  | open(path: Text)
+  | close
+  | loose_open   // A "(" with no file name after it, and no partner on its line.
+  | loose_close  // A ")" that follows ordinary words, and so may be one of them.
+  | heading(Text)
+
+const chapter_words: List<Text> = [
+  "Chapter", "Appendix", "Kapitel", "Anhang", "Chapitre", "Annexe", "Capítulo", "Apéndice",
+  "Capitolo", "Appendice", "Hoofdstuk", "Bijlage", "CHAPTER", "APPENDIX",
+]
+
+// LaTeX announces each chapter with a line such as "Chapter 3."
+fn read_heading(text: Str) -> Str? {
+  heading = try text.strip_suffix(".")
+  (word, some(number)) = heading.cut(' ') else return none
+  if chapter_words.has(word) and not number.has(' ') { heading } else { none }
+}
+
+pub fn find_marks(text: Str) -> List<Mark> {
+  if read_heading(text) is some(heading) { return [:heading(heading)] }
+
+  var marks = List<Mark>(), at = 0
+  var follows_words = false, before_remarks = List<Bool>()
+  while at < text.size {
+    c = text[at]
+    at += 1
+    match c {
+      '(' if paths.leading_name(text[at..]) is some(name) => {
+        marks.push(:open(paths.tidy(name)))
+        at += name.size
+        follows_words = false
+      }
+      '(' => {
+        marks.push(:loose_open)
+        before_remarks.push(follows_words)
+      }
+      // A remark that's closed on its own line leaves no trace.
+      ')' if marks.last() == :loose_open => {
+        _ = marks.pop()
+        follows_words = before_remarks.pop() else panic("each remark is noted as it opens")
+      }
+      ')' => marks.push(if follows_words { :loose_close } else { :close })
+      // These end a page, a picture and a font map.
+      ']' | '>' | '}' => follows_words = false
+      ' ' => {}
+      else => follows_words = true
+    }
+  }
+
+  marks
+}
