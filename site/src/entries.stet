@@ -153,7 +153,7 @@ pub fn classify(take lines: List<Line>) -> List<Entry> {
     roles = next_roles(lines[at..])
     if roles[0] != :quote and find_seam(lines[at].text) is some(seam) {
       entries.push(Entry { text: lines[at].text[..seam], number: lines[at].number, role: roles[0] })
-      lines[at].text = lines[at].text[seam..]
+      lines[at].text = copy lines[at].text[seam..]
       continue
     }
 

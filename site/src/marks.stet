@@ -53,3 +53,10 @@ pub fn find_marks(text: Str) -> List<Mark> {
 
   marks
 }
+
+// Whether a quote seems to run on into a page number, and then into chatter that changes the file.
+pub fn may_hide_chatter(quote: Str) -> Bool {
+  rest = quote.cut_text(" [").1 else return false
+  rest.get(0) is some('0'..='9')
+    and (rest.count("(") != rest.count(")") or rest.find_or_end(')') < rest.find_or_end('('))
+}

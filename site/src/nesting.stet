@@ -1,0 +1,154 @@
+// Follows the parentheses to find which file is open at each line, and how sure that is.
+import ./entries { Entry }
+import ./marks { Mark, find_marks }
+import ./openings
+import ./paths
+import ./runs { Run }
+
+pub table Doubt | reason: Str {
+  no_file       | "No file is open at this point, so part of the log may be missing."
+  lost_track    | "Something earlier in the log may or may not have opened or closed a file."
+  unbalanced    | "The log's parentheses don't add up, so part of it may be missing."
+  spans_files   | "This paragraph begins in one file and ends in another."
+}
+
+// One reading of a file. Its parent is the visit that it was opened from.
+pub data Visit { path: Text, parent: Int?, depth: Int }
+
+// Where TeX was when it began a line of the log.
+pub data Position { visit: Int?, chapter: Text?, last_closed: Int?, doubt: Doubt? }
+
+pub data Trace { visits: List<Visit>, positions: List<Position> }
+
+// What to make of a loose ")". The first two can be checked by whether the whole log balances.
+type Reading = closes_file | is_text | guess
+
+type Frame { visit: Int, chapter: Text?, open_remarks: Int = 0 }
+
+type Nesting {
+  visits: List<Visit> = [],
+  open: List<Frame> = [],
+  doubted: Int = 0,  // How many of the outermost open files may not really be open.
+  last_closed: Int? = none,
+  has_extra_close: Bool = false,
+}
+
+fn Nesting.position(self) -> Position {
+  top = @open.last()
+  doubt: Doubt? = match top {
+    none => :no_file
+    some(frame) if frame.open_remarks > 0 or @open.size <= @doubted => :lost_track
+    else => none
+  }
+
+  Position { visit: top?.visit, chapter: top?.chapter, last_closed: @last_closed, doubt }
+}
+
+fn Nesting.lose_track(edit self) { @doubted = @open.size }
+
+fn Nesting.open_file(edit self, path: Str) {
+  // Nothing opens after the main file has closed, so one of the closes was false.
+  if @open.is_empty() and @last_closed is some(last) and paths.origin(@visits[last].path) == :own {
+    @has_extra_close = true
+  }
+
+  frame = Frame { visit: @visits.size, chapter: @open.last()?.chapter }
+  @visits.push(Visit { path, parent: @open.last()?.visit, depth: @open.size })
+  @open.push(frame)
+  @last_closed = none
+}
+
+fn Nesting.close_file(edit self) {
+  if @open.is_empty() { @has_extra_close = true }
+  @last_closed = @open.pop()?.visit
+  @doubted = min(@doubted, @open.size)
+}
+
+// Packages often print words just before they close, and chapters hardly ever do.
+fn Nesting.guess_loose_close(edit self) {
+  edit top = @open.last() else return
+  if top.open_remarks > 0 {
+    top.open_remarks -= 1
+    return
+  }
+
+  if paths.origin(@visits[top.visit].path) == :library { @close_file() }
+  @lose_track()
+}
+
+// A remark that's still open may be a file whose name wasn't recognized, so this may be its close.
+fn Nesting.close_innermost(edit self) {
+  if edit @open.last() is some(top) and top.open_remarks > 0 {
+    top.open_remarks -= 1
+    @lose_track()
+  } else {
+    @close_file()
+  }
+}
+
+fn Nesting.apply(edit self, mark: Mark, reading: Reading) {
+  match (mark, reading) {
+    (:open(path), _) => @open_file(path)
+    (:close, _) => @close_innermost()
+    (:heading(title), _) => if edit @open.last() is some(top) { top.chapter = title }
+    (:loose_close, :closes_file) => @close_file()
+    (:loose_close, :guess) => @guess_loose_close()
+    (:loose_open, :guess) => if edit @open.last() is some(top) { top.open_remarks += 1 }
+    else => {}
+  }
+}
+
+// Whether an error names a file other than the one that seems to be open.
+fn Nesting.is_contradicted(self, error: Str) -> Bool {
+  (file, _) = openings.read_error_line(error)?.named else return false
+  @open.last() is some(top) and @visits[top.visit].path != paths.tidy(file)
+}
+
+fn Nesting.follow(edit self, entry: Entry, reading: Reading) {
+  claim if entry.role != :chatter { @open == old @open and @visits == old @visits }
+
+  match entry.role {
+    :chatter => for mark in find_marks(entry.text) { @apply(mark, reading) }
+    :open_quote => if marks.may_hide_chatter(entry.text) { @lose_track() }
+    :start(:error) => if @is_contradicted(entry.text) { @lose_track() }
+    else => {}
+  }
+}
+
+// The file only changes across a line of chatter, and so never across a quote.
+spec fn only_chatter_moves(entries: [Entry], positions: [Position]) -> Bool {
+  positions.size == entries.size and every i in 1..entries.size {
+    entries[i - 1].role == :chatter or positions[i].visit == positions[i - 1].visit
+  }
+}
+
+// Also returns whether the parentheses add up, as far as this much of the log can show.
+fn walk(run: Run, reading: Reading) -> (Trace, Bool) {
+  claim only_chatter_moves(run.entries, result.0.positions)
+
+  var nesting = Nesting {}, positions = List<Position>()
+  for entry in run.entries {
+    positions.push(nesting.position())
+    nesting.follow(entry, reading)
+  }
+
+  has_too_many = nesting.has_extra_close and run.engine is not none
+  has_too_few = run.ending == :finished and not nesting.open.is_empty()
+  (Trace { visits: nesting.visits, positions }, not (has_too_many or has_too_few))
+}
+
+pub fn follow_files(run: Run) -> Trace {
+  claim only_chatter_moves(run.entries, result.positions)
+
+  if run.ending == :finished and run.engine is not none {
+    for reading in [Reading.closes_file, Reading.is_text] {
+      (checked, adds_up) = walk(run, reading)
+      if adds_up { return checked }
+    }
+  }
+
+  (guessed, is_balanced) = walk(run, :guess)
+  if is_balanced { return guessed }
+  positions = guessed.positions.map(position => Position { ..position, doubt: :unbalanced })
+  Trace { visits: guessed.visits, positions }
+}
