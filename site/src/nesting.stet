@@ -23,7 +23,7 @@ pub data Trace { visits: List<Visit>, positions: List<Position> }
 // What to make of a loose ")". The first two can be checked by whether the whole log balances.
 type Reading = closes_file | is_text | guess
 
-type Frame { visit: Int, chapter: Text?, open_remarks: Int = 0 }
+type Frame { visit: Int, chapter: Text?, open_remarks: Size = 0 }
 
 type Nesting {
   visits: List<Visit> = [],
@@ -32,6 +32,30 @@ type Nesting {
   last_closed: Int? = none,
   has_extra_close: Bool = false,
 }
+
+// However a mark is read, it deepens the nesting by at least this much.
+table least_step(mark: Mark) -> Int {
+  :open(_)               => 1
+  :close or :loose_close => -1
+  else                   => 0
+}
+
+// And it deepens it by at most this much.
+table most_step(mark: Mark) -> Int {
+  :open(_) or :loose_open => 1
+  :close                  => -1
+  else                    => 0
+}
+
+spec fn least_change(entry: Entry) -> Int {
+  if entry.role == :chatter { find_marks(entry.text).sum(least_step) } else { 0 }
+}
+
+spec fn most_change(entry: Entry) -> Int {
+  if entry.role == :chatter { find_marks(entry.text).sum(most_step) } else { 0 }
+}
+
+spec fn depth(open: [Frame]) -> Int { open.sum(frame => 1 + frame.open_remarks) }
 
 fn Nesting.position(self) -> Position {
   top = @open.last()
@@ -87,6 +111,10 @@ fn Nesting.close_innermost(edit self) {
 }
 
 fn Nesting.apply(edit self, mark: Mark, reading: Reading) {
+  claim @open.size >= (old @open).size + least_step(mark)
+  claim @has_extra_close or depth(@open) <= depth(old @open) + most_step(mark)
+  claim @has_extra_close or not old @has_extra_close
+
   match (mark, reading) {
     (:open(path), _) => @open_file(path)
     (:close, _) => @close_innermost()
@@ -106,6 +134,9 @@ fn Nesting.is_contradicted(self, error: Str) -> Bool {
 
 fn Nesting.follow(edit self, entry: Entry, reading: Reading) {
   claim if entry.role != :chatter { @open == old @open and @visits == old @visits }
+  claim @open.size >= (old @open).size + least_change(entry)
+  claim @has_extra_close or depth(@open) <= depth(old @open) + most_change(entry)
+  claim @has_extra_close or not old @has_extra_close
 
   match entry.role {
     :chatter => for mark in find_marks(entry.text) { @apply(mark, reading) }
@@ -122,12 +153,26 @@ spec fn only_chatter_moves(entries: [Entry], positions: [Position]) -> Bool {
   }
 }
 
+// No reading can balance a log that finishes with a file open, or that closes more than it opens.
+spec fn cannot_balance(run: Run) -> Bool {
+  (run.ending == :finished and run.entries.sum(least_change) > 0)
+    or (run.engine is not none and run.entries.sum(most_change) < 0)
+}
+
 // Also returns whether the parentheses add up, as far as this much of the log can show.
 fn walk(run: Run, reading: Reading) -> (Trace, Bool) {
   claim only_chatter_moves(run.entries, result.0.positions)
+  claim every position in result.0.positions {
+    position.visit is not none or position.doubt is not none
+  }
+
+  claim if cannot_balance(run) { not result.1 }
 
   var nesting = Nesting {}, positions = List<Position>()
-  for entry in run.entries {
+  for at, entry in run.entries {
+    invariant nesting.open.size >= run.entries[..at].sum(least_change)
+    invariant nesting.has_extra_close or depth(nesting.open) <= run.entries[..at].sum(most_change)
+
     positions.push(nesting.position())
     nesting.follow(entry, reading)
   }
@@ -139,6 +184,9 @@ fn walk(run: Run, reading: Reading) -> (Trace, Bool) {
 
 pub fn follow_files(run: Run) -> Trace {
   claim only_chatter_moves(run.entries, result.positions)
+  claim every position in result.positions {
+    if position.visit is none or cannot_balance(run) { position.doubt is not none }
+  }
 
   if run.ending == :finished and run.engine is not none {
     for reading in [Reading.closes_file, Reading.is_text] {
