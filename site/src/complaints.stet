@@ -1,0 +1,47 @@
+// A complaint is one error or warning, with the place that it came from.
+import ./nesting { Doubt }
+
+// These are in order, from the most urgent.
+pub table Urgency | heading: Str {
+  error           | "Errors"
+  missing         | "Missing or wrong in the PDF"
+  warning         | "Worth a look"
+  cosmetic        | "Cosmetic"
+}
+
+// These are in order too.
+pub table Kind      | urgency: Urgency {
+  error             | :error
+  missing_file      | :missing
+  citation          | :missing
+  reference         | :missing
+  duplicate_label   | :missing
+  missing_character | :missing
+  bibliography      | :warning
+  rerun             | :warning
+  warning           | :warning
+  overfull          | :cosmetic
+  font              | :cosmetic
+  underfull         | :cosmetic
+}
+
+pub data Place {
+  file: Text? = none,  // With no doubt, none means the document as a whole.
+  line: Int? = none,
+  chapter: Text? = none,
+  package: Text? = none,  // The package that the file was loading at the time.
+  doubt: Doubt? = none,
+}
+
+// The source on each side of the point where TeX stopped.
+pub data Excerpt { before: Text, after: Text = "" }
+
+pub data Complaint {
+  kind: Kind,
+  subject: Text,  // What it's about, such as a citation's key. Repeats have the same subject.
+  message: Text = "",
+  excerpt: Excerpt? = none,
+  excess: Int = 0,  // How far an overfull box sticks out, in hundredths of a point.
+  place: Place = Place {},
+  entry: Int = 0,  // The index of the log's entry where it begins.
+}
