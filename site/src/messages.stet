@@ -1,0 +1,156 @@
+// Reads one message of the log as a complaint. Its file is filled in later.
+import ./complaints { Complaint, Excerpt, Kind, Place }
+import ./diagnoses
+import ./entries { Entry }
+import ./openings
+import ./paths
+import ./phrases
+
+// A message's own words, on one line.
+fn words_of(first: Str, message: [Entry]) -> Text {
+  later = message
+    .filter(entry => entry.role == :message)
+    .map(entry => " {entries.strip_indent(entry.text) else entry.text.trim()}")
+  "{first}{later.join("")}".trim()
+}
+
+fn quotes_of(message: [Entry]) -> List<Text> {
+  message.filter(entry => entry.role is :quote | :open_quote).map(entry => entry.text)
+}
+
+fn source_of(quotes: [Text]) -> (Int, Excerpt)? {
+  at = try quotes.find_where(quote => openings.read_source_line(quote) is not none)
+  (line, before) = try openings.read_source_line(quotes[at])
+
+  // The lower half is indented by the width of the upper one, and any further space is the
+  // source's.
+  lower = quotes.get(at + 1) else ""
+  after = lower.strip_prefix(" ".repeat(quotes[at].size)) else lower.trim_start()
+  (line, Excerpt { before: before.trim_suffix("^^M"), after: after.trim_end().trim_suffix("^^M") })
+}
+
+// Finds the command, file or environment that an error is about.
+fn culprit(words: Str, quotes: [Text]) -> Text? {
+  // An unknown command is the last thing that TeX read, even if that was inside a macro.
+  if words.starts_with("Undefined control") { return phrases.last_command(try quotes.first()) }
+  if phrases.between(words, "Environment ", " undefined") is some(name) { return name }
+  if phrases.quoted_name(words) is some(name) { return name }
+  phrases.last_command(words.cut('.').0)
+}
+
+fn read_error(message: [Entry]) -> Complaint? {
+  first = try openings.read_error_line(message[0].text)
+  (words, quotes) = (words_of(first.message, message), quotes_of(message))
+  source = source_of(quotes)
+  title = diagnoses.diagnose(words)
+    .map(found => found.title.replace("%", culprit(words, quotes) else "…"))
+  place = Place { line: first.named.map(named => named.1) else source.map(found => found.0) }
+  Complaint {
+    kind: :error,
+    subject: title else words,
+    message: words,
+    excerpt: source.map(found => found.1),
+    place,
+  }
+}
+
+fn asks_for_rerun(words: Str) -> Bool {
+  // biblatex ends with "rerun LaTeX afterwards" when a key is simply wrong.
+  lower = words.lower_ascii()
+  ["rerun to", "rerun latex", "please rerun", "run latex again"].any(sign => lower.contains(sign))
+    and not lower.contains("could not be found")
+}
+
+fn warning_kind(speaker: Str, words: Str) -> Kind {
+  is_undefined = words.contains(" undefined") and phrases.quoted_name(words) is not none
+  if is_undefined and words.starts_with("Citation") { return :citation }
+  if is_undefined and (words.starts_with("Reference") or words.starts_with("Hyper reference")) {
+    return :reference
+  }
+
+  if words.starts_with("Label ") and words.contains("multiply defined") { return :duplicate_label }
+  if words.starts_with("File ") and words.contains("' not found") { return :missing_file }
+  if words.contains("(re)run Bib") { return :bibliography }
+  if asks_for_rerun(words) { return :rerun }
+  if speaker == "LaTeX Font" { :font } else { :warning }
+}
+
+fn read_warning(message: [Entry]) -> Complaint? {
+  (speaker, first) = try openings.read_report(message[0].text, "Warning")
+  words = words_of(first, message)
+  kind = warning_kind(speaker, words)
+  gist = phrases.without_number(phrases.without_number(words, " on input line "), " on page ")
+  subject: Text = match kind {
+    :citation | :reference | :duplicate_label | :missing_file =>
+      phrases.quoted_name(words) else gist
+    else => if speaker.starts_with("LaTeX") { gist } else { "{speaker}: {gist}" }
+  }
+
+  Complaint {
+    kind,
+    subject,
+    message: words,
+    place: Place { line: phrases.number_after(words, "input line ") },
+  }
+}
+
+fn read_engine_warning(message: [Entry]) -> Complaint {
+  words = message[0].text.trim_prefix("! ")
+  line = source_of(quotes_of(message)).map(found => found.0)
+  Complaint { kind: :warning, subject: words, message: words, place: Place { line } }
+}
+
+fn read_box(message: [Entry]) -> Complaint {
+  words = message[0].text
+  is_tall = words.contains(`\vbox`)
+  text = phrases.readable_box_text(quotes_of(message).join(" "))
+  points = phrases.between(words, "(", "pt too")?.to_float() else 0.0
+  Complaint {
+    kind: if words.starts_with("Overfull") { :overfull } else { :underfull },
+    subject: if is_tall {
+      "The height of a page or a box"
+    } else if text.is_empty() {
+      "A table, a picture, a formula or an empty line"
+    } else {
+      "“{text}”"
+    },
+    message: words,
+    excess: (points * 100.0).round().to_int() else 0,
+    place: Place {
+      line: phrases.number_after(words, "at lines ") else phrases.number_after(words, "at line "),
+    },
+  }
+}
+
+// LaTeX writes most of its own helper files, so those are only missing until the next run.
+fn read_missing_file(words: Str) -> Complaint {
+  name = words.trim_prefix("No file ").trim_suffix(".")
+  kind: Kind = match paths.extension(name) {
+    "bbl" => :bibliography
+    "ind" | "gls" | "acr" | "nls" => :warning
+    "fd" => :font
+    else => if paths.origin(name) == :generated { :rerun } else { :missing_file }
+  }
+
+  Complaint { kind, subject: if kind == :missing_file { name } else { words }, message: words }
+}
+
+fn read_missing_character(words: Str) -> Complaint {
+  subject =
+    words.trim_prefix("Missing character: There is no ").cut_text(":mode=").0.trim_suffix("!")
+  Complaint { kind: :missing_character, subject, message: words }
+}
+
+// Returns none for a message that doesn't complain.
+pub fn read_message(message: [Entry]) -> Complaint? {
+  first = try message.first()
+  match first.role {
+    :start(:error) => read_error(message)
+    :start(:warning) => read_warning(message)
+    :start(:engine_warning) => read_engine_warning(message)
+    :start(:hbox | :vbox) => read_box(message)
+    :start(:missing_file) => read_missing_file(first.text)
+    :start(:missing_character) => read_missing_character(first.text)
+    else => none
+  }
+}
