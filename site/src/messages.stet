@@ -154,3 +154,11 @@ pub fn read_message(message: [Entry]) -> Complaint? {
     else => none
   }
 }
+
+// The start of the text that ran away, if these entries end with it. It's a better clue than the
+// line where TeX noticed, which may be pages later.
+pub fn runaway_text(above: [Entry]) -> Excerpt? {
+  [heading, text] = above.last_items(2) else return none
+  if heading.role != :start(:runaway) or text.role != :quote { return none }
+  Excerpt { before: "", after: text.text.replace(`\ETC.`, "…") }
+}

@@ -13,7 +13,7 @@ pub table Doubt | reason: Str {
 }
 
 // One reading of a file. Its parent is the visit that it was opened from.
-pub data Visit { path: Text, parent: Int?, depth: Int }
+pub data Visit { path: Text, parent: Int?, parent_doubt: Doubt?, depth: Int }
 
 // Where TeX was when it began a line of the log.
 pub data Position { visit: Int?, chapter: Text?, last_closed: Int?, doubt: Doubt? }
@@ -55,7 +55,7 @@ spec fn most_change(entry: Entry) -> Int {
   if entry.role == :chatter { find_marks(entry.text).sum(most_step) } else { 0 }
 }
 
-spec fn depth(open: [Frame]) -> Int { open.sum(frame => 1 + frame.open_remarks) }
+spec fn total_depth(open: [Frame]) -> Int { open.sum(frame => 1 + frame.open_remarks) }
 
 fn Nesting.position(self) -> Position {
   top = @open.last()
@@ -76,9 +76,10 @@ fn Nesting.open_file(edit self, path: Str) {
     @has_extra_close = true
   }
 
-  frame = Frame { visit: @visits.size, chapter: @open.last()?.chapter }
-  @visits.push(Visit { path, parent: @open.last()?.visit, depth: @open.size })
-  @open.push(frame)
+  outer = @position()
+  depth = @open.size
+  @open.push(Frame { visit: @visits.size, chapter: outer.chapter })
+  @visits.push(Visit { path, parent: outer.visit, parent_doubt: outer.doubt, depth })
   @last_closed = none
 }
 
@@ -112,7 +113,7 @@ fn Nesting.close_innermost(edit self) {
 
 fn Nesting.apply(edit self, mark: Mark, reading: Reading) {
   claim @open.size >= (old @open).size + least_step(mark)
-  claim @has_extra_close or depth(@open) <= depth(old @open) + most_step(mark)
+  claim @has_extra_close or total_depth(@open) <= total_depth(old @open) + most_step(mark)
   claim @has_extra_close or not old @has_extra_close
 
   match (mark, reading) {
@@ -135,7 +136,7 @@ fn Nesting.is_contradicted(self, error: Str) -> Bool {
 fn Nesting.follow(edit self, entry: Entry, reading: Reading) {
   claim if entry.role != :chatter { @open == old @open and @visits == old @visits }
   claim @open.size >= (old @open).size + least_change(entry)
-  claim @has_extra_close or depth(@open) <= depth(old @open) + most_change(entry)
+  claim @has_extra_close or total_depth(@open) <= total_depth(old @open) + most_change(entry)
   claim @has_extra_close or not old @has_extra_close
 
   match entry.role {
@@ -171,7 +172,8 @@ fn walk(run: Run, reading: Reading) -> (Trace, Bool) {
   var nesting = Nesting {}, positions = List<Position>()
   for at, entry in run.entries {
     invariant nesting.open.size >= run.entries[..at].sum(least_change)
-    invariant nesting.has_extra_close or depth(nesting.open) <= run.entries[..at].sum(most_change)
+    invariant nesting.has_extra_close
+      or total_depth(nesting.open) <= run.entries[..at].sum(most_change)
 
     positions.push(nesting.position())
     nesting.follow(entry, reading)

@@ -1,0 +1,99 @@
+// Assigns each complaint to the file that someone should open.
+import ./complaints { Complaint, Place }
+import ./entries { Entry }
+import ./messages
+import ./nesting { Position, Trace, Visit }
+import ./openings
+import ./paths
+import ./phrases
+import ./runs
+
+// Nobody edits a package, so its complaints go to the nearest file of hers that led to it.
+fn leave_packages(take place: Place, visits: [Visit], innermost: Int) -> Place {
+  claim if place.doubt is not none or result.file is none { result.doubt is not none }
+
+  var at = innermost, doubt = place.doubt
+  while paths.origin(visits[at].path) == :library {
+    doubt = doubt else visits[at].parent_doubt
+    at = visits[at].parent else return Place { ..place, doubt: :no_file }
+  }
+
+  Place { ..place, file: visits[at].path, doubt }
+}
+
+fn in_package(path: Str, line: Int?) -> Text {
+  name = paths.base_name(path)
+  if line is some(number) { "{name}, line {number}" } else { name }
+}
+
+// Finds a place from the nesting alone.
+fn by_nesting(visits: [Visit], position: Position, line: Int?) -> Place {
+  // Doubt about the nesting is never dropped, and a place with no file is always uncertain.
+  claim if position.doubt is not none or result.file is none { result.doubt is not none }
+
+  at = position.visit else return Place { line, doubt: :no_file }
+  var place = Place { line, chapter: position.chapter, doubt: position.doubt }
+  if paths.origin(visits[at].path) == :library {
+    place.package = in_package(visits[at].path, line)
+    place.line = none
+  }
+
+  leave_packages(place, visits, at)
+}
+
+// Finds the place of an error that names its own file, which is better evidence than the nesting.
+fn by_name(visits: [Visit], position: Position, file: Str, line: Int) -> Place {
+  nested = by_nesting(visits, position, none)
+  if paths.origin(file) == :library { return Place { ..nested, package: in_package(file, line) } }
+  Place { file, line, chapter: if nested.file == file { nested.chapter } else { none } }
+}
+
+fn is_about_whole_document(complaint: Complaint, position: Position) -> Bool {
+  is_afterword = position.visit is none and complaint.place.line is none
+  complaint.kind is :rerun | :bibliography | :duplicate_label
+    or (is_afterword
+      and (runs.is_stop(complaint.message)
+        or complaint.message.starts_with("pdfTeX warning (dest)")))
+}
+
+fn locate(complaint: Complaint, first: Entry, visits: [Visit], position: Position) -> Place {
+  if is_about_whole_document(complaint, position) { return Place {} }
+
+  // TeX only says this after it has closed the file at fault, and shows a line of the outer one.
+  if complaint.message.starts_with("File ended while") {
+    return by_nesting(
+      visits,
+      Position { ..position, visit: position.last_closed, chapter: none },
+      none,
+    )
+  }
+
+  if openings.read_error_line(first.text)?.named is some((file, line)) {
+    return by_name(visits, position, paths.tidy(file), line)
+  }
+
+  place = by_nesting(visits, position, complaint.place.line)
+  ends_earlier = first.role == :start(:hbox)
+    and (place.line, phrases.number_after(first.text, "--")) is (some(from), some(to))
+    and to < from
+  if ends_earlier { Place { ..place, doubt: :spans_files } } else { place }
+}
+
+// Returns the index after the last entry of the message that begins at `start`.
+pub fn message_end(entries: [Entry], start: Int) -> Int {
+  rest = entries[start + 1..]
+  start + 1 + (rest.find_where(entry => entry.role is :chatter | :start(_)) else rest.size)
+}
+
+pub fn find_complaints(entries: [Entry], found: Trace) -> List<Complaint> {
+  var located = List<Complaint>()
+  for at, entry in entries {
+    if entry.role is not :start(_) { continue }
+    complaint = messages.read_message(entries[at..message_end(entries, at)]) else continue
+    place = locate(complaint, entry, found.visits, found.positions[at])
+    excerpt = messages.runaway_text(entries[..at]) else complaint.excerpt
+    located.push(Complaint { ..complaint, place, excerpt, entry: at })
+  }
+
+  located
+}

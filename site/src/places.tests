@@ -1,0 +1,53 @@
+import ./helpers { begun, whole }
+
+fn all_in(log: Str) -> List<Complaint> {
+  run = runs.last_run(log)
+  find_complaints(run.entries, nesting.follow_files(run))
+}
+
+fn places_in(log: Str) -> List<Place> { all_in(log).map(complaint => complaint.place) }
+
+const warning = "\nLaTeX Warning: Oh on input line 7.\n\n"
+
+test "a chapter covers the files inside it, and ends with its own file" {
+  expect places_in(whole("(./t.tex (./a.tex\nChapter 2.\n(./table.tex{warning})){warning})")) == [
+    Place { file: "table.tex", line: 7, chapter: "Chapter 2" },
+    Place { file: "t.tex", line: 7 },
+  ]
+}
+
+test "a package's complaint goes to her file, without the package's line number" {
+  expect places_in(whole("(./t.tex (/texmf/a.sty (/texmf/b.sty{warning})))"))
+    == [Place { file: "t.tex", package: "b.sty, line 7" }]
+}
+
+test "doubt about her file isn't hidden by a package that opens inside it" {
+  expect places_in(begun("(./t.tex\nStep 1)\n(/texmf/a.sty{warning}"))[0].doubt == :lost_track
+}
+
+test "a complaint with no file open is uncertain" {
+  expect places_in(warning) == [Place { line: 7, doubt: :no_file }]
+}
+
+test "an error that names its file is believed" {
+  expect places_in(whole("(./t.tex\n./ch/a.tex:4: Oh.\n")) == [Place { file: "ch/a.tex", line: 4 }]
+}
+
+test "a brace that's never closed is in the file that has just ended" {
+  found = all_in(
+    whole(
+      "(./t.tex (./a.tex)\nRunaway argument?\n\{the end) \\ETC.\n! File ended while scanning use of \\emph .\nl.9 \\input\{a}\n\n\n)"
+    )
+  )
+  expect found.map(complaint => complaint.place) == [Place { file: "a.tex" }]
+  expect found[0].excerpt?.after == "\{the end) …"
+}
+
+test "a paragraph that ends on an earlier line than it began spans two files" {
+  box = "Overfull \\hbox (1pt too wide) in paragraph at lines 40--3\ntext\n"
+  expect places_in(whole("(./t.tex (./a.tex)\n{box})"))[0].doubt == :spans_files
+}
+
+test "a request for another run belongs to no file" {
+  expect places_in(whole("(./t.tex\nNo file t.toc.\n)")) == [Place {}]
+}
