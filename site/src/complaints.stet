@@ -43,5 +43,6 @@ pub data Complaint {
   excerpt: Excerpt? = none,
   excess: Int = 0,  // How far an overfull box sticks out, in hundredths of a point.
   place: Place = Place {},
-  entry: Int = 0,  // The index of the log's entry where it begins.
+  cause: Text? = none,  // For a likely aftermath, the subject of the first error that set it off.
+  entry: Int = 0,       // The index of the log's entry where it begins.
 }
