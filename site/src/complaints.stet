@@ -41,7 +41,7 @@ pub data Complaint {
   subject: Text,  // What it's about, such as a citation's key. Repeats have the same subject.
   message: Text = "",
   excerpt: Excerpt? = none,
-  excess: Int = 0,  // How far an overfull box sticks out, in hundredths of a point.
+  excess: u32 = 0,  // How far an overfull box sticks out, in hundredths of a point.
   place: Place = Place {},
   cause: Text? = none,  // For a likely aftermath, the subject of the first error that set it off.
   entry: Int = 0,       // The index of the log's entry where it begins.

@@ -115,7 +115,7 @@ fn read_box(message: [Entry]) -> Complaint {
       "“{text}”"
     },
     message: words,
-    excess: (points * 100.0).round().to_int() else 0,
+    excess: u32.of((points * 100.0).round().to_int() else 0) else 0,
     place: Place {
       line: phrases.number_after(words, "at lines ") else phrases.number_after(words, "at line "),
     },

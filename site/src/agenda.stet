@@ -1,0 +1,68 @@
+// Turns complaints into a short list, with the most urgent item first.
+import ./complaints { Complaint, Kind }
+
+// Each first error is a topic, along with its repeats and its aftermath. So is each other kind.
+pub data Topic { kind: Kind, error: Text }
+
+pub data Item { key topic: Topic, complaints: List<Complaint> }
+
+// Complaints that say the same thing.
+pub data Repeats { subject: Text, complaints: List<Complaint> }
+
+pub fn topic_of(complaint: Complaint) -> Topic {
+  if complaint.kind != :error { return Topic { kind: complaint.kind, error: "" } }
+  Topic { kind: :error, error: complaint.cause else complaint.subject }
+}
+
+pub fn make_agenda(complaints: [Complaint]) -> List<Item> {
+  // Each item holds exactly the complaints on its topic, so none is lost or counted twice.
+  claim every item in result {
+    item.complaints.size > 0
+      and item.complaints == complaints.filter(other => topic_of(other) == item.topic)
+  }
+
+  claim result.sum(item => item.complaints.size) == complaints.size
+  claim every complaint in complaints { result.any(item => item.topic == topic_of(complaint)) }
+
+  // Nothing comes before something that's more urgent.
+  claim every later in 0..result.size {
+    every earlier in 0..later {
+      Int(result[earlier].topic.kind.urgency) <= Int(result[later].topic.kind.urgency)
+    }
+  }
+
+  // The list opens with the first error.
+  claim if complaints.find_where(other => other.kind == :error) is some(first) {
+    result.size > 0 and result[0].complaints.first() == complaints[first]
+  }
+
+  groups = complaints.group_by(topic_of)
+  proof sum_by_groups(complaints, topic_of, groups, _ => 1)
+  var items = groups.map((topic, members) => Item { topic, complaints: members })
+  prove items.sum(item => item.complaints.size) == complaints.size
+  first_topic = complaints.first_where(other => other.kind == :error).map(topic_of)
+  items.sort_by(item => if item.topic == first_topic { -1 } else { Int(item.topic.kind) })
+  items
+}
+
+// The boxes that stick out furthest come first. Anything else stays in the log's order.
+pub fn group_repeats(complaints: [Complaint]) -> List<Repeats> {
+  claim every group in result {
+    group.complaints.size > 0
+      and group.complaints == complaints.filter(other => other.subject == group.subject)
+  }
+
+  claim result.sum(group => group.complaints.size) == complaints.size
+  claim every complaint in complaints { result.any(group => group.subject == complaint.subject) }
+
+  groups = complaints.group_by(complaint => complaint.subject)
+  proof sum_by_groups(complaints, complaint => complaint.subject, groups, _ => 1)
+  var repeats = groups.map((subject, members) => Repeats { subject, complaints: members })
+  prove repeats.sum(group => group.complaints.size) == complaints.size
+  repeats.sort_by(group => -group.worst_excess())
+  repeats
+}
+
+pub fn Repeats.worst_excess(self) -> Int {
+  @complaints.map(complaint => complaint.excess).max() else 0
+}
