@@ -1,0 +1,41 @@
+import ./helpers { begun, whole }
+
+const citation = "LaTeX Warning: Citation `a' on page 1 undefined on input line 2.\n\n"
+const rerun = "LaTeX Warning: Label(s) may have changed. Rerun to get cross-references right.\n\n"
+const summary = "LaTeX Warning: There were undefined references.\n\n"
+const error = "! Oh.\nl.1 a\n\n\n"
+
+fn in_thesis(body: Str) -> Report { decode(whole("(./t.tex\n{body})")) }
+
+test "another run is only advised when it may help" {
+  expect in_thesis("{citation}{rerun}").verdict == :rerun
+  expect in_thesis("{citation}{summary}").verdict == :fix_missing
+  expect in_thesis("{rerun}{error}").verdict == :fix_errors
+  expect in_thesis("{citation}No file t.bbl.\n{rerun}").verdict == :run_bibliography
+  expect in_thesis("No file four.tex.\n{rerun}").verdict == :rerun_and_fix
+}
+
+test "an error in a file that LaTeX wrote calls for deleting it" {
+  expect in_thesis("(./t.aux\n{error})").verdict == :clear_helpers
+  expect in_thesis("(./t.bbl\n{error})").verdict == :fix_errors
+}
+
+test "only a whole log can be called clean" {
+  expect in_thesis("").verdict == :clean
+  expect in_thesis("Overfull \\hbox (1pt too wide)\na\n").verdict == :polish
+  expect decode(begun("(./t.tex\n{rerun}")).verdict == :partial_log
+  expect decode("(./t.aux))\nOutput written on t.pdf (1 page, 9 bytes).").verdict == :partial_log
+}
+
+test "a warning that only repeats others isn't counted, unless it's all there is" {
+  expect in_thesis("{citation}{summary}").complaints.size == 1
+  expect in_thesis(summary).complaints.size == 1
+  picture = "LaTeX Warning: File `a.png' not found on input line 3.\n\n"
+  expect in_thesis("{picture}! LaTeX Error: File `a.png' not found.\n").complaints.size == 1
+  expect in_thesis("{picture}{error}").complaints.size == 2
+}
+
+test "other text isn't a log" {
+  expect not decode(each("", `\documentclass{report} (a draft)`)).is_log()
+  expect decode(error).is_log()
+}

@@ -1,0 +1,67 @@
+// What to do next, and above all whether another run may be enough.
+import ./complaints { Complaint }
+import ./paths
+
+pub table Verdict  | tone: Literal | headline: Str {
+  fix_errors       | "error"       | "Fix the first error, then run again"
+  clear_helpers    | "error"       | "Delete LaTeX's helper files, then run again"
+  partial_log      | "warning"     | "This is only part of a log"
+  run_bibliography | "rerun"       | "Run BibTeX or Biber, then LaTeX twice"
+  rerun            | "rerun"       | "Another run may be all you need"
+  rerun_and_fix    | "missing"     | "Another run will help, but won't fix everything"
+  fix_missing      | "missing"     | "Another run of LaTeX alone won't fix this"
+  polish           | "good"        | "Nothing urgent"
+  clean            | "good"        | "A clean run"
+}
+
+pub table explain(verdict: Verdict) -> Str {
+  :fix_errors       => "Another run won't help until it's fixed. Later complaints often go with it."
+  :clear_helpers    => "The first error is in a file that LaTeX wrote, which an interrupted run can damage. Delete the .aux, .toc, .lof, .lot and .out files. If it comes back, look at the heading, caption or label that it quotes."
+  :partial_log      => "There's no error in this part, but the beginning or the end is missing. Paste the whole .log file to be sure."
+  :run_bibliography => "There are no errors, but the bibliography hasn't been built or is out of date. Citations will be missing until it is."
+  :rerun            => "There are no errors, and LaTeX hasn't finished settling its cross-references. Run it again before you hunt for any citation or label."
+  :rerun_and_fix    => "LaTeX needs another run for its cross-references. Missing files, missing characters and repeated labels will still need you."
+  :fix_missing      => "There are no errors, and LaTeX didn't ask for another run, but something is missing or wrong in the PDF."
+  :polish           => "There are no errors, and no citation or reference is reported missing. LaTeX didn't ask for another run."
+  :clean            => "LaTeX finished without a single complaint."
+}
+
+// Whether running LaTeX again leaves this as it was, with the PDF still wrong.
+fn outlasts_rerun(complaint: Complaint) -> Bool {
+  complaint.kind is :missing_file | :duplicate_label | :missing_character
+}
+
+fn is_in_helper_file(error: Complaint) -> Bool {
+  error.place.doubt is none
+    and paths.extension(error.place.file else "") is "aux" | "toc" | "lof" | "lot" | "out"
+}
+
+pub fn judge(complaints: [Complaint], is_whole: Bool) -> Verdict {
+  // She's told that another run may be all she needs just when a whole log asks for one, and has
+  // nothing in it that a run is known not to mend.
+  claim (result == :rerun)
+    == (is_whole
+      and complaints.any(it => it.kind == :rerun)
+      and not complaints.any(
+        it => it.kind is :error | :bibliography | :missing_file | :duplicate_label
+          | :missing_character
+      ))
+
+  // She's never told to relax over an error, a hole in the PDF or a log that's incomplete.
+  claim if result is :polish | :clean {
+    is_whole and complaints.all(it => it.kind.urgency is :warning | :cosmetic)
+  }
+
+  if complaints.first_where(it => it.kind == :error) is some(first) {
+    return if is_in_helper_file(first) { :clear_helpers } else { :fix_errors }
+  }
+
+  if not is_whole { return :partial_log }
+  if complaints.any(it => it.kind == :bibliography) { return :run_bibliography }
+  if complaints.any(it => it.kind == :rerun) {
+    return if complaints.any(outlasts_rerun) { :rerun_and_fix } else { :rerun }
+  }
+
+  if complaints.any(it => it.kind.urgency == :missing) { return :fix_missing }
+  if complaints.is_empty() { :clean } else { :polish }
+}
