@@ -14,7 +14,7 @@ const chapter_words: List<Text> = [
 ]
 
 // LaTeX announces each chapter with a line such as "Chapter 3."
-fn read_heading(text: Str) -> Str? {
+pub fn read_heading(text: Str) -> Str? {
   heading = try text.strip_suffix(".")
   (word, some(number)) = heading.cut(' ') else return none
   if chapter_words.has(word) and not number.has(' ') { heading } else { none }

@@ -46,6 +46,8 @@ const note_starts: List<Text> = [
   `\openout`,
   "This is ",
   "**",
+  "Output written on ",
+  "No pages of output",
 ]
 
 pub fn opening(text: Str) -> Opening? {

@@ -1,4 +1,5 @@
 // TeX breaks its log at a fixed width, even in the middle of a word. This puts the lines together.
+import ./marks
 import ./openings
 import ./paths
 
@@ -40,9 +41,13 @@ fn Ruler.is_full(self, row: Str) -> Bool {
 }
 
 // Whether a full line goes on in the next row, and didn't just happen to end at the margin.
-fn goes_on(line: Str, next: Str, line_above: Str) -> Bool {
+fn Ruler.goes_on(self, line: Str, next: Str, line_above: Str) -> Bool {
   // TeX ends these with a line break of its own, so there's always another row, if only a blank.
   if openings.opening(line_above) == :hbox or openings.opening(line) == :warning { return true }
+
+  // That holds for a note too, but LuaTeX's margin is too uneven to rely on.
+  if openings.opening(line) == :note and not @engine.starts_with("Lua") { return true }
+  if marks.read_heading(next) is not none { return false }
 
   if openings.opening(next) is not none or openings.read_source_line(next) is not none {
     return false
@@ -57,7 +62,7 @@ fn goes_on(line: Str, next: Str, line_above: Str) -> Bool {
 fn find_joins(rows: [Str], ruler: Ruler) -> List<Bool> {
   var joins = List<Bool>(), line = "", line_above = "", is_full = false
   for row in rows {
-    is_joined = is_full and goes_on(line, row, line_above)
+    is_joined = is_full and ruler.goes_on(line, row, line_above)
     if not is_joined { line_above = replace(edit line, "") }
     line.add(row)
     joins.push(is_joined)

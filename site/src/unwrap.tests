@@ -15,17 +15,25 @@ test "a row that stops short of the margin isn't joined" {
 }
 
 test "a line that happens to end at the margin doesn't swallow the next message" {
-  next = each("! Missing $ inserted.", `Overfull \hbox (1pt too wide)`, "l.7 a", "File: a.png")
+  next = each(
+    "! Missing $ inserted.",
+    `Overfull \hbox (1pt too wide)`,
+    "l.7 a",
+    "File: a.png",
+    "Chapter 2.",
+    "Output written on a.pdf",
+  )
   expect texts("{full}\n{next}") == [full, next]
 }
 
-test "a file name that ends at the margin doesn't swallow a chapter's heading" {
+test "a file name that ends at the margin doesn't swallow the words below it" {
   name = "(./{"a".repeat(72)}.tex"
-  expect texts("{name}\nChapter 1.") == [name, "Chapter 1."]
+  expect texts("{name}\nExcluding comment") == [name, "Excluding comment"]
 }
 
 test "quoted text is joined even where it looks like a message" {
   expect texts("Overfull \\hbox (1pt too wide)\n{full}\n! she said")[1] == "{full}! she said"
+  expect texts("Package x Info: {full[16..]}\n! she said").size == 1
 }
 
 test "pdfTeX counts bytes, XeTeX counts characters, and LuaTeX may go one over" {

@@ -1,0 +1,165 @@
+// A stand-in for TeX writes logs of generated theses, and notes where each complaint really came
+// from. It shares no code with the decoder, which has to agree with its notes.
+import ./complaints { Kind }
+import ./report
+
+// Pieces of a document that could be mistaken for the log's own structure.
+table Word | text: Str {
+  plain    | "meltwater "
+  long     | "a sentence that takes up a good deal of the line "
+  open     | "("
+  close    | ")"
+  file     | "(./fake.tex "
+  bang     | "! "
+  page     | "[3]) "
+  letter   | "e "
+}
+
+table Name | path: Str {
+  short    | "a.tex"
+  spaced   | "my chapters/intro (copy).tex"
+  long     | "chapters/a-folder-with-a-long-name/and-another-inside-it/results-and-discussion.tex"
+}
+
+type Step =
+  | input(Name)
+  | finish_file
+  | ship_page(padding: u8)
+  | error(before: List<Word>, after: List<Word>)
+  | overfull(List<Word>)
+  | cite(List<Word>)
+  | note(List<Word>)
+
+type Truth = (Kind, Text?, Int?)
+
+type Typesetter {
+  is_terminal: Bool,  // A terminal gets no help after an error, and no outline after a box.
+  log: Text = "This is pdfTeX, Version 3.141592653\n(./thesis.tex",
+  column: Int = 13,
+  open: List<Text> = ["thesis.tex"],
+  truths: List<Truth> = [],
+}
+
+fn Typesetter.print(edit self, text: Str) {
+  for c in text.chars {
+    @log.push_char(c)
+    @column = if c == '\n' { 0 } else { @column + 1 }
+    if @column == 79 {
+      @log.add("\n")
+      @column = 0
+    }
+  }
+}
+
+fn Typesetter.print_on_new_line(edit self, text: Str) {
+  if @column > 0 { @print("\n") }
+  @print(text)
+}
+
+fn Typesetter.complain(edit self, kind: Kind, line: Int, text: Str) {
+  @truths.push((kind, @open.last(), line))
+  @print_on_new_line(text)
+}
+
+fn spell(words: [Word]) -> Text { words.map(word => "{word.text}").join("") }
+
+fn Typesetter.perform(edit self, step: Step, line: Int) {
+  match step {
+    :input(name) => {
+      @print(" (./{name.path}")
+      @open.push(name.path)
+    }
+    :finish_file => if @open.size > 1 {
+      @print(")")
+      _ = @open.pop()
+    }
+    :ship_page(padding) => @print(" [{line} <./{"p".repeat(padding % 80)}.png>]")
+    :error(before, after) => {
+      upper = "l.{line} {spell(before).last_bytes(40)}"
+      lower = "{" ".repeat(upper.size)}{spell(after)}"
+      @complain(:error, line, "! Undefined control sequence.\n{upper}\n{lower.first_bytes(79)}")
+      if not @is_terminal {
+        @print_on_new_line("If you have\nmisspelled it (e.g., oops), sorry.\n")
+      }
+
+      @print("\n")
+    }
+    :overfull(words) => {
+      @complain(
+        :overfull,
+        line,
+        "\nOverfull \\hbox (1.0pt too wide) in paragraph at lines {line}--{line}\n",
+      )
+      @print("{spell(words)}\n{if @is_terminal { "" } else { " []\n\n" }}")
+    }
+    :cite(words) => @complain(
+      :citation,
+      line,
+      "\nLaTeX Warning: Citation `{spell(words)}' on page 1 undefined on input line {line}.\n\n",
+    )
+    :note(words) => @print_on_new_line("Package x Info: {spell(words)}.\n")
+  }
+}
+
+fn typeset(steps: [Step], is_terminal: Bool, aside: Str = "", aside_at: Int = -1) -> Typesetter {
+  var tex = Typesetter { is_terminal }
+  for at, step in steps {
+    if at == aside_at { tex.print_on_new_line("{aside}\n") }
+    tex.perform(step, at + 1)
+  }
+
+  tex
+}
+
+fn Typesetter.finish(edit self) {
+  @print(" )".repeat(@open.size))
+  @print_on_new_line("Output written on thesis.pdf (1 page, 9 bytes).\n")
+}
+
+test "every complaint is found in its true file and line, whatever the document says" (
+  steps: List<Step>,
+  is_terminal: Bool,
+  is_finished: Bool,
+) {
+  var tex = typeset(steps, is_terminal)
+  if is_finished { tex.finish() }
+  decoded = report.decode(tex.log)
+  found = decoded.complaints.sorted_by(it => it.entry)
+  expect found.map(it => (it.kind, it.place.file, it.place.line)) == tex.truths
+  expect found.all(it => it.place.doubt is none)
+  expect (decoded.run.ending == :finished) == is_finished
+}
+
+test "with one stray parenthesis in a whole log, a place is either right or marked uncertain" (
+  steps: List<Step>,
+  is_terminal: Bool,
+  at: u8,
+) {
+  aside = each("Step 1) done", ")", "sad :(", "(./never-read.tex")
+  var tex = typeset(steps, is_terminal, aside: aside, aside_at: at % max(steps.size, 1))
+  tex.finish()
+  found = report.decode(tex.log).complaints.sorted_by(it => it.entry)
+  expect found.size == tex.truths.size
+  for index, complaint in found {
+    expect complaint.place.doubt is not none or complaint.place.file == tex.truths[index].1
+  }
+}
+
+test "a message is found whichever column the line above it ends in" {
+  padding = each(0..80)
+  words: List<Word> = List.filled(padding / 2, Word.letter)
+    + List.filled(padding % 2, Word.open)
+    + [Word.bang, Word.close]
+  last: Step = each(
+    Step.cite(words),
+    Step.note(words),
+    Step.overfull(words),
+    Step.error(words, words),
+    Step.finish_file,
+  )
+  var tex = typeset([:input(:short), :ship_page(u8(padding)), last], each(true, false))
+  tex.finish()
+  decoded = report.decode(tex.log)
+  expect decoded.complaints.map(it => (it.kind, it.place.file, it.place.line)) == tex.truths
+  expect decoded.run.ending == :finished and decoded.complaints.all(it => it.place.doubt is none)
+}
