@@ -12,8 +12,8 @@ pub table Doubt | reason: Str {
   spans_files   | "This paragraph begins in one file and ends in another."
 }
 
-// One reading of a file. Its parent is the visit that it was opened from.
-pub data Visit { path: Text, parent: Int?, parent_doubt: Doubt?, depth: Int }
+// One reading of a file. `outer` is where it was opened from.
+pub data Visit { path: Text, outer: Position }
 
 // Where TeX was when it began a line of the log.
 pub data Position { visit: Int?, chapter: Text?, last_closed: Int?, doubt: Doubt? }
@@ -77,9 +77,8 @@ fn Nesting.open_file(edit self, path: Str) {
   }
 
   outer = @position()
-  depth = @open.size
   @open.push(Frame { visit: @visits.size, chapter: outer.chapter })
-  @visits.push(Visit { path, parent: outer.visit, parent_doubt: outer.doubt, depth })
+  @visits.push(Visit { path, outer })
   @last_closed = none
 }
 

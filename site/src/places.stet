@@ -14,8 +14,8 @@ fn leave_packages(take place: Place, visits: [Visit], innermost: Int) -> Place {
 
   var at = innermost, doubt = place.doubt
   while paths.origin(visits[at].path) == :library {
-    doubt = doubt else visits[at].parent_doubt
-    at = visits[at].parent else return Place { ..place, doubt: :no_file }
+    doubt = doubt else visits[at].outer.doubt
+    at = visits[at].outer.visit else return Place { ..place, doubt: :no_file }
   }
 
   Place { ..place, file: visits[at].path, doubt }

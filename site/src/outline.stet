@@ -1,0 +1,96 @@
+// The thesis as a tree of files and chapters, with each complaint in exactly one part.
+import ./complaints { Complaint, Place }
+import ./marks
+import ./nesting { Position, Visit }
+import ./paths
+import ./report { Report }
+
+pub data Part {
+  label: Text,
+  detail: Text = "",
+  parent: Text? = none,
+  complaints: List<Complaint> = [],
+}
+
+// A part's key is its name in full, and a parent comes before its children.
+pub type Outline = Map<Text, Part>
+
+// The chapters that begin in each file.
+type Headings = Map<Text, List<Text>>
+
+fn find_headings(report: Report) -> Headings {
+  var headings = Headings()
+  for at, entry in report.run.entries {
+    if entry.role != :chatter { continue }
+    heading = marks.read_heading(entry.text) else continue
+    visit = report.files.positions[at].visit else continue
+    headings.get_or_insert(report.files.visits[visit].path, []).push(heading)
+  }
+
+  headings
+}
+
+// A file that holds several chapters is divided among them.
+fn part_name(place: Place, headings: Headings) -> Text {
+  file = place.file else return if place.doubt is none { "Whole document" } else { "Unknown file" }
+  if (place.chapter, headings.get(file)) is (some(chapter), some(all))
+      and all.size > 1
+      and all.has(chapter) {
+    return "{chapter} of {file}"
+  }
+
+  file
+}
+
+fn parent_name(outer: Position, visits: [Visit], headings: Headings) -> Text? {
+  var position = copy outer
+  while position.visit is some(at) {
+    if paths.origin(visits[at].path) == :own {
+      return part_name(Place { file: visits[at].path, chapter: position.chapter }, headings)
+    }
+
+    position = visits[at].outer
+  }
+
+  none
+}
+
+fn add_file(edit parts: Outline, file: Str, parent: Text?, headings: Headings) {
+  chapters = headings.get(file) else []
+  parts[file] = Part {
+    label: paths.base_name(file),
+    detail: if chapters is [only] { only } else { "" },
+    parent,
+  }
+
+  if chapters.size < 2 { return }
+  for chapter in chapters {
+    parts[part_name(Place { file, chapter }, headings)] = Part { label: chapter, parent: file }
+  }
+}
+
+pub fn make_outline(report: Report) -> Outline {
+  headings = find_headings(report)
+  blamed = Set.of(report.complaints.filter_map(complaint => complaint.place.file))
+  var parts = Outline()
+  for visit in report.files.visits {
+    if parts.has(visit.path) { continue }
+    if paths.origin(visit.path) == :own or blamed.has(visit.path) {
+      add_file(
+        edit parts,
+        visit.path,
+        parent_name(visit.outer, report.files.visits, headings),
+        headings,
+      )
+    }
+  }
+
+  // An aftermath comes right after its first error, and stays in the same part.
+  var name = ""
+  for complaint in report.complaints {
+    if complaint.cause is none { name = part_name(complaint.place, headings) }
+    parts.get_or_insert(name, Part { label: name }).complaints.push(complaint)
+  }
+
+  parts
+}
