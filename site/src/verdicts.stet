@@ -2,16 +2,16 @@
 import ./complaints { Complaint }
 import ./paths
 
-pub table Verdict  | tone: Literal | headline: Str {
-  fix_errors       | "error"       | "Fix the first error, then run again"
-  clear_helpers    | "error"       | "Delete LaTeX's helper files, then run again"
-  partial_log      | "warning"     | "This is only part of a log"
-  run_bibliography | "rerun"       | "Run BibTeX or Biber, then LaTeX twice"
-  rerun            | "rerun"       | "Another run may be all you need"
-  rerun_and_fix    | "missing"     | "Another run will help, but won't fix everything"
-  fix_missing      | "missing"     | "Another run of LaTeX alone won't fix this"
-  polish           | "good"        | "Nothing urgent"
-  clean            | "good"        | "A clean run"
+pub table Verdict  | tone: Literal  | headline: Str {
+  fix_errors       | "tone-error"   | "Fix the first error, then run again"
+  clear_helpers    | "tone-error"   | "Delete LaTeX's helper files, then run again"
+  partial_log      | "tone-warning" | "This is only part of a log"
+  run_bibliography | "tone-rerun"   | "Run BibTeX or Biber, then LaTeX twice"
+  rerun            | "tone-rerun"   | "Another run may be all you need"
+  rerun_and_fix    | "tone-missing" | "Another run will help, but won't fix everything"
+  fix_missing      | "tone-missing" | "Another run of LaTeX alone won't fix this"
+  polish           | "tone-good"    | "Nothing urgent"
+  clean            | "tone-good"    | "A clean run"
 }
 
 pub table explain(verdict: Verdict) -> Str {
