@@ -59,10 +59,14 @@ pub fn group_repeats(complaints: [Complaint]) -> List<Repeats> {
   proof sum_by_groups(complaints, complaint => complaint.subject, groups, _ => 1)
   var repeats = groups.map((subject, members) => Repeats { subject, complaints: members })
   prove repeats.sum(group => group.complaints.size) == complaints.size
-  repeats.sort_by(group => -group.worst_excess())
+  repeats.sort_by(group => -Int(group.worst_excess()))
   repeats
 }
 
-pub fn Repeats.worst_excess(self) -> Int {
+pub fn Repeats.worst_excess(self) -> u32 {
   @complaints.map(complaint => complaint.excess).max() else 0
 }
+
+pub fn Item.to_fix(self) -> List<Complaint> { @complaints.filter(it => it.cause is none) }
+
+pub fn Item.aftermath(self) -> List<Complaint> { @complaints.filter(it => it.cause is not none) }

@@ -1,6 +1,7 @@
 import icons { Icon }
 import ./desk { Opened }
 import ./summary { Summary }
+import ./todo { TodoList }
 import ./welcome { Welcome }
 
 view Page() {
@@ -26,4 +27,5 @@ view Masthead() {
 
 view Decoded(opened: Opened) {
   <Summary name={opened.name} report={opened.report}/>
+  <TodoList items={desk.items}/>
 }

@@ -2,9 +2,9 @@
 import ./nesting { Doubt }
 
 // These are in order, from the most urgent.
-pub table Urgency | heading: Str {
-  error           | "Errors"
-  missing         | "Missing or wrong in the PDF"
+pub table Urgency | label: Str {
+  error           | "Error"
+  missing         | "Shows in the PDF"
   warning         | "Worth a look"
   cosmetic        | "Cosmetic"
 }

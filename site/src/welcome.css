@@ -7,7 +7,7 @@
 
 h1 { font-size: clamp(2.2rem, 4.6vw, 3.5rem); font-weight: 400; line-height: 1.08; }
 h1 em { color: var(--primary-text); }
-h2 { margin-block: 2.25rem 0.5rem; font-size: 1.25rem; }
+h2 { margin-block: 2.25rem 0.5rem; font: 1.35rem var(--font-heading); }
 .lead { margin-block: 1.1rem 1.75rem; font-size: 1.1rem; color: var(--muted-foreground); }
 
 form { max-width: none; }
@@ -42,6 +42,8 @@ figcaption {
 
 .sample {
   display: grid;
+  justify-content: start;
+  gap: 0.1rem;
   width: 100%;
   padding: 0.7rem 0.25rem;
   border-top: 1px solid var(--border);

@@ -8,7 +8,7 @@ pub view Welcome() {
       <h1>"Which file do I " <em>"actually"</em> " need to open?"</h1>
       <p class="lead">
         "Paste your thesis's LaTeX log. You'll get a short list of what to fix and in which chapter, "
-        "without the errors that are only echoes of the first."
+        "with the real errors set apart from their aftermath."
       </p>
       <PasteForm/>
     </section>

@@ -1,5 +1,8 @@
 // Puts runs, places and items into words.
-import ./complaints { Place }
+import ./agenda { Item }
+import ./complaints { Complaint, Kind, Place }
+import ./diagnoses
+import ./paths
 import ./runs { Run }
 
 pub fn describe_run(run: Run) -> Text {
@@ -24,4 +27,67 @@ pub fn describe_place(place: Place) -> Text {
   if place.package is some(package) { words.add(", while loading {package}") }
   if place.doubt is not none { words.add(" (uncertain)") }
   words
+}
+
+// Complaints that came from the same place.
+pub data Spot { label: Text, count: Int, first: Complaint }
+
+pub fn spots_of(complaints: [Complaint]) -> List<Spot> {
+  complaints
+    .group_by(complaint => describe_place(complaint.place))
+    .map((label, same) => Spot { label, count: same.size, first: same[0] })
+}
+
+// TeX's point is 1/72.27 of an inch.
+pub fn describe_excess(hundredths: u32) -> Text {
+  "{(F64(hundredths) / 100.0 * 25.4 / 72.27).to_fixed(1)} mm"
+}
+
+pub fn title(item: Item) -> Text {
+  total = item.complaints.size
+  distinct = Set.of(item.complaints.map(complaint => complaint.subject)).size
+  match item.topic.kind {
+    :error => item.topic.error
+    :missing_file => distinct.with_noun("missing file", "missing files")
+    :citation => distinct.with_noun("missing citation", "missing citations")
+    :reference => distinct.with_noun("broken cross-reference", "broken cross-references")
+    :duplicate_label => distinct.with_noun("repeated label", "repeated labels")
+    :missing_character => distinct.with_noun("missing character", "missing characters")
+    :bibliography => "The bibliography needs building"
+    :rerun => "LaTeX needs another run"
+    :warning => distinct.with_noun("other warning", "other warnings")
+    :overfull => total.with_noun("overfull line or box", "overfull lines or boxes")
+    :font => distinct.with_noun("font warning", "font warnings")
+    :underfull => total.with_noun("loose line or page", "loose lines or pages")
+  }
+}
+
+table general_advice(kind: Kind) -> Str {
+  :error             => "The log may have TeX's own advice."
+  :missing_file      => "LaTeX went on, and left a gap. Check the name and its folder."
+  :citation          => "These print as [?] or a bare key. If another run leaves them, run BibTeX or Biber, and check each key against your .bib file."
+  :reference         => "These print as ??. If another run leaves them, no \\label has that name."
+  :duplicate_label   => "References go to the last one. Search your files for each label, and rename one."
+  :missing_character => "The font doesn't have these, so they're left out of the PDF."
+  :bibliography      => "Run BibTeX or Biber, and then LaTeX twice. latexmk does all of that for you."
+  :rerun             => "Page numbers, citations and the contents come from the run before."
+  :warning           => "These didn't stop LaTeX."
+  :overfull          => "These stick out into the margin, the worst first. Under a millimeter is hard to see."
+  :font              => "LaTeX used the nearest font that it had."
+  :underfull         => "The spacing is wider than TeX likes. These can nearly always wait."
+}
+
+pub fn advice(complaint: Complaint) -> Text {
+  if complaint.kind != :error { return general_advice(complaint.kind) }
+  usual: Text = diagnoses.diagnose(complaint.message)?.advice else general_advice(:error)
+  file = complaint.place.file else ""
+  if paths.extension(file) == "bbl" {
+    return "{usual} This file is made from your .bib file, so make the fix there."
+  }
+
+  if paths.origin(file) == :generated {
+    return "LaTeX wrote this file, so don't edit it. Delete it and run again."
+  }
+
+  usual
 }

@@ -1,0 +1,119 @@
+// The list of things to fix.
+import icons { Icon }
+import ./agenda { Item, Repeats }
+import ./complaints { Complaint }
+import ./wording
+
+// A list shows this many of its rows or places until she asks for the rest.
+const first_few = 4
+
+pub view TodoList(items: [Item]) {
+  <ol class="todo">
+    for at, item in items {
+      <li class="item tone-{item.topic.kind.urgency.name}">
+        <span class="rank" aria-hidden="true">"{at + 1}"</span>
+        <div class="body">
+          <header>
+            <h3>{wording.title(item)}</h3>
+            <span class="urgency">{item.topic.kind.urgency.label}</span>
+          </header>
+          if item.topic.kind == :error {
+            <ErrorDetails item={item}/>
+          } else {
+            <WarningDetails item={item}/>
+          }
+        </div>
+      </li>
+    }
+  </ol>
+}
+
+view ErrorDetails(item: Item) {
+  live to_fix = item.to_fix()
+  live aftermath = item.aftermath()
+
+  first = item.complaints.first() else return
+
+  <div class="places">
+    if @to_fix.size > 1 { <span class="count">"{@to_fix.size} times"</span> }
+    <Spots complaints={@to_fix}/>
+  </div>
+  <div class="evidence">
+    <samp>"! {first.message}"</samp>
+    if first.excerpt is some(excerpt) {
+      <code class="excerpt">
+        {excerpt.before} <span class="caret" title="TeX had read this far"></span> {excerpt.after}
+      </code>
+    }
+  </div>
+  <p class="advice">{wording.advice(first)}</p>
+  if not @aftermath.is_empty() { <Aftermath errors={@aftermath}/> }
+}
+
+view Aftermath(errors: [Complaint]) {
+  <details class="aftermath">
+    <summary>
+      "{errors.size.with_noun("later error is", "later errors are")} likely just the aftermath"
+    </summary>
+    for error in errors key error.entry {
+      <div class="places"><samp>{error.message}</samp> <Spots complaints={[error]}/></div>
+    }
+  </details>
+}
+
+view WarningDetails(item: Item) {
+  var shows_all = false
+  live groups = agenda.group_repeats(item.complaints)
+  live shown = if @shows_all { @groups.size } else { first_few }
+
+  first = item.complaints.first() else return
+
+  <p class="advice">{wording.advice(first)}</p>
+  <ul>
+    for group in @groups.first_items(@shown) key group.subject { <RepeatsRow group={group}/> }
+  </ul>
+  if @groups.size > first_few {
+    <button class="link" on.click={@shows_all = not @shows_all}>
+      if @shows_all { "Show fewer" } else { "Show all {@groups.size}" }
+    </button>
+  }
+}
+
+view RepeatsRow(group: Repeats) {
+  count = group.complaints.size
+  excess = group.worst_excess()
+
+  <li class="repeats">
+    <div class="about">
+      <span class="subject">{group.subject}</span>
+      if count > 1 { <span class="count">"{count} times"</span> }
+      if excess > 0 {
+        <span class="excess">
+          // Like the black bar that LaTeX draws in a draft, but as wide as the excess.
+          <span class="slug" style.width="{min(excess / 100, 100) + 1}pt"></span>
+          "{if count > 1 { "up to " } else { "" }}{wording.describe_excess(excess)}"
+        </span>
+      }
+    </div>
+    <div class="places"><Spots complaints={group.complaints}/></div>
+  </li>
+}
+
+view Spots(complaints: [Complaint]) {
+  var shows_all = false
+  live spots = wording.spots_of(complaints)
+  live shown = if @shows_all { @spots.size } else { first_few }
+
+  for spot in @spots.first_items(@shown) key spot.label {
+    place = spot.first.place
+    <span class="spot" class.uncertain={place.doubt is not none} title={place.doubt?.reason}>
+      <Icon name={if place.doubt is none { icons.file_text } else { icons.circle_question_mark }}/>
+      "{spot.label}{if spot.count > 1 { " ×{spot.count}" } else { "" }}"
+    </span>
+  }
+  if @spots.size > first_few {
+    <button class="link" on.click={@shows_all = not @shows_all}>
+      if @shows_all { "fewer" } else { "and {@spots.size - first_few} more" }
+    </button>
+  }
+}
