@@ -36,3 +36,11 @@ main > .alert { margin-bottom: 1rem; }
 }
 .masthead .name { margin-inline-end: auto; font: 1.3rem var(--font-heading); }
 .masthead .name span { color: var(--primary-text); font-weight: 700; }
+
+.workspace { display: grid; grid-template-columns: minmax(0, 1fr); align-items: start; gap: 2rem; }
+.workspace h2 { margin: 0 0 0.6rem; font: 1.3rem var(--font-heading); overflow-wrap: anywhere; }
+.list-heading { display: flex; flex-wrap: wrap; align-items: baseline; justify-content: space-between; }
+
+@media (min-width: 52rem) {
+  .workspace { grid-template-columns: 18rem minmax(0, 1fr); }
+}

@@ -1,4 +1,5 @@
 import icons { Icon }
+import ./chapters { Chapters }
 import ./desk { Opened }
 import ./summary { Summary }
 import ./todo { TodoList }
@@ -27,5 +28,19 @@ view Masthead() {
 
 view Decoded(opened: Opened) {
   <Summary name={opened.name} report={opened.report}/>
-  <TodoList items={desk.items}/>
+  <div class="workspace">
+    <section>
+      <div class="list-heading">
+        <h2>
+          if desk.chosen_part is some(name) { {name} } else { "In order of urgency" }
+        </h2>
+        if desk.chosen_part is not none {
+          <button class="link" on.click={desk.choose_part(none)}>"Show all files"</button>
+        }
+      </div>
+      if desk.items.is_empty() { <p class="empty">"The log has no complaints here."</p> }
+      <TodoList items={desk.items}/>
+    </section>
+    <Chapters/>
+  </div>
 }

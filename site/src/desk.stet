@@ -1,13 +1,24 @@
 // The page's state: the log that's open, and what she's looking at in it.
 import ./agenda
+import ./outline { Outline }
 import ./report { Report, decode }
 
 pub data Opened { name: Text, log: Text, report: Report }
 
 pub var opened: Opened? = none
 pub var refusal = ""
+pub var chosen_part: Text? = none
 
-pub live items = agenda.make_agenda(@opened?.report.complaints else [])
+pub live parts = if @opened is some(opened) {
+  outline.make_outline(opened.report)
+} else {
+  Outline()
+}
+
+pub live items = match @chosen_part {
+  some(name) => agenda.make_agenda(@parts.get(name)?.complaints else [])
+  none => agenda.make_agenda(@opened?.report.complaints else [])
+}
 
 // Text that isn't a log never replaces the log that's open.
 pub fn open(name: Str, log: Str) {
@@ -24,5 +35,8 @@ pub fn open(name: Str, log: Str) {
 
 pub fn close() {
   @opened = none
+  @chosen_part = none
   @refusal = ""
 }
+
+pub fn choose_part(name: Text?) { @chosen_part = name }

@@ -1,5 +1,5 @@
 // The thesis as a tree of files and chapters, with each complaint in exactly one part.
-import ./complaints { Complaint, Place }
+import ./complaints { Complaint, Place, Urgency }
 import ./marks
 import ./nesting { Position, Visit }
 import ./paths
@@ -85,6 +85,14 @@ pub fn make_outline(report: Report) -> Outline {
     }
   }
 
+  // Files with the same name, as in intro/main.tex and results/main.tex, keep their folders.
+  labels = parts.map((_, part) => part.label)
+  for full_name in parts.keys() {
+    if labels.count(label => label == parts[full_name].label) > 1 {
+      parts[full_name].label = full_name
+    }
+  }
+
   // An aftermath comes right after its first error, and stays in the same part.
   var name = ""
   for complaint in report.complaints {
@@ -93,4 +101,9 @@ pub fn make_outline(report: Report) -> Outline {
   }
 
   parts
+}
+
+// An aftermath isn't counted, since it needs no fix of its own.
+pub fn Part.count(self, urgency: Urgency) -> Int {
+  @complaints.count(complaint => complaint.kind.urgency == urgency and complaint.cause is none)
 }

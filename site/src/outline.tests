@@ -39,3 +39,8 @@ test "a stop in another file stays with the error that caused it" {
   expect summary("(./t.tex (./a.tex)\n! File ended while scanning use of \\x.\n! Emergency stop.")
     == [" > t.tex: 0", "t.tex > a.tex: 2"]
 }
+
+test "files with the same name are told apart" {
+  parts = make_outline(report.decode(whole("(./t.tex (./a/main.tex) (./b/main.tex) (./b/c.tex))")))
+  expect parts.map((_, part) => part.label) == ["t.tex", "a/main.tex", "b/main.tex", "c.tex"]
+}
