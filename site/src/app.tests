@@ -15,7 +15,7 @@ test "a pasted log is decoded at once, and says where to start" {
 test "a log that's entered without a paste waits for Decode" {
   tab = open_tab("/")
   expect tab.is_disabled("Decode")
-  tab.type("Your log", "{Sample.errors.log}{whole("(./t.tex)")}")
+  tab.type("Your log", "{whole("(./t.tex\n! Oh.\n)")}{whole("(./t.tex)")}")
   tab.click("Decode")
   expect tab.texts(css("h1")) == ["A clean run"]
   expect tab.texts(css(".facts")) == ["Pasted log · pdfTeX · 3 pages · the last of 2 runs"]
