@@ -1,6 +1,7 @@
 import icons { Icon }
 import ./chapters { Chapters }
 import ./desk { Opened }
+import ./reader { Reader }
 import ./summary { Summary }
 import ./todo { TodoList }
 import ./welcome { Welcome }
@@ -19,6 +20,9 @@ view Masthead() {
   <header class="masthead">
     <span class="name"><span aria-hidden="true">"(!)"</span> " Typesetting Log Decoder"</span>
     if desk.opened is not none {
+      <button class="ghost" on.click={desk.show_entry(0)}>
+        <Icon name={icons.scroll_text}/>"Read the log"
+      </button>
       <button class="ghost" on.click={desk.close()}>
         <Icon name={icons.clipboard_paste}/>"New log"
       </button>
@@ -43,4 +47,5 @@ view Decoded(opened: Opened) {
     </section>
     <Chapters/>
   </div>
+  if desk.shown_entry is some(entry) { <Reader opened={opened} entry={entry}/> }
 }

@@ -8,6 +8,7 @@ pub data Opened { name: Text, log: Text, report: Report }
 pub var opened: Opened? = none
 pub var refusal = ""
 pub var chosen_part: Text? = none
+pub var shown_entry: Int? = none
 
 pub live parts = if @opened is some(opened) {
   outline.make_outline(opened.report)
@@ -35,8 +36,11 @@ pub fn open(name: Str, log: Str) {
 
 pub fn close() {
   @opened = none
+  @shown_entry = none
   @chosen_part = none
   @refusal = ""
 }
 
 pub fn choose_part(name: Text?) { @chosen_part = name }
+
+pub fn show_entry(entry: Int?) { @shown_entry = entry }

@@ -33,13 +33,9 @@ fn find_headings(report: Report) -> Headings {
 // A file that holds several chapters is divided among them.
 fn part_name(place: Place, headings: Headings) -> Text {
   file = place.file else return if place.doubt is none { "Whole document" } else { "Unknown file" }
-  if (place.chapter, headings.get(file)) is (some(chapter), some(all))
-      and all.size > 1
-      and all.has(chapter) {
-    return "{chapter} of {file}"
-  }
-
-  file
+  chapter = place.chapter else return file
+  all = headings.get(file) else return file
+  if all.size > 1 and all.has(chapter) { "{chapter} of {file}" } else { file }
 }
 
 fn parent_name(outer: Position, visits: [Visit], headings: Headings) -> Text? {

@@ -49,6 +49,7 @@ samp { color: var(--muted-foreground); }
   font: 0.8rem / 1.4 var(--mono);
   text-align: start;
 }
+.spot:hover { background: var(--highlight); }
 .spot.uncertain { border: 1px dashed; color: var(--muted-foreground); }
 
 @media (max-width: 36rem) {

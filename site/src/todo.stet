@@ -2,6 +2,7 @@
 import icons { Icon }
 import ./agenda { Item, Repeats }
 import ./complaints { Complaint }
+import ./desk
 import ./wording
 
 // A list shows this many of its rows or places until she asks for the rest.
@@ -106,10 +107,15 @@ view Spots(complaints: [Complaint]) {
 
   for spot in @spots.first_items(@shown) key spot.label {
     place = spot.first.place
-    <span class="spot" class.uncertain={place.doubt is not none} title={place.doubt?.reason}>
+    <button
+      class="plain spot"
+      on.click={desk.show_entry(spot.first.entry)}
+      class.uncertain={place.doubt is not none}
+      title={place.doubt?.reason}
+    >
       <Icon name={if place.doubt is none { icons.file_text } else { icons.circle_question_mark }}/>
       "{spot.label}{if spot.count > 1 { " ×{spot.count}" } else { "" }}"
-    </span>
+    </button>
   }
   if @spots.size > first_few {
     <button class="link" on.click={@shows_all = not @shows_all}>
