@@ -2,6 +2,7 @@ import icons { Icon }
 import ./chapters { Chapters }
 import ./desk { Opened }
 import ./reader { Reader }
+import ./run_map { RunMap }
 import ./summary { Summary }
 import ./todo { TodoList }
 import ./welcome { Welcome }
@@ -32,6 +33,7 @@ view Masthead() {
 
 view Decoded(opened: Opened) {
   <Summary name={opened.name} report={opened.report}/>
+  <RunMap report={opened.report}/>
   <div class="workspace">
     <section>
       <div class="list-heading">

@@ -6,7 +6,7 @@ with test_tabs
 test "each file counts its complaints by urgency, without the aftermath" {
   tab = open_tab("/")
   tab.click("The night before")
-  expect tab.texts(css(`[title="chapters/methods.tex"] :is(small, .tally)`))
+  expect tab.texts(css(`.part[title="chapters/methods.tex"] :is(small, .tally)`))
     == ["Chapter 3", "1", "2"]
   expect tab.texts(css(".tally.tone-error")) == ["1", "2"]
   expect tab.texts(css(".tally.tone-missing")) == ["1", "2", "2", "1"]
@@ -16,9 +16,9 @@ test "each file counts its complaints by urgency, without the aftermath" {
 test "choosing a file narrows the list to it" {
   tab = open_tab("/")
   tab.click("The night before")
-  tab.click(css(`[title="chapters/introduction.tex"]`))
+  tab.click(css(`.part[title="chapters/introduction.tex"]`))
   expect tab.texts(css(".item h3")) == ["1 missing citation", "1 overfull line or box"]
-  tab.click(css(`[title="chapters/background.tex"]`))
+  tab.click(css(`.part[title="chapters/background.tex"]`))
   expect tab.is_visible("The log has no complaints here.")
   tab.click("Show all files")
   expect tab.count(css(".item")) == 8
@@ -27,7 +27,7 @@ test "choosing a file narrows the list to it" {
 test "a new log is shown in full, so that the choice of a file can't hide an error" {
   tab = open_tab("/")
   tab.click("A false alarm")
-  tab.click(css(`[title="chapters/background.tex"]`))
+  tab.click(css(`.part[title="chapters/background.tex"]`))
   tab.paste(css("h1"), Sample.errors.log)
   expect tab.count(css(".item")) == 8
 }
