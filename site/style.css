@@ -21,7 +21,14 @@ body { background: var(--paper); }
 .tone-cosmetic { --tone: light-dark(#6d665e, #aaa298); }
 .tone-good { --tone: light-dark(#266b3f, #86d19f); }
 
-.page { max-width: 76rem; min-height: 100dvh; margin-inline: auto; padding: 0 clamp(1rem, 3vw, 2rem) 4rem; }
+/* The whole window takes a dropped file, so the page is centered by its padding. */
+.page {
+  display: block;
+  min-height: 100dvh;
+  padding: 0 max(1rem, 3vw, 50% - 36rem) 4rem;
+  border: 0;
+}
+.page.dropping { outline: 3px dashed var(--primary); outline-offset: -0.6rem; }
 main > .alert { margin-bottom: 1rem; }
 
 .masthead {

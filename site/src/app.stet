@@ -1,4 +1,5 @@
 import icons { Icon }
+import uploads
 import ./chapters { Chapters }
 import ./desk { Opened }
 import ./reader { Reader }
@@ -8,12 +9,14 @@ import ./todo { TodoList }
 import ./welcome { Welcome }
 
 view Page() {
-  <div class="page" on.paste={if not event.text.is_blank() { desk.open("Pasted log", event.text) }}>
-    <Masthead/>
-    <main>
-      if not desk.refusal.is_empty() { <p class="alert warning" role="alert">{desk.refusal}</p> }
-      if desk.opened is some(opened) { <Decoded opened={opened}/> } else { <Welcome/> }
-    </main>
+  <div on.paste={if not event.text.is_blank() { desk.open("Pasted log", event.text) }}>
+    <uploads.DropZone class="page" on.files={desk.open_file(value)}>
+      <Masthead/>
+      <main>
+        if not desk.refusal.is_empty() { <p class="alert warning" role="alert">{desk.refusal}</p> }
+        if desk.opened is some(opened) { <Decoded opened={opened}/> } else { <Welcome/> }
+      </main>
+    </uploads.DropZone>
   </div>
 }
 

@@ -1,4 +1,4 @@
-import test_tabs { css, open_tab, role }
+import test_tabs { becomes_true, css, open_tab, role }
 import ./helpers { whole }
 import ./samples { Sample }
 
@@ -32,4 +32,38 @@ test "pasting something else keeps the open log, and pasting a log replaces it" 
   tab.paste(css("h1"), Sample.tail.log)
   expect tab.texts(css("h1")) == ["This is only part of a log"]
   expect tab.count(css(".alert")) == 0
+}
+
+test "a log can be chosen, or dropped among other files" {
+  tab = open_tab("/")
+  tab.add_file("t.log", "text/plain", Sample.rerun.log.bytes)
+  tab.add_file("u.log", "text/plain", Sample.errors.log.bytes)
+  tab.add_file("u.pdf", "application/pdf", [0xff, 0xfe])
+  tab.type(css("input[type=file]"), "t.log")
+  expect becomes_true(5s, () => tab.is_visible("t.log · pdfTeX · 9 pages"))
+  tab.drop_files(css("h1"), ["u.pdf", "u.log"])
+  expect becomes_true(5s, () => tab.is_visible("u.log · pdfTeX · 24 pages"))
+  tab.drop_files(css("h1"), ["u.pdf"])
+  expect becomes_true(5s, () => tab.count(css(".alert")) == 1)
+  expect tab.is_visible("u.log · pdfTeX · 24 pages")
+}
+
+test "the log outlasts a reload, until she asks for a new one" {
+  tab = open_tab("/")
+  tab.click("A false alarm")
+  tab.reload()
+  expect tab.texts(css("h1")) == ["Another run may be all you need"]
+  tab.click("New log")
+  tab.reload()
+  expect tab.is_visible("Your log")
+}
+
+test "an old log never comes back in place of one that couldn't be kept" {
+  tab = open_tab("/")
+  tab.click("A false alarm")
+  tab.set_storage_full(true)
+  tab.paste(css("h1"), Sample.errors.log)
+  expect tab.texts(css("h1")) == ["Fix the first error, then run again"]
+  tab.reload()
+  expect tab.is_visible("Your log")
 }

@@ -1,11 +1,14 @@
 // The page's state: the log that's open, and what she's looking at in it.
 import ./agenda
+import ./log_file
 import ./outline { Outline }
 import ./report { Report, decode }
 
+const most_megabytes = 20
+
 pub data Opened { name: Text, log: Text, report: Report }
 
-pub var opened: Opened? = none
+pub var opened = reopen()
 pub var refusal = ""
 pub var chosen_part: Text? = none
 pub var shown_entry: Int? = none
@@ -21,8 +24,27 @@ pub live items = match @chosen_part {
   none => agenda.make_agenda(@opened?.report.complaints else [])
 }
 
-// Text that isn't a log never replaces the log that's open.
+// The log is kept for this tab alone, since a browser reloads tabs that have been left for a while.
+fn reopen() -> Opened? {
+  log = try Storage.get(:tab, "log")
+  Opened { name: try Storage.get(:tab, "name"), log, report: decode(log) }
+}
+
+// Returns false, and tells her, if a log of this size would hang the page.
+fn check_size(bytes: Int) -> Bool {
+  if bytes <= most_megabytes * 1_000_000 { return true }
+  @refusal = "That's over {most_megabytes} MB, which is too large. Paste the first part of the log."
+  false
+}
+
 pub fn open(name: Str, log: Str) {
+  open_file.stop()
+  show(name, log)
+}
+
+// Text that isn't a log never replaces the log that's open.
+fn show(name: Str, log: Str) {
+  if not check_size(log.size) { return }
   decoded = decode(log)
   if not decoded.is_log() {
     @refusal =
@@ -32,6 +54,24 @@ pub fn open(name: Str, log: Str) {
 
   close()
   @opened = Opened { name, log, report: decoded }
+  Window.focus("verdict")
+
+  // A log that doesn't fit in storage is still shown, and `close` has removed the one before it.
+  _ = Storage.set(:tab, "name", name) and Storage.set(:tab, "log", log)
+}
+
+// She may drop a whole folder's files, so this looks for the log among them.
+pub action open_file(files: List<File>) {
+  restart if running
+
+  file = files.first_where(it => Files.name(it).ends_with(".log")) else files.first() else return
+  name = Files.name(file)
+  if not check_size(Files.size(file)) { return }
+  if await Files.read_bytes(file) is some(bytes) {
+    show(name, log_file.read_text(bytes))
+  } else {
+    @refusal = "{name} couldn't be read. Try pasting it instead."
+  }
 }
 
 pub fn close() {
@@ -39,6 +79,7 @@ pub fn close() {
   @shown_entry = none
   @chosen_part = none
   @refusal = ""
+  _ = Storage.set(:tab, "log", none)
 }
 
 pub fn choose_part(name: Text?) { @chosen_part = name }

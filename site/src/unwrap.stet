@@ -23,9 +23,10 @@ fn length(text: Str, engine: Str) -> Int {
 }
 
 // Returns none for a log that isn't wrapped, as when max_print_line has been raised.
-fn find_width(rows: [Str], engine: Str) -> Int? {
-  // The banner is never wrapped, so it says nothing about the width.
-  lengths = rows.map(row => if row.starts_with("This is ") { 0 } else { length(row, engine) })
+fn find_width(rows: [Str]) -> Int? {
+  // The banner is never wrapped, and only plain rows have a length that's beyond doubt.
+  lengths =
+    rows.map(row => if row.starts_with("This is ") or not row.is_ascii() { 0 } else { row.size })
   if lengths.count(n => n == usual_width) >= lengths.count(n => n > usual_width + 1) {
     return usual_width
   }
@@ -37,7 +38,9 @@ fn find_width(rows: [Str], engine: Str) -> Int? {
 fn Ruler.is_full(self, row: Str) -> Bool {
   size = length(row, @engine)
   if size == @width or (size - 1 == @width and @engine.starts_with("Lua")) { return true }
-  not row.is_ascii() and row.char_count() == @width
+
+  // A row is several widths long if log_file has joined it to mend a character.
+  not row.is_ascii() and (row.char_count() == @width or size % @width == 0)
 }
 
 // Whether a full line goes on in the next row, and didn't just happen to end at the margin.
@@ -78,7 +81,7 @@ pub fn unwrap(rows: [Str], engine: Str = "pdfTeX", first_number: Size = 1) -> Li
   // Whichever rows are joined, no text is lost, added or moved.
   claim all_text(result) == rows.flat_map(row => row.bytes.list())
 
-  width = find_width(rows, engine) else Int.max_value()
+  width = find_width(rows) else Int.max_value()
   joins = find_joins(rows, Ruler { width, engine })
   var lines = List<Line>()
   for at, row in rows {

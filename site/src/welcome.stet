@@ -1,4 +1,5 @@
 // The first screen, which asks for a log.
+import uploads
 import ./desk
 import ./samples { Sample }
 
@@ -36,13 +37,16 @@ view PasteForm() {
   <form on.submit={desk.open("Pasted log", @draft)}>
     <textarea
       aria-label="Your log"
-      placeholder="Paste the whole .log file here"
+      placeholder="Paste the whole log here, or drop the .log file"
       spellcheck="false"
       autofocus
       value={edit @draft}
     ></textarea>
     <div class="row">
       <button class="primary" disabled={@draft.is_blank()}>"Decode"</button>
+      <uploads.FileButton accept=".log,.txt" multiple={false} on.files={desk.open_file(value)}>
+        "Open a .log file"
+      </uploads.FileButton>
       <small class="muted">"Your log never leaves this browser."</small>
     </div>
   </form>

@@ -1,0 +1,15 @@
+// A .log file is often not quite UTF-8. pdfTeX wraps it between the bytes of a character, and
+// prints a box's text in the font's own encoding.
+
+fn is_continuation(byte: u8) -> Bool { 0x80 <= byte < 0xc0 }
+
+pub fn read_text(bytes: [u8]) -> Text {
+  var mended = List<u8>()
+  for at, row in bytes.lines() {
+    splits_character = (mended.last() else 0) >= 0x80 and is_continuation(row.first() else 0)
+    if at > 0 and not splits_character { mended.push('\n') }
+    mended.extend(row)
+  }
+
+  mended.utf8_lossy()
+}
