@@ -1,6 +1,8 @@
 import icons { Icon }
 import uploads
+import widgets/toasts
 import ./chapters { Chapters }
+import ./checklist
 import ./desk { Opened }
 import ./reader { Reader }
 import ./run_map { RunMap }
@@ -17,13 +19,28 @@ view Page() {
         if desk.opened is some(opened) { <Decoded opened={opened}/> } else { <Welcome/> }
       </main>
     </uploads.DropZone>
+    <toasts.ToastList/>
   </div>
+}
+
+action copy_list() {
+  skip if running
+
+  opened = desk.opened else return
+  if await Clipboard.write(checklist.write(opened.report)) {
+    toasts.show("The whole list is copied.", kind: :success)
+  } else {
+    toasts.show("This browser wouldn't copy the list.", kind: :error)
+  }
 }
 
 view Masthead() {
   <header class="masthead">
     <span class="name"><span aria-hidden="true">"(!)"</span> " Typesetting Log Decoder"</span>
     if desk.opened is not none {
+      <button class="ghost" on.click={copy_list()}>
+        <Icon name={icons.list_checks}/>"Copy list"
+      </button>
       <button class="ghost" on.click={desk.show_entry(0)}>
         <Icon name={icons.scroll_text}/>"Read the log"
       </button>

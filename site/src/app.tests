@@ -67,3 +67,20 @@ test "an old log never comes back in place of one that couldn't be kept" {
   tab.reload()
   expect tab.is_visible("Your log")
 }
+
+test "the list can be copied as text" {
+  citation = "LaTeX Warning: Citation `nye' undefined on input line 2.\n\n"
+  tab = open_tab("/")
+  tab.paste(css("h1"), whole("(./t.tex\n{citation}{citation}! Oh.\nl.5 a\n\n\n)"))
+  tab.click("Copy list")
+  expect tab.copied() == """
+    Fix the first error, then run again
+
+    1. Oh.
+       t.tex, line 5
+
+    2. 1 missing citation
+       - nye — t.tex, line 2 ×2
+
+    """
+}

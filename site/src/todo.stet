@@ -114,7 +114,7 @@ view Spots(complaints: [Complaint]) {
       title={place.doubt?.reason}
     >
       <Icon name={if place.doubt is none { icons.file_text } else { icons.circle_question_mark }}/>
-      "{spot.label}{if spot.count > 1 { " ×{spot.count}" } else { "" }}"
+      {spot.text()}
     </button>
   }
   if @spots.size > first_few {

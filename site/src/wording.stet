@@ -32,6 +32,10 @@ pub fn describe_place(place: Place) -> Text {
 // Complaints that came from the same place.
 pub data Spot { label: Text, count: Int, first: Complaint }
 
+pub fn Spot.text(self) -> Text {
+  if @count > 1 { "{@label} ×{@count}" } else { @label }
+}
+
 pub fn spots_of(complaints: [Complaint]) -> List<Spot> {
   complaints
     .group_by(complaint => describe_place(complaint.place))

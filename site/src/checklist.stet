@@ -1,0 +1,26 @@
+// The list as plain text, to keep beside an editor or send to someone who can help.
+import ./agenda
+import ./complaints { Complaint }
+import ./report { Report }
+import ./wording
+
+fn list_places(complaints: [Complaint]) -> Text {
+  wording.spots_of(complaints).map(spot => spot.text()).join("; ")
+}
+
+pub fn write(report: Report) -> Text {
+  var text = "{report.verdict.headline}\n"
+  for at, item in agenda.make_agenda(report.complaints) {
+    text.add("\n{at + 1}. {wording.title(item)}\n")
+    if item.topic.kind == :error {
+      text.add("   {list_places(item.to_fix())}\n")
+      continue
+    }
+
+    for group in agenda.group_repeats(item.complaints) {
+      text.add("   - {group.subject} — {list_places(group.complaints)}\n")
+    }
+  }
+
+  text
+}
