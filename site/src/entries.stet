@@ -78,15 +78,27 @@ fn after_warning(lines: [Line]) -> List<Role> {
   List.filled(end - 1, Role.message)
 }
 
-// A box's text is one line. It only seems to be several if spaces were trimmed at the margin, and
-// then the " []" below it shows where it ends.
+// A box's text is usually one line, but an Ω or a ⊗ in it is printed as a line break, and a space
+// that's trimmed at the margin leaves one too.
+const most_box_lines = 12
+
+fn looks_like_box_text(line: Line) -> Bool {
+  ["$", "/m/n/", "/m/it/"].any(sign => line.text.contains(sign))
+    and openings.opening(line.text) is none
+}
+
+// In a .log file, a " []" below the text shows where it ends. A terminal doesn't get that.
 fn after_hbox(lines: [Line]) -> List<Role> {
-  for at, line in lines {
-    if at > 0 and line.text == " []" { return List.filled(at + 1, Role.quote) }
-    if at > 0 and not lines[at - 1].may_run_on { break }
+  for at in 1..min(lines.size, most_box_lines) {
+    if lines[at].text == " []" { return List.filled(at + 1, Role.quote) }
+    if openings.opening(lines[at].text) is some(opening) {
+      if opening != :error or not lines[at - 1].may_run_on { break }
+    }
   }
 
-  List.filled(min(1, lines.size), Role.quote)
+  var end = min(1, lines.size)
+  while end < lines.size and looks_like_box_text(lines[end]) { end += 1 }
+  List.filled(end, Role.quote)
 }
 
 // The text that ran away is left out if it's empty, and an error always comes next.
@@ -147,17 +159,36 @@ fn find_seam(text: Str) -> Int? {
   if 0 < seam < text.size { seam } else { none }
 }
 
+// A warning about a page comes just as that page is printed, so the last page number in its quote
+// is TeX's own.
+fn find_page_seam(warning: Str, quote: Str) -> Int? {
+  seam = try quote.find_last_bytes(" [")
+  if warning.contains("name\{page.") and looks_like_chatter(quote[seam..]) { seam } else { none }
+}
+
+// Takes the start of a line as an entry, and leaves the rest to be read next.
+fn cut_off(edit line: Line, seam: Int, role: Role) -> Entry {
+  whole = replace(edit line.text, "")
+  line.text = whole[seam..]
+  Entry { text: whole[..seam], number: line.number, role }
+}
+
 pub fn classify(take lines: List<Line>) -> List<Entry> {
   var entries = List<Entry>(), at = 0
   while at < lines.size {
-    roles = next_roles(lines[at..])
-    if roles[0] != :quote and find_seam(lines[at].text) is some(seam) {
-      entries.push(Entry { text: lines[at].text[..seam], number: lines[at].number, role: roles[0] })
-      lines[at].text = copy lines[at].text[seam..]
-      continue
-    }
+    start = at
+    for role in next_roles(lines[at..]) {
+      seam: Int? = match role {
+        :chatter | :start(_) => find_seam(lines[at].text)
+        :open_quote => find_page_seam(lines[start].text, lines[at].text)
+        else => none
+      }
 
-    for role in roles {
+      if seam is some(cut) {
+        entries.push(cut_off(edit lines[at], cut, role))
+        break
+      }
+
       entries.push(Entry { text: lines[at].text, number: lines[at].number, role })
       at += 1
     }

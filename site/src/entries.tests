@@ -61,3 +61,14 @@ test "chatter that shares a line with a message is cut from it" {
   expect chatter(["(./a.tocpdfTeX warning (ext4): twice", "l.3 a)", "       b"]) == ["(./a.toc"]
   expect chatter(["pdfTeX warning: pdflatex (file ./b.pdf): page group>])"]) == [">])"]
 }
+
+test "a box's text goes on after the line break that stands for an Ω" {
+  start = each(`Overfull \hbox (1pt too wide)`, `Loose \hbox (badness 20)`)
+  expect chatter([start, `$\OT1/cmr/m/n/10 (`, ")$ is bounded", each(" []", ""), "[2])"])
+    == ["[2])"]
+}
+
+test "the page number after a warning about that page is chatter, and the source before it isn't" {
+  warning = `pdfTeX warning (ext4): destination with the same identifier (name{page.1})`
+  expect chatter([warning, "l.3 a", "      see [9]) [1]) (./b.tex"]) == [" [1]) (./b.tex"]
+}

@@ -58,8 +58,11 @@ pub fn opening(text: Str) -> Opening? {
   if read_error_line(text) is not none { return :error }
   if text.starts_with("Runaway ") and text.ends_with("?") { return :runaway }
   if read_report(text, "Warning") is not none { return :warning }
-  if text.starts_with(`Overfull \hbox`) or text.starts_with(`Underfull \hbox`) { return :hbox }
-  if text.starts_with(`Overfull \vbox`) or text.starts_with(`Underfull \vbox`) { return :vbox }
+  if text.cut(' ') is ("Overfull" | "Underfull" | "Tight" | "Loose", some(box)) {
+    if box.starts_with(`\hbox`) { return :hbox }
+    if box.starts_with(`\vbox`) { return :vbox }
+  }
+
   if text.starts_with("Missing character: ") { return :missing_character }
   if text.starts_with("No file ") { return :missing_file }
   if read_report(text, "Info") is not none { return :note }
