@@ -8,7 +8,7 @@ test "a pasted log is decoded at once, and says where to start" {
   tab = open_tab("/")
   tab.paste("Your log", Sample.errors.log)
   expect tab.texts(css("h1")) == ["Fix the first error, then run again"]
-  expect tab.texts(css(".start")) == ["Start in chapters/methods.tex, line 88"]
+  expect tab.texts(css(".start")) == ["Start in chapters/methods.tex, line 88 in Chapter 3"]
   expect tab.texts(css(".facts")) == ["Pasted log · pdfTeX · 24 pages"]
 }
 

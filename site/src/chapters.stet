@@ -12,13 +12,7 @@ fn items_under(parent: Text?, parts: Outline, depth: Int = 0) -> List<tree_view.
   for name, part in parts {
     if part.parent != parent or depth > deepest { continue }
     children = items_under(name, parts, depth: depth + 1)
-    items.push(tree_view.Item {
-      id: name,
-      label: part.label,
-      detail: part.detail,
-      children,
-      starts_open: true,
-    })
+    items.push(tree_view.Item { id: name, label: part.label, children, starts_open: true })
   }
 
   items
@@ -48,7 +42,7 @@ pub view Chapters() {
 
 view PartLabel(name: Str, part: Part) {
   <span class="part" title={name}>
-    <span class="label"><span>{part.label}</span> <small>{part.detail}</small></span>
+    <span class="label"><span>{part.label}</span> <small>{part.caption()}</small></span>
     for urgency in Urgency.all {
       count = part.count(urgency)
       if count > 0 {

@@ -1,4 +1,5 @@
 import test_tabs { css, open_tab }
+import ./helpers { whole }
 import ./samples { Sample }
 
 with test_tabs
@@ -30,4 +31,13 @@ test "a new log is shown in full, so that the choice of a file can't hide an err
   tab.click(css(`.part[title="chapters/background.tex"]`))
   tab.paste(css("h1"), Sample.errors.log)
   expect tab.count(css(".item")) == 8
+}
+
+test "a guess at the file is marked in the verdict, the list and the tree" {
+  tab = open_tab("/")
+  tab.paste(css("h1"), whole("(./t.tex (./a.tex\n! Oh.\nl.4 a\n\n\n)"))
+  expect tab.texts(css(".start")) == ["Start in a.tex, line 4 (uncertain)"]
+  expect tab.has_text(css(".doubts"), "uncertain for 1 complaint.")
+  expect tab.texts(css(".spot")) == ["a.tex, line 4 (uncertain)"]
+  expect tab.texts(css(`.part[title="a.tex"] small`)) == ["uncertain"]
 }

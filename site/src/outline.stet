@@ -103,3 +103,8 @@ pub fn make_outline(report: Report) -> Outline {
 pub fn Part.count(self, urgency: Urgency) -> Int {
   @complaints.count(complaint => complaint.kind.urgency == urgency and complaint.cause is none)
 }
+
+pub fn Part.caption(self) -> Text {
+  if @complaints.all(complaint => complaint.place.doubt is none) { return @detail }
+  if @detail.is_empty() { "uncertain" } else { "{@detail} · uncertain" }
+}

@@ -16,3 +16,10 @@ h1 {
   box-decoration-break: clone;
 }
 .explanation { max-width: 46rem; color: var(--muted-foreground); }
+.doubts {
+  width: fit-content;
+  margin-top: 0.75rem;
+  padding: 0.35rem 0.7rem;
+  border: 1px dashed;
+  border-radius: 4px;
+}
