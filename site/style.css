@@ -29,7 +29,9 @@ body { background: var(--paper); }
   border: 0;
 }
 .page.dropping { outline: 3px dashed var(--primary); outline-offset: -0.6rem; }
-main > .alert { margin-bottom: 1rem; }
+
+/* She may paste from far down the list, and still has to see a refusal. */
+main > .alert { position: sticky; top: 0.5rem; z-index: 1; margin-bottom: 1rem; }
 
 .masthead {
   display: flex;
@@ -46,8 +48,14 @@ main > .alert { margin-bottom: 1rem; }
 
 .workspace { display: grid; grid-template-columns: minmax(0, 1fr); align-items: start; gap: 2rem; }
 .workspace h2 { margin: 0 0 0.6rem; font: 1.3rem var(--font-heading); overflow-wrap: anywhere; }
-.list-heading { display: flex; flex-wrap: wrap; align-items: baseline; justify-content: space-between; }
+#list-heading { display: flex; flex-wrap: wrap; align-items: baseline; justify-content: space-between; }
 
 @media (min-width: 52rem) {
   .workspace { grid-template-columns: 18rem minmax(0, 1fr); }
+}
+
+@media (max-width: 44rem) {
+  .masthead { justify-content: space-between; }
+  .masthead .name { width: 100%; }
+  .masthead button { padding-inline: 0.25rem; }
 }

@@ -56,7 +56,7 @@ view Decoded(opened: Opened) {
   <RunMap report={opened.report}/>
   <div class="workspace">
     <section>
-      <div class="list-heading">
+      <div id="list-heading">
         <h2>
           if desk.chosen_part is some(name) { {name} } else { "In order of urgency" }
         </h2>

@@ -84,3 +84,11 @@ test "the list can be copied as text" {
 
     """
 }
+
+test "the page fits a phone" {
+  tab = open_tab("/")
+  tab.resize(360, 800)
+  expect not tab.overflows_horizontally(css("html"))
+  tab.click("The night before")
+  expect not tab.overflows_horizontally(css("html"))
+}

@@ -4,7 +4,7 @@ import ./nesting { Doubt }
 // These are in order, from the most urgent.
 pub table Urgency | label: Str {
   error           | "Error"
-  missing         | "Shows in the PDF"
+  missing         | "Missing or wrong"
   warning         | "Worth a look"
   cosmetic        | "Cosmetic"
 }

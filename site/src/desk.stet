@@ -82,6 +82,9 @@ pub fn close() {
   _ = Storage.set(:tab, "log", none)
 }
 
-pub fn choose_part(name: Text?) { @chosen_part = name }
+pub fn choose_part(name: Text?) {
+  @chosen_part = name
+  Window.scroll_into_view("list-heading")
+}
 
 pub fn show_entry(entry: Int?) { @shown_entry = entry }

@@ -100,20 +100,24 @@ fn read_engine_warning(message: [Entry]) -> Complaint {
   Complaint { kind: :warning, subject: words, message: words, place: Place { line } }
 }
 
+// Boxes with no text can only be told apart by their size.
+fn box_subject(words: Str, text: Str) -> Text {
+  if not text.is_empty() { return "“{text}”" }
+  size = phrases.between(words, "(", ")") else "of unknown size"
+  if words.contains(`\vbox`) { return "A page or a box, {size}" }
+  if words.starts_with("Overfull") {
+    "A table, picture or formula, {size}"
+  } else {
+    "A line with no text"
+  }
+}
+
 fn read_box(message: [Entry]) -> Complaint {
   words = message[0].text
-  is_tall = words.contains(`\vbox`)
-  text = phrases.readable_box_text(quotes_of(message).join(" "))
   points = phrases.between(words, "(", "pt too")?.to_float() else 0.0
   Complaint {
     kind: if words.starts_with("Overfull") { :overfull } else { :underfull },
-    subject: if is_tall {
-      "The height of a page or a box"
-    } else if text.is_empty() {
-      "A table, a picture, a formula or an empty line"
-    } else {
-      "“{text}”"
-    },
+    subject: box_subject(words, phrases.readable_box_text(quotes_of(message).join(" "))),
     message: words,
     excess: u32.of((points * 100.0).round().to_int() else 0) else 0,
     place: Place {

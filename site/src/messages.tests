@@ -71,3 +71,8 @@ test "an overfull line has its text, its excess and its first line" {
   ])
   expect found.subject == "“a) b”" and found.excess == 1235 and found.place.line == 10
 }
+
+test "two tables of different widths aren't repeats of each other" {
+  found = complaint([`Overfull \hbox (9.5pt too wide) in paragraph at lines 1--9`, " [][] ", " []"])
+  expect found.subject == "A table, picture or formula, 9.5pt too wide"
+}

@@ -10,10 +10,10 @@ h1 {
 }
 .start { margin-bottom: 0.5rem; font: 1.4rem / 1.5 var(--font-heading); overflow-wrap: anywhere; }
 .start strong {
+  display: inline-block;
   padding: 0.15em 0.35em;
   background: var(--highlight);
   font: 600 0.8em var(--mono);
-  box-decoration-break: clone;
 }
 .explanation { max-width: 46rem; color: var(--muted-foreground); }
 .doubts {

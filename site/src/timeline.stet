@@ -6,7 +6,7 @@ import ./paths
 import ./report { Report }
 
 // Each change of file makes room for a label.
-const steps_per_file = 2
+const steps_per_file = 4
 const most_rows = 5
 const most_pins = 90
 

@@ -4,10 +4,10 @@ test "a bar covers the pins of its file and of the files inside it" {
   warning = "\nLaTeX Warning: Oh.\n\n"
   layout =
     lay_out(report.decode(whole("(./t.tex{warning}(./a.tex (/texmf/x.sty{warning})){warning})")))
-  expect layout.pins.map(pin => pin.step) == [2, 5, 8] and layout.steps == 9
+  expect layout.pins.map(pin => pin.step) == [4, 9, 14] and layout.steps == 15
   expect layout.bars == [
-    Bar { path: "t.tex", row: 0, from: 0, to: 9 },
-    Bar { path: "a.tex", row: 1, from: 3, to: 6 },
+    Bar { path: "t.tex", row: 0, from: 0, to: 15 },
+    Bar { path: "a.tex", row: 1, from: 5, to: 10 },
   ]
 }
 

@@ -11,7 +11,18 @@ ol, ul { margin: 0; padding: 0; list-style: none; }
   background: var(--sheet);
   overflow-wrap: anywhere;
 }
-.rank { color: var(--tone); font: italic 1.7rem / 1 var(--font-heading); white-space: nowrap; }
+.rank {
+  place-self: start;
+  min-width: 1.6rem;
+  border-radius: 1rem;
+  background: var(--tone);
+  color: var(--sheet);
+  font-size: 0.85rem;
+  font-weight: 700;
+  line-height: 1.6rem;
+  text-align: center;
+  white-space: nowrap;
+}
 .body { display: grid; gap: 0.6rem; grid-template-columns: minmax(0, 1fr); }
 .body > button { justify-self: start; }
 
@@ -30,7 +41,15 @@ samp { color: var(--muted-foreground); }
 .aftermath summary { padding-block: 0.25rem; }
 .aftermath .places { justify-content: space-between; padding-block: 0.25rem; }
 
-.repeats { display: grid; gap: 0.35rem; margin: 0; padding-block: 0.6rem; border-top: 1px solid var(--border); }
+.repeats {
+  display: flex;
+  flex-wrap: wrap;
+  gap: 0.35rem 1rem;
+  margin: 0;
+  padding-block: 0.6rem;
+  border-top: 1px solid var(--border);
+}
+.about:has(.excess) { width: 100%; }
 .repeats:last-child { padding-bottom: 0; }
 .about, .places { display: flex; flex-wrap: wrap; align-items: center; gap: 0.35rem 0.5rem; }
 .subject { font: 1.08rem var(--font-heading); }
@@ -53,5 +72,5 @@ samp { color: var(--muted-foreground); }
 .spot.uncertain { border: 1px dashed; color: var(--muted-foreground); }
 
 @media (max-width: 36rem) {
-  .item { grid-template-columns: 1.75rem minmax(0, 1fr); padding: 0.9rem 0.75rem; }
+  .item { grid-template-columns: 2.1rem minmax(0, 1fr); padding: 0.9rem 0.75rem; }
 }

@@ -15,14 +15,14 @@ pub table Verdict  | tone: Literal  | headline: Str {
 }
 
 pub table explain(verdict: Verdict) -> Str {
-  :fix_errors       => "Another run won't help until it's fixed. Later complaints often go with it."
+  :fix_errors       => "Another run won't help until it's fixed. Later complaints often go with it. Paste the next log anywhere on this page."
   :clear_helpers    => "The first error is in a file that LaTeX wrote, which an interrupted run can damage. Delete the .aux, .toc, .lof, .lot and .out files. If it comes back, look at the heading, caption or label that it quotes."
   :partial_log      => "There's no error in this part, but the beginning or the end is missing. Paste the whole .log file to be sure."
   :run_bibliography => "There are no errors, but the bibliography hasn't been built or is out of date. Citations will be missing until it is."
   :rerun            => "There are no errors, and LaTeX hasn't finished settling its cross-references. Run it again before you hunt for any citation or label."
   :rerun_and_fix    => "LaTeX needs another run for its cross-references. Missing files, missing characters and repeated labels will still need you."
   :fix_missing      => "There are no errors, and LaTeX didn't ask for another run, but something is missing or wrong in the PDF."
-  :polish           => "There are no errors, and no citation or reference is reported missing. LaTeX didn't ask for another run."
+  :polish           => "There are no errors, and LaTeX didn't ask for another run. Look through the rest before you hand it in."
   :clean            => "LaTeX finished without a single complaint."
 }
 
