@@ -17,6 +17,7 @@ pub view RunMap(report: Report) {
           class="plain pin tone-{complaint.kind.urgency.name}"
           class.hollow={complaint.cause is not none}
           tabindex="-1"
+          aria-label="Show in the log"
           title="{complaint.subject} · {wording.describe_place(complaint.place)}"
           style.margin-left="{@layout.percent(pin.step)}%"
           style.width="{@layout.percent(1)}%"
