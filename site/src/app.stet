@@ -11,7 +11,7 @@ import ./todo { TodoList }
 import ./welcome { Welcome }
 
 view Page() {
-  <div on.paste={if not event.text.is_blank() { desk.open("Pasted log", event.text) }}>
+  <div on.paste={desk.paste(event.text)}>
     <uploads.DropZone class="page" on.files={desk.open_file(value)}>
       <Masthead/>
       <main>

@@ -42,6 +42,12 @@ pub fn open(name: Str, log: Str) {
   show(name, log)
 }
 
+pub fn paste(text: Str) {
+  if text.is_blank() { return }
+  @shown_entry = none  // The open log would hide a refusal.
+  open("Pasted log", text)
+}
+
 // Text that isn't a log never replaces the log that's open.
 fn show(name: Str, log: Str) {
   if not check_size(log.size) { return }

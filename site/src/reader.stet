@@ -31,7 +31,14 @@ pub view Reader(opened: Opened, entry: Int) {
     }
   }
 
-  <dialog.Sheet side={:right} class="reader" aria-label="The log" on.close={desk.show_entry(none)}>
+  // A paste doesn't leave a dialog, so the page's own handler wouldn't hear it.
+  <dialog.Sheet
+    side={:right}
+    on.paste={desk.paste(event.text)}
+    class="reader"
+    aria-label="The log"
+    on.close={desk.show_entry(none)}
+  >
     <div class="bar">
       <tabs.Tabs
         id="forms"
@@ -68,7 +75,7 @@ fn file_at(report: Report, at: Int) -> Text {
   position = report.files.positions[at]
   name =
     position.visit.map(visit => paths.base_name(report.files.visits[visit].path)) else return ""
-  if position.doubt is none { name } else { "{name}?" }
+  if position.doubt is none { name } else { "? {name}" }
 }
 
 view Unwrapped(report: Report, marked: Int?) {

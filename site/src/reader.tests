@@ -1,4 +1,5 @@
 import test_tabs { css, open_tab }
+import ./samples { Sample }
 
 with test_tabs
 
@@ -24,4 +25,13 @@ test "an uncertain place says why" {
   tab.click("Close the log")
   tab.click("Read the log")
   expect tab.count(css(".line")) > 0 and tab.count(css(".marked")) == 0
+}
+
+test "pasting a new log while reading the old one goes back to the list" {
+  tab = open_tab("/")
+  tab.click("The night before")
+  tab.click("chapters/results.tex, line 63")
+  tab.paste(css("#unwrapped"), Sample.rerun.log)
+  expect tab.count(css("dialog")) == 0
+  expect tab.texts(css("h1")) == ["Another run may be all you need"]
 }

@@ -78,3 +78,16 @@ test "an error in the bibliography sends her to the .bib file" {
   tab.paste(css("h1"), whole("(./t.tex (./t.bbl\n! Misplaced alignment tab character &.\n\n))"))
   expect tab.has_text(css(".advice"), "made from your .bib file")
 }
+
+test "a repeated label and a missing character are listed, and another run isn't promised" {
+  label = "LaTeX Warning: Label `eq:flux' multiply defined.\n\n"
+  character = "Missing character: There is no ( in font nullfont!\n"
+  summary = "LaTeX Warning: There were multiply-defined labels.\n\n"
+  tab = open_tab("/")
+  tab.paste(css("h1"), whole("(./t.tex\n{label}No file t.toc.\n{character.repeat(3)}{summary})"))
+  expect tab.texts(css("h1")) == ["Another run will help, but won't fix everything"]
+  expect tab.texts(css(".item :is(h3, .subject, .count)")) == [
+    "1 repeated label", "eq:flux", "1 missing character", "( in font nullfont", "3 times",
+    "LaTeX needs another run", "No file t.toc.",
+  ]
+}

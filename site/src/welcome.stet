@@ -34,7 +34,7 @@ pub view Welcome() {
 view PasteForm() {
   var draft = ""
 
-  <form on.submit={desk.open("Pasted log", @draft)}>
+  <form on.submit={desk.paste(@draft)}>
     <textarea
       aria-label="Your log"
       placeholder="Paste the whole log here, or drop the .log file"
