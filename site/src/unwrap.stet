@@ -43,6 +43,17 @@ fn Ruler.is_full(self, row: Str) -> Bool {
   not row.is_ascii() and (row.char_count() == @width or size % @width == 0)
 }
 
+// Whether a row that follows a whole file name is something else. It might instead be more of a
+// longer name, as when "a.out" goes on with "line.tex".
+fn begins_new_words(row: Str) -> Bool {
+  word = row.cut(' ').0.trim_suffix(".")
+  match row.get(0) {
+    some('A'..='Z' | '\\') => true
+    some('a'..='z' | '0'..='9' | '*' | '-') => not word.has('.') and not word.has('/')
+    else => false
+  }
+}
+
 // Whether a full line goes on in the next row, and didn't just happen to end at the margin.
 fn Ruler.goes_on(self, line: Str, next: Str, line_above: Str) -> Bool {
   // TeX ends these with a line break of its own, so there's always another row, if only a blank.
@@ -58,7 +69,7 @@ fn Ruler.goes_on(self, line: Str, next: Str, line_above: Str) -> Bool {
 
   // The lower half of an error's context is cut to fit, and never wraps.
   if line.starts_with("  ") and openings.read_source_line(line_above) is not none { return false }
-  not (paths.has_known_extension(line) and next.get(0) is some('A'..='Z' | '\\'))
+  not (paths.has_known_extension(line) and begins_new_words(next))
 }
 
 // Says for each row whether it continues the row above.

@@ -29,6 +29,8 @@ test "a line that happens to end at the margin doesn't swallow the next message"
 test "a file name that ends at the margin doesn't swallow the words below it" {
   name = "(./{"a".repeat(72)}.tex"
   expect texts("{name}\nExcluding comment") == [name, "Excluding comment"]
+  expect texts("{name}\nsad :(") == [name, "sad :("]
+  expect texts("{name}\nlive/a.sty") == ["{name}live/a.sty"]
 }
 
 test "quoted text is joined even where it looks like a message" {
