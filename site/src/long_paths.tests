@@ -1,0 +1,97 @@
+// With -file-line-error, an error begins with its file's path, which TeX wraps like any other text.
+import test_tabs { css, open_tab }
+import ./helpers { whole }
+import ./outline
+import ./report
+import ./wording
+
+const citation = "LaTeX Warning: Citation `nye1976' on page 1 undefined on input line 30.\n"
+
+fn places_in(log: Str) -> List<Text> {
+  report.decode(log).complaints.map(complaint => wording.describe_place(complaint.place))
+}
+
+fn files_in(log: Str) -> List<Text> { outline.make_outline(report.decode(log)).keys() }
+
+fn wrap(line: Str) -> Text {
+  line.bytes.chunks(79).map(row => row.utf8_lossy()).join("\n")
+}
+
+test "every part of the page gives the whole of a wrapped path" with test_tabs {
+  name = "seasonal-variation-of-basal-discharge.tex"
+  path = "chapters/04-results-and-discussion/sections/{name}"
+  body = """
+    (./thesis.tex
+    (./chapters/04-results-and-discussion/sections/seasonal-variation-of-basal-disc
+    harge.tex
+    ./chapters/04-results-and-discussion/sections/seasonal-variation-of-basal-disch
+    arge.tex:12: Undefined control sequence.
+    l.12 The flux is \\SI
+
+
+    {citation}
+    ))
+    """
+  tab = open_tab("/")
+  tab.paste(css("h1"), whole(body))
+  expect tab.texts(css(".start")) == ["Start in {path}, line 12"]
+  expect tab.texts(css(".item h3")) == [`Unknown command \SI`, "1 missing citation"]
+  expect tab.texts(css(".spot")) == ["{path}, line 12", "{path}, line 30"]
+  expect tab.texts(css(".part .label span")) == ["thesis.tex", name]
+  expect tab.count(css(".doubts")) == 0
+  tab.click("Copy list")
+  expect tab.copied() == """
+    Fix the first error, then run again
+
+    1. Unknown command \\SI
+       {path}, line 12
+
+    2. 1 missing citation
+       - nye1976 — {path}, line 30
+
+    """
+  tab.click(css(".spot", text: "{path}, line 12"))
+  expect tab.texts(css(".marked .text")).first() == "./{path}:12: Undefined control sequence."
+  expect tab.texts(css(".marked .file")).last() == name
+}
+
+test "the end of a package's path isn't taken for a file of hers" {
+  body = """
+    (./thesis.tex
+    (C:/texlive/2024/texmf-dist/tex/generic/pgf/frontendlayer/tikz/libraries/tikzli
+    brarycalc.code.tex
+    C:/texlive/2024/texmf-dist/tex/generic/pgf/frontendlayer/tikz/libraries/tikzlib
+    rarycalc.code.tex:40: Undefined control sequence.
+    l.40 \\foo
+
+
+    )
+
+    {citation}
+    )
+    """
+  expect places_in(whole(body))
+    == ["thesis.tex, while loading tikzlibrarycalc.code.tex, line 40", "thesis.tex, line 30"]
+  expect files_in(whole(body)) == ["thesis.tex"]
+}
+
+test "a path with spaces is whole at every length" {
+  path = "{"/Users/ann/OneDrive - University/".pad_end(each(60..=250) - 12, fill: 'x')}/results.tex"
+  error = "{wrap("{path}:12: Undefined control sequence.")}\nl.12 The flux is \\SI\n\n"
+  log = whole("(./thesis.tex\n{wrap("({path}")}\n{error}\n{citation}\n))")
+  expect places_in(log) == ["{path}, line 12", "{path}, line 30"]
+  expect files_in(log) == ["thesis.tex", path]
+}
+
+test "a row that happens to fill the margin stays apart from the error below it" {
+  body = """
+    (./thesis.tex
+    [1] [2] [3] [4] [5] [6] [7] [8] [9] [10] [11] [12] [13] [14] (chapters/data.tex
+    chapters/data.tex:7: Undefined control sequence.
+    l.7 \\foo
+
+
+    ))
+    """
+  expect places_in(whole(body)) == ["chapters/data.tex, line 7"]
+}
