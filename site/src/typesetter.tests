@@ -21,8 +21,20 @@ table Name | path: Str {
   long     | "chapters/a-folder-with-a-long-name/and-another-inside-it/results-and-discussion.tex"
 }
 
+// The ways that a path is printed, and how she should see it. Padding goes in place of the "%".
+table Spelling | printed: Str                                      | shown: Str {
+  relative     | "./chapters/%/results.tex"                        | "chapters/%/results.tex"
+  namesake     | "./old.tex/%/Ph.D./../thesis.tex"                 | "old.tex/%/Ph.D./../thesis.tex"
+  synced       | "/Users/ann/%/OneDrive - Uni (2)/No file yet.tex" | "/Users/ann/%/OneDrive - Uni (2)/No file yet.tex"
+  drive        | `C:\Users\%\My Thesis\ch/results.tex`             | "C:/Users/%/My Thesis/ch/results.tex"
+  quoted       | `"C:/Users/%/My Thesis/results.tex"`              | "C:/Users/%/My Thesis/results.tex"
+  bare         | "chapters/%/results.tex"                          | "chapters/%/results.tex"
+  no_folder    | "results%.tex"                                    | "results%.tex"
+}
+
 type Step =
   | input(Name)
+  | input_padded(Spelling, padding: u8)
   | finish_file
   | ship_page(padding: u8)
   | error(before: List<Word>, after: List<Word>)
@@ -32,11 +44,14 @@ type Step =
 
 type Truth = (Kind, Text?, Int?)
 
+type Source { printed: Text, shown: Text }
+
 type Typesetter {
   is_terminal: Bool,  // A terminal gets no help after an error, and no outline after a box.
+  names_files: Bool,  // It was run with -file-line-error.
   log: Text = "This is pdfTeX, Version 3.141592653\n(./thesis.tex",
   column: Int = 13,
-  open: List<Text> = ["thesis.tex"],
+  open: List<Source> = [Source { printed: "./thesis.tex", shown: "thesis.tex" }],
   truths: List<Truth> = [],
 }
 
@@ -57,18 +72,26 @@ fn Typesetter.print_on_new_line(edit self, text: Str) {
 }
 
 fn Typesetter.complain(edit self, kind: Kind, line: Int, text: Str) {
-  @truths.push((kind, @open.last(), line))
+  @truths.push((kind, @open.last()?.shown, line))
   @print_on_new_line(text)
+}
+
+fn Typesetter.input(edit self, printed: Str, shown: Str) {
+  @print(" ({printed}")
+  @open.push(Source { printed, shown })
+}
+
+fn Typesetter.input_padded(edit self, spelling: Spelling, padding: Int) {
+  filler = "x".repeat(padding + 1)
+  @input(spelling.printed.replace("%", filler), spelling.shown.replace("%", filler))
 }
 
 fn spell(words: [Word]) -> Text { words.map(word => "{word.text}").join("") }
 
 fn Typesetter.perform(edit self, step: Step, line: Int) {
   match step {
-    :input(name) => {
-      @print(" (./{name.path}")
-      @open.push(name.path)
-    }
+    :input(name) => @input("./{name.path}", name.path)
+    :input_padded(spelling, padding) => @input_padded(spelling, padding)
     :finish_file => if @open.size > 1 {
       @print(")")
       _ = @open.pop()
@@ -77,7 +100,12 @@ fn Typesetter.perform(edit self, step: Step, line: Int) {
     :error(before, after) => {
       upper = "l.{line} {spell(before).last_bytes(40)}"
       lower = "{" ".repeat(upper.size)}{spell(after)}"
-      @complain(:error, line, "! Undefined control sequence.\n{upper}\n{lower.first_bytes(79)}")
+      start = if @names_files { "{@open[@open.size - 1].printed}:{line}:" } else { "!" }
+      @complain(
+        :error,
+        line,
+        "{start} Undefined control sequence.\n{upper}\n{lower.first_bytes(79)}",
+      )
       if not @is_terminal {
         @print_on_new_line("If you have\nmisspelled it (e.g., oops), sorry.\n")
       }
@@ -101,8 +129,14 @@ fn Typesetter.perform(edit self, step: Step, line: Int) {
   }
 }
 
-fn typeset(steps: [Step], is_terminal: Bool, aside: Str = "", aside_at: Int = -1) -> Typesetter {
-  var tex = Typesetter { is_terminal }
+fn typeset(
+  steps: [Step],
+  is_terminal: Bool,
+  names_files: Bool,
+  aside: Str = "",
+  aside_at: Int = -1,
+) -> Typesetter {
+  var tex = Typesetter { is_terminal, names_files }
   for at, step in steps {
     if at == aside_at { tex.print_on_new_line("{aside}\n") }
     tex.perform(step, at + 1)
@@ -119,9 +153,10 @@ fn Typesetter.finish(edit self) {
 test "every complaint is found in its true file and line, whatever the document says" (
   steps: List<Step>,
   is_terminal: Bool,
+  names_files: Bool,
   is_finished: Bool,
 ) {
-  var tex = typeset(steps, is_terminal)
+  var tex = typeset(steps, is_terminal, names_files)
   if is_finished { tex.finish() }
   decoded = report.decode(tex.log)
   found = decoded.complaints.sorted_by(it => it.entry)
@@ -133,10 +168,12 @@ test "every complaint is found in its true file and line, whatever the document 
 test "with one stray parenthesis in a whole log, a place is either right or marked uncertain" (
   steps: List<Step>,
   is_terminal: Bool,
+  names_files: Bool,
   at: u8,
 ) {
   aside = each("Step 1) done", ")", "sad :(", "(./never-read.tex")
-  var tex = typeset(steps, is_terminal, aside: aside, aside_at: at % max(steps.size, 1))
+  var tex =
+    typeset(steps, is_terminal, names_files, aside: aside, aside_at: at % max(steps.size, 1))
   tex.finish()
   found = report.decode(tex.log).complaints.sorted_by(it => it.entry)
   expect found.size == tex.truths.size
@@ -157,9 +194,58 @@ test "a message is found whichever column the line above it ends in" {
     Step.error(words, words),
     Step.finish_file,
   )
-  var tex = typeset([:input(:short), :ship_page(u8(padding)), last], each(true, false))
+  var tex =
+    typeset([:input(:short), :ship_page(u8(padding)), last], each(true, false), each(true, false))
   tex.finish()
   decoded = report.decode(tex.log)
   expect decoded.complaints.map(it => (it.kind, it.place.file, it.place.line)) == tex.truths
   expect decoded.run.ending == :finished and decoded.complaints.all(it => it.place.doubt is none)
+}
+
+fn certain_places(log: Str) -> List<Truth> {
+  report.decode(log).complaints
+    .filter(it => it.place.doubt is none)
+    .sorted_by(it => it.entry)
+    .map(it => (it.kind, it.place.file, it.place.line))
+}
+
+test "an error gets its whole path, wherever the margin falls in it or in the line above" {
+  var tex = Typesetter { is_terminal: false, names_files: true }
+  tex.input_padded(Spelling.all[each(0..Spelling.all.size)], each(0..240))
+  if each(true, false) { tex.print_on_new_line("Chapter 1.\n") }
+  tex.perform(:error([], []), 12)
+  tex.perform(:cite([]), 30)
+  tex.finish()
+  expect certain_places(tex.log) == tex.truths
+}
+
+test "a row that fills the margin isn't taken for the start of the path below it" {
+  var tex = Typesetter { is_terminal: false, names_files: true }
+  tex.input_padded(Spelling.all[each(0..Spelling.all.size)], each(0, 60, 70, 160))
+  row = each("%", "see %", "figures/%", "./figures/%/", "/usr/my %.sty", "[1 <./%.png>]")
+  tex.print_on_new_line(row.replace("%", "y".repeat(each(79, 158) + 1 - row.size)))
+  tex.perform(:error([], []), 12)
+  tex.perform(:cite([]), 30)
+  tex.finish()
+  expect certain_places(tex.log) == tex.truths
+}
+
+test "a usual path is still whole if the log has lost the line that opens it" {
+  spelling: Spelling = each(:relative, :synced, :drive, :quoted, :bare)
+  var tex = Typesetter { is_terminal: false, names_files: true }
+  tex.input_padded(spelling, each(0..160))
+  tex.print("\n")
+  lost = tex.log.size
+  tex.print(each("", "y".repeat(79), "[1 <./{"y/".repeat(72)}yy.png>]"))
+  tex.perform(:error([], []), 12)
+  expect certain_places(tex.log[lost..]) == tex.truths
+}
+
+test "a path may take any number of rows" {
+  var tex = Typesetter { is_terminal: false, names_files: true }
+  tex.input_padded(Spelling.all[each(0..Spelling.all.size)], each(400, 1000, 5000))
+  tex.perform(:error([], []), 12)
+  tex.perform(:cite([]), 30)
+  tex.finish()
+  expect certain_places(tex.log) == tex.truths
 }
