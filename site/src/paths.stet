@@ -13,9 +13,6 @@ const package_extensions: List<Text> = [
 
 const source_extensions: List<Text> = ["tex", "ltx", "tikz", "pgf", "pdf_tex", "txt"]
 
-// This bounds the search for the end of a name that has spaces in it.
-const longest_name = 400
-
 pub fn base_name(path: Str) -> Str {
   (whole, name) = path.cut_last('/')
   name else whole
@@ -43,7 +40,7 @@ pub fn origin(path: Str) -> Origin {
   if generated_extensions.has(ending) { :generated } else { :own }
 }
 
-fn is_rooted(text: Str) -> Bool {
+pub fn is_rooted(text: Str) -> Bool {
   has_drive = text.get(1) == ':' and text.get(2) is some('/' | '\\')
   has_drive or ["./", "../", "/", "~/", ".\\", "..\\"].any(root => text.starts_with(root))
 }
@@ -56,20 +53,21 @@ fn has_extension(path: Str) -> Bool {
 }
 
 // A name that starts at a folder may hold spaces and parentheses, as "./intro (copy).tex" does. It
-// ends at the first break where `is_whole` accepts it.
+// ends at the first break where `is_whole` accepts its last word.
 fn rooted_name(text: Str, is_whole: fn(Str) -> Bool) -> Str? {
-  var depth = 0
-  for at in 0..min(text.size, longest_name) {
+  var depth = 0, word = 0
+  for at in 0..text.size {
     c = text[at]
     if c is not (' ' | '(' | ')' | '[' | '{' | '<') { continue }
-    if depth == 0 and is_whole(text[..at]) { return text[..at] }
-    if is_rooted(text[at + 1..]) and c != ')' { return none }
+    if depth == 0 and is_whole(text[word..at]) { return text[..at] }
+    word = at + 1
+    if is_rooted(text[word..]) and c != ')' { return none }
     if c == '(' { depth += 1 }
     if c == ')' { depth -= 1 }
     if depth < 0 { return none }
   }
 
-  if text.size <= longest_name and is_whole(text) { text } else { none }
+  if is_whole(text[word..]) { text } else { none }
 }
 
 const name_breaks = ascii_set(" ()[\{<")

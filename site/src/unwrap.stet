@@ -1,4 +1,5 @@
 // TeX breaks its log at a fixed width, even in the middle of a word. This puts the lines together.
+import ./error_paths
 import ./marks
 import ./openings
 import ./paths
@@ -54,17 +55,25 @@ fn begins_new_words(row: Str) -> Bool {
   }
 }
 
+// Whether a line stops after a folder of the file that it's opening, so that more has to follow.
+fn ends_in_folder(line: Str) -> Bool {
+  line.bytes.last() is some('/' | '\\')
+    and marks.find_marks("{line}rest.tex").last() is some(:open(path))
+    and path.ends_with("/rest.tex")
+}
+
 // Whether a full line goes on in the next row, and didn't just happen to end at the margin.
-fn Ruler.goes_on(self, line: Str, next: Str, line_above: Str) -> Bool {
+fn Ruler.goes_on(self, line: Str, next: Str, line_above: Str, piece: error_paths.Piece?) -> Bool {
   // TeX ends these with a line break of its own, so there's always another row, if only a blank.
   if openings.opening(line_above) == :hbox or openings.opening(line) == :warning { return true }
 
   // That holds for a note too, but LuaTeX's margin is too uneven to rely on.
   if openings.opening(line) == :note and not @engine.starts_with("Lua") { return true }
+  if piece is not none { return piece == :later }
   if marks.read_heading(next) is not none { return false }
 
   if openings.opening(next) is not none or openings.read_source_line(next) is not none {
-    return false
+    return ends_in_folder(line)
   }
 
   // The lower half of an error's context is cut to fit, and never wraps.
@@ -74,9 +83,10 @@ fn Ruler.goes_on(self, line: Str, next: Str, line_above: Str) -> Bool {
 
 // Says for each row whether it continues the row above.
 fn find_joins(rows: [Str], ruler: Ruler) -> List<Bool> {
+  pieces = error_paths.find_pieces(rows, row => ruler.is_full(row))
   var joins = List<Bool>(), line = "", line_above = "", is_full = false
-  for row in rows {
-    is_joined = is_full and ruler.goes_on(line, row, line_above)
+  for at, row in rows {
+    is_joined = is_full and ruler.goes_on(line, row, line_above, pieces[at])
     if not is_joined { line_above = replace(edit line, "") }
     line.add(row)
     joins.push(is_joined)

@@ -33,6 +33,12 @@ test "a file name that ends at the margin doesn't swallow the words below it" {
   expect texts("{name}\nlive/a.sty") == ["{name}live/a.sty"]
 }
 
+test "the rest of a path that's being opened is joined even where it looks like a message" {
+  folder = "(./{"a".repeat(75)}/"
+  expect texts("{folder}\nNo file yet.tex") == ["{folder}No file yet.tex"]
+  expect texts("{full[1..]}/\nNo file a.toc.").size == 2
+}
+
 test "quoted text is joined even where it looks like a message" {
   expect texts("Overfull \\hbox (1pt too wide)\n{full}\n! she said")[1] == "{full}! she said"
   expect texts("Package x Info: {full[16..]}\n! she said").size == 1

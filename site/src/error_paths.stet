@@ -1,0 +1,97 @@
+// With -file-line-error, an error begins with "path:line: ". Once that's wrapped, its first row
+// doesn't look like an error, and its last looks like one in another file. So this finds where each
+// one ends, and works back to the row where it begins.
+import ./marks
+import ./openings
+import ./paths
+
+// Which piece of an error's "path:line: " a row begins with.
+pub type Piece = first | later
+
+// A row where the path might begin, with all the text from there to the end of "path:line: ".
+type Start { row: Int, text: Str, path: Str }
+
+fn note_files(edit opened: Set<Text>, text: Str) {
+  if not text.has('(') { return }
+  for mark in marks.find_marks(text) {
+    if mark is :open(path) { opened.add(path) }
+  }
+}
+
+// Whether a ":12: " ends in the text's last row, which begins at `from`.
+fn completes_line_number(text: [u8], from: Int) -> Bool {
+  near = max(from - 1, 0)
+  end = near + (text[near..].find_bytes(": ") else return false)
+  before = text[..end].find_last_where(c => not c.is_digit()) else return false
+  text[before] == ':' and before + 1 < end
+}
+
+fn looks_like_fresh_start(above: Str, row: Str) -> Bool {
+  // These end a file's name, a page, a picture and a font map.
+  if paths.has_known_extension(above) or above.bytes.last() is some(']' | '>' | '}') { return true }
+
+  // A path may have "/", "/./" or "/../" in the middle, but no other root.
+  paths.is_rooted(row)
+    and not row.starts_with("/")
+    and above.trim_suffix(".").bytes.last() is not some('/' | '\\')
+}
+
+// TeX names a file that it has opened, so the look of the rows only decides if that wasn't seen.
+fn choose_start(starts: [Start], rows: [Str], opened: Set<Text>) -> Int? {
+  if starts.first_where(start => opened.has(paths.tidy(start.path))) is some(start) {
+    return start.row
+  }
+
+  likely = starts.filter(start => openings.opening(start.text) == :error).map(start => start.row)
+  fresh = likely.find_last_where(at => at > 0 and looks_like_fresh_start(rows[at - 1], rows[at]))
+  likely[(fresh else 0)..].first_where(at => rows[at].has('/') or rows[at].has('\\'))
+    else likely.last()
+}
+
+// `text` is the rows from `from` to `to`, put together.
+fn list_starts(text: Str, rows: [Str], from: Int, to: Int) -> List<Start> {
+  var starts = List<Start>(), offset = 0
+  for row in from..=to {
+    rest = text[offset..]
+    if openings.read_error_line(rest)?.named is some((path, _)) {
+      starts.push(Start { row, text: rest, path })
+    }
+
+    offset += rows[row].size
+  }
+
+  starts
+}
+
+pub fn find_pieces(rows: [Str], is_full: fn(Str) -> Bool) -> List<Piece?> {
+  var pieces: List<Piece?> = List.filled(rows.size, none)
+  var opened = Set<Text>()
+
+  // `text` holds the rows since `from`, which may all be one line.
+  var text = "", from = 0, noted = 0
+  for at, row in rows {
+    text.add(row)
+    ends_path = completes_line_number(text, text.size - row.size)
+    if is_full(row) and not ends_path {
+      // A file's name may end at the margin, and the next row would hide that.
+      if paths.has_known_extension(row) {
+        note_files(edit opened, text[noted..])
+        noted = text.size
+      }
+
+      continue
+    }
+
+    note_files(edit opened, text)
+    if ends_path and choose_start(list_starts(text, rows, from, at), rows, opened) is some(start) {
+      pieces[start] = :first
+      for later in start + 1..=at { pieces[later] = :later }
+    }
+
+    text.clear()
+    from = at + 1
+    noted = 0
+  }
+
+  pieces
+}
