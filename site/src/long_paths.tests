@@ -95,3 +95,14 @@ test "a row that happens to fill the margin stays apart from the error below it"
     """
   expect places_in(whole(body)) == ["chapters/data.tex, line 7"]
 }
+
+test "a path with spaces needs no root or quotes, if the log has opened it" {
+  path = "my chapters/{"x".repeat(each(1, 70))}/results.tex"
+  error = "{wrap("{path}:12: Undefined control sequence.")}\nl.12 a) \\SI\n\n"
+  log = whole("(thesis.tex\n{wrap("(\"{path}\"")}\n{error}\n{citation}\n))")
+  expect places_in(log) == ["{path}, line 12", "{path}, line 30"]
+}
+
+test "words in front of a file and a line don't make an error" {
+  expect places_in(whole("(thesis.tex (ch/a.tex\nTo do in ch/a.tex:3: cite Nye\n))")).is_empty()
+}
