@@ -29,6 +29,7 @@ table Spelling | printed: Str                                      | shown: Str 
   drive        | `C:\Users\%\My Thesis\ch/results.tex`             | "C:/Users/%/My Thesis/ch/results.tex"
   quoted       | `"C:/Users/%/My Thesis/results.tex"`              | "C:/Users/%/My Thesis/results.tex"
   bare         | "chapters/%/results.tex"                          | "chapters/%/results.tex"
+  unquoted     | `"my chapters/%/the results.tex"`                 | "my chapters/%/the results.tex"
   no_folder    | "results%.tex"                                    | "results%.tex"
 }
 
@@ -84,6 +85,9 @@ fn Typesetter.input(edit self, printed: Str, shown: Str) {
 fn Typesetter.input_padded(edit self, spelling: Spelling, padding: Int) {
   filler = "x".repeat(padding + 1)
   @input(spelling.printed.replace("%", filler), spelling.shown.replace("%", filler))
+
+  // This one only has its quotes as it's opened.
+  if spelling == :unquoted and edit @open.last() is some(source) { source.printed = source.shown }
 }
 
 fn spell(words: [Word]) -> Text { words.map(word => "{word.text}").join("") }
