@@ -19,9 +19,7 @@ fn looks_like_chatter(text: Str) -> Bool {
   rest.starts_with(")") or (rest.starts_with("[") and rest.get(1) is some('0'..='9'))
 }
 
-fn ends_message(line: Line) -> Bool {
-  openings.opening(line.text) is not none or looks_like_chatter(line.text)
-}
+fn ends_message(line: Line) -> Bool { line.opening() is not none or looks_like_chatter(line.text) }
 
 // TeX shows its context as pairs of lines, the text that it has read above the text that it hasn't.
 // The last pair is from the source file or the command line.
@@ -71,7 +69,7 @@ fn after_warning(lines: [Line]) -> List<Role> {
   var end = 1
   while end < lines.size and not lines[end].text.is_blank() {
     if ends_message(lines[end]) and not lines[end - 1].may_run_on { break }
-    if openings.opening(lines[end].text) is not none { break }
+    if lines[end].opening() is not none { break }
     end += 1
   }
 
@@ -83,15 +81,14 @@ fn after_warning(lines: [Line]) -> List<Role> {
 const most_box_lines = 12
 
 fn looks_like_box_text(line: Line) -> Bool {
-  ["$", "/m/n/", "/m/it/"].any(sign => line.text.contains(sign))
-    and openings.opening(line.text) is none
+  ["$", "/m/n/", "/m/it/"].any(sign => line.text.contains(sign)) and line.opening() is none
 }
 
 // In a .log file, a " []" below the text shows where it ends. A terminal doesn't get that.
 fn after_hbox(lines: [Line]) -> List<Role> {
   for at in 1..min(lines.size, most_box_lines) {
     if lines[at].text == " []" { return List.filled(at + 1, Role.quote) }
-    if openings.opening(lines[at].text) is some(opening) {
+    if lines[at].opening() is some(opening) {
       if opening != :error or not lines[at - 1].may_run_on { break }
     }
   }
@@ -103,7 +100,7 @@ fn after_hbox(lines: [Line]) -> List<Role> {
 
 // The text that ran away is left out if it's empty, and an error always comes next.
 fn after_runaway(lines: [Line]) -> List<Role> {
-  match lines.first_items(2).map(line => openings.opening(line.text) == :error) {
+  match lines.first_items(2).map(line => line.opening() == :error) {
     [false, ..] | [true, true] => [:quote]
     else => []
   }
@@ -135,9 +132,7 @@ fn roles_after(opening: Opening, lines: [Line]) -> List<Role> {
 // Returns the roles of the first line and those that belong with it.
 fn next_roles(lines: [Line]) -> List<Role> {
   first = lines[0]
-  if openings.opening(first.text) is some(opening) {
-    return [Role.start(opening)] + roles_after(opening, lines)
-  }
+  if first.opening() is some(opening) { return [Role.start(opening)] + roles_after(opening, lines) }
 
   // \show prints a context with no error above it, and \showbox lists a box's characters.
   if is_last_context(first) {

@@ -15,6 +15,7 @@ pub type Opening =
 // An error's first line. It names a file and a line if TeX was run with -file-line-error.
 pub data ErrorLine { message: Str, named: (Str, Int)? = none }
 
+// This takes any words for a file's name. `opening` says whether they look like one.
 pub fn read_error_line(text: Str) -> ErrorLine? {
   if ["! ", "!pdfTeX error"].any(start => text.starts_with(start)) {
     return ErrorLine { message: text[1..].trim() }
@@ -23,7 +24,6 @@ pub fn read_error_line(text: Str) -> ErrorLine? {
   (location, some(message)) = text.cut_text(": ") else return none
   (file, some(digits)) = location.cut_last(':') else return none
   line = try digits.parse_digits(10)
-  if paths.leading_name(file) != file { return none }
   ErrorLine { message: message.trim(), named: (file, line) }
 }
 
@@ -55,7 +55,11 @@ pub fn opening(text: Str) -> Opening? {
     return :engine_warning
   }
 
-  if read_error_line(text) is not none { return :error }
+  if read_error_line(text) is some(error) {
+    (file, _) = error.named else return :error
+    if paths.leading_name(file) == file { return :error }
+  }
+
   if text.starts_with("Runaway ") and text.ends_with("?") { return :runaway }
   if read_report(text, "Warning") is not none { return :warning }
   if text.cut(' ') is ("Overfull" | "Underfull" | "Tight" | "Loose", some(box)) {

@@ -1,5 +1,5 @@
 // TeX breaks its log at a fixed width, even in the middle of a word. This puts the lines together.
-import ./error_paths
+import ./error_paths { Piece }
 import ./marks
 import ./openings
 import ./paths
@@ -10,6 +10,12 @@ pub data Line {
   text: Text,
   number: Int,               // Where it begins in the log, counting from 1.
   may_run_on: Bool = false,  // It reached the margin, or would have but for a trimmed space.
+  names_file: Bool = false,  // It begins with an error's "path:line: ".
+}
+
+// A path such as "my notes/a.tex" can't be told from other words by its own line's text.
+pub fn Line.opening(self) -> openings.Opening? {
+  if @names_file { :error } else { openings.opening(@text) }
 }
 
 type Ruler { width: Int, engine: Text }
@@ -63,7 +69,7 @@ fn ends_in_folder(line: Str) -> Bool {
 }
 
 // Whether a full line goes on in the next row, and didn't just happen to end at the margin.
-fn Ruler.goes_on(self, line: Str, next: Str, line_above: Str, piece: error_paths.Piece?) -> Bool {
+fn Ruler.goes_on(self, line: Str, next: Str, line_above: Str, piece: Piece?) -> Bool {
   // TeX ends these with a line break of its own, so there's always another row, if only a blank.
   if openings.opening(line_above) == :hbox or openings.opening(line) == :warning { return true }
 
@@ -82,8 +88,7 @@ fn Ruler.goes_on(self, line: Str, next: Str, line_above: Str, piece: error_paths
 }
 
 // Says for each row whether it continues the row above.
-fn find_joins(rows: [Str], ruler: Ruler) -> List<Bool> {
-  pieces = error_paths.find_pieces(rows, row => ruler.is_full(row))
+fn find_joins(rows: [Str], pieces: [Piece?], ruler: Ruler) -> List<Bool> {
   var joins = List<Bool>(), line = "", line_above = "", is_full = false
   for at, row in rows {
     is_joined = is_full and ruler.goes_on(line, row, line_above, pieces[at])
@@ -103,7 +108,9 @@ pub fn unwrap(rows: [Str], engine: Str = "pdfTeX", first_number: Size = 1) -> Li
   claim all_text(result) == rows.flat_map(row => row.bytes.list())
 
   width = find_width(rows) else Int.max_value()
-  joins = find_joins(rows, Ruler { width, engine })
+  ruler = Ruler { width, engine }
+  pieces = error_paths.find_pieces(rows, row => ruler.is_full(row))
+  joins = find_joins(rows, pieces, ruler)
   var lines = List<Line>()
   for at, row in rows {
     invariant all_text(lines) == rows[..at].flat_map(done => done.bytes.list())
@@ -113,7 +120,12 @@ pub fn unwrap(rows: [Str], engine: Str = "pdfTeX", first_number: Size = 1) -> Li
       line.text.add(row)
       line.may_run_on = may_run_on
     } else {
-      lines.push(Line { text: row, number: first_number + at, may_run_on })
+      lines.push(Line {
+        text: row,
+        number: first_number + at,
+        may_run_on,
+        names_file: pieces[at] == :first,
+      })
     }
   }
 
