@@ -1,0 +1,55 @@
+// \includeonly leaves a chapter out, and one that has never been typeset has no .aux file.
+import test_tabs { css, open_tab }
+import ./complaints { Kind }
+import ./helpers { whole }
+import ./report { decode }
+
+const helpers_read = "(./thesis.aux (./intro.aux)\nNo file results.aux.\n)"
+const reference = "\nLaTeX Warning: Reference `ch:results' on page 1 undefined on input line 4.\n\n"
+const labels = "Label(s) may have changed. Rerun to get cross-references right."
+
+const left_out =
+  "results seems to be left out of this run, so references to it can't be settled yet."
+
+fn only_intro(in_intro: Str, at_end: Str = "") -> Text {
+  whole("(./thesis.tex {helpers_read} (./intro.tex\n{in_intro}[1]) {helpers_read} {at_end})")
+}
+
+fn subjects(log: Str, kind: Kind) -> List<Text> {
+  decode(log).complaints.filter(it => it.kind == kind).map(it => it.subject)
+}
+
+test "a chapter that's left out is among the other warnings, and asks for no run" with test_tabs {
+  tab = open_tab("/")
+  tab.paste(css("h1"), only_intro(reference))
+  expect tab.texts(css("h1")) == ["Another run of LaTeX alone won't fix this"]
+  expect tab.texts(css(".item :is(h3, .subject, .count, .spot)")) == [
+    "1 broken cross-reference", "ch:results", "intro.tex, line 4",
+    "1 other warning", left_out, "2 times", "Whole document ×2",
+  ]
+  tab.paste(css("h1"), only_intro(""))
+  expect tab.texts(css("h1")) == ["Nothing urgent"]
+}
+
+test "LaTeX's own request for a run stands, though a chapter is left out" {
+  log = only_intro(reference, at_end: "\n\nLaTeX Warning: {labels}\n\n")
+  expect decode(log).verdict == :rerun
+  expect subjects(log, :rerun) == [labels]
+  expect subjects(log, :warning) == [left_out, left_out]
+}
+
+test "a chapter that's typeset for the first time needs another run" {
+  body = """
+    (./thesis.tex (./thesis.aux (./intro.aux)
+    No file results.aux.
+    ) (./intro.tex [1]) (./results.tex [2]) (./thesis.aux (./intro.aux)
+    (./results.aux)) )
+    """
+  expect decode(whole(body)).verdict == :rerun
+  expect subjects(whole(body), :rerun) == ["No file results.aux."]
+}
+
+test "any other missing helper file needs another run" {
+  expect subjects(whole("(./t.tex\nNo file u.aux.\n(./t.aux\nNo file t.toc.\n))"), :rerun)
+    == ["No file u.aux.", "No file t.toc."]
+}
