@@ -253,3 +253,59 @@ test "a path may take any number of rows" {
   tex.finish()
   expect certain_places(tex.log) == tex.truths
 }
+
+type Chapter { is_included: Bool, has_aux: Bool }
+
+// These names end alike, so that one could be mistaken for another.
+const chapter_names: List<Text> = ["results", "appendix/results", "more results", "./v1.2/results"]
+
+// The "%" in `spelling` stands for a file's name.
+fn Typesetter.open_as(edit self, spelling: Str, name: Str) {
+  @print(" ({spelling.replace("%", name)}")
+}
+
+fn Typesetter.read_aux_files(edit self, chapters: [Chapter], spelling: Str) {
+  @open_as(spelling, "thesis.aux")
+  for at, chapter in chapters {
+    if chapter.has_aux {
+      @open_as(spelling, "{chapter_names[at]}.aux")
+      @print(")")
+    } else {
+      @print_on_new_line("No file {chapter_names[at]}.aux.\n")
+    }
+  }
+
+  @print(")")
+}
+
+// Returns the log of a run, which writes an .aux file for each chapter that it includes.
+fn run_includes(edit chapters: List<Chapter>, spelling: Str) -> Text {
+  var tex = Typesetter { is_terminal: false, names_files: false }
+  tex.log = "This is pdfTeX, Version 3.141592653\n"
+  tex.column = 0
+  tex.open_as(spelling, "thesis.tex")
+  tex.read_aux_files(chapters, spelling)
+  for at in 0..chapters.size {
+    if not chapters[at].is_included { continue }
+    tex.open_as(spelling, "{chapter_names[at]}.tex")
+    tex.print(" [{at + 1}])")
+    chapters[at].has_aux = true
+  }
+
+  tex.read_aux_files(chapters, spelling)
+  tex.finish()
+  tex.log
+}
+
+test "whichever chapters are included, another run is advised just if it would change something" (
+  drawn: List<Chapter>,
+) {
+  spelling = each("./%", `"%"`, "/Users/ann/OneDrive - University/%", `"C:\My Thesis\%"`)
+  var chapters = drawn.first_items(chapter_names.size).list()
+  log = run_includes(edit chapters, spelling)
+  decoded = report.decode(log)
+  expect (decoded.verdict == :rerun) == (run_includes(edit chapters, spelling) != log)
+  expect decoded.complaints.count(it => it.kind == :warning)
+    == 2 * chapters.count(it => not it.has_aux)
+  expect decoded.complaints.all(it => it.place == complaints.Place {})
+}
