@@ -53,3 +53,13 @@ test "any other missing helper file needs another run" {
   expect subjects(whole("(./t.tex\nNo file u.aux.\n(./t.aux\nNo file t.toc.\n))"), :rerun)
     == ["No file u.aux.", "No file t.toc."]
 }
+
+test "a chapter may be opened by its full path, but a namesake elsewhere isn't that chapter" {
+  (path, is_chapter) = each(
+    ("/home/ann/thesis/results.tex", true),
+    ("./tables/results.tex", false),
+    ("../paper/results.tex", false),
+    ("/usr/share/texmf/results.tex", false),
+  )
+  expect (decode(whole("(./thesis.tex {helpers_read} ({path}))")).verdict == :rerun) == is_chapter
+}

@@ -40,9 +40,13 @@ pub fn origin(path: Str) -> Origin {
   if generated_extensions.has(ending) { :generated } else { :own }
 }
 
-pub fn is_rooted(text: Str) -> Bool {
+pub fn is_absolute(text: Str) -> Bool {
   has_drive = text.get(1) == ':' and text.get(2) is some('/' | '\\')
-  has_drive or ["./", "../", "/", "~/", ".\\", "..\\"].any(root => text.starts_with(root))
+  has_drive or text.starts_with("/") or text.starts_with("~/")
+}
+
+pub fn is_rooted(text: Str) -> Bool {
+  is_absolute(text) or ["./", "../", ".\\", "..\\"].any(root => text.starts_with(root))
 }
 
 // An extension begins with a letter, which tells "intro.tex" from "MiKTeX 2.9".

@@ -1,6 +1,7 @@
 // Puts the steps together, from a pasted log to all that the page shows.
 import ./aftermath
 import ./complaints { Complaint }
+import ./left_out
 import ./nesting { Trace }
 import ./places
 import ./runs { Run }
@@ -27,7 +28,7 @@ fn is_echo(warning: Complaint, all: [Complaint]) -> Bool {
 pub fn decode(log: Str) -> Report {
   run = runs.last_run(log)
   files = nesting.follow_files(run)
-  found = places.find_complaints(run.entries, files)
+  found = left_out.mark_left_out(places.find_complaints(run.entries, files), run.entries, files)
   errors = aftermath.mark_aftermath(found.filter(it => it.kind == :error))
   complaints = errors + found.filter(it => it.kind != :error and not is_echo(it, found))
   verdict = verdicts.judge(complaints, run.engine is not none and run.ending == :finished)
