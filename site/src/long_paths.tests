@@ -106,3 +106,13 @@ test "a path with spaces needs no root or quotes, if the log has opened it" {
 test "words in front of a file and a line don't make an error" {
   expect places_in(whole("(thesis.tex (ch/a.tex\nTo do in ch/a.tex:3: cite Nye\n))")).is_empty()
 }
+
+test "a long path fits a phone" with test_tabs {
+  path = "/Users/ann/{"x".repeat(150)}/results.tex"
+  tab = open_tab("/")
+  tab.resize(360, 800)
+  tab.paste(css("h1"), whole("{wrap("({path}")}\n{wrap("{path}:12: Oh.")}\n\n{citation}\n)"))
+  expect not tab.overflows_horizontally(css("html"))
+  tab.click(css(".part"))
+  expect not tab.overflows_horizontally(css("html"))
+}
