@@ -62,11 +62,13 @@ samp { color: var(--muted-foreground); }
   align-items: center;
   gap: 0.35rem;
   width: auto;
+  max-width: 100%;
   padding: 0.2rem 0.5rem;
   border: 1px solid var(--border);
   border-radius: 4px;
   font: 0.8rem / 1.4 var(--mono);
   text-align: start;
+  white-space: normal;
 }
 .spot:hover { background: var(--highlight); }
 .spot.uncertain { border: 1px dashed; color: var(--muted-foreground); }
