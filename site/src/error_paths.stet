@@ -65,14 +65,18 @@ fn list_starts(text: Str, rows: [Str], from: Int, to: Int) -> List<Start> {
 
 pub fn find_pieces(rows: [Str], is_full: fn(Str) -> Bool) -> List<Piece?> {
   var pieces: List<Piece?> = List.filled(rows.size, none)
+  ends_path = List.filled_by(rows.size, at => {
+    if at == 0 or not is_full(rows[at - 1]) { return completes_line_number(rows[at], 0) }
+    completes_line_number("{rows[at - 1]}{rows[at]}", rows[at - 1].size)
+  })
+  last = ends_path.find_last_where(it => it) else return pieces
   var opened = Set<Text>()
 
   // `text` holds the rows since `from`, which may all be one line.
   var text = "", from = 0, noted = 0
-  for at, row in rows {
+  for at, row in rows[..last + 1] {
     text.add(row)
-    ends_path = completes_line_number(text, text.size - row.size)
-    if is_full(row) and not ends_path {
+    if is_full(row) and not ends_path[at] {
       // A file's name may end at the margin, and the next row would hide that.
       if paths.has_known_extension(row) {
         note_files(edit opened, text[noted..])
@@ -83,7 +87,7 @@ pub fn find_pieces(rows: [Str], is_full: fn(Str) -> Bool) -> List<Piece?> {
     }
 
     note_files(edit opened, text)
-    if ends_path and choose_start(list_starts(text, rows, from, at), rows, opened) is some(start) {
+    if ends_path[at] and choose_start(list_starts(text, rows, from, at), rows, opened) is some(start) {
       pieces[start] = :first
       for later in start + 1..=at { pieces[later] = :later }
     }
