@@ -69,6 +69,7 @@ pub fn find_pieces(rows: [Str], is_full: fn(Str) -> Bool) -> List<Piece?> {
     if at == 0 or not is_full(rows[at - 1]) { return completes_line_number(rows[at], 0) }
     completes_line_number("{rows[at - 1]}{rows[at]}", rows[at - 1].size)
   })
+
   last = ends_path.find_last_where(it => it) else return pieces
   var opened = Set<Text>()
 
@@ -87,7 +88,8 @@ pub fn find_pieces(rows: [Str], is_full: fn(Str) -> Bool) -> List<Piece?> {
     }
 
     note_files(edit opened, text)
-    if ends_path[at] and choose_start(list_starts(text, rows, from, at), rows, opened) is some(start) {
+    if ends_path[at]
+        and choose_start(list_starts(text, rows, from, at), rows, opened) is some(start) {
       pieces[start] = :first
       for later in start + 1..=at { pieces[later] = :later }
     }
