@@ -116,3 +116,10 @@ test "a long path fits a phone" with test_tabs {
   tab.click(css(".part"))
   expect not tab.overflows_horizontally(css("html"))
 }
+
+test "the unknown command is named wherever the error's line ends" {
+  error = wrap("./{"x".repeat(each(1..160))}.tex:3: Undefined control sequence.")
+  context = each(`\rate ->\mathbb `, `<argument> \mathbb `)
+  expect report.decode("{error}\n{context}\n      R\nl.3 \\rate\n").complaints.map(it => it.subject)
+    == [`Unknown command \mathbb`]
+}
