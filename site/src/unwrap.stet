@@ -82,6 +82,13 @@ fn Ruler.goes_on(self, line: Str, next: Str, line_above: Str, piece: Piece?) -> 
     return ends_in_folder(line)
   }
 
+  // An error's words end with a full stop, and its context may begin with a macro or "<argument>".
+  if line.ends_with(".")
+      and next.get(0) is some('\\' | '<')
+      and openings.read_error_line(line) is not none {
+    return false
+  }
+
   // The lower half of an error's context is cut to fit, and never wraps.
   if line.starts_with("  ") and openings.read_source_line(line_above) is not none { return false }
   not (paths.has_known_extension(line) and begins_new_words(next))
