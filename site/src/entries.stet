@@ -1,6 +1,8 @@
 // Works out who is speaking on each line of a log. That decides whose parentheses count.
+import ./marks
 import ./openings { Opening }
 import ./paths
+import ./phrases
 import ./unwrap { Line }
 
 pub type Role =
@@ -14,6 +16,9 @@ pub type Role =
 pub data Entry { text: Text, number: Int, role: Role }
 
 fn looks_like_chatter(text: Str) -> Bool {
+  // A package may be named like a file, as "(french.ldf)" is.
+  if openings.strip_indent(text) is not none { return false }
+  if marks.read_heading(text) is not none { return true }
   rest = text.trim_prefix(" ")
   if rest.strip_prefix("(") is some(name) { return paths.leading_name(name) is not none }
   rest.starts_with(")") or (rest.starts_with("[") and rest.get(1) is some('0'..='9'))
@@ -45,6 +50,42 @@ fn paragraph_size(lines: [Line]) -> Int {
   lines.find_where(line => line.text.is_blank() or ends_message(line)) else lines.size
 }
 
+fn run_together(lines: [Line]) -> Text { lines.map(line => line.text[..]).join(" ") }
+
+// A package may break a line inside what it quotes, and then the next row can look like anything.
+fn help_paragraph_size(lines: [Line]) -> Int {
+  size = paragraph_size(lines)
+  if phrases.outside_quotes(run_together(lines[..size])) is not none { return size }
+  whole = lines.find_where(line => line.text.is_blank() or is_last_context(line)) else return size
+  if not lines[whole].text.is_blank() { return size }
+  text = run_together(lines[..whole])
+  if text.ends_with(".") and is_only_words(text) { whole } else { size }
+}
+
+// Whether nothing would be lost by taking this text for help, even if it's really chatter.
+fn is_only_words(text: Str) -> Bool {
+  words = phrases.outside_quotes(text) else return false
+  marks.find_marks(words).is_empty() and not words.contains("pdfTeX warning")
+}
+
+// Newer packages put a blank row above their help, and between its paragraphs.
+fn help_size(lines: [Line]) -> Int {
+  var end = help_paragraph_size(lines)
+  while lines[end..] is [gap, next, ..]
+      and gap.text.is_blank()
+      and next.text.get(0) is some('A'..='Z') {
+    size = help_paragraph_size(lines[end + 1..])
+    text = run_together(lines[end + 1..end + 1 + size])
+
+    // In a .log file every error has help, so the first sentence below it is that.
+    is_help = (end == 0 and text.ends_with(".")) or is_only_words(text)
+    if size == 0 or not is_help { break }
+    end += 1 + size
+  }
+
+  end
+}
+
 fn after_error(lines: [Line]) -> List<Role> {
   end = through_context(lines) else return List.filled(paragraph_size(lines), Role.message)
   context = lines[..end].find_where(is_context) else end
@@ -53,16 +94,8 @@ fn after_error(lines: [Line]) -> List<Role> {
   var roles = List.filled(words, Role.message)
   roles.grow_by(context - words, :help)
   roles.grow_by(end - context, :quote)
-  roles.grow_by(paragraph_size(lines[end..]), :help)
+  roles.grow_by(help_size(lines[end..]), :help)
   roles
-}
-
-// LaTeX indents the later lines of a message, after the name of the package if there is one.
-pub fn strip_indent(text: Str) -> Str? {
-  if text.is_blank() { return none }
-  if text.starts_with("    ") { return text.trim() }
-  (name, some(rest)) = (try text.strip_prefix("(")).cut(')') else return none
-  if not name.has(' ') and rest.starts_with("  ") { rest.trim() } else { none }
 }
 
 fn after_warning(lines: [Line]) -> List<Role> {
@@ -122,7 +155,7 @@ fn roles_after(opening: Opening, lines: [Line]) -> List<Role> {
     :engine_warning => after_engine_warning(rest)
     :hbox => after_hbox(rest)
     :note => List.filled(
-      rest.find_where(line => strip_indent(line.text) is none) else rest.size,
+      rest.find_where(line => openings.strip_indent(line.text) is none) else rest.size,
       Role.message,
     )
     :vbox | :missing_character | :missing_file => []

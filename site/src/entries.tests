@@ -72,3 +72,22 @@ test "the page number after a warning about that page is chatter, and the source
   warning = `pdfTeX warning (ext4): destination with the same identifier (name{page.1})`
   expect chatter([warning, "l.3 a", "      see [9]) [1]) (./b.tex"]) == [" [1]) (./b.tex"]
 }
+
+test "help may follow a blank row, and have several paragraphs" {
+  help = each(
+    "The input '3,5)x' could not be parsed as a number",
+    "The input 3,5)x could not be parsed as a number.",
+    "This is a coding error.\n\nThe key 'O'Neill) (./a.tex' is unknown.",
+    "The input '3,5\n) x\n! y' could not be parsed as a number.",
+  )
+  expect chatter("! Package x Error: Oh.\nl.4 a\n     \n\n{help}\n\n[2])".lines()) == ["[2])"]
+}
+
+test "words below an error aren't help if they may open or close a file" {
+  next = each("Loaded)", "Loading (./b.tex", "It's done) and that's all.", "Chapter 2.")
+  expect chatter(["! Oh.", "l.4 a", "     ", "Sorry.", "", next, ""]) == [next]
+}
+
+test "on a terminal, a chapter's heading isn't taken for help" {
+  expect chatter(["! Oh.", "l.4 a", "     ", "Chapter 2."]) == ["Chapter 2."]
+}

@@ -10,7 +10,7 @@ import ./phrases
 fn words_of(first: Str, message: [Entry]) -> Text {
   later = message
     .filter(entry => entry.role == :message)
-    .map(entry => " {entries.strip_indent(entry.text) else entry.text.trim()}")
+    .map(entry => " {openings.strip_indent(entry.text) else entry.text.trim()}")
   "{first}{later.join("")}".trim()
 }
 

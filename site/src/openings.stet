@@ -38,13 +38,27 @@ pub fn read_report(text: Str, level: Str) -> (Str, Str)? {
   (speaker.trim_prefix("Package ").trim_prefix("Class ").trim_prefix("Module "), message.trim())
 }
 
+// LaTeX indents the later lines of a message, after the name of the package if there is one.
+pub fn strip_indent(text: Str) -> Str? {
+  if text.is_blank() { return none }
+  if text.starts_with("    ") { return text.trim() }
+  (name, some(rest)) = (try text.strip_prefix("(")).cut(')') else return none
+  if not name.has(' ') and rest.starts_with("  ") { rest.trim() } else { none }
+}
+
+// Whether this is a line of an error from LaTeX or a package, or a later line of any of their
+// messages. Those can quote any amount of the document.
+pub fn may_quote_document(text: Str) -> Bool {
+  if read_error_line(text) is some(error) { return read_report(error.message, "Error") is not none }
+  text.starts_with("(") and strip_indent(text) is not none
+}
+
 const note_starts: List<Text> = [
   "File: ",
   "Package: ",
   "Document Class: ",
   "Language: ",
   `\openout`,
-  "This is ",
   "**",
   "Output written on ",
   "No pages of output",
@@ -70,6 +84,7 @@ pub fn opening(text: Str) -> Opening? {
   if text.starts_with("Missing character: ") { return :missing_character }
   if text.starts_with("No file ") { return :missing_file }
   if read_report(text, "Info") is not none { return :note }
+  if text.starts_with("This is ") and text.contains(", Version") { return :note }
   if text.starts_with("***") { return none }  // This is the reason for an emergency stop.
   if note_starts.any(start => text.starts_with(start)) { :note } else { none }
 }

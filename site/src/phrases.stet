@@ -20,6 +20,24 @@ pub fn quoted_name(text: Str) -> Str? {
   if rest.cut_last('\'') is (name, some(_)) { name } else { none }
 }
 
+fn is_letter(byte: u8?) -> Bool { byte is some('a'..='z' | 'A'..='Z') }
+
+// Leaves out whatever is in quotation marks. Returns none if the text ends inside them.
+pub fn outside_quotes(text: Str) -> Text? {
+  var words = "", from = 0, closer: u8? = none
+  for at, c in text.bytes {
+    if closer is none and c is '`' | '\'' | '"' and (at == 0 or text[at - 1] == ' ') {
+      words.add(text[from..at])
+      closer = if c == '"' { '"' } else { '\'' }
+    } else if closer == c and not is_letter(text.get(at + 1)) {
+      closer = none
+      from = at + 1
+    }
+  }
+
+  if closer is none { words + text[from..] } else { none }
+}
+
 pub fn last_command(text: Str) -> Text? { "\\{(try text.cut_last('\\').1).cut(' ').0}" }
 
 // Leaves out a phrase such as " on input line 12", which is all that differs between repeats.

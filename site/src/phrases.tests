@@ -18,3 +18,9 @@ test "a line or page number can be left out" {
   expect without_number("Oh on input line 12.", " on input line ") == "Oh."
   expect without_number("Marginpar on page iv moved.", " on page ") == "Marginpar moved."
 }
+
+test outside_quotes {
+  "The key 'a)' isn't `O'Neill' or \"it's\"." => "The key  isn't  or ."
+  "The authors' names"                        => "The authors' names"
+  "The input '3,5"                            => none
+}

@@ -39,3 +39,23 @@ test "other text isn't a log" {
   expect not decode(each("", `\documentclass{report} (a draft)`)).is_log()
   expect decode(error).is_log()
 }
+
+test "a parenthesis in siunitx's help leaves the next place certain, in an unfinished run" {
+  body = """
+    (./t.tex (./results.tex
+    ! Package siunitx Error: Invalid number '3,5)x'.
+
+    For immediate help type H <return>.
+     ...
+
+    l.1 \\num\{3,5)x}
+
+
+    The input '3,5)x' could not be parsed as a number following the format
+    defined in module documentation.
+
+    {citation}
+    """
+  expect decode(begun(body)).complaints.map(it => (it.place.file, it.place.line, it.place.doubt))
+    == [("results.tex", 1, none), ("results.tex", 2, none)]
+}

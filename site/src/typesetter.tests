@@ -39,8 +39,11 @@ type Step =
   | finish_file
   | ship_page(padding: u8)
   | error(before: List<Word>, after: List<Word>)
+  | latex_error(List<Word>)
+  | package_error(List<Word>, has_more_help: Bool)
   | overfull(List<Word>)
   | cite(List<Word>)
+  | package_warning(List<Word>)
   | note(List<Word>)
 
 type Truth = (Kind, Text?, Int?)
@@ -92,6 +95,57 @@ fn Typesetter.input_padded(edit self, spelling: Spelling, padding: Int) {
 
 fn spell(words: [Word]) -> Text { words.map(word => "{word.text}").join("") }
 
+fn Typesetter.begin_error(edit self, line: Int, message: Str) {
+  start = if @names_files { "{@open[@open.size - 1].printed}:{line}:" } else { "!" }
+  @complain(:error, line, "{start} {message}")
+}
+
+fn Typesetter.show_context(edit self, label: Str, before: [Word], after: [Word]) {
+  upper = "{label}{spell(before).last_bytes(40)}"
+  lower = "{" ".repeat(upper.size)}{spell(after)}"
+  @print_on_new_line("{upper}\n{lower.first_bytes(79)}")
+}
+
+fn Typesetter.end_error(edit self, help: Str) {
+  if not @is_terminal { @print_on_new_line("{help}\n") }
+  @print("\n")
+}
+
+fn Typesetter.latex_error(edit self, line: Int, words: [Word]) {
+  @print_on_new_line("\n")
+  @begin_error(line, "LaTeX Error: Unknown option `{spell(words)}'.\n\n")
+  @print("See the LaTeX manual or LaTeX Companion for explanation.\n")
+  @print("Type  H <return>  for immediate help.")
+  @show_context(" ...".pad_end(50), [], [])
+  @show_context("l.{line} ", words, [])
+  @end_error("The option `{spell(words)}' was not declared.\nTry typing  <return>  to proceed.")
+}
+
+// A package such as siunitx breaks its own lines between words, before TeX would.
+fn fill(text: Str, indent: Str) -> Text {
+  var rows = List<Text>()
+  for word in text.words() {
+    if edit rows.last() is some(row) and row.size + word.size < 78 {
+      row.add(" {word}")
+    } else {
+      rows.push(if rows.is_empty() { word } else { "{indent}{word}" })
+    }
+  }
+
+  rows.join("\n")
+}
+
+fn Typesetter.package_error(edit self, line: Int, words: [Word], has_more_help: Bool) {
+  message = "Package siunitx Error: Invalid number '{spell(words)}'."
+  @print_on_new_line("\n")
+  @begin_error(line, fill(message, "(siunitx)".pad_end(25)))
+  @print("\n\nFor immediate help type H <return>.")
+  @show_context(" ...".pad_end(50), [], [])
+  @show_context("l.{line} ", words, [])
+  help = fill("The input '{spell(words)}' could not be parsed as a number.", "")
+  @end_error(if has_more_help { "\nThis is a coding error.\n\n{help}" } else { "\n{help}" })
+}
+
 fn Typesetter.perform(edit self, step: Step, line: Int) {
   match step {
     :input(name) => @input("./{name.path}", name.path)
@@ -102,20 +156,12 @@ fn Typesetter.perform(edit self, step: Step, line: Int) {
     }
     :ship_page(padding) => @print(" [{line} <./{"p".repeat(padding % 80)}.png>]")
     :error(before, after) => {
-      upper = "l.{line} {spell(before).last_bytes(40)}"
-      lower = "{" ".repeat(upper.size)}{spell(after)}"
-      start = if @names_files { "{@open[@open.size - 1].printed}:{line}:" } else { "!" }
-      @complain(
-        :error,
-        line,
-        "{start} Undefined control sequence.\n{upper}\n{lower.first_bytes(79)}",
-      )
-      if not @is_terminal {
-        @print_on_new_line("If you have\nmisspelled it (e.g., oops), sorry.\n")
-      }
-
-      @print("\n")
+      @begin_error(line, "Undefined control sequence.")
+      @show_context("l.{line} ", before, after)
+      @end_error("If you have\nmisspelled it (e.g., oops), sorry.")
     }
+    :latex_error(words) => @latex_error(line, words)
+    :package_error(words, has_more_help) => @package_error(line, words, has_more_help)
     :overfull(words) => {
       @complain(
         :overfull,
@@ -128,6 +174,11 @@ fn Typesetter.perform(edit self, step: Step, line: Int) {
       :citation,
       line,
       "\nLaTeX Warning: Citation `{spell(words)}' on page 1 undefined on input line {line}.\n\n",
+    )
+    :package_warning(words) => @complain(
+      :warning,
+      line,
+      "\nPackage french.ldf Warning: Check\n(french.ldf)     `{spell(words)}' on input line {line}.\n\n",
     )
     :note(words) => @print_on_new_line("Package x Info: {spell(words)}.\n")
   }
@@ -196,6 +247,9 @@ test "a message is found whichever column the line above it ends in" {
     Step.note(words),
     Step.overfull(words),
     Step.error(words, words),
+    Step.latex_error(words),
+    Step.package_error(words, true),
+    Step.package_warning(words),
     Step.finish_file,
   )
   var tex =

@@ -79,7 +79,7 @@ fn Ruler.goes_on(self, line: Str, next: Str, line_above: Str, piece: Piece?) -> 
   if marks.read_heading(next) is not none { return false }
 
   if openings.opening(next) is not none or openings.read_source_line(next) is not none {
-    return ends_in_folder(line)
+    return ends_in_folder(line) or (openings.may_quote_document(line) and not line.ends_with("."))
   }
 
   // An error's words end with a full stop, and its context may begin with a macro or "<argument>".

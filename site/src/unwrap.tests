@@ -62,3 +62,9 @@ test "another width is found from the log" {
 test "a log that isn't wrapped is left alone" {
   expect texts("{"a".repeat(120)}\n{"b".repeat(95)}\n{full}\nnext").size == 4
 }
+
+test "LaTeX's message goes on to its full stop, even where the next row looks like an error" {
+  start = each("! LaTeX Error: Unknown option `", "(babel)    The shorthand `")
+  expect texts("{start.pad_end(79, fill: 'x')}\n! b'.").size == 1
+  expect texts("{start.pad_end(78, fill: 'x')}.\n! Oh.").size == 2
+}
