@@ -19,7 +19,7 @@ fn looks_like_chatter(text: Str) -> Bool {
   // A package may be named like a file, as "(french.ldf)" is.
   if openings.strip_indent(text) is not none { return false }
   if marks.read_heading(text) is not none { return true }
-  rest = text.trim_prefix(" ")
+  rest = text.cut_text(marks.interruption).0.trim_prefix(" ")
   if rest.strip_prefix("(") is some(name) { return paths.leading_name(name) is not none }
   rest.starts_with(")") or (rest.starts_with("[") and rest.get(1) is some('0'..='9'))
 }
@@ -65,7 +65,7 @@ fn help_paragraph_size(lines: [Line]) -> Int {
 // Whether nothing would be lost by taking this text for help, even if it's really chatter.
 fn is_only_words(text: Str) -> Bool {
   words = phrases.outside_quotes(text) else return false
-  marks.find_marks(words).is_empty() and not words.contains("pdfTeX warning")
+  marks.find_marks(words).is_empty() and not words.contains(marks.interruption)
 }
 
 // Newer packages put a blank row above their help, and between its paragraphs.
@@ -178,7 +178,7 @@ fn next_roles(lines: [Line]) -> List<Role> {
 // A few messages share a line with the chatter. Returns where to cut such a line in two.
 fn find_seam(text: Str) -> Int? {
   seam = match openings.opening(text) {
-    none => try text.find_bytes("pdfTeX warning")
+    none => try text.find_bytes(marks.interruption)
     some(:vbox) => (try text.find_bytes("is active")) + "is active".size
     some(:engine_warning) => try text.find_bytes(">]")
     else => return none
@@ -187,11 +187,21 @@ fn find_seam(text: Str) -> Int? {
   if 0 < seam < text.size { seam } else { none }
 }
 
-// A warning about a page comes just as that page is printed, so the last page number in its quote
-// is TeX's own.
-fn find_page_seam(warning: Str, quote: Str) -> Int? {
-  seam = try quote.find_last_bytes(" [")
-  if warning.contains("name\{page.") and looks_like_chatter(quote[seam..]) { seam } else { none }
+// Finds where a quote that TeX didn't end gives way to chatter or to another warning, if that's
+// sure.
+fn find_quote_seam(warning: Str, line: Line) -> Int? {
+  (quote, next_warning) = line.text.cut_text(marks.interruption)
+
+  // A warning about a page comes just as that page is printed, so the last page number in its quote
+  // is TeX's own, unless the margin has cut the line short.
+  if warning.contains("name\{page.")
+      and not line.may_run_on
+      and quote.find_last_bytes(" [") is some(seam)
+      and looks_like_chatter(quote[seam..]) {
+    return seam
+  }
+
+  next_warning.map(_ => quote.size)
 }
 
 // Takes the start of a line as an entry, and leaves the rest to be read next.
@@ -208,7 +218,7 @@ pub fn classify(take lines: List<Line>) -> List<Entry> {
     for role in next_roles(lines[at..]) {
       seam: Int? = match role {
         :chatter | :start(_) => find_seam(lines[at].text)
-        :open_quote => find_page_seam(lines[start].text, lines[at].text)
+        :open_quote => find_quote_seam(lines[start].text, lines[at])
         else => none
       }
 

@@ -13,7 +13,7 @@ type Start { row: Int, text: Str, path: Str }
 
 fn note_files(edit opened: Set<Text>, text: Str) {
   if not text.has('(') { return }
-  for mark in marks.find_marks(text) {
+  for mark in text.split_text(marks.interruption).flat_map(marks.find_marks) {
     if mark is :open(path) { opened.add(path) }
   }
 }

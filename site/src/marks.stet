@@ -8,6 +8,9 @@ pub type Mark =
   | loose_close  // A ")" that follows ordinary words, and so may be one of them.
   | heading(Text)
 
+// This may begin in the middle of a line, even straight after a file's name.
+pub const interruption = "pdfTeX warning"
+
 const chapter_words: List<Text> = [
   "Chapter", "Appendix", "Kapitel", "Anhang", "Chapitre", "Annexe", "Capítulo", "Apéndice",
   "Capitolo", "Appendice", "Hoofdstuk", "Bijlage", "CHAPTER", "APPENDIX",
@@ -54,9 +57,16 @@ pub fn find_marks(text: Str) -> List<Mark> {
   marks
 }
 
-// Whether a quote seems to run on into a page number, and then into chatter that changes the file.
+// A quote that's this long may have reached the margin, which can cut any sign in two.
+const near_margin = 75
+
+const after_close: List<Text> = [")", " )", " (", " [", interruption]
+
+// Whether a quote that TeX didn't end may run on into chatter that changes the file.
 pub fn may_hide_chatter(quote: Str) -> Bool {
-  rest = quote.cut_text(" [").1 else return false
-  rest.get(0) is some('0'..='9')
-    and (rest.count("(") != rest.count(")") or rest.find_or_end(')') < rest.find_or_end('('))
+  if quote.ends_with("...") { return false }
+  if quote.size >= near_margin { return quote.has('(') or quote.has(')') }
+  quote.ends_with(")")
+    or after_close.any(sign => quote.contains("){sign}"))
+    or find_marks(quote).any(mark => mark is :open(_))
 }

@@ -41,6 +41,9 @@ type Step =
   | error(before: List<Word>, after: List<Word>)
   | latex_error(List<Word>)
   | package_error(List<Word>, has_more_help: Bool)
+  | runaway(List<Word>, ends_file: Bool)
+  | repeated_anchor(before: List<Word>)
+  | page_group(padding: u8)
   | overfull(List<Word>)
   | cite(List<Word>)
   | package_warning(List<Word>)
@@ -146,6 +149,39 @@ fn Typesetter.package_error(edit self, line: Int, words: [Word], has_more_help: 
   @end_error(if has_more_help { "\nThis is a coding error.\n\n{help}" } else { "\n{help}" })
 }
 
+fn Typesetter.runaway(edit self, line: Int, words: [Word], ends_file: Bool) {
+  at_fault = copy @open.last()?.shown
+  if ends_file { @perform(:finish_file, line) }
+  text = spell(words)
+  @print_on_new_line("Runaway argument?\n{text.first_bytes(69)}")
+  if text.size > 69 { @print(`\ETC.`) }
+  if ends_file {
+    @begin_error(line, `File ended while scanning use of \emph .`)
+    @truths[@truths.size - 1] = (:error, at_fault, none)
+  } else {
+    @begin_error(line, `Paragraph ended before \emph  was complete.`)
+  }
+
+  @show_context("<to be read again> ", [], words)
+  @show_context("l.{line} ", [], [])
+  @end_error("I suspect you've forgotten a `}', causing me to apply this\nto too much text.")
+}
+
+// pdfTeX neither begins a line for its own warnings nor ends one.
+fn Typesetter.warn_of_anchor(edit self, line: Int, name: Str, before: [Word], after: [Word]) {
+  @truths.push((:warning, @open.last()?.shown, line))
+  @print("pdfTeX warning (ext4): destination with the same identifier (name\{{name}}) has been ")
+  @print("already used, duplicate ignored\n")
+  @show_context("<to be read again> ", [], [])
+  @show_context("l.{line} ", before, after)
+}
+
+fn Typesetter.warn_of_page_group(edit self, page: Int, picture: Str) {
+  @truths.push((:warning, @open.last()?.shown, none))
+  @print(" [{page} <{picture}\n\npdfTeX warning: pdflatex (file {picture}): PDF inclusion: ")
+  @print("multiple pdfs with page group included in a single page>]")
+}
+
 fn Typesetter.perform(edit self, step: Step, line: Int) {
   match step {
     :input(name) => @input("./{name.path}", name.path)
@@ -162,6 +198,12 @@ fn Typesetter.perform(edit self, step: Step, line: Int) {
     }
     :latex_error(words) => @latex_error(line, words)
     :package_error(words, has_more_help) => @package_error(line, words, has_more_help)
+    :runaway(words, ends_file) => @runaway(line, words, ends_file and @open.size > 1)
+    :repeated_anchor(before) => {
+      @warn_of_anchor(line, "figure.1", before, [])
+      @print("\n")
+    }
+    :page_group(padding) => @warn_of_page_group(line, "./{"p".repeat(padding % 80)} (1).pdf")
     :overfull(words) => {
       @complain(
         :overfull,
@@ -250,6 +292,9 @@ test "a message is found whichever column the line above it ends in" {
     Step.latex_error(words),
     Step.package_error(words, true),
     Step.package_warning(words),
+    Step.runaway(words, true),
+    Step.repeated_anchor(words),
+    Step.page_group(u8(padding)),
     Step.finish_file,
   )
   var tex =
@@ -258,6 +303,30 @@ test "a message is found whichever column the line above it ends in" {
   decoded = report.decode(tex.log)
   expect decoded.complaints.map(it => (it.kind, it.place.file, it.place.line)) == tex.truths
   expect decoded.run.ending == :finished and decoded.complaints.all(it => it.place.doubt is none)
+}
+
+test "where chatter runs on from a quote, a place is either right or marked uncertain" (
+  quoted: List<Word>,
+  steps: List<Step>,
+  is_finished: Bool,
+) {
+  var tex = typeset([:input(:short)], false, false)
+  is_about_page = each(true, false)
+  tex.warn_of_anchor(1, if is_about_page { "page.1" } else { "table.1" }, [], quoted)
+  if is_about_page { tex.print(" [1]") }
+  for step in steps + [Step.cite([])] { tex.perform(step, 2) }
+  if is_finished { tex.finish() }
+  found = report.decode(tex.log).complaints.sorted_by(it => it.entry)
+  expect found.map(it => it.kind) == tex.truths.map(truth => truth.0)
+  for index, complaint in found {
+    expect complaint.place.doubt is not none or complaint.place.file == tex.truths[index].1
+  }
+}
+
+test "pdfTeX's own warning may follow a file's name in any column" {
+  input = Step.input_padded(Spelling.all[each(0..Spelling.all.size)], u8(each(0..80)))
+  tex = typeset([:error([], []), input, :repeated_anchor([]), :error([], [])], true, true)
+  expect certain_places(tex.log) == tex.truths
 }
 
 fn certain_places(log: Str) -> List<Truth> {

@@ -89,8 +89,11 @@ fn Ruler.goes_on(self, line: Str, next: Str, line_above: Str, piece: Piece?) -> 
     return false
   }
 
-  // The lower half of an error's context is cut to fit, and never wraps.
-  if line.starts_with("  ") and openings.read_source_line(line_above) is not none { return false }
+  // The lower half of a context is cut to fit, so it only wraps if a warning has run on from it.
+  if line.starts_with("  ") and openings.read_source_line(line_above) is not none {
+    return "{line}{next}".contains(marks.interruption)
+  }
+
   not (paths.has_known_extension(line) and begins_new_words(next))
 }
 
