@@ -63,10 +63,10 @@ fn list_starts(text: Str, rows: [Str], from: Int, to: Int) -> List<Start> {
   starts
 }
 
-pub fn find_pieces(rows: [Str], is_full: fn(Str) -> Bool) -> List<Piece?> {
+pub fn find_pieces(rows: [Str], is_full: [Bool]) -> List<Piece?> {
   var pieces: List<Piece?> = List.filled(rows.size, none)
   ends_path = List.filled_by(rows.size, at => {
-    if at == 0 or not is_full(rows[at - 1]) { return completes_line_number(rows[at], 0) }
+    if at == 0 or not is_full[at - 1] { return completes_line_number(rows[at], 0) }
     completes_line_number("{rows[at - 1]}{rows[at]}", rows[at - 1].size)
   })
 
@@ -77,7 +77,7 @@ pub fn find_pieces(rows: [Str], is_full: fn(Str) -> Bool) -> List<Piece?> {
   var text = "", from = 0, noted = 0
   for at, row in rows[..last + 1] {
     text.add(row)
-    if is_full(row) and not ends_path[at] {
+    if is_full[at] and not ends_path[at] {
       // A file's name may end at the margin, and the next row would hide that.
       if paths.has_known_extension(row) {
         note_files(edit opened, text[noted..])

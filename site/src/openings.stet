@@ -46,11 +46,12 @@ pub fn strip_indent(text: Str) -> Str? {
   if not name.has(' ') and rest.starts_with("  ") { rest.trim() } else { none }
 }
 
-// Whether this is a line of an error from LaTeX or a package, or a later line of any of their
-// messages. Those can quote any amount of the document.
+// Whether this is a line of a message from LaTeX or a package, which can quote any amount of the
+// document.
 pub fn may_quote_document(text: Str) -> Bool {
   if read_error_line(text) is some(error) { return read_report(error.message, "Error") is not none }
-  text.starts_with("(") and strip_indent(text) is not none
+  ["Warning", "Info"].any(level => read_report(text, level) is not none)
+    or (text.starts_with("(") and strip_indent(text) is not none)
 }
 
 const note_starts: List<Text> = [

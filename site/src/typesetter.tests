@@ -1,6 +1,7 @@
 // A stand-in for TeX writes logs of generated theses, and notes where each complaint really came
 // from. It shares no code with the decoder, which has to agree with its notes.
 import ./complaints { Kind }
+import ./log_file
 import ./report
 
 // Pieces of a document that could be mistaken for the log's own structure.
@@ -13,6 +14,9 @@ table Word | text: Str {
   bang     | "! "
   page     | "[3]) "
   letter   | "e "
+  accented | "Röthlisberger "
+  wide     | "氷河"
+  widest   | "𝜑"
 }
 
 table Name | path: Str {
@@ -30,6 +34,7 @@ table Spelling | printed: Str                                      | shown: Str 
   quoted       | `"C:/Users/%/My Thesis/results.tex"`              | "C:/Users/%/My Thesis/results.tex"
   bare         | "chapters/%/results.tex"                          | "chapters/%/results.tex"
   unquoted     | `"my chapters/%/the results.tex"`                 | "my chapters/%/the results.tex"
+  accented     | "./thèse/%/氷河 été/résumé 𝜑.tex"                 | "thèse/%/氷河 été/résumé 𝜑.tex"
   no_folder    | "results%.tex"                                    | "results%.tex"
 }
 
@@ -49,6 +54,12 @@ type Step =
   | package_warning(List<Word>)
   | note(List<Word>)
 
+table Engine | title: Str {
+  pdftex     | "pdfTeX"
+  xetex      | "XeTeX"
+  luatex     | "LuaHBTeX"
+}
+
 type Truth = (Kind, Text?, Int?)
 
 type Source { printed: Text, shown: Text }
@@ -56,35 +67,71 @@ type Source { printed: Text, shown: Text }
 type Typesetter {
   is_terminal: Bool,  // A terminal gets no help after an error, and no outline after a box.
   names_files: Bool,  // It was run with -file-line-error.
-  log: Text = "This is pdfTeX, Version 3.141592653\n(./thesis.tex",
-  column: Int = 13,
+  engine: Engine,
+  bytes: List<u8> = [],
+  column: Int = 0,
   open: List<Source> = [Source { printed: "./thesis.tex", shown: "thesis.tex" }],
   truths: List<Truth> = [],
 }
 
-fn Typesetter.print(edit self, text: Str) {
+fn Typesetter.new(is_terminal: Bool, names_files: Bool, engine: Engine = :pdftex) -> Typesetter {
+  var tex = Typesetter { is_terminal, names_files, engine }
+  tex.print_banner()
+  tex.print("(./thesis.tex")
+  tex
+}
+
+// The log, as the page reads it from a file.
+fn Typesetter.log(self) -> Text { log_file.read_text(@bytes + ['\n']) }
+
+fn Typesetter.end_row(edit self) {
+  @bytes.push('\n')
+  @column = 0
+}
+
+fn Typesetter.put(edit self, bytes: [u8], columns: Int, margin: Int) {
+  @bytes.extend(bytes)
+  @column += columns
+  if @column >= margin { @end_row() }
+}
+
+// pdfTeX wraps between a character's bytes, XeTeX counts characters, and LuaTeX ends a row early to
+// keep a character whole.
+fn Typesetter.print(edit self, text: Str, margin: Int = 79) {
   for c in text.chars {
-    @log.push_char(c)
-    @column = if c == '\n' { 0 } else { @column + 1 }
-    if @column == 79 {
-      @log.add("\n")
-      @column = 0
+    bytes = "{c}".into_bytes()
+    match @engine {
+      _ if c == '\n' => @end_row()
+      :pdftex => for byte in bytes { @put([byte], 1, margin) }
+      :xetex => @put(bytes, 1, margin)
+      :luatex => {
+        if bytes.size > 1 and @column + bytes.size >= 79 { @end_row() }
+        @put(bytes, bytes.size, margin)
+      }
     }
   }
 }
+
+// LuaTeX lets a file's name go one column further.
+fn Typesetter.print_path(edit self, path: Str) {
+  @print(path, margin: if @engine == :luatex { 80 } else { 79 })
+}
+
+fn Typesetter.print_banner(edit self) { @print("This is {@engine.title}, Version 3.141592653\n") }
 
 fn Typesetter.print_on_new_line(edit self, text: Str) {
   if @column > 0 { @print("\n") }
   @print(text)
 }
 
-fn Typesetter.complain(edit self, kind: Kind, line: Int, text: Str) {
+fn Typesetter.complain(edit self, kind: Kind, line: Int?, text: Str) {
   @truths.push((kind, @open.last()?.shown, line))
   @print_on_new_line(text)
 }
 
 fn Typesetter.input(edit self, printed: Str, shown: Str) {
-  @print(" ({printed}")
+  @print(" (")
+  @print_path(printed)
   @open.push(Source { printed, shown })
 }
 
@@ -99,14 +146,24 @@ fn Typesetter.input_padded(edit self, spelling: Spelling, padding: Int) {
 fn spell(words: [Word]) -> Text { words.map(word => "{word.text}").join("") }
 
 fn Typesetter.begin_error(edit self, line: Int, message: Str) {
-  start = if @names_files { "{@open[@open.size - 1].printed}:{line}:" } else { "!" }
-  @complain(:error, line, "{start} {message}")
+  @complain(:error, line, "")
+  if @names_files {
+    @print_path(copy @open[@open.size - 1].printed)
+    @print(":{line}: {message}")
+  } else {
+    @print("! {message}")
+  }
 }
 
 fn Typesetter.show_context(edit self, label: Str, before: [Word], after: [Word]) {
   upper = "{label}{spell(before).last_bytes(40)}"
-  lower = "{" ".repeat(upper.size)}{spell(after)}"
-  @print_on_new_line("{upper}\n{lower.first_bytes(79)}")
+  lower: Text = if @engine == :xetex {
+    "{" ".repeat(upper.char_count())}{spell(after)}".first_chars(79)
+  } else {
+    "{" ".repeat(upper.size)}{spell(after)}".first_bytes(79)
+  }
+
+  @print_on_new_line("{upper}\n{lower}")
 }
 
 fn Typesetter.end_error(edit self, help: Str) {
@@ -169,6 +226,11 @@ fn Typesetter.runaway(edit self, line: Int, words: [Word], ends_file: Bool) {
 
 // pdfTeX neither begins a line for its own warnings nor ends one.
 fn Typesetter.warn_of_anchor(edit self, line: Int, name: Str, before: [Word], after: [Word]) {
+  if @engine == :luatex {
+    message = "ignoring duplicate destination with the name '{name}'"
+    return @complain(:warning, none, "\nwarning  (pdf backend): {message}\n")
+  }
+
   @truths.push((:warning, @open.last()?.shown, line))
   @print("pdfTeX warning (ext4): destination with the same identifier (name\{{name}}) has been ")
   @print("already used, duplicate ignored\n")
@@ -230,10 +292,11 @@ fn typeset(
   steps: [Step],
   is_terminal: Bool,
   names_files: Bool,
+  engine: Engine = :pdftex,
   aside: Str = "",
   aside_at: Int = -1,
 ) -> Typesetter {
-  var tex = Typesetter { is_terminal, names_files }
+  var tex = Typesetter(is_terminal, names_files, engine: engine)
   for at, step in steps {
     if at == aside_at { tex.print_on_new_line("{aside}\n") }
     tex.perform(step, at + 1)
@@ -251,11 +314,12 @@ test "every complaint is found in its true file and line, whatever the document 
   steps: List<Step>,
   is_terminal: Bool,
   names_files: Bool,
+  engine: Engine,
   is_finished: Bool,
 ) {
-  var tex = typeset(steps, is_terminal, names_files)
+  var tex = typeset(steps, is_terminal, names_files, engine: engine)
   if is_finished { tex.finish() }
-  decoded = report.decode(tex.log)
+  decoded = report.decode(tex.log())
   found = decoded.complaints.sorted_by(it => it.entry)
   expect found.map(it => (it.kind, it.place.file, it.place.line)) == tex.truths
   expect found.all(it => it.place.doubt is none)
@@ -266,13 +330,20 @@ test "with one stray parenthesis in a whole log, a place is either right or mark
   steps: List<Step>,
   is_terminal: Bool,
   names_files: Bool,
+  engine: Engine,
   at: u8,
 ) {
   aside = each("Step 1) done", ")", "sad :(", "(./never-read.tex")
-  var tex =
-    typeset(steps, is_terminal, names_files, aside: aside, aside_at: at % max(steps.size, 1))
+  var tex = typeset(
+    steps,
+    is_terminal,
+    names_files,
+    engine: engine,
+    aside: aside,
+    aside_at: at % max(steps.size, 1),
+  )
   tex.finish()
-  found = report.decode(tex.log).complaints.sorted_by(it => it.entry)
+  found = report.decode(tex.log()).complaints.sorted_by(it => it.entry)
   expect found.size == tex.truths.size
   for index, complaint in found {
     expect complaint.place.doubt is not none or complaint.place.file == tex.truths[index].1
@@ -300,7 +371,7 @@ test "a message is found whichever column the line above it ends in" {
   var tex =
     typeset([:input(:short), :ship_page(u8(padding)), last], each(true, false), each(true, false))
   tex.finish()
-  decoded = report.decode(tex.log)
+  decoded = report.decode(tex.log())
   expect decoded.complaints.map(it => (it.kind, it.place.file, it.place.line)) == tex.truths
   expect decoded.run.ending == :finished and decoded.complaints.all(it => it.place.doubt is none)
 }
@@ -316,7 +387,7 @@ test "where chatter runs on from a quote, a place is either right or marked unce
   if is_about_page { tex.print(" [1]") }
   for step in steps + [Step.cite([])] { tex.perform(step, 2) }
   if is_finished { tex.finish() }
-  found = report.decode(tex.log).complaints.sorted_by(it => it.entry)
+  found = report.decode(tex.log()).complaints.sorted_by(it => it.entry)
   expect found.map(it => it.kind) == tex.truths.map(truth => truth.0)
   for index, complaint in found {
     expect complaint.place.doubt is not none or complaint.place.file == tex.truths[index].1
@@ -326,7 +397,18 @@ test "where chatter runs on from a quote, a place is either right or marked unce
 test "pdfTeX's own warning may follow a file's name in any column" {
   input = Step.input_padded(Spelling.all[each(0..Spelling.all.size)], u8(each(0..80)))
   tex = typeset([:error([], []), input, :repeated_anchor([]), :error([], [])], true, true)
-  expect certain_places(tex.log) == tex.truths
+  expect certain_places(tex.log()) == tex.truths
+}
+
+test "each engine may wrap a path or a quote at any character, however many bytes that has" {
+  padding = each(0..80)
+  words: List<Word> = List.filled(padding, Word.open) + [Word.accented, :wide, :widest, :close]
+  steps: List<Step> = [
+    :input_padded(:accented, u8(padding)), :overfull(words), :note(words), :latex_error(words),
+    :overfull(words), :finish_file, :cite(words),
+  ]
+  tex = typeset(steps, each(true, false), true, engine: each(:pdftex, :xetex, :luatex))
+  expect certain_places(tex.log()) == tex.truths
 }
 
 fn certain_places(log: Str) -> List<Truth> {
@@ -337,44 +419,44 @@ fn certain_places(log: Str) -> List<Truth> {
 }
 
 test "an error gets its whole path, wherever the margin falls in it or in the line above" {
-  var tex = Typesetter { is_terminal: false, names_files: true }
+  var tex = Typesetter(is_terminal: false, names_files: true)
   tex.input_padded(Spelling.all[each(0..Spelling.all.size)], each(0..240))
   if each(true, false) { tex.print_on_new_line("Chapter 1.\n") }
   tex.perform(:error([], []), 12)
   tex.perform(:cite([]), 30)
   tex.finish()
-  expect certain_places(tex.log) == tex.truths
+  expect certain_places(tex.log()) == tex.truths
 }
 
 test "a row that fills the margin isn't taken for the start of the path below it" {
-  var tex = Typesetter { is_terminal: false, names_files: true }
+  var tex = Typesetter(is_terminal: false, names_files: true)
   tex.input_padded(Spelling.all[each(0..Spelling.all.size)], each(0, 60, 70, 160))
   row = each("%", "see %", "figures/%", "./figures/%/", "/usr/my %.sty", "[1 <./%.png>]")
   tex.print_on_new_line(row.replace("%", "y".repeat(each(79, 158) + 1 - row.size)))
   tex.perform(:error([], []), 12)
   tex.perform(:cite([]), 30)
   tex.finish()
-  expect certain_places(tex.log) == tex.truths
+  expect certain_places(tex.log()) == tex.truths
 }
 
 test "a usual path is still whole if the log has lost the line that opens it" {
   spelling: Spelling = each(:relative, :synced, :drive, :quoted, :bare)
-  var tex = Typesetter { is_terminal: false, names_files: true }
+  var tex = Typesetter(is_terminal: false, names_files: true)
   tex.input_padded(spelling, each(0..160))
   tex.print("\n")
-  lost = tex.log.size
+  lost = tex.log().size
   tex.print(each("", "y".repeat(79), "[1 <./{"y/".repeat(72)}yy.png>]"))
   tex.perform(:error([], []), 12)
-  expect certain_places(tex.log[lost..]) == tex.truths
+  expect certain_places(tex.log()[lost..]) == tex.truths
 }
 
 test "a path may take any number of rows" {
-  var tex = Typesetter { is_terminal: false, names_files: true }
+  var tex = Typesetter(is_terminal: false, names_files: true)
   tex.input_padded(Spelling.all[each(0..Spelling.all.size)], each(400, 1000, 5000))
   tex.perform(:error([], []), 12)
   tex.perform(:cite([]), 30)
   tex.finish()
-  expect certain_places(tex.log) == tex.truths
+  expect certain_places(tex.log()) == tex.truths
 }
 
 type Chapter { is_included: Bool, has_aux: Bool }
@@ -403,9 +485,8 @@ fn Typesetter.read_aux_files(edit self, chapters: [Chapter], spelling: Str) {
 
 // Returns the log of a run, which writes an .aux file for each chapter that it includes.
 fn run_includes(edit chapters: List<Chapter>, spelling: Str) -> Text {
-  var tex = Typesetter { is_terminal: false, names_files: false }
-  tex.log = "This is pdfTeX, Version 3.141592653\n"
-  tex.column = 0
+  var tex = Typesetter { is_terminal: false, names_files: false, engine: :pdftex }
+  tex.print_banner()
   tex.open_as(spelling, "thesis.tex")
   tex.read_aux_files(chapters, spelling)
   for at in 0..chapters.size {
@@ -417,7 +498,7 @@ fn run_includes(edit chapters: List<Chapter>, spelling: Str) -> Text {
 
   tex.read_aux_files(chapters, spelling)
   tex.finish()
-  tex.log
+  tex.log()
 }
 
 test "whichever chapters are included, another run is advised just if it would change something" (

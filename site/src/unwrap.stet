@@ -3,8 +3,7 @@ import ./error_paths { Piece }
 import ./marks
 import ./openings
 import ./paths
-
-const usual_width = 79
+import ./rulers { Ruler }
 
 pub data Line {
   text: Text,
@@ -16,38 +15,6 @@ pub data Line {
 // A path such as "my notes/a.tex" can't be told from other words by its own line's text.
 pub fn Line.opening(self) -> openings.Opening? {
   if @names_file { :error } else { openings.opening(@text) }
-}
-
-type Ruler { width: Int, engine: Text }
-
-// pdfTeX counts bytes, and the other engines count characters.
-fn length(text: Str, engine: Str) -> Int {
-  if text.is_ascii() { return text.size }
-  if engine == "XeTeX" { return text.char_count() }
-
-  // A replacement character takes three bytes, and stands for one that couldn't be read.
-  text.size - 2 * text.count("\u{FFFD}")
-}
-
-// Returns none for a log that isn't wrapped, as when max_print_line has been raised.
-fn find_width(rows: [Str]) -> Int? {
-  // The banner is never wrapped, and only plain rows have a length that's beyond doubt.
-  lengths =
-    rows.map(row => if row.starts_with("This is ") or not row.is_ascii() { 0 } else { row.size })
-  if lengths.count(n => n == usual_width) >= lengths.count(n => n > usual_width + 1) {
-    return usual_width
-  }
-
-  longest = try lengths.max()
-  if lengths.count(n => n == longest) >= 3 { longest } else { none }
-}
-
-fn Ruler.is_full(self, row: Str) -> Bool {
-  size = length(row, @engine)
-  if size == @width or (size - 1 == @width and @engine.starts_with("Lua")) { return true }
-
-  // A row is several widths long if log_file has joined it to mend a character.
-  not row.is_ascii() and (row.char_count() == @width or size % @width == 0)
 }
 
 // Whether a row that follows a whole file name is something else. It might instead be more of a
@@ -69,12 +36,12 @@ fn ends_in_folder(line: Str) -> Bool {
 }
 
 // Whether a full line goes on in the next row, and didn't just happen to end at the margin.
-fn Ruler.goes_on(self, line: Str, next: Str, line_above: Str, piece: Piece?) -> Bool {
+fn goes_on(line: Str, next: Str, line_above: Str, piece: Piece?, ruler: Ruler) -> Bool {
   // TeX ends these with a line break of its own, so there's always another row, if only a blank.
   if openings.opening(line_above) == :hbox or openings.opening(line) == :warning { return true }
 
   // That holds for a note too, but LuaTeX's margin is too uneven to rely on.
-  if openings.opening(line) == :note and not @engine.starts_with("Lua") { return true }
+  if openings.opening(line) == :note and not ruler.is_uneven() { return true }
   if piece is not none { return piece == :later }
   if marks.read_heading(next) is not none { return false }
 
@@ -98,14 +65,13 @@ fn Ruler.goes_on(self, line: Str, next: Str, line_above: Str, piece: Piece?) -> 
 }
 
 // Says for each row whether it continues the row above.
-fn find_joins(rows: [Str], pieces: [Piece?], ruler: Ruler) -> List<Bool> {
-  var joins = List<Bool>(), line = "", line_above = "", is_full = false
+fn find_joins(rows: [Str], is_full: [Bool], pieces: [Piece?], ruler: Ruler) -> List<Bool> {
+  var joins = List<Bool>(), line = "", line_above = ""
   for at, row in rows {
-    is_joined = is_full and ruler.goes_on(line, row, line_above, pieces[at])
+    is_joined = at > 0 and is_full[at - 1] and goes_on(line, row, line_above, pieces[at], ruler)
     if not is_joined { line_above = replace(edit line, "") }
     line.add(row)
     joins.push(is_joined)
-    is_full = ruler.is_full(row)
   }
 
   joins
@@ -117,15 +83,15 @@ pub fn unwrap(rows: [Str], engine: Str = "pdfTeX", first_number: Size = 1) -> Li
   // Whichever rows are joined, no text is lost, added or moved.
   claim all_text(result) == rows.flat_map(row => row.bytes.list())
 
-  width = find_width(rows) else Int.max_value()
-  ruler = Ruler { width, engine }
-  pieces = error_paths.find_pieces(rows, row => ruler.is_full(row))
-  joins = find_joins(rows, pieces, ruler)
+  ruler = Ruler(rows, engine)
+  is_full = ruler.find_full(rows)
+  pieces = error_paths.find_pieces(rows, is_full)
+  joins = find_joins(rows, is_full, pieces, ruler)
   var lines = List<Line>()
   for at, row in rows {
     invariant all_text(lines) == rows[..at].flat_map(done => done.bytes.list())
 
-    may_run_on = length(row, engine) >= width - 1
+    may_run_on = is_full[at] or ruler.shortfall(row) <= 1
     if joins[at] and edit lines.last() is some(line) {
       line.text.add(row)
       line.may_run_on = may_run_on

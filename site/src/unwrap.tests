@@ -64,7 +64,13 @@ test "a log that isn't wrapped is left alone" {
 }
 
 test "LaTeX's message goes on to its full stop, even where the next row looks like an error" {
-  start = each("! LaTeX Error: Unknown option `", "(babel)    The shorthand `")
-  expect texts("{start.pad_end(79, fill: 'x')}\n! b'.").size == 1
-  expect texts("{start.pad_end(78, fill: 'x')}.\n! Oh.").size == 2
+  start = each("! LaTeX Error: Unknown option `", "(babel)    The shorthand `", "LaTeX Info: `")
+  expect texts("{start.pad_end(79, fill: 'x')}\n! b'.", engine: "LuaTeX").size == 1
+  expect texts("{start.pad_end(78, fill: 'x')}.\n! Oh.", engine: "LuaTeX").size == 2
+}
+
+test "LuaTeX ends a row early to keep a character whole" {
+  expect texts("{full[2..]}\nété", engine: "LuaHBTeX").size == 1
+  expect texts("{full[3..]}\nété", engine: "LuaHBTeX").size == 2
+  expect texts("{full[2..]}\nété").size == 2
 }
