@@ -12,10 +12,7 @@ pub type Piece = first | later
 type Start { row: Int, text: Str, path: Str }
 
 fn note_files(edit opened: Set<Text>, text: Str) {
-  if not text.has('(') { return }
-  for mark in text.split_text(marks.interruption).flat_map(marks.find_marks) {
-    if mark is :open(path) { opened.add(path) }
-  }
+  for path in marks.find_opened(text) { opened.add(path) }
 }
 
 // Whether a ":12: " ends in the text's last row, which begins at `from`.
@@ -43,7 +40,7 @@ fn choose_start(starts: [Start], rows: [Str], opened: Set<Text>) -> Int? {
   }
 
   likely = starts.filter(start => openings.opening(start.text) == :error).map(start => start.row)
-  fresh = likely.find_last_where(at => at > 0 and looks_like_fresh_start(rows[at - 1], rows[at]))
+  fresh = likely.find_last_where(at => at > 0 and looks_like_fresh_start(rows[at - 1].trim_end(), rows[at]))
   likely[(fresh else 0)..].first_where(at => rows[at].has('/') or rows[at].has('\\'))
     else likely.last()
 }

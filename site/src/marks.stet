@@ -57,6 +57,14 @@ pub fn find_marks(text: Str) -> List<Mark> {
   marks
 }
 
+pub fn find_opened(text: Str) -> List<Text> {
+  if not text.has('(') { return [] }
+  text
+    .split_text(interruption)
+    .flat_map(find_marks)
+    .filter_map(mark => if mark is :open(path) { path } else { none })
+}
+
 // A quote that's this long may have reached the margin, which can cut any sign in two.
 const near_margin = 75
 

@@ -54,3 +54,10 @@ pub fn Ruler.is_full(self, row: Str, next: Str) -> Bool {
 pub fn Ruler.find_full(self, rows: [Str]) -> List<Bool> {
   List.filled_by(rows.size, at => @is_full(rows[at], rows.get(at + 1) else ""))
 }
+
+// How many spaces would fill a row that isn't full, or 0 if that takes more than two.
+pub fn Ruler.spaces_to_fill(self, row: Str, next: Str) -> Int {
+  // No row is full with room for two spaces and the widest character.
+  if row.size < @width - 6 or @is_full(row, next) { return 0 }
+  if @is_full("{row} ", next) { 1 } else if @is_full("{row}  ", next) { 2 } else { 0 }
+}

@@ -1,6 +1,8 @@
 // Picks one run of LaTeX out of what was pasted, and finds how it ended.
 import ./entries { Entry }
 import ./openings
+import ./rulers { Ruler }
+import ./trimming
 import ./unwrap
 
 pub type Ending = finished | stopped | cut_off
@@ -35,13 +37,19 @@ fn read_pages(entry: Entry) -> Int? {
   (try rest.cut_last('(').1).cut(' ').0.parse_digits(10)
 }
 
+fn read_lines(rows: [Str], engine: Str, first_number: Size) -> List<unwrap.Line> {
+  ruler = Ruler(rows, engine)
+  restored = trimming.restore_spaces(rows, ruler)
+  unwrap.unwrap(restored.map(row => row[..]), engine: engine, first_number: first_number)
+}
+
 // Tools such as latexmk print several runs, and only the last says what's still wrong.
 pub fn last_run(log: Str) -> Run {
   rows = log.lines()
   start = rows.find_last_where(row => openings.read_banner(row) is not none) else 0
   earlier_runs = rows[..start].count(row => openings.read_banner(row) is not none)
   engine = openings.read_banner(rows.get(start) else "")
-  lines = unwrap.unwrap(rows[start..], engine: engine else "pdfTeX", first_number: start + 1)
+  lines = read_lines(rows[start..], engine else "pdfTeX", start + 1)
 
   // What follows the end is statistics, or another tool repeating the warnings.
   var found = entries.classify(lines), pages: Int? = none

@@ -5,40 +5,40 @@ import ./log_file
 import ./report
 
 // Pieces of a document that could be mistaken for the log's own structure.
-table Word | text: Str {
-  plain    | "meltwater "
-  long     | "a sentence that takes up a good deal of the line "
-  open     | "("
-  close    | ")"
-  file     | "(./fake.tex "
-  bang     | "! "
-  page     | "[3]) "
-  letter   | "e "
-  accented | "Röthlisberger "
-  wide     | "氷河"
-  widest   | "𝜑"
+pub table Word | text: Str {
+  plain        | "meltwater "
+  long         | "a sentence that takes up a good deal of the line "
+  open         | "("
+  close        | ")"
+  file         | "(./fake.tex "
+  bang         | "! "
+  page         | "[3]) "
+  letter       | "e "
+  accented     | "Röthlisberger "
+  wide         | "氷河"
+  widest       | "𝜑"
 }
 
-table Name | path: Str {
-  short    | "a.tex"
-  spaced   | "my chapters/intro (copy).tex"
-  long     | "chapters/a-folder-with-a-long-name/and-another-inside-it/results-and-discussion.tex"
+pub table Name | path: Str {
+  short        | "a.tex"
+  spaced       | "my chapters/intro (copy).tex"
+  long         | "chapters/a-folder-with-a-long-name/and-another-inside-it/results-and-discussion.tex"
 }
 
 // The ways that a path is printed, and how she should see it. Padding goes in place of the "%".
-table Spelling | printed: Str                                      | shown: Str {
-  relative     | "./chapters/%/results.tex"                        | "chapters/%/results.tex"
-  namesake     | "./old.tex/%/Ph.D./../thesis.tex"                 | "old.tex/%/Ph.D./../thesis.tex"
-  synced       | "/Users/ann/%/OneDrive - Uni (2)/No file yet.tex" | "/Users/ann/%/OneDrive - Uni (2)/No file yet.tex"
-  drive        | `C:\Users\%\My Thesis\ch/results.tex`             | "C:/Users/%/My Thesis/ch/results.tex"
-  quoted       | `"C:/Users/%/My Thesis/results.tex"`              | "C:/Users/%/My Thesis/results.tex"
-  bare         | "chapters/%/results.tex"                          | "chapters/%/results.tex"
-  unquoted     | `"my chapters/%/the results.tex"`                 | "my chapters/%/the results.tex"
-  accented     | "./thèse/%/氷河 été/résumé 𝜑.tex"                 | "thèse/%/氷河 été/résumé 𝜑.tex"
-  no_folder    | "results%.tex"                                    | "results%.tex"
+pub table Spelling | printed: Str                                      | shown: Str {
+  relative         | "./chapters/%/results.tex"                        | "chapters/%/results.tex"
+  namesake         | "./old.tex/%/Ph.D./../thesis.tex"                 | "old.tex/%/Ph.D./../thesis.tex"
+  synced           | "/Users/ann/%/OneDrive - Uni (2)/No file yet.tex" | "/Users/ann/%/OneDrive - Uni (2)/No file yet.tex"
+  drive            | `C:\Users\%\My Thesis\ch/results.tex`             | "C:/Users/%/My Thesis/ch/results.tex"
+  quoted           | `"C:/Users/%/My Thesis/results.tex"`              | "C:/Users/%/My Thesis/results.tex"
+  bare             | "chapters/%/results.tex"                          | "chapters/%/results.tex"
+  unquoted         | `"my chapters/%/the results.tex"`                 | "my chapters/%/the results.tex"
+  accented         | "./thèse/%/氷河 été/résumé 𝜑.tex"                 | "thèse/%/氷河 été/résumé 𝜑.tex"
+  no_folder        | "results%.tex"                                    | "results%.tex"
 }
 
-type Step =
+pub type Step =
   | input(Name)
   | input_padded(Spelling, padding: u8)
   | finish_file
@@ -54,24 +54,24 @@ type Step =
   | package_warning(List<Word>)
   | note(List<Word>)
 
-table Engine | title: Str {
-  pdftex     | "pdfTeX"
-  xetex      | "XeTeX"
-  luatex     | "LuaHBTeX"
+pub table Engine | title: Str {
+  pdftex         | "pdfTeX"
+  xetex          | "XeTeX"
+  luatex         | "LuaHBTeX"
 }
 
-type Truth = (Kind, Text?, Int?)
+pub type Truth = (Kind, Text?, Int?)
 
 type Source { printed: Text, shown: Text }
 
-type Typesetter {
+pub type Typesetter {
   is_terminal: Bool,  // A terminal gets no help after an error, and no outline after a box.
   names_files: Bool,  // It was run with -file-line-error.
   engine: Engine,
   bytes: List<u8> = [],
   column: Int = 0,
   open: List<Source> = [Source { printed: "./thesis.tex", shown: "thesis.tex" }],
-  truths: List<Truth> = [],
+  pub truths: List<Truth> = [],
 }
 
 fn Typesetter.new(is_terminal: Bool, names_files: Bool, engine: Engine = :pdftex) -> Typesetter {
@@ -82,7 +82,7 @@ fn Typesetter.new(is_terminal: Bool, names_files: Bool, engine: Engine = :pdftex
 }
 
 // The log, as the page reads it from a file.
-fn Typesetter.log(self) -> Text { log_file.read_text(@bytes + ['\n']) }
+pub fn Typesetter.log(self) -> Text { log_file.read_text(@bytes + ['\n']) }
 
 fn Typesetter.end_row(edit self) {
   @bytes.push('\n')
@@ -288,7 +288,7 @@ fn Typesetter.perform(edit self, step: Step, line: Int) {
   }
 }
 
-fn typeset(
+pub fn typeset(
   steps: [Step],
   is_terminal: Bool,
   names_files: Bool,
@@ -305,7 +305,7 @@ fn typeset(
   tex
 }
 
-fn Typesetter.finish(edit self) {
+pub fn Typesetter.finish(edit self) {
   @print(" )".repeat(@open.size))
   @print_on_new_line("Output written on thesis.pdf (1 page, 9 bytes).\n")
 }
@@ -411,7 +411,7 @@ test "each engine may wrap a path or a quote at any character, however many byte
   expect certain_places(tex.log()) == tex.truths
 }
 
-fn certain_places(log: Str) -> List<Truth> {
+pub fn certain_places(log: Str) -> List<Truth> {
   report.decode(log).complaints
     .filter(it => it.place.doubt is none)
     .sorted_by(it => it.entry)

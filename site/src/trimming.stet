@@ -1,0 +1,75 @@
+// Copying from a terminal trims the spaces from the ends of rows. A row that was wrapped just after
+// a space then stops short of the margin, and looks like a whole line. This puts those spaces back.
+import ./error_paths { Piece }
+import ./marks
+import ./openings
+import ./rulers { Ruler }
+
+// No system allows a path that takes more rows than this.
+const most_path_rows = 52
+
+// One space that's still at the margin shows that none has been trimmed.
+pub fn may_be_trimmed(rows: [Str], ruler: Ruler) -> Bool {
+  not rows.any(row => row.ends_with(" ") and ruler.shortfall(row) == 0)
+}
+
+// Says for each row how many spaces it may have lost.
+fn find_gaps(rows: [Str], ruler: Ruler) -> List<Int> {
+  if not may_be_trimmed(rows, ruler) { return List.filled(rows.size, 0) }
+  List.filled_by(rows.size, at => {
+    (row, next) = (rows[at], rows.get(at + 1) else "")
+    if next.is_empty() { return 0 }
+
+    // LuaTeX may have put the space after an error's line number past the margin.
+    if ruler.is_uneven() and ruler.shortfall(row) == 0 and row.ends_with(":") and next[0] != ' ' {
+      return if row.bytes.last_items(2)[0] is '0'..='9' and not next[0].is_digit() { 1 } else { 0 }
+    }
+
+    ruler.spaces_to_fill(row, next)
+  })
+}
+
+fn pad(rows: [Str], gaps: [Int]) -> List<Text> {
+  List.filled_by(rows.size, at => "{rows[at]}{" ".repeat(gaps[at])}")
+}
+
+// The log as it would be if every row that may have lost its spaces had.
+type Guess { rows: [Str], is_full: List<Bool>, pieces: List<Piece?> }
+
+// Whether the end of a row is inside an error's "path:line: ".
+fn Guess.splits_error_path(self, at: Int) -> Bool {
+  @pieces[at + 1] == :later or (@pieces[at] is not none and @rows[at].trim_end().ends_with(":"))
+}
+
+// Whether the end of a row is inside the name of a file that's being opened.
+fn Guess.splits_opened_path(self, at: Int) -> Bool {
+  if @pieces[at + 1] is not none or openings.opening(@rows[at + 1]) is not none { return false }
+  var from = at, to = at + 1
+  while from > 0 and @is_full[from - 1] and at - from < most_path_rows { from -= 1 }
+  while to + 1 < @rows.size and @is_full[to] and to - at < most_path_rows { to += 1 }
+  (head, tail) = (@rows[from..at + 1].join(""), @rows[at + 1..to + 1].join(""))
+  head.has('(')
+    and marks.find_opened(head + tail) != marks.find_opened(head) + marks.find_opened(tail)
+}
+
+// Says for each row how many spaces it has lost, as far as the text on each side shows.
+fn find_losses(rows: [Str], ruler: Ruler) -> List<Int> {
+  var gaps = find_gaps(rows, ruler)
+  if gaps.all(gap => gap == 0) { return gaps }
+
+  padded = pad(rows, gaps)
+  guessed = padded.map(row => row[..])
+  is_full = ruler.find_full(guessed)
+  guess = Guess { rows: guessed, is_full, pieces: error_paths.find_pieces(guessed, is_full) }
+  for at in 0..gaps.size {
+    if gaps[at] > 0 and not (guess.splits_error_path(at) or guess.splits_opened_path(at)) {
+      gaps[at] = 0
+    }
+  }
+
+  gaps
+}
+
+pub fn restore_spaces(rows: [Str], ruler: Ruler) -> List<Text> {
+  pad(rows, find_losses(rows, ruler))
+}
