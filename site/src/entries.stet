@@ -1,7 +1,6 @@
 // Works out who is speaking on each line of a log. That decides whose parentheses count.
 import ./marks
 import ./openings { Opening }
-import ./paths
 import ./phrases
 import ./unwrap { Line }
 
@@ -15,16 +14,9 @@ pub type Role =
 
 pub data Entry { text: Text, number: Int, role: Role }
 
-fn looks_like_chatter(text: Str) -> Bool {
-  // A package may be named like a file, as "(french.ldf)" is.
-  if openings.strip_indent(text) is not none { return false }
-  if marks.read_heading(text) is not none { return true }
-  rest = text.cut_text(marks.interruption).0.trim_prefix(" ")
-  if rest.strip_prefix("(") is some(name) { return paths.leading_name(name) is not none }
-  rest.starts_with(")") or (rest.starts_with("[") and rest.get(1) is some('0'..='9'))
+fn ends_message(line: Line) -> Bool {
+  line.opening() is not none or marks.looks_like_chatter(line.text)
 }
-
-fn ends_message(line: Line) -> Bool { line.opening() is not none or looks_like_chatter(line.text) }
 
 // TeX shows its context as pairs of lines, the text that it has read above the text that it hasn't.
 // The last pair is from the source file or the command line.
@@ -32,9 +24,7 @@ fn is_last_context(line: Line) -> Bool {
   openings.read_source_line(line.text) is not none or line.text.starts_with("<*>")
 }
 
-fn is_context(line: Line) -> Bool {
-  is_last_context(line) or ["<", `\`, "..."].any(start => line.text.starts_with(start))
-}
+fn is_context(line: Line) -> Bool { openings.begins_context(line.text) }
 
 // Counts the lines up to the end of a context, if the message has one.
 fn through_context(lines: [Line]) -> Int? {
@@ -197,7 +187,7 @@ fn find_quote_seam(warning: Str, line: Line) -> Int? {
   if warning.contains("name\{page.")
       and not line.may_run_on
       and quote.find_last_bytes(" [") is some(seam)
-      and looks_like_chatter(quote[seam..]) {
+      and marks.looks_like_chatter(quote[seam..]) {
     return seam
   }
 

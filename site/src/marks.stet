@@ -1,4 +1,5 @@
 // Finds the signs of files opening and closing in a line of chatter.
+import ./openings
 import ./paths
 
 pub type Mark =
@@ -21,6 +22,15 @@ pub fn read_heading(text: Str) -> Str? {
   heading = try text.strip_suffix(".")
   (word, some(number)) = heading.cut(' ') else return none
   if chapter_words.has(word) and not number.has(' ') { heading } else { none }
+}
+
+pub fn looks_like_chatter(text: Str) -> Bool {
+  // A package may be named like a file, as "(french.ldf)" is.
+  if openings.strip_indent(text) is not none { return false }
+  if read_heading(text) is not none { return true }
+  rest = text.cut_text(interruption).0.trim_prefix(" ")
+  if rest.strip_prefix("(") is some(name) { return paths.leading_name(name) is not none }
+  rest.starts_with(")") or (rest.starts_with("[") and rest.get(1) is some('0'..='9'))
 }
 
 pub fn find_marks(text: Str) -> List<Mark> {

@@ -96,6 +96,11 @@ pub fn read_source_line(text: Str) -> (Int, Str)? {
   (try digits.parse_digits(10), source else "")
 }
 
+// Whether a line may be the upper half of one of the pairs that TeX shows below an error.
+pub fn begins_context(text: Str) -> Bool {
+  read_source_line(text) is not none or ["<", `\`, "..."].any(start => text.starts_with(start))
+}
+
 // Returns the engine that's named by a run's first line, such as "pdfTeX".
 pub fn read_banner(text: Str) -> Str? {
   (name, some(_)) = (try text.strip_prefix("This is ")).cut_text(", Version") else return none

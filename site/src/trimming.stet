@@ -52,6 +52,47 @@ fn Guess.splits_opened_path(self, at: Int) -> Bool {
     and marks.find_opened(head + tail) != marks.find_opened(head) + marks.find_opened(tail)
 }
 
+// The kinds of message whose words may be wrapped. LaTeX ends its own with a full stop.
+type Speaker = latex | engine
+
+// Who is speaking at the end of a row, given who was at its start.
+fn Guess.speaker_after(self, at: Int, before: Speaker?) -> Speaker? {
+  row = @rows[at]
+  if @pieces[at] is not none or openings.may_quote_document(row) or row.starts_with("No file ") {
+    return :latex
+  }
+
+  // pdfTeX's warning may begin anywhere, and a picture's ends with the picture.
+  near = "{row}{(@rows.get(at + 1) else "").first_bytes(marks.interruption.size - 1)}"
+  if row.contains(">]") or row.starts_with("]") {
+    return if near.cut_last(']').1?.contains(marks.interruption) == true { :engine } else { none }
+  }
+
+  if near.contains(marks.interruption) or row.starts_with("warning  (") { :engine } else { before }
+}
+
+fn Guess.splits_message(self, at: Int, speaker: Speaker?) -> Bool {
+  (row, next) = (@rows[at].trim_end(), @rows[at + 1])
+  if next.starts_with(" ")
+      or @pieces[at + 1] is not none
+      or openings.strip_indent(next) is not none
+      or openings.read_source_line(next) is not none {
+    return false
+  }
+
+  match speaker {
+    none => false
+    some(:latex) => not row.ends_with(".") and match openings.opening(next) {
+      // The document may have a "! " in it, but only an error has a context.
+      some(:error) => not openings.begins_context(@rows.get(at + 2) else "")
+      other => other is none
+    }
+    some(:engine) => next[0] is not ('<' | '\\')
+      and openings.opening(next) is none
+      and not marks.looks_like_chatter(next)
+  }
+}
+
 // Says for each row how many spaces it has lost, as far as the text on each side shows.
 fn find_losses(rows: [Str], ruler: Ruler) -> List<Int> {
   var gaps = find_gaps(rows, ruler)
@@ -61,10 +102,14 @@ fn find_losses(rows: [Str], ruler: Ruler) -> List<Int> {
   guessed = padded.map(row => row[..])
   is_full = ruler.find_full(guessed)
   guess = Guess { rows: guessed, is_full, pieces: error_paths.find_pieces(guessed, is_full) }
+  var speaker: Speaker? = none
   for at in 0..gaps.size {
-    if gaps[at] > 0 and not (guess.splits_error_path(at) or guess.splits_opened_path(at)) {
-      gaps[at] = 0
-    }
+    speaker = if guess.is_full[at] { guess.speaker_after(at, speaker) } else { none }
+    if gaps[at] == 0 { continue }
+    is_lost = guess.splits_error_path(at)
+      or guess.splits_opened_path(at)
+      or (gaps[at] == 1 and guess.splits_message(at, speaker))
+    if not is_lost { (gaps[at], speaker) = (0, none) }
   }
 
   gaps

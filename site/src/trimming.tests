@@ -1,6 +1,7 @@
+import ./complaints { Kind, Place }
 import ./helpers { whole }
 import ./report
-import ./typesetter { Spelling, Step, certain_places, typeset }
+import ./typesetter { Spelling, Step, Word, certain_places, typeset }
 
 fn trimmed(log: Str) -> Text { log.lines().map(row => row.trim_end()).join("\n") }
 
@@ -40,4 +41,44 @@ test "a line that really ends just short of the margin gets no space" {
 test "a log that has kept a space at the margin is left as it is" {
   rows: List<Text> = ["{"x".repeat(78)} ", "y", "(./{"x".repeat(75)}", "see a.tex"]
   expect restored(rows.map(row => row[..])) == rows
+}
+
+// All that the list says of each complaint.
+fn summary(log: Str) -> List<(Kind, Text, Place)> {
+  report.decode(log).complaints.map(it => (it.kind, it.subject, it.place))
+}
+
+test "a message reads the same whichever of its spaces is trimmed" {
+  padding = each(0..80)
+  words: List<Word> =
+    List.filled(padding, Word.open) + [Word.letter, :close, :letter, :bang, :file, :page]
+  message = each(
+    Step.cite(words),
+    Step.note(words),
+    Step.package_warning(words),
+    Step.latex_error(words),
+    Step.package_error(words, true),
+    Step.runaway(words, false),
+    Step.repeated_anchor(words),
+    Step.page_group(u8(padding)),
+  )
+  steps = [Step.input_padded(:synced, u8(padding)), message, :finish_file, :cite([])]
+  log = typeset(steps, false, each(true, false)).log()
+  expect summary(trimmed(log)) == summary(log)
+}
+
+test "a missing file keeps its name" {
+  folder = "x".repeat(67)
+  expect summary("No file {folder}/my\nresults.tex.")[0].1 == "{folder}/my results.tex"
+}
+
+test "a message that really ends just short of the margin gets no space" {
+  row = "{each("LaTeX Info: ", "./a.tex:3: ", "No file ").pad_end(77, fill: 'x')}."
+  next = each(")", "! Oh.", "Words")
+  expect restored([row, next]) == [row, next]
+}
+
+test "a note that lacks its full stop doesn't swallow the error below it" {
+  note = "Package x Info: ".pad_end(78, fill: 'x')
+  expect certain_places("(./t.tex\n{note}\n! Oh.\nl.3 a") == [(:error, "t.tex", 3)]
 }
