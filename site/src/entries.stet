@@ -5,12 +5,15 @@ import ./phrases
 import ./unwrap { Line }
 
 pub type Role =
-  | chatter  // TeX's running commentary, where files open and close.
+  | chatter         // TeX's running commentary, where files open and close.
+  | likely_chatter  // It looks like chatter, but may be more of a box's text.
   | start(Opening)
   | message     // The rest of a message's own words.
   | quote       // Text from the document.
   | open_quote  // A quote that TeX doesn't end, so that chatter may follow on the same line.
   | help
+
+pub fn Role.is_chatter(self) -> Bool { self is :chatter | :likely_chatter }
 
 pub data Entry { text: Text, number: Int, role: Role }
 
@@ -46,8 +49,8 @@ fn run_together(lines: [Line]) -> Text { lines.map(line => line.text[..]).join("
 fn help_paragraph_size(lines: [Line]) -> Int {
   size = paragraph_size(lines)
   if phrases.outside_quotes(run_together(lines[..size])) is not none { return size }
-  whole = lines.find_where(line => line.text.is_blank() or is_last_context(line)) else return size
-  if not lines[whole].text.is_blank() { return size }
+  whole = lines.find_where(line => line.text.is_blank() or is_last_context(line)) else lines.size
+  if lines[whole..].first_items(1).any(is_last_context) { return size }
   text = run_together(lines[..whole])
   if text.ends_with(".") and is_only_words(text) { whole } else { size }
 }
@@ -107,6 +110,21 @@ fn looks_like_box_text(line: Line) -> Bool {
   ["$", "/m/n/", "/m/it/"].any(sign => line.text.contains(sign)) and line.opening() is none
 }
 
+// Judges the line below a box's text that reached the margin. Returns none if the box has ended.
+fn role_below_margin(lines: [Line]) -> Role? {
+  text = lines[0].text
+  if text.is_blank() or text.starts_with(" ") or text.contains(marks.interruption) { return none }
+  if lines[0].opening() is not none {
+    // The document may have a "! " in it, but an error has a full stop or a context.
+    is_quoted =
+      text.starts_with("! ") and not text.ends_with(".") and through_context(lines[1..]) is none
+    return if is_quoted { :quote } else { none }
+  }
+
+  is_plain = not marks.looks_like_chatter(text) and marks.find_opened(text).is_empty()
+  if is_plain { :quote } else { :likely_chatter }
+}
+
 // In a .log file, a " []" below the text shows where it ends. A terminal doesn't get that.
 fn after_hbox(lines: [Line]) -> List<Role> {
   for at in 1..min(lines.size, most_box_lines) {
@@ -116,9 +134,18 @@ fn after_hbox(lines: [Line]) -> List<Role> {
     }
   }
 
-  var end = min(1, lines.size)
-  while end < lines.size and looks_like_box_text(lines[end]) { end += 1 }
-  List.filled(end, Role.quote)
+  var roles = List.filled(min(1, lines.size), Role.quote)
+  for at in 1..lines.size {
+    if looks_like_box_text(lines[at]) {
+      roles.push(:quote)
+    } else if lines[at - 1].may_run_on and role_below_margin(lines[at..]) is some(role) {
+      roles.push(role)
+    } else {
+      break
+    }
+  }
+
+  roles
 }
 
 // The text that ran away is left out if it's empty, and an error always comes next.

@@ -81,6 +81,7 @@ test "help may follow a blank row, and have several paragraphs" {
     "The input '3,5\n) x\n! y' could not be parsed as a number.",
   )
   expect chatter("! Package x Error: Oh.\nl.4 a\n     \n\n{help}\n\n[2])".lines()) == ["[2])"]
+  expect chatter("! Package x Error: Oh.\nl.4 a\n     \n\n{help}".lines()).is_empty()
 }
 
 test "words below an error aren't help if they may open or close a file" {

@@ -11,8 +11,11 @@ pub type Piece = first | later
 // A row where the path might begin, with all the text from there to the end of "path:line: ".
 type Start { row: Int, text: Str, path: Str }
 
+// A space that's trimmed at LuaTeX's uneven margin can't be put back, so paths are compared without.
+fn without_spaces(path: Str) -> Text { path.replace(" ", "") }
+
 fn note_files(edit opened: Set<Text>, text: Str) {
-  for path in marks.find_opened(text) { opened.add(path) }
+  for path in marks.find_opened(text) { opened.add(without_spaces(path)) }
 }
 
 // Whether a ":12: " ends in the text's last row, which begins at `from`.
@@ -35,7 +38,7 @@ fn looks_like_fresh_start(above: Str, row: Str) -> Bool {
 
 // TeX names a file that it has opened, so the look of the rows only decides if that wasn't seen.
 fn choose_start(starts: [Start], rows: [Str], opened: Set<Text>) -> Int? {
-  if starts.first_where(start => opened.has(paths.tidy(start.path))) is some(start) {
+  if starts.first_where(start => opened.has(without_spaces(paths.tidy(start.path)))) is some(start) {
     return start.row
   }
 

@@ -48,11 +48,11 @@ table most_step(mark: Mark) -> Int {
 }
 
 spec fn least_change(entry: Entry) -> Int {
-  if entry.role == :chatter { find_marks(entry.text).sum(least_step) } else { 0 }
+  if entry.role.is_chatter() { find_marks(entry.text).sum(least_step) } else { 0 }
 }
 
 spec fn most_change(entry: Entry) -> Int {
-  if entry.role == :chatter { find_marks(entry.text).sum(most_step) } else { 0 }
+  if entry.role.is_chatter() { find_marks(entry.text).sum(most_step) } else { 0 }
 }
 
 spec fn total_depth(open: [Frame]) -> Int { open.sum(frame => 1 + frame.open_remarks) }
@@ -132,14 +132,22 @@ fn Nesting.is_contradicted(self, error: Str) -> Bool {
   @open.last() is some(top) and @visits[top.visit].path != paths.tidy(file)
 }
 
+// Whether a line has parentheses that count, though they may be the document's.
+fn may_quote_marks(entry: Entry) -> Bool {
+  entry.role == :likely_chatter and find_marks(entry.text).any(mark => mark is not :heading(_))
+}
+
 fn Nesting.follow(edit self, entry: Entry, reading: Reading) {
-  claim if entry.role != :chatter { @open == old @open and @visits == old @visits }
+  claim if not entry.role.is_chatter() { @open == old @open and @visits == old @visits }
   claim @open.size >= (old @open).size + least_change(entry)
   claim @has_extra_close or total_depth(@open) <= total_depth(old @open) + most_change(entry)
   claim @has_extra_close or not old @has_extra_close
 
   match entry.role {
-    :chatter => for mark in find_marks(entry.text) { @apply(mark, reading) }
+    :chatter | :likely_chatter => {
+      for mark in find_marks(entry.text) { @apply(mark, reading) }
+      if reading == :guess and may_quote_marks(entry) { @lose_track() }
+    }
     :open_quote => if marks.may_hide_chatter(entry.text) { @lose_track() }
     :start(:error) => if @is_contradicted(entry.text) { @lose_track() }
     else => {}
@@ -149,7 +157,7 @@ fn Nesting.follow(edit self, entry: Entry, reading: Reading) {
 // The file only changes across a line of chatter, and so never across a quote.
 spec fn only_chatter_moves(entries: [Entry], positions: [Position]) -> Bool {
   positions.size == entries.size and every i in 1..entries.size {
-    entries[i - 1].role == :chatter or positions[i].visit == positions[i - 1].visit
+    entries[i - 1].role.is_chatter() or positions[i].visit == positions[i - 1].visit
   }
 }
 
@@ -189,7 +197,11 @@ pub fn follow_files(run: Run) -> Trace {
     if position.visit is none or cannot_balance(run) { position.doubt is not none }
   }
 
-  if run.ending == :finished and run.engine is not none {
+  // A whole log that balances has no false close, unless a false open makes up for it.
+  may_open_falsely = run.entries.any(
+    entry => entry.role == :likely_chatter and not marks.find_opened(entry.text).is_empty()
+  )
+  if run.ending == :finished and run.engine is not none and not may_open_falsely {
     for reading in [Reading.closes_file, Reading.is_text] {
       (checked, adds_up) = walk(run, reading)
       if adds_up { return checked }

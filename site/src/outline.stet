@@ -21,7 +21,7 @@ type Headings = Map<Text, List<Text>>
 fn find_headings(report: Report) -> Headings {
   var headings = Headings()
   for at, entry in report.run.entries {
-    if entry.role != :chatter { continue }
+    if not entry.role.is_chatter() { continue }
     heading = marks.read_heading(entry.text) else continue
     visit = report.files.positions[at].visit else continue
     headings.get_or_insert(report.files.visits[visit].path, []).push(heading)

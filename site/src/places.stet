@@ -82,7 +82,10 @@ fn locate(complaint: Complaint, first: Entry, visits: [Visit], position: Positio
 // Returns the index after the last entry of the message that begins at `start`.
 pub fn message_end(entries: [Entry], start: Int) -> Int {
   rest = entries[start + 1..]
-  start + 1 + (rest.find_where(entry => entry.role is :chatter | :start(_)) else rest.size)
+  start
+    + 1
+    + (rest.find_where(entry => entry.role is :chatter | :likely_chatter | :start(_))
+      else rest.size)
 }
 
 pub fn find_complaints(entries: [Entry], found: Trace) -> List<Complaint> {

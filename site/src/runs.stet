@@ -38,9 +38,13 @@ fn read_pages(entry: Entry) -> Int? {
 }
 
 fn read_lines(rows: [Str], engine: Str, first_number: Size) -> List<unwrap.Line> {
-  ruler = Ruler(rows, engine)
-  restored = trimming.restore_spaces(rows, ruler)
-  unwrap.unwrap(restored.map(row => row[..]), engine: engine, first_number: first_number)
+  restored = trimming.restore_spaces(rows, Ruler(rows, engine))
+  unwrap.unwrap(
+    restored.map(row => row[..]),
+    engine: engine,
+    first_number: first_number,
+    may_be_trimmed: trimming.may_be_trimmed(rows),
+  )
 }
 
 // Tools such as latexmk print several runs, and only the last says what's still wrong.

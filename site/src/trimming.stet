@@ -8,14 +8,18 @@ import ./rulers { Ruler }
 // No system allows a path that takes more rows than this.
 const most_path_rows = 52
 
-// One space that's still at the margin shows that none has been trimmed.
-pub fn may_be_trimmed(rows: [Str], ruler: Ruler) -> Bool {
-  not rows.any(row => row.ends_with(" ") and ruler.shortfall(row) == 0)
+// The last row doesn't count, since it may be a prompt.
+pub fn may_be_trimmed(rows: [Str]) -> Bool {
+  not rows.first_items(max(rows.size - 1, 0)).any(row => row.ends_with(" "))
 }
 
 // Says for each row how many spaces it may have lost.
 fn find_gaps(rows: [Str], ruler: Ruler) -> List<Int> {
-  if not may_be_trimmed(rows, ruler) { return List.filled(rows.size, 0) }
+  // One space that's still at the margin shows that none has been trimmed there.
+  if rows.any(row => row.ends_with(" ") and ruler.shortfall(row) == 0) {
+    return List.filled(rows.size, 0)
+  }
+
   List.filled_by(rows.size, at => {
     (row, next) = (rows[at], rows.get(at + 1) else "")
     if next.is_empty() { return 0 }
@@ -64,7 +68,7 @@ fn Guess.speaker_after(self, at: Int, before: Speaker?) -> Speaker? {
 
   // pdfTeX's warning may begin anywhere, and a picture's ends with the picture.
   near = "{row}{(@rows.get(at + 1) else "").first_bytes(marks.interruption.size - 1)}"
-  if row.contains(">]") or row.starts_with("]") {
+  if before != :latex and (row.contains(">]") or row.starts_with("]")) {
     return if near.cut_last(']').1?.contains(marks.interruption) == true { :engine } else { none }
   }
 

@@ -1,7 +1,8 @@
 import ./complaints { Kind, Place }
-import ./helpers { whole }
+import ./helpers { begun, whole }
 import ./report
-import ./typesetter { Spelling, Step, Word, certain_places, typeset }
+import ./typesetter { Engine, Spelling, Step, Word, certain_places, typeset }
+import ./wording
 
 fn trimmed(log: Str) -> Text { log.lines().map(row => row.trim_end()).join("\n") }
 
@@ -81,4 +82,62 @@ test "a message that really ends just short of the margin gets no space" {
 test "a note that lacks its full stop doesn't swallow the error below it" {
   note = "Package x Info: ".pad_end(78, fill: 'x')
   expect certain_places("(./t.tex\n{note}\n! Oh.\nl.3 a") == [(:error, "t.tex", 3)]
+}
+
+const box = "Overfull \\hbox (1.0pt too wide) in paragraph at lines 1--2\n{"x".repeat(78)}"
+
+fn citation_place(log: Str) -> Text {
+  wording.describe_place(report.decode(log).complaints[1].place)
+}
+
+test "on a terminal, words below a box's trimmed row are more of its text" {
+  rest = each("ii) how fast", "! she said)", "(see below")
+  expect citation_place(begun("(./t.tex (./a.tex\n{box}\n{rest}\n{citation}")) == "a.tex, line 30"
+}
+
+test "a \")\" there may be TeX's or the document's, so only a whole log settles it" {
+  body = "(./t.tex (./a.tex\n{box}\n{each(")", "[3])")}\n{citation}"
+  expect citation_place(begun(body)) == "t.tex, line 30 (uncertain)"
+  expect citation_place(whole("{body})")) == "t.tex, line 30"
+  expect citation_place(whole("{body}))")) == "t.tex, line 30 (uncertain)"
+}
+
+test "a sound log may be just the same as another thesis's trimmed one" {
+  text = List.filled(38, Word.letter) + [Word.open]
+  sound =
+    typeset([:input(:short), :overfull([Word.open] + text), :finish_file, :cite([])], true, false)
+  row = "({"e ".repeat(38)}("
+  other = sound.log().replace("{row}\n)", "{row} \n)")
+  expect trimmed(other).trim_end() == sound.log().trim_end()
+  expect citation_place(other) == "a.tex, line 4"
+  expect citation_place(sound.log()) == "thesis.tex, line 4 (uncertain)"
+}
+
+// A row of LuaTeX's that loses a space from its 80th column is still full, so nothing shows that.
+fn spelling(file: Text?, engine: Engine) -> Text? {
+  if engine == :luatex { file?.replace(" ", "") } else { file }
+}
+
+test "a trimmed path of LuaTeX's loses nothing but a space" {
+  input = Step.input_padded(Spelling.all[each(0..Spelling.all.size)], u8(each(0..160)))
+  tex = typeset([input, :error([], [])], true, true, engine: :luatex)
+  expect certain_places(trimmed(tex.log())).map(place => spelling(place.1, :luatex))
+    == [spelling(tex.truths[0].1, :luatex)]
+}
+
+test "in a trimmed log no complaint is lost, and a place is either right or marked uncertain" (
+  steps: List<Step>,
+  is_terminal: Bool,
+  names_files: Bool,
+  engine: Engine,
+  is_finished: Bool,
+) {
+  var tex = typeset(steps, is_terminal, names_files, engine: engine)
+  if is_finished { tex.finish() }
+  found = report.decode(trimmed(tex.log())).complaints.sorted_by(it => it.entry)
+  expect found.map(it => (it.kind, it.place.line)) == tex.truths.map(truth => (truth.0, truth.2))
+  for index, complaint in found {
+    expect complaint.place.doubt is not none
+      or spelling(complaint.place.file, engine) == spelling(tex.truths[index].1, engine)
+  }
 }

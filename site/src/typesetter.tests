@@ -72,6 +72,9 @@ pub type Typesetter {
   column: Int = 0,
   open: List<Source> = [Source { printed: "./thesis.tex", shown: "thesis.tex" }],
   pub truths: List<Truth> = [],
+  // Where the log had got to, after a box a column short of the margin.
+  short_box_end: Int? = none,
+  closes_below_short_box: Bool = false,
 }
 
 fn Typesetter.new(is_terminal: Bool, names_files: Bool, engine: Engine = :pdftex) -> Typesetter {
@@ -249,6 +252,7 @@ fn Typesetter.perform(edit self, step: Step, line: Int) {
     :input(name) => @input("./{name.path}", name.path)
     :input_padded(spelling, padding) => @input_padded(spelling, padding)
     :finish_file => if @open.size > 1 {
+      if @short_box_end == @bytes.size { @closes_below_short_box = true }
       @print(")")
       _ = @open.pop()
     }
@@ -272,7 +276,9 @@ fn Typesetter.perform(edit self, step: Step, line: Int) {
         line,
         "\nOverfull \\hbox (1.0pt too wide) in paragraph at lines {line}--{line}\n",
       )
-      @print("{spell(words)}\n{if @is_terminal { "" } else { " []\n\n" }}")
+      @print(spell(words))
+      if @column == 78 { @short_box_end = @bytes.size + 1 }
+      @print("\n{if @is_terminal { "" } else { " []\n\n" }}")
     }
     :cite(words) => @complain(
       :citation,
@@ -310,6 +316,11 @@ pub fn Typesetter.finish(edit self) {
   @print_on_new_line("Output written on thesis.pdf (1 page, 9 bytes).\n")
 }
 
+// Whether this is also the trimmed log of another thesis, where a box's text goes on with " )".
+fn Typesetter.has_second_reading(self) -> Bool {
+  @closes_below_short_box and not @log().contains(" \n")
+}
+
 test "every complaint is found in its true file and line, whatever the document says" (
   steps: List<Step>,
   is_terminal: Bool,
@@ -322,7 +333,7 @@ test "every complaint is found in its true file and line, whatever the document 
   decoded = report.decode(tex.log())
   found = decoded.complaints.sorted_by(it => it.entry)
   expect found.map(it => (it.kind, it.place.file, it.place.line)) == tex.truths
-  expect found.all(it => it.place.doubt is none)
+  expect found.all(it => it.place.doubt is none) or tex.has_second_reading()
   expect (decoded.run.ending == :finished) == is_finished
 }
 

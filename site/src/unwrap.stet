@@ -79,7 +79,12 @@ fn find_joins(rows: [Str], is_full: [Bool], pieces: [Piece?], ruler: Ruler) -> L
 
 spec fn all_text(lines: [Line]) -> [u8] { lines.flat_map(line => line.text.bytes.list()) }
 
-pub fn unwrap(rows: [Str], engine: Str = "pdfTeX", first_number: Size = 1) -> List<Line> {
+pub fn unwrap(
+  rows: [Str],
+  engine: Str = "pdfTeX",
+  first_number: Size = 1,
+  may_be_trimmed: Bool = true,
+) -> List<Line> {
   // Whichever rows are joined, no text is lost, added or moved.
   claim all_text(result) == rows.flat_map(row => row.bytes.list())
 
@@ -91,7 +96,8 @@ pub fn unwrap(rows: [Str], engine: Str = "pdfTeX", first_number: Size = 1) -> Li
   for at, row in rows {
     invariant all_text(lines) == rows[..at].flat_map(done => done.bytes.list())
 
-    may_run_on = is_full[at] or ruler.shortfall(row) <= 1
+    may_run_on =
+      is_full[at] or (may_be_trimmed and ruler.spaces_to_fill(row, rows.get(at + 1) else "") == 1)
     if joins[at] and edit lines.last() is some(line) {
       line.text.add(row)
       line.may_run_on = may_run_on
