@@ -9,13 +9,10 @@ import ./paths
 pub type Piece = first | later
 
 // A row where the path might begin, with all the text from there to the end of "path:line: ".
-type Start { row: Int, text: Str, path: Str }
-
-// A space that's trimmed at LuaTeX's uneven margin can't be put back, so paths are compared without.
-fn without_spaces(path: Str) -> Text { path.replace(" ", "") }
+type Start { row: Int, text: Str, path: Str, line: Int }
 
 fn note_files(edit opened: Set<Text>, text: Str) {
-  for path in marks.find_opened(text) { opened.add(without_spaces(path)) }
+  for path in marks.find_opened(text) { opened.add(paths.without_spaces(path)) }
 }
 
 // Whether a ":12: " ends in the text's last row, which begins at `from`.
@@ -38,14 +35,33 @@ fn looks_like_fresh_start(above: Str, row: Str) -> Bool {
 
 // TeX names a file that it has opened, so the look of the rows only decides if that wasn't seen.
 fn choose_start(starts: [Start], rows: [Str], opened: Set<Text>) -> Int? {
-  if starts.first_where(start => opened.has(without_spaces(paths.tidy(start.path)))) is some(start) {
+  if starts.first_where(start => opened.has(paths.without_spaces(paths.tidy(start.path))))
+      is some(start) {
     return start.row
   }
 
   likely = starts.filter(start => openings.opening(start.text) == :error).map(start => start.row)
-  fresh = likely.find_last_where(at => at > 0 and looks_like_fresh_start(rows[at - 1].trim_end(), rows[at]))
+  fresh = likely.find_last_where(
+    at => at > 0 and looks_like_fresh_start(rows[at - 1].trim_end(), rows[at])
+  )
   likely[(fresh else 0)..].first_where(at => rows[at].has('/') or rows[at].has('\\'))
     else likely.last()
+}
+
+// An error's words and its context take far fewer rows than this.
+const most_error_rows = 40
+
+// Even with a path that can't be made out, it's an error if TeX goes on to show the same line.
+fn confirm_start(start: Start, below: [Str]) -> Int? {
+  context = try below.first_items(most_error_rows).first_where(
+    row => openings.read_source_line(row) is not none or openings.opening(row) is not none
+  )
+  (line, _) = try openings.read_source_line(context)
+  if line == start.line and paths.has_known_extension(start.path) { start.row } else { none }
+}
+
+fn find_start(starts: [Start], rows: [Str], end: Int, opened: Set<Text>) -> Int? {
+  choose_start(starts, rows, opened) else confirm_start(try starts.last(), rows[end + 1..])
 }
 
 // `text` is the rows from `from` to `to`, put together.
@@ -53,8 +69,8 @@ fn list_starts(text: Str, rows: [Str], from: Int, to: Int) -> List<Start> {
   var starts = List<Start>(), offset = 0
   for row in from..=to {
     rest = text[offset..]
-    if openings.read_error_line(rest)?.named is some((path, _)) {
-      starts.push(Start { row, text: rest, path })
+    if openings.read_error_line(rest)?.named is some((path, line)) {
+      starts.push(Start { row, text: rest, path, line })
     }
 
     offset += rows[row].size
@@ -89,7 +105,7 @@ pub fn find_pieces(rows: [Str], is_full: [Bool]) -> List<Piece?> {
 
     note_files(edit opened, text)
     if ends_path[at]
-        and choose_start(list_starts(text, rows, from, at), rows, opened) is some(start) {
+        and find_start(list_starts(text, rows, from, at), rows, at, opened) is some(start) {
       pieces[start] = :first
       for later in start + 1..=at { pieces[later] = :later }
     }

@@ -107,6 +107,14 @@ test "words in front of a file and a line don't make an error" {
   expect places_in(whole("(thesis.tex (ch/a.tex\nTo do in ch/a.tex:3: cite Nye\n))")).is_empty()
 }
 
+test "an error whose path can't be made out is still listed, if TeX shows that line below it" {
+  path = each("my notes/a.tex", "- University/results.tex")
+  error = "(thesis.tex\n{path}:3: Undefined control sequence.\n<argument> \\SI\n     "
+  expect places_in(whole("{error}\nl.3 a\n\n)")) == ["{path}, line 3 (uncertain)"]
+  expect places_in(whole("{error}\nl.4 a\n\n)")).is_empty()
+  expect places_in(whole("{error}\n! Oh.\nl.3 a\n\n)")) == ["thesis.tex, line 3"]
+}
+
 test "a long path fits a phone" with test_tabs {
   path = "/Users/ann/{"x".repeat(150)}/results.tex"
   tab = open_tab("/")

@@ -69,8 +69,7 @@ pub fn find_marks(text: Str) -> List<Mark> {
 
 pub fn find_opened(text: Str) -> List<Text> {
   if not text.has('(') { return [] }
-  text
-    .split_text(interruption)
+  text.split_text(interruption)
     .flat_map(find_marks)
     .filter_map(mark => if mark is :open(path) { path } else { none })
 }

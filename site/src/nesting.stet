@@ -9,6 +9,7 @@ pub table Doubt | reason: Str {
   no_file       | "No file is open at this point, so part of the log may be missing."
   lost_track    | "Something earlier in the log may or may not have opened or closed a file."
   unbalanced    | "The log's parentheses don't add up, so part of it may be missing."
+  unknown_path  | "The log never opens a file by this name, so the name may have lost its start."
   spans_files   | "This paragraph begins in one file and ends in another."
 }
 

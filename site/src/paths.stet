@@ -32,6 +32,10 @@ pub fn tidy(path: Str) -> Text {
   path.replace("\"", "").replace("\\", "/").replace("/./", "/").trim_prefix("./")
 }
 
+// A space that's trimmed at LuaTeX's uneven margin can't be put back, so paths are compared
+// without.
+pub fn without_spaces(path: Str) -> Text { path.replace(" ", "") }
+
 pub fn origin(path: Str) -> Origin {
   lower = path.lower_ascii()
   ending = extension(lower)

@@ -48,6 +48,13 @@ fn by_name(visits: [Visit], position: Position, file: Str, line: Int) -> Place {
   Place { file, line, chapter: if nested.file == file { nested.chapter } else { none } }
 }
 
+// Whether an error's path has the look of one, or else names a file that the log opens.
+fn is_known_path(printed: Str, visits: [Visit]) -> Bool {
+  if paths.leading_name(printed) == printed { return true }
+  path = paths.without_spaces(paths.tidy(printed))
+  visits.any(visit => paths.without_spaces(visit.path) == path)
+}
+
 fn is_about_whole_document(complaint: Complaint, position: Position) -> Bool {
   is_afterword = position.visit is none and complaint.place.line is none
   complaint.kind is :rerun | :bibliography | :duplicate_label
@@ -69,7 +76,8 @@ fn locate(complaint: Complaint, first: Entry, visits: [Visit], position: Positio
   }
 
   if openings.read_error_line(first.text)?.named is some((file, line)) {
-    return by_name(visits, position, paths.tidy(file), line)
+    named = by_name(visits, position, paths.tidy(file), line)
+    return if is_known_path(file, visits) { named } else { Place { ..named, doubt: :unknown_path } }
   }
 
   place = by_nesting(visits, position, complaint.place.line)
