@@ -15,6 +15,11 @@ pub type Role =
 
 pub fn Role.is_chatter(self) -> Bool { self is :chatter | :likely_chatter }
 
+// A note is only for the record, and the text that ran away belongs to the error below it.
+pub spec fn Role.begins_complaint(self) -> Bool {
+  self is :start(opening) and opening is not (:note | :runaway)
+}
+
 pub data Entry { text: Text, number: Int, role: Role }
 
 fn ends_message(line: Line) -> Bool {

@@ -38,8 +38,9 @@ fn culprit(words: Str, quotes: [Text]) -> Text? {
   phrases.last_command(words.cut('.').0)
 }
 
-fn read_error(message: [Entry]) -> Complaint? {
-  first = try openings.read_error_line(message[0].text)
+fn read_error(message: [Entry]) -> Complaint {
+  text = message[0].text
+  first = openings.read_error_line(text) else openings.ErrorLine { message: text }
   (words, quotes) = (words_of(first.message, message), quotes_of(message))
   source = source_of(quotes)
   title = diagnoses.diagnose(words)
@@ -75,8 +76,9 @@ fn warning_kind(speaker: Str, words: Str) -> Kind {
   if speaker == "LaTeX Font" { :font } else { :warning }
 }
 
-fn read_warning(message: [Entry]) -> Complaint? {
-  (speaker, first) = try openings.read_report(message[0].text, "Warning")
+fn read_warning(message: [Entry]) -> Complaint {
+  text = message[0].text
+  (speaker, first) = openings.read_report(text, "Warning") else ("LaTeX", text)
   words = words_of(first, message)
   kind = warning_kind(speaker, words)
   gist = phrases.without_number(phrases.without_number(words, " on input line "), " on page ")
@@ -147,6 +149,11 @@ fn read_missing_character(words: Str) -> Complaint {
 
 // Returns none for a message that doesn't complain.
 pub fn read_message(message: [Entry]) -> Complaint? {
+  claim (result is not none) == (message.size > 0 and message[0].role.begins_complaint())
+  claim if result is some(complaint) {
+    (complaint.kind == :error) == (message[0].role == :start(:error)) and complaint.cause is none
+  }
+
   first = try message.first()
   match first.role {
     :start(:error) => read_error(message)

@@ -11,6 +11,9 @@ import ./runs
 // Nobody edits a package, so its complaints go to the nearest file of hers that led to it.
 fn leave_packages(take place: Place, visits: [Visit], innermost: Int) -> Place {
   claim if place.doubt is not none or result.file is none { result.doubt is not none }
+  claim if visits.get(innermost) is some(open) and paths.origin(open.path) != :library {
+    result.file == open.path
+  }
 
   var at = innermost, doubt = place.doubt
   while paths.origin(visits[at].path) == :library {
@@ -56,14 +59,47 @@ fn is_known_path(printed: Str, visits: [Visit]) -> Bool {
 }
 
 fn is_about_whole_document(complaint: Complaint, position: Position) -> Bool {
-  is_afterword = position.visit is none and complaint.place.line is none
+  is_afterword =
+    complaint.kind is :error | :warning and position.visit is none and complaint.place.line is none
   complaint.kind is :rerun | :bibliography | :duplicate_label
     or (is_afterword
       and (runs.is_stop(complaint.message)
         or complaint.message.starts_with("pdfTeX warning (dest)")))
 }
 
+spec fn names_her_file(first: Entry) -> Bool {
+  first.role == :start(:error)
+    and openings.read_error_line(first.text)?.named is some((file, _))
+    and paths.origin(paths.tidy(file)) != :library
+}
+
+// A file is only given as certain if the nesting is, or an error names it. Only some kinds of
+// complaint can be about the whole document, so the rest are uncertain if they have no file.
+pub spec fn keeps_doubt(complaint: Complaint, first: Entry, position: Position) -> Bool {
+  if complaint.place.doubt is not none { return true }
+  if complaint.place.file is not none { return position.doubt is none or names_her_file(first) }
+  complaint.kind is :rerun | :bibliography | :duplicate_label | :warning | :error
+}
+
+// Where a file of hers is open, that's the one that's given, unless an error says otherwise.
+pub spec fn is_in_open_file(
+  complaint: Complaint,
+  first: Entry,
+  position: Position,
+  visits: [Visit],
+) -> Bool {
+  (some(file), some(at)) = (complaint.place.file, position.visit) else return true
+  open = visits.get(at) else return true
+  file == open.path
+    or paths.origin(open.path) == :library
+    or names_her_file(first)
+    or complaint.message.starts_with("File ended while")
+}
+
 fn locate(complaint: Complaint, first: Entry, visits: [Visit], position: Position) -> Place {
+  claim keeps_doubt(Complaint { ..complaint, place: result }, first, position)
+  claim is_in_open_file(Complaint { ..complaint, place: result }, first, position, visits)
+
   if is_about_whole_document(complaint, position) { return Place {} }
 
   // TeX only says this after it has closed the file at fault, and shows a line of the outer one.
@@ -75,7 +111,8 @@ fn locate(complaint: Complaint, first: Entry, visits: [Visit], position: Positio
     )
   }
 
-  if openings.read_error_line(first.text)?.named is some((file, line)) {
+  if first.role == :start(:error)
+      and openings.read_error_line(first.text)?.named is some((file, line)) {
     named = by_name(visits, position, paths.tidy(file), line)
     return if is_known_path(file, visits) { named } else { Place { ..named, doubt: :unknown_path } }
   }
@@ -96,7 +133,32 @@ pub fn message_end(entries: [Entry], start: Int) -> Int {
       else rest.size)
 }
 
+// Whether a complaint agrees with the line of the log that it's said to come from.
+pub spec fn is_faithful(complaint: Complaint, entries: [Entry], files: Trace) -> Bool {
+  (some(first), some(position)) =
+    (entries.get(complaint.entry), files.positions.get(complaint.entry)) else return false
+  first.role.begins_complaint()
+    and (complaint.kind == :error) == (first.role == :start(:error))
+    and keeps_doubt(complaint, first, position)
+    and is_in_open_file(complaint, first, position, files.visits)
+}
+
+pub spec fn is_in_log_order(complaints: [Complaint]) -> Bool {
+  every later in 0..complaints.size {
+    every earlier in 0..later { complaints[earlier].entry < complaints[later].entry }
+  }
+}
+
 pub fn find_complaints(entries: [Entry], found: Trace) -> List<Complaint> {
+  claim every complaint in result {
+    is_faithful(complaint, entries, found) and complaint.cause is none
+  }
+
+  claim is_in_log_order(result)
+  claim every at, entry in entries {
+    if entry.role.begins_complaint() { result.any(complaint => complaint.entry == at) }
+  }
+
   var located = List<Complaint>()
   for at, entry in entries {
     if entry.role is not :start(_) { continue }
