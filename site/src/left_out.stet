@@ -6,8 +6,18 @@ import ./paths
 
 // Returns the files that are open, from the innermost out.
 fn open_files(position: Position, visits: [Visit]) -> List<Text> {
+  claim if position.visit is some(at) and visits.get(at) is some(innermost) {
+    result.first() == innermost.path
+  }
+
   var open = List<Text>(), next = position.visit
   while next is some(at) {
+    invariant if open.is_empty() {
+      next == position.visit
+    } else {
+      position.visit is some(innermost) and open.first() == visits.get(innermost)?.path
+    }
+
     open.push(visits[at].path)
     next = visits[at].outer.visit
   }
@@ -17,10 +27,73 @@ fn open_files(position: Position, visits: [Visit]) -> List<Text> {
 
 // Whether `path` is how TeX may print the file that the document calls `name`.
 fn is_path_of(path: Str, name: Str, main_file: Str) -> Bool {
+  claim if result { path.ends_with(name) }
+  claim if path == name { result }
+
   if path == name { return true }
   folder = main_file.trim_suffix(paths.base_name(main_file))
   if not folder.is_empty() and path.strip_prefix(folder) is some(rest) { return rest == name }
   paths.is_absolute(path) and paths.origin(path) == :own and path.ends_with("/{name}")
+}
+
+// Reads "No file X.aux.", and returns X.
+fn chapter_without_aux(entry: Entry) -> Text? {
+  if entry.role != :start(:missing_file) { return none }
+  missing = paths.tidy(entry.text.trim_prefix("No file ").trim_suffix("."))
+  try missing.strip_suffix(".aux")
+}
+
+fn is_other_aux(path: Str, chapter: Str) -> Bool {
+  paths.extension(path) == "aux" and path != "{chapter}.aux"
+}
+
+// Whether an .aux file misses a chapter's own at this entry, and nothing by that name is typeset.
+pub spec fn is_left_out(entries: [Entry], at: Int, files: Trace) -> Bool {
+  (some(entry), some(position)) = (entries.get(at), files.positions.get(at)) else return false
+  (some(chapter), some(visit)) = (chapter_without_aux(entry), position.visit) else return false
+  files.visits.get(visit) is some(open)
+    and is_other_aux(open.path, chapter)
+    and every other in files.visits { not other.path.ends_with("{chapter}.tex") }
+}
+
+// Whether this entry misses a chapter's .aux file, and the run doesn't open it by that very name.
+spec fn may_be_left_out(entries: [Entry], at: Int, files: Trace) -> Bool {
+  entries.get(at) is some(entry)
+    and chapter_without_aux(entry) is some(chapter)
+    and every other in files.visits { other.path != "{chapter}.tex" }
+}
+
+// The paths that a run opens, by their base names.
+type Namesakes = Map<Text, List<Visit>>
+
+fn base_name_of(visit: Visit) -> Text { paths.base_name(visit.path) }
+
+fn find_left_out(entries: [Entry], at: Int, files: Trace, namesakes: Namesakes) -> Text? {
+  proved require every name, group in namesakes {
+    group == files.visits.filter(visit => base_name_of(visit) == name)
+  }
+
+  proved require every visit in files.visits { namesakes.has(base_name_of(visit)) }
+  claim if is_left_out(entries, at, files) { result is not none }
+  claim if result is not none { may_be_left_out(entries, at, files) }
+
+  chapter = try chapter_without_aux(entries[at])
+  open = open_files(files.positions[at], files.visits)
+  if not open.any(path => is_other_aux(path, chapter)) { return none }
+
+  source = "{chapter}.tex"
+  is_typeset = namesakes.get(paths.base_name(source)) is some(group)
+    and group.any(visit => is_path_of(visit.path, source, open[open.size - 1]))
+  if is_typeset { none } else { chapter }
+}
+
+spec fn is_plain_warning(after: Complaint, before: Complaint) -> Bool {
+  after == Complaint {
+    kind: :warning,
+    subject: after.subject,
+    message: before.message,
+    entry: before.entry,
+  }
 }
 
 // Turns each "No file X.aux." that's about such a chapter into an ordinary warning.
@@ -29,18 +102,15 @@ pub fn mark_left_out(
   entries: [Entry],
   files: Trace,
 ) -> List<Complaint> {
-  by_base_name = files.visits.map(visit => visit.path).group_by(path => "{paths.base_name(path)}")
-  for edit complaint in found {
-    if entries[complaint.entry].role != :start(:missing_file) { continue }
-    missing = paths.tidy(complaint.message.trim_prefix("No file ").trim_suffix("."))
-    chapter = missing.strip_suffix(".aux") else continue
-    open = open_files(files.positions[complaint.entry], files.visits)
-    if not open.any(path => paths.extension(path) == "aux" and path != missing) { continue }
+  claim result.size == (old found).size
+  claim every at, before in old found {
+    (result[at] == before and not is_left_out(entries, before.entry, files))
+      or (is_plain_warning(result[at], before) and may_be_left_out(entries, before.entry, files))
+  }
 
-    source = "{chapter}.tex"
-    is_typeset = by_base_name.get(paths.base_name(source)) is some(namesakes)
-      and namesakes.any(path => is_path_of(path, source, open[open.size - 1]))
-    if is_typeset { continue }
+  namesakes = files.visits.group_by(base_name_of)
+  for edit complaint in found {
+    chapter = find_left_out(entries, complaint.entry, files, namesakes) else continue
     complaint = Complaint {
       kind: :warning,
       subject: "{chapter} seems to be left out of this run, so references to it can't be settled yet.",
