@@ -57,7 +57,7 @@ pub spec fn is_left_out(entries: [Entry], at: Int, files: Trace) -> Bool {
 }
 
 // Whether this entry misses a chapter's .aux file, and the run doesn't open it by that very name.
-spec fn may_be_left_out(entries: [Entry], at: Int, files: Trace) -> Bool {
+pub spec fn may_be_left_out(entries: [Entry], at: Int, files: Trace) -> Bool {
   entries.get(at) is some(entry)
     and chapter_without_aux(entry) is some(chapter)
     and every other in files.visits { other.path != "{chapter}.tex" }

@@ -156,14 +156,14 @@ fn Nesting.follow(edit self, entry: Entry, reading: Reading) {
 }
 
 // The file only changes across a line of chatter, and so never across a quote.
-spec fn only_chatter_moves(entries: [Entry], positions: [Position]) -> Bool {
+pub spec fn only_chatter_moves(entries: [Entry], positions: [Position]) -> Bool {
   positions.size == entries.size and every i in 1..entries.size {
     entries[i - 1].role.is_chatter() or positions[i].visit == positions[i - 1].visit
   }
 }
 
 // No reading can balance a log that finishes with a file open, or that closes more than it opens.
-spec fn cannot_balance(run: Run) -> Bool {
+pub spec fn cannot_balance(run: Run) -> Bool {
   (run.ending == :finished and run.entries.sum(least_change) > 0)
     or (run.engine is not none and run.entries.sum(most_change) < 0)
 }

@@ -78,7 +78,11 @@ spec fn names_her_file(first: Entry) -> Bool {
 pub spec fn keeps_doubt(complaint: Complaint, first: Entry, position: Position) -> Bool {
   if complaint.place.doubt is not none { return true }
   if complaint.place.file is not none { return position.doubt is none or names_her_file(first) }
-  complaint.kind is :rerun | :bibliography | :duplicate_label | :warning | :error
+  match complaint.kind {
+    :rerun | :bibliography | :duplicate_label => true
+    :error | :warning => position.visit is none or first.role == :start(:missing_file)
+    else => false
+  }
 }
 
 // Where a file of hers is open, that's the one that's given, unless an error says otherwise.

@@ -36,21 +36,26 @@ fn is_in_helper_file(error: Complaint) -> Bool {
     and paths.extension(error.place.file else "") is "aux" | "toc" | "lof" | "lot" | "out"
 }
 
+pub spec fn may_only_need_rerun(complaints: [Complaint]) -> Bool {
+  complaints.any(it => it.kind == :rerun)
+    and not complaints.any(
+      it => it.kind is :error | :bibliography | :missing_file | :duplicate_label
+        | :missing_character
+    )
+}
+
 pub fn judge(complaints: [Complaint], is_whole: Bool) -> Verdict {
   // She's told that another run may be all she needs just when a whole log asks for one, and has
   // nothing in it that a run is known not to mend.
-  claim (result == :rerun)
-    == (is_whole
-      and complaints.any(it => it.kind == :rerun)
-      and not complaints.any(
-        it => it.kind is :error | :bibliography | :missing_file | :duplicate_label
-          | :missing_character
-      ))
+  claim (result == :rerun) == (is_whole and may_only_need_rerun(complaints))
 
   // She's never told to relax over an error, a hole in the PDF or a log that's incomplete.
   claim if result is :polish | :clean {
     is_whole and complaints.all(it => it.kind.urgency is :warning | :cosmetic)
   }
+
+  claim (result == :clean) == (is_whole and complaints.is_empty())
+  claim (result is :fix_errors | :clear_helpers) == complaints.any(it => it.kind == :error)
 
   if complaints.first_where(it => it.kind == :error) is some(first) {
     return if is_in_helper_file(first) { :clear_helpers } else { :fix_errors }
