@@ -69,4 +69,8 @@ pub fn Repeats.worst_excess(self) -> u32 {
 
 pub fn Item.to_fix(self) -> List<Complaint> { @complaints.filter(it => it.cause is none) }
 
-pub fn Item.aftermath(self) -> List<Complaint> { @complaints.filter(it => it.cause is not none) }
+pub fn Item.aftermath(self) -> List<Complaint> {
+  claim @to_fix().size + result.size == @complaints.size
+
+  @complaints.filter(it => it.cause is not none)
+}

@@ -107,7 +107,7 @@ pub fn decode(log: Str) -> Report {
   files = nesting.follow_files(run)
   found = left_out.mark_left_out(places.find_complaints(run.entries, files), run.entries, files)
   complaints = arrange(found)
-  prove every at, line in run.entries {
+  prove every line in run.entries {
     if line.role.begins_complaint() { not found.is_empty() }
   }
 

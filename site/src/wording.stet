@@ -33,13 +33,27 @@ pub fn describe_place(place: Place) -> Text {
 pub data Spot { label: Text, count: Int, first: Complaint }
 
 pub fn Spot.text(self) -> Text {
+  claim result.starts_with(@label)
+  claim if @count > 1 { result.ends_with(" ×{@count}") } else { result == @label }
+
   if @count > 1 { "{@label} ×{@count}" } else { @label }
 }
 
+fn label_of(complaint: Complaint) -> Text { describe_place(complaint.place) }
+
 pub fn spots_of(complaints: [Complaint]) -> List<Spot> {
-  complaints
-    .group_by(complaint => describe_place(complaint.place))
-    .map((label, same) => Spot { label, count: same.size, first: same[0] })
+  claim every spot in result {
+    spot.count == complaints.count(it => label_of(it) == spot.label)
+      and complaints.has(spot.first)
+      and label_of(spot.first) == spot.label
+  }
+
+  claim every complaint in complaints { result.any(spot => spot.label == label_of(complaint)) }
+  claim result.sum(spot => spot.count) == complaints.size
+
+  groups = complaints.group_by(label_of)
+  proof sum_by_groups(complaints, label_of, groups, _ => 1)
+  groups.map((label, same) => Spot { label, count: same.size, first: same[0] })
 }
 
 // TeX's point is 1/72.27 of an inch.
@@ -47,9 +61,44 @@ pub fn describe_excess(hundredths: u32) -> Text {
   "{(F64(hundredths) / 100.0 * 25.4 / 72.27).to_fixed(1)} mm"
 }
 
+// Counts each subject where it first appears.
+spec fn different_subjects(complaints: [Complaint]) -> Int {
+  last = complaints.last() else return 0
+  earlier = complaints[..complaints.size - 1]
+  different_subjects(earlier) + if earlier.any(it => it.subject == last.subject) { 0 } else { 1 }
+}
+
+fn count_subjects(complaints: [Complaint]) -> Int {
+  claim result == different_subjects(complaints)
+
+  var subjects = Set<Text>()
+  for at, complaint in complaints {
+    invariant subjects.size == different_subjects(complaints[..at])
+    invariant every subject: Text {
+      subjects.has(subject) == complaints[..at].any(it => it.subject == subject)
+    }
+
+    subjects.add(complaint.subject)
+  }
+
+  subjects.size
+}
+
+spec fn begins_with_number(text: Str, number: Int) -> Bool {
+  (decimal_with_commas(number) + " ").is_prefix_of(text)
+}
+
 pub fn title(item: Item) -> Text {
+  // Each bad box needs its own fix, while one fix mends all the repeats of anything else.
+  claim match item.topic.kind {
+    :error => result == item.topic.error
+    :bibliography | :rerun => true
+    :overfull | :underfull => begins_with_number(result, item.complaints.size)
+    else => begins_with_number(result, different_subjects(item.complaints))
+  }
+
   total = item.complaints.size
-  distinct = Set.of(item.complaints.map(complaint => complaint.subject)).size
+  distinct = count_subjects(item.complaints)
   match item.topic.kind {
     :error => item.topic.error
     :missing_file => distinct.with_noun("missing file", "missing files")
