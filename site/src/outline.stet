@@ -30,8 +30,16 @@ fn find_headings(report: Report) -> Headings {
   headings
 }
 
+spec fn is_part_for(name: Str, place: Place) -> Bool {
+  file = place.file
+    else return name == if place.doubt is none { "Whole document" } else { "Unknown file" }
+  name == file or (place.chapter is some(chapter) and name == "{chapter} of {file}")
+}
+
 // A file that holds several chapters is divided among them.
 fn part_name(place: Place, headings: Headings) -> Text {
+  claim is_part_for(result, place)
+
   file = place.file else return if place.doubt is none { "Whole document" } else { "Unknown file" }
   chapter = place.chapter else return file
   all = headings.get(file) else return file
@@ -65,8 +73,9 @@ fn add_file(edit parts: Outline, file: Str, parent: Text?, headings: Headings) {
   }
 }
 
-pub fn make_outline(report: Report) -> Outline {
-  headings = find_headings(report)
+fn list_parts(report: Report, headings: Headings) -> Outline {
+  claim every _, part in result { part.complaints.is_empty() }
+
   blamed = Set.of(report.complaints.filter_map(complaint => complaint.place.file))
   var parts = Outline()
   for visit in report.files.visits {
@@ -89,6 +98,35 @@ pub fn make_outline(report: Report) -> Outline {
     }
   }
 
+  parts
+}
+
+// An aftermath isn't counted, since it needs no fix of its own.
+spec fn to_fix(complaints: [Complaint], urgency: Urgency) -> Int {
+  complaints.count(it => it.kind.urgency == urgency and it.cause is none)
+}
+
+pub fn make_outline(report: Report) -> Outline {
+  // Each part has only its own file's complaints, and the tree's counts add up to the whole log's.
+  claim every name, part in result {
+    every it in part.complaints {
+      report.complaints.has(it) and (it.cause is not none or is_part_for(name, it.place))
+    }
+  }
+
+  claim every it in report.complaints {
+    any _, part in result { part.complaints.has(it) }
+  }
+
+  claim result.values().sum(part => part.complaints.size) == report.complaints.size
+  claim every urgency: Urgency {
+    result.values().sum(part => to_fix(part.complaints, urgency))
+      == to_fix(report.complaints, urgency)
+  }
+
+  headings = find_headings(report)
+  var parts = list_parts(report, headings)
+
   // An aftermath comes right after its first error, and stays in the same part.
   var name = ""
   for complaint in report.complaints {
@@ -99,12 +137,19 @@ pub fn make_outline(report: Report) -> Outline {
   parts
 }
 
-// An aftermath isn't counted, since it needs no fix of its own.
 pub fn Part.count(self, urgency: Urgency) -> Int {
+  claim result == to_fix(@complaints, urgency)
+
   @complaints.count(complaint => complaint.kind.urgency == urgency and complaint.cause is none)
 }
 
 pub fn Part.caption(self) -> Text {
+  claim if @complaints.any(it => it.place.doubt is not none) {
+    result.ends_with("uncertain")
+  } else {
+    result == @detail
+  }
+
   if @complaints.all(complaint => complaint.place.doubt is none) { return @detail }
   if @detail.is_empty() { "uncertain" } else { "{@detail} · uncertain" }
 }
