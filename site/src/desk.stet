@@ -6,7 +6,9 @@ import ./report { Report, decode }
 
 const most_megabytes = 20
 
-pub data Opened { name: Text, log: Text, report: Report }
+pub type Opened { pub readonly name: Text, pub readonly log: Text, pub readonly report: Report }
+  // The page only shows what `decode` gave, so the claims about that hold of the page's report.
+  claim @report == decode(@log)
 
 pub var opened = reopen()
 pub var refusal = ""

@@ -120,5 +120,11 @@ fn find_losses(rows: [Str], ruler: Ruler) -> List<Int> {
 }
 
 pub fn restore_spaces(rows: [Str], ruler: Ruler) -> List<Text> {
+  // Whatever is guessed, a row keeps its text and its place, and only gains spaces at its end.
+  claim result.size == rows.size
+  claim every at, row in rows {
+    result[at].starts_with(row) and result[at].bytes[row.size..].all(byte => byte == ' ')
+  }
+
   pad(rows, find_losses(rows, ruler))
 }
