@@ -1,0 +1,47 @@
+// The claims take each complaint's subject as given. This checks the counts against what was
+// typeset, so that repeats can't be parted or run together by how they're read.
+import ./agenda
+import ./outline
+import ./report
+import ./typesetter { Engine, Name, Step, Word, typeset }
+import ./wording
+
+// There are few keys and files, so that they often repeat. One key is the start of another.
+type Key = short | longer | wrapped
+type Citation { file: Name, cited: Key }
+
+fn words_of(cited: Key) -> List<Word> {
+  match cited {
+    :short => [:accented, :close]
+    :longer => [:accented, :close, :wide]
+    :wrapped => [:long, :widest, :wide, :bang, :open]
+  }
+}
+
+test "each count is the number of citations that were typeset" (
+  citations: List<Citation>,
+  engine: Engine,
+) {
+  steps =
+    citations.flat_map(it => [Step.input(it.file), :cite(words_of(it.cited)), :finish_file].list())
+  decoded = report.decode(typeset(steps, false, false, engine: engine).log())
+  parts = outline.make_outline(decoded)
+  for file in Name.all {
+    expect (parts.get(file.path)?.count(:missing) else 0) == citations.count(it => it.file == file)
+  }
+
+  keys = Key.all.filter(cited => citations.any(it => it.cited == cited))
+  items = agenda.make_agenda(decoded.complaints)
+  expect items.map(wording.title) == match keys.size {
+    0 => List<Text>()
+    1 => ["1 missing citation"]
+    else => ["{keys.size} missing citations"]
+  }
+
+  for cited in keys {
+    subject = words_of(cited).map(word => "{word.text}").join("")
+    row = agenda.group_repeats(items[0].complaints).first_where(it => it.subject == subject)
+    expect row?.complaints.filter_map(it => it.place.file)
+      == citations.filter(it => it.cited == cited).map(it => "{it.file.path}")
+  }
+}
