@@ -46,6 +46,9 @@ pub fn Ruler.is_full(self, row: Str, next: Str) -> Bool {
     if shortfall == -1 or (bytes > 1 and 0 < shortfall <= bytes) { return true }
   }
 
+  // In a paste, one replacement character may stand for three bytes of one that was cut in two.
+  if 0 < shortfall <= 2 and row.ends_with("\u{FFFD}") and next.starts_with("\u{FFFD}") { return true }
+
   // A row is several widths long if log_file has joined it to mend a character, and an editor may
   // show each byte as a character.
   not row.is_ascii() and (shortfall % @width == 0 or row.char_count() == @width)

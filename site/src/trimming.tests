@@ -29,7 +29,7 @@ test "a file keeps its name when that's wrapped and trimmed at its spaces" {
 test "a path is whole wherever the margin falls in it, though every row is trimmed" {
   input = Step.input_padded(Spelling.all[each(0..Spelling.all.size)], u8(each(0..160)))
   tex = typeset([input, :error([], []), :cite([])], true, true, engine: each(:pdftex, :xetex))
-  expect certain_places(trimmed(tex.log())) == tex.truths
+  expect certain_places(tex.trimmed_log()) == tex.truths
 }
 
 test "a line that really ends just short of the margin gets no space" {
@@ -121,7 +121,7 @@ fn spelling(file: Text?, engine: Engine) -> Text? {
 test "a trimmed path of LuaTeX's loses nothing but a space" {
   input = Step.input_padded(Spelling.all[each(0..Spelling.all.size)], u8(each(0..160)))
   tex = typeset([input, :error([], [])], true, true, engine: :luatex)
-  expect certain_places(trimmed(tex.log())).map(place => spelling(place.1, :luatex))
+  expect certain_places(tex.trimmed_log()).map(place => spelling(place.1, :luatex))
     == [spelling(tex.truths[0].1, :luatex)]
 }
 
@@ -134,7 +134,7 @@ test "in a trimmed log no complaint is lost, and a place is either right or mark
 ) {
   var tex = typeset(steps, is_terminal, names_files, engine: engine)
   if is_finished { tex.finish() }
-  found = report.decode(trimmed(tex.log())).complaints.sorted_by(it => it.entry)
+  found = report.decode(tex.trimmed_log()).complaints.sorted_by(it => it.entry)
   expect found.map(it => (it.kind, it.place.line)) == tex.truths.map(truth => (truth.0, truth.2))
   for index, complaint in found {
     expect complaint.place.doubt is not none

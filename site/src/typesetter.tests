@@ -87,6 +87,17 @@ fn Typesetter.new(is_terminal: Bool, names_files: Bool, engine: Engine = :pdftex
 // The log, as the page reads it from a file.
 pub fn Typesetter.log(self) -> Text { log_file.read_text(@bytes + ['\n']) }
 
+// The same, from a file whose rows have been trimmed.
+pub fn Typesetter.trimmed_log(self) -> Text {
+  var bytes = List<u8>()
+  for byte in @bytes + ['\n'] {
+    while byte == '\n' and bytes.last() == ' ' { _ = bytes.pop() }
+    bytes.push(byte)
+  }
+
+  log_file.read_text(bytes)
+}
+
 fn Typesetter.end_row(edit self) {
   @bytes.push('\n')
   @column = 0
@@ -421,6 +432,15 @@ test "each engine may wrap a path or a quote at any character, however many byte
   tex = typeset(steps, each(true, false), true, engine: each(:pdftex, :xetex, :luatex))
   expect certain_places(tex.log()) == tex.truths
 }
+
+test "a paste loses only the character that pdfTeX cut in two" {
+  // The error comes last, since its path may lose another character and so cast doubt on the file.
+  steps: List<Step> = [:input_padded(:accented, u8(each(0..80))), :cite([]), :error([], [])]
+  tex = typeset(steps, true, true)
+  expect certain_places(tex.bytes.utf8_lossy()).map(ascii_path) == tex.truths.map(ascii_path)
+}
+
+fn ascii_path(truth: Truth) -> List<u8> { (truth.1 else "").bytes.filter(byte => byte < 0x80) }
 
 pub fn certain_places(log: Str) -> List<Truth> {
   report.decode(log).complaints
