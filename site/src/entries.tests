@@ -92,3 +92,8 @@ test "words below an error aren't help if they may open or close a file" {
 test "on a terminal, a chapter's heading isn't taken for help" {
   expect chatter(["! Oh.", "l.4 a", "     ", "Chapter 2."]) == ["Chapter 2."]
 }
+
+test "words below an error aren't help if pdfTeX's warning runs on from them" {
+  expect chatter(["! Oh.", "l.4 a", "     ", "Sorry.", "", "LoadingpdfTeX warning: oh"])
+    == ["Loading"]
+}

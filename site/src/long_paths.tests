@@ -105,6 +105,7 @@ test "a path with spaces needs no root or quotes, if the log has opened it" {
 
 test "words in front of a file and a line don't make an error" {
   expect places_in(whole("(thesis.tex (ch/a.tex\nTo do in ch/a.tex:3: cite Nye\n))")).is_empty()
+  expect places_in(whole("(thesis.tex\n> at 10:3: tea.\nl.3 \\show\n\n)")).is_empty()
 }
 
 test "an error whose path can't be made out is still listed, if TeX shows that line below it" {

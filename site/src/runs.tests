@@ -23,3 +23,8 @@ test "a run that TeX gave up on hasn't finished, even if it wrote some pages" {
 }
 
 test "a log with no end is cut off" { expect last_run(each("", "(./a.tex")).ending == :cut_off }
+
+test "the document's own text can't end a run" {
+  quoted = each(written, "! Emergency stop.")
+  expect last_run("{banner}\nOverfull \\hbox (1pt too wide)\n{quoted}\n []\n").ending == :cut_off
+}

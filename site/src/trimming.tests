@@ -84,6 +84,23 @@ test "a note that lacks its full stop doesn't swallow the error below it" {
   expect certain_places("(./t.tex\n{note}\n! Oh.\nl.3 a") == [(:error, "t.tex", 3)]
 }
 
+test "the space after an error's line number is put back, whatever the message" {
+  (engine, width) = each(("pdfTeX", 78), ("LuaTeX", 78), ("LuaTeX", 79))
+  name = "{"x".repeat(width - 9)}.tex"
+  log = "This is {engine}, Version 1\n./{name}:3:\n{each("Oh.", "No file was given.")}"
+  expect certain_places(log) == [(:error, name, 3)]
+}
+
+test "a message with no full stop doesn't swallow its context or the chatter" {
+  (start, next) = each(
+    ("./a.tex:3: ", "l.3 a"),
+    ("pdfTeX warning: ", "[3])"),
+    ("pdfTeX warning: a>] ", "Loaded)"),
+  )
+  row = start.pad_end(78, fill: 'x')
+  expect restored([row, next]) == [row, next]
+}
+
 const box = "Overfull \\hbox (1.0pt too wide) in paragraph at lines 1--2\n{"x".repeat(78)}"
 
 fn citation_place(log: Str) -> Text {
@@ -100,6 +117,21 @@ test "a \")\" there may be TeX's or the document's, so only a whole log settles 
   expect citation_place(begun(body)) == "t.tex, line 30 (uncertain)"
   expect citation_place(whole("{body})")) == "t.tex, line 30"
   expect citation_place(whole("{body}))")) == "t.tex, line 30 (uncertain)"
+}
+
+test "a prompt at the end of a paste doesn't show that the rest is untrimmed" {
+  expect citation_place(begun("(./t.tex (./a.tex\n{box}\n)\n{citation}$ "))
+    == "t.tex, line 30 (uncertain)"
+}
+
+test "a file that may open below a box's trimmed row is uncertain, though the log balances" {
+  body = "(./t.tex (./a.tex\n{box}\n{each(")", "done]) ")} (./b.tex\n{citation}))"
+  expect citation_place(whole(body)) == "b.tex, line 30 (uncertain)"
+}
+
+test "a real error below a box's trimmed row isn't taken for its text" {
+  error = each("! Oh.", "! Oh\nl.3 a")
+  expect report.decode(begun("(./t.tex\n{box}\n{error}")).verdict == :fix_errors
 }
 
 test "a sound log may be just the same as another thesis's trimmed one" {
