@@ -3,6 +3,7 @@
 import ./error_paths { Piece }
 import ./marks
 import ./openings
+import ./paths
 import ./rulers { Ruler }
 
 // No system allows a path that takes more rows than this.
@@ -50,10 +51,15 @@ fn Guess.splits_opened_path(self, at: Int) -> Bool {
   if @pieces[at + 1] is not none or openings.opening(@rows[at + 1]) is not none { return false }
   var from = at, to = at + 1
   while from > 0 and @is_full[from - 1] and at - from < most_path_rows { from -= 1 }
+  head = @rows[from..at + 1].join("")
+
+  // Only a name with a root or quotes can have a space in it.
+  names = head.split('(').list()
+  if not names[1..].any(name => paths.is_rooted(name) or name.starts_with("\"")) { return false }
+
   while to + 1 < @rows.size and @is_full[to] and to - at < most_path_rows { to += 1 }
-  (head, tail) = (@rows[from..at + 1].join(""), @rows[at + 1..to + 1].join(""))
-  head.has('(')
-    and marks.find_opened(head + tail) != marks.find_opened(head) + marks.find_opened(tail)
+  tail = @rows[at + 1..to + 1].join("")
+  marks.find_opened(head + tail) != marks.find_opened(head) + marks.find_opened(tail)
 }
 
 // The kinds of message whose words may be wrapped. LaTeX ends its own with a full stop.
@@ -105,7 +111,7 @@ fn find_losses(rows: [Str], ruler: Ruler) -> List<Int> {
   padded = pad(rows, gaps)
   guessed = padded.map(row => row[..])
   is_full = ruler.find_full(guessed)
-  guess = Guess { rows: guessed, is_full, pieces: error_paths.find_pieces(guessed, is_full) }
+  var guess = Guess { rows: guessed, is_full, pieces: error_paths.find_pieces(guessed, is_full) }
   var speaker: Speaker? = none
   for at in 0..gaps.size {
     speaker = if guess.is_full[at] { guess.speaker_after(at, speaker) } else { none }
@@ -113,7 +119,11 @@ fn find_losses(rows: [Str], ruler: Ruler) -> List<Int> {
     is_lost = guess.splits_error_path(at)
       or guess.splits_opened_path(at)
       or (gaps[at] == 1 and guess.splits_message(at, speaker))
-    if not is_lost { (gaps[at], speaker) = (0, none) }
+    if not is_lost {
+      gaps[at] = 0
+      guess.is_full[at] = false
+      speaker = none
+    }
   }
 
   gaps
