@@ -47,7 +47,9 @@ pub fn Ruler.is_full(self, row: Str, next: Str) -> Bool {
   }
 
   // In a paste, one replacement character may stand for three bytes of one that was cut in two.
-  if 0 < shortfall <= 2 and row.ends_with("\u{FFFD}") and next.starts_with("\u{FFFD}") { return true }
+  if 0 < shortfall <= 2 and row.ends_with("\u{FFFD}") and next.starts_with("\u{FFFD}") {
+    return true
+  }
 
   // A row is several widths long if log_file has joined it to mend a character, and an editor may
   // show each byte as a character.

@@ -73,6 +73,7 @@ fn count_subjects(complaints: [Complaint]) -> Int {
 
   var subjects = Set<Text>()
   for at, complaint in complaints {
+    // The set holds just the subjects so far, so its size is their number.
     invariant subjects.size == different_subjects(complaints[..at])
     invariant every subject: Text {
       subjects.has(subject) == complaints[..at].any(it => it.subject == subject)
