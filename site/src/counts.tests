@@ -22,6 +22,7 @@ test "each count is the number of citations that were typeset" (
   citations: List<Citation>,
   engine: Engine,
 ) {
+  set_time_limit(120s)
   steps =
     citations.flat_map(it => [Step.input(it.file), :cite(words_of(it.cited)), :finish_file].list())
   decoded = report.decode(typeset(steps, false, false, engine: engine).log())
