@@ -13,3 +13,15 @@ test "an error in a listing of her results is no reason to delete them" {
 test "another run won't write her missing results" {
   expect report.decode(whole("(./t.tex\nNo file data/simulation.out.\n)")).verdict == :fix_missing
 }
+
+test "she's told to delete a file just if it's an .aux, or a list that's named after the run" {
+  (name, ending) = (
+    each("build/job", "t", "job", "data/job", "ch/results"),
+    each("aux", "toc", "lof", "lot", "out", "ind", "tex", "txt"),
+  )
+  aux = each("(./build/job.aux (./ch/results.aux))", "No file build/job.aux.")
+  decoded = report.decode(whole("(./t.tex\n{aux}\n(./{name}.{ending}\n{error}))"))
+  is_latexs = ending == "aux" or (name == "build/job" and ending is not ("tex" | "txt"))
+  expect wording.advice(decoded.complaints[0]).contains("Delete") == is_latexs
+  expect (decoded.verdict == :clear_helpers) == (is_latexs and ending != "ind")
+}
