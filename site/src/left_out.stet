@@ -1,6 +1,7 @@
 // A chapter that \includeonly leaves out never gets its .aux file, however often LaTeX is run.
 import ./complaints { Complaint }
 import ./entries { Entry }
+import ./helper_files { read_missing_aux }
 import ./nesting { Position, Trace, Visit }
 import ./paths
 
@@ -36,13 +37,6 @@ fn is_path_of(path: Str, name: Str, main_file: Str) -> Bool {
   paths.is_absolute(path) and paths.origin(path) == :own and path.ends_with("/{name}")
 }
 
-// Reads "No file X.aux.", and returns X.
-fn chapter_without_aux(entry: Entry) -> Text? {
-  if entry.role != :start(:missing_file) { return none }
-  missing = paths.tidy(entry.text.trim_prefix("No file ").trim_suffix("."))
-  try missing.strip_suffix(".aux")
-}
-
 fn is_other_aux(path: Str, chapter: Str) -> Bool {
   paths.extension(path) == "aux" and path != "{chapter}.aux"
 }
@@ -50,7 +44,7 @@ fn is_other_aux(path: Str, chapter: Str) -> Bool {
 // Whether an .aux file misses a chapter's own at this entry, and nothing by that name is typeset.
 pub spec fn is_left_out(entries: [Entry], at: Int, files: Trace) -> Bool {
   (some(entry), some(position)) = (entries.get(at), files.positions.get(at)) else return false
-  (some(chapter), some(visit)) = (chapter_without_aux(entry), position.visit) else return false
+  (some(chapter), some(visit)) = (read_missing_aux(entry), position.visit) else return false
   files.visits.get(visit) is some(open)
     and is_other_aux(open.path, chapter)
     and every other in files.visits { not other.path.ends_with("{chapter}.tex") }
@@ -59,7 +53,7 @@ pub spec fn is_left_out(entries: [Entry], at: Int, files: Trace) -> Bool {
 // Whether this entry misses a chapter's .aux file, and the run doesn't open it by that very name.
 pub spec fn may_be_left_out(entries: [Entry], at: Int, files: Trace) -> Bool {
   entries.get(at) is some(entry)
-    and chapter_without_aux(entry) is some(chapter)
+    and read_missing_aux(entry) is some(chapter)
     and every other in files.visits { other.path != "{chapter}.tex" }
 }
 
@@ -77,7 +71,7 @@ fn find_left_out(entries: [Entry], at: Int, files: Trace, namesakes: Namesakes) 
   claim if is_left_out(entries, at, files) { result is not none }
   claim if result is not none { may_be_left_out(entries, at, files) }
 
-  chapter = try chapter_without_aux(entries[at])
+  chapter = try read_missing_aux(entries[at])
   open = open_files(files.positions[at], files.visits)
   if not open.any(path => is_other_aux(path, chapter)) { return none }
 

@@ -135,6 +135,7 @@ fn read_missing_file(words: Str) -> Complaint {
     "bbl" => :bibliography
     "ind" | "gls" | "acr" | "nls" => :warning
     "fd" => :font
+    "out" => :missing_file  // hyperref never reports its own as missing, so this one is hers.
     else => if paths.origin(name) == :generated { :rerun } else { :missing_file }
   }
 

@@ -1,6 +1,7 @@
 // Assigns each complaint to the file that someone should open.
 import ./complaints { Complaint, Place }
 import ./entries { Entry }
+import ./helper_files
 import ./messages
 import ./nesting { Position, Trace, Visit }
 import ./openings
@@ -163,13 +164,15 @@ pub fn find_complaints(entries: [Entry], found: Trace) -> List<Complaint> {
     if entry.role.begins_complaint() { result.any(complaint => complaint.entry == at) }
   }
 
+  job = helper_files.find_job(entries, found.visits)
   var located = List<Complaint>()
   for at, entry in entries {
     if entry.role is not :start(_) { continue }
     complaint = messages.read_message(entries[at..message_end(entries, at)]) else continue
     place = locate(complaint, entry, found.visits, found.positions[at])
     excerpt = messages.runaway_text(entries[..at]) else complaint.excerpt
-    located.push(Complaint { ..complaint, place, excerpt, entry: at })
+    is_in_helper = helper_files.is_helper(place.file else "", job)
+    located.push(Complaint { ..complaint, place, excerpt, is_in_helper, entry: at })
   }
 
   located

@@ -16,7 +16,7 @@ pub table Verdict  | tone: Literal  | headline: Str {
 
 pub table explain(verdict: Verdict) -> Str {
   :fix_errors       => "Another run won't help until it's fixed. Later complaints often go with it. Paste the next log anywhere on this page."
-  :clear_helpers    => "The first error is in a file that LaTeX wrote, which an interrupted run can damage. Delete the .aux, .toc, .lof, .lot and .out files. If it comes back, look at the heading, caption or label that it quotes."
+  :clear_helpers    => "The first error is in a file that LaTeX wrote, which an interrupted run can damage. Delete the .aux files, and the .toc, .lof, .lot and .out that have the same name as your PDF. If it comes back, look at the heading, caption or label that it quotes."
   :partial_log      => "There's no error in this part, but the beginning or the end is missing. Paste the whole .log file to be sure."
   :run_bibliography => "There are no errors, but the bibliography hasn't been built or is out of date. Citations will be missing until it is."
   :rerun            => "There are no errors, and LaTeX hasn't finished settling its cross-references. Run it again before you hunt for any citation or label."
@@ -31,8 +31,9 @@ fn outlasts_rerun(complaint: Complaint) -> Bool {
   complaint.kind is :missing_file | :duplicate_label | :missing_character
 }
 
-fn is_in_helper_file(error: Complaint) -> Bool {
-  error.place.doubt is none
+fn may_go_with_its_file(error: Complaint) -> Bool {
+  error.is_in_helper
+    and error.place.doubt is none
     and paths.extension(error.place.file else "") is "aux" | "toc" | "lof" | "lot" | "out"
 }
 
@@ -58,7 +59,7 @@ pub fn judge(complaints: [Complaint], is_whole: Bool) -> Verdict {
   claim (result is :fix_errors | :clear_helpers) == complaints.any(it => it.kind == :error)
 
   if complaints.first_where(it => it.kind == :error) is some(first) {
-    return if is_in_helper_file(first) { :clear_helpers } else { :fix_errors }
+    return if may_go_with_its_file(first) { :clear_helpers } else { :fix_errors }
   }
 
   if not is_whole { return :partial_log }

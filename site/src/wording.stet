@@ -139,7 +139,7 @@ pub fn advice(complaint: Complaint) -> Text {
     return "{usual} This file is made from your .bib file, so make the fix there."
   }
 
-  if paths.origin(file) == :generated {
+  if complaint.is_in_helper {
     return "LaTeX wrote this file, so don't edit it. Delete it and run again."
   }
 
