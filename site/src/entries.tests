@@ -97,3 +97,28 @@ test "words below an error aren't help if pdfTeX's warning runs on from them" {
   expect chatter(["! Oh.", "l.4 a", "     ", "Sorry.", "", "LoadingpdfTeX warning: oh"])
     == ["Loading"]
 }
+
+test "on a terminal, words below an error aren't help if a file opens or closes among them" {
+  next = each(
+    "Excluding 'comment' comment. [3]) (./b.tex",
+    "<use rig.png> [3])",
+    "Excluding comment.) (./b.tex Excluding comment.",
+  )
+  expect chatter(["! Oh.", "l.4 a", "     ", next]) == [next]
+}
+
+test "a missing character that ends at the margin doesn't swallow the chatter" {
+  missing = "Missing character: There is no x in font ".pad_end(78, fill: 'f')
+  expect chatter(["{missing}!", "[3]) (./b.tex"]) == ["[3]) (./b.tex"]
+}
+
+test "the $ in a shared drive's name isn't a box's math" {
+  next = each("[3]) (//uni/ann$/b.tex", `) (\\uni\ann$\b.tex`, "[3 <//uni/ann$/rig.png>])")
+  expect chatter([`Overfull \hbox (1pt too wide)`, "a", next]) == [next]
+}
+
+test "below pdfTeX's warning, a macro's context begins with a blank row" {
+  warning = `pdfTeX warning (ext4): destination with the same identifier (name{page.1})`
+  rows: List<Str> = [warning, "", `\ship ->a)`, "          b", "l.3 a", "      [1]) (./b.tex"]
+  expect chatter(rows) == [" [1]) (./b.tex"]
+}

@@ -74,3 +74,8 @@ test "LuaTeX ends a row early to keep a character whole" {
   expect texts("{full[3..]}\nété", engine: "LuaHBTeX").size == 2
   expect texts("{full[2..]}\nété").size == 2
 }
+
+test "messages of the same length aren't a margin, in a log that isn't wrapped" {
+  note = "Package x Info: {"a".repeat(100)}."
+  expect texts("{note}\n{note}\n{note}\n! Oh.").size == 4
+}
