@@ -35,6 +35,7 @@ pub table Spelling | printed: Str                                      | shown: 
   bare             | "chapters/%/results.tex"                          | "chapters/%/results.tex"
   unquoted         | `"my chapters/%/the results.tex"`                 | "my chapters/%/the results.tex"
   accented         | "./thèse/%/氷河 été/résumé 𝜑.tex"                 | "thèse/%/氷河 été/résumé 𝜑.tex"
+  shared           | "//uni/ann$/%/results.tex"                        | "//uni/ann$/%/results.tex"
   no_folder        | "results%.tex"                                    | "results%.tex"
 }
 
@@ -43,11 +44,14 @@ pub type Step =
   | input_padded(Spelling, padding: u8)
   | finish_file
   | ship_page(padding: u8)
+  | skip_comment
+  | missing_character(padding: u8)
   | error(before: List<Word>, after: List<Word>)
   | latex_error(List<Word>)
   | package_error(List<Word>, has_more_help: Bool)
   | runaway(List<Word>, ends_file: Bool)
   | repeated_anchor(before: List<Word>)
+  | repeated_anchor_in_macro(List<Word>)
   | page_group(padding: u8)
   | overfull(List<Word>)
   | cite(List<Word>)
@@ -68,6 +72,7 @@ pub type Typesetter {
   is_terminal: Bool,  // A terminal gets no help after an error, and no outline after a box.
   names_files: Bool,  // It was run with -file-line-error.
   engine: Engine,
+  is_wrapped: Bool = true,
   bytes: List<u8> = [],
   column: Int = 0,
   open: List<Source> = [Source { printed: "./thesis.tex", shown: "thesis.tex" }],
@@ -106,7 +111,7 @@ fn Typesetter.end_row(edit self) {
 fn Typesetter.put(edit self, bytes: [u8], columns: Int, margin: Int) {
   @bytes.extend(bytes)
   @column += columns
-  if @column >= margin { @end_row() }
+  if @is_wrapped and @column >= margin { @end_row() }
 }
 
 // pdfTeX wraps between a character's bytes, XeTeX counts characters, and LuaTeX ends a row early to
@@ -119,7 +124,7 @@ fn Typesetter.print(edit self, text: Str, margin: Int = 79) {
       :pdftex => for byte in bytes { @put([byte], 1, margin) }
       :xetex => @put(bytes, 1, margin)
       :luatex => {
-        if bytes.size > 1 and @column + bytes.size >= 79 { @end_row() }
+        if @is_wrapped and bytes.size > 1 and @column + bytes.size >= 79 { @end_row() }
         @put(bytes, bytes.size, margin)
       }
     }
@@ -239,7 +244,14 @@ fn Typesetter.runaway(edit self, line: Int, words: [Word], ends_file: Bool) {
 }
 
 // pdfTeX neither begins a line for its own warnings nor ends one.
-fn Typesetter.warn_of_anchor(edit self, line: Int, name: Str, before: [Word], after: [Word]) {
+fn Typesetter.warn_of_anchor(
+  edit self,
+  line: Int,
+  name: Str,
+  before: [Word],
+  after: [Word],
+  is_in_macro: Bool = false,
+) {
   if @engine == :luatex {
     message = "ignoring duplicate destination with the name '{name}'"
     return @complain(:warning, none, "\nwarning  (pdf backend): {message}\n")
@@ -248,7 +260,13 @@ fn Typesetter.warn_of_anchor(edit self, line: Int, name: Str, before: [Word], af
   @truths.push((:warning, @open.last()?.shown, line))
   @print("pdfTeX warning (ext4): destination with the same identifier (name\{{name}}) has been ")
   @print("already used, duplicate ignored\n")
-  @show_context("<to be read again> ", [], [])
+  if is_in_macro {
+    @print("\n")
+    @show_context(`\ship ->`, before, before)
+  } else {
+    @show_context("<to be read again> ", [], [])
+  }
+
   @show_context("l.{line} ", before, after)
 }
 
@@ -268,6 +286,16 @@ fn Typesetter.perform(edit self, step: Step, line: Int) {
       _ = @open.pop()
     }
     :ship_page(padding) => @print(" [{line} <./{"p".repeat(padding % 80)}.png>]")
+    :skip_comment => {
+      is_below_short_box = @short_box_end == @bytes.size
+      @print("{if @column > 0 { " " } else { "" }}Excluding 'comment' comment. [{line}]")
+      if is_below_short_box { @short_box_end = @bytes.size }
+    }
+    :missing_character(padding) => {
+      font = "f".repeat(padding % 80)
+      @complain(:missing_character, none, "Missing character: There is no ) in font {font}!")
+      @print_on_new_line("")
+    }
     :error(before, after) => {
       @begin_error(line, "Undefined control sequence.")
       @show_context("l.{line} ", before, after)
@@ -278,6 +306,10 @@ fn Typesetter.perform(edit self, step: Step, line: Int) {
     :runaway(words, ends_file) => @runaway(line, words, ends_file and @open.size > 1)
     :repeated_anchor(before) => {
       @warn_of_anchor(line, "figure.1", before, [])
+      @print("\n")
+    }
+    :repeated_anchor_in_macro(words) => {
+      @warn_of_anchor(line, "figure.1", words, [], is_in_macro: true)
       @print("\n")
     }
     :page_group(padding) => @warn_of_page_group(line, "./{"p".repeat(padding % 80)} (1).pdf")
@@ -372,13 +404,15 @@ test "with one stray parenthesis in a whole log, a place is either right or mark
   }
 }
 
-test "a message is found whichever column the line above it ends in" {
-  padding = each(0..80)
+// One of each kind of message, with words that grow with the padding.
+fn messages_padded(padding: Int) -> List<Step> {
   words: List<Word> = List.filled(padding / 2, Word.letter)
     + List.filled(padding % 2, Word.open)
     + [Word.bang, Word.close]
-  last: Step = each(
+  [
     Step.cite(words),
+    Step.missing_character(u8(padding)),
+    Step.repeated_anchor_in_macro(words),
     Step.note(words),
     Step.overfull(words),
     Step.error(words, words),
@@ -388,14 +422,38 @@ test "a message is found whichever column the line above it ends in" {
     Step.runaway(words, true),
     Step.repeated_anchor(words),
     Step.page_group(u8(padding)),
-    Step.finish_file,
-  )
+  ]
+}
+
+test "a message is found whichever column the line above it ends in" {
+  padding = each(0..80)
+  last = each(messages_padded(padding) + [Step.finish_file])
   var tex =
     typeset([:input(:short), :ship_page(u8(padding)), last], each(true, false), each(true, false))
   tex.finish()
   decoded = report.decode(tex.log())
   expect decoded.complaints.map(it => (it.kind, it.place.file, it.place.line)) == tex.truths
   expect decoded.run.ending == :finished and decoded.complaints.all(it => it.place.doubt is none)
+}
+
+test "no message hides a change of chapter below it, whatever that row begins with" {
+  set_time_limit(120s)
+  var tex = typeset([:input(:short)], each(true, false), false)
+  tex.perform(each(messages_padded(each(0..80))), 2)
+  if each(true, false) { tex.perform(:skip_comment, 3) }
+  for step in [Step.finish_file, :input_padded(:shared, 0), :cite([])] { tex.perform(step, 4) }
+  tex.finish()
+  expect certain_places(tex.log()) == tex.truths
+}
+
+test "in a log that isn't wrapped, no row is joined, though a long message is repeated" {
+  var tex = Typesetter { ..Typesetter(is_terminal: false, names_files: false), is_wrapped: false }
+  tex.input_padded(:relative, 90)
+  message = each(messages_padded(each(0, 79, 200)))
+  for _ in 0..3 { tex.perform(message, 2) }
+  for step in [Step.skip_comment, :finish_file, :input(:short), :cite([])] { tex.perform(step, 3) }
+  tex.finish()
+  expect certain_places(tex.log()) == tex.truths
 }
 
 test "where chatter runs on from a quote, a place is either right or marked uncertain" (
