@@ -1,6 +1,7 @@
 // Works out who is speaking on each line of a log. That decides whose parentheses count.
 import ./marks
 import ./openings { Opening }
+import ./paths
 import ./phrases
 import ./unwrap { Line }
 
@@ -66,17 +67,28 @@ fn is_only_words(text: Str) -> Bool {
   marks.find_marks(words).is_empty() and not words.contains(marks.interruption)
 }
 
+// In a .log file every error has help, so the first sentence below it is that. A terminal gets
+// none, and what a package prints there may end in a full stop too.
+fn is_first_sentence(text: Str) -> Bool {
+  words = phrases.outside_quotes(text) else ""
+  text.ends_with(".")
+    and marks.find_opened(words).is_empty()
+    and not words.contains(marks.interruption)
+}
+
 // Newer packages put a blank row above their help, and between its paragraphs.
 fn help_size(lines: [Line]) -> Int {
   var end = help_paragraph_size(lines)
+  first = run_together(lines[..end])
+  ends_in_quote = phrases.outside_quotes(first) is none
+  if not (ends_in_quote or is_first_sentence(first) or is_only_words(first)) { return 0 }
+
   while lines[end..] is [gap, next, ..]
       and gap.text.is_blank()
       and next.text.get(0) is some('A'..='Z') {
     size = help_paragraph_size(lines[end + 1..])
     text = run_together(lines[end + 1..end + 1 + size])
-
-    // In a .log file every error has help, so the first sentence below it is that.
-    is_help = (end == 0 and text.ends_with(".")) or is_only_words(text)
+    is_help = (end == 0 and is_first_sentence(text)) or is_only_words(text)
     if size == 0 or not is_help { break }
     end += 1 + size
   }
@@ -111,8 +123,16 @@ fn after_warning(lines: [Line]) -> List<Role> {
 // that's trimmed at the margin leaves one too.
 const most_box_lines = 12
 
+// A shared drive's name often ends in a "$", which isn't math.
+fn begins_path(word: Str) -> Bool {
+  word.get(0) is some('(' | '<' | '{')
+    and (paths.is_rooted(word[1..]) or paths.leading_name(word[1..]) is not none)
+}
+
 fn looks_like_box_text(line: Line) -> Bool {
-  ["$", "/m/n/", "/m/it/"].any(sign => line.text.contains(sign)) and line.opening() is none
+  words = line.text.split(' ').list().filter(word => not begins_path(word))
+  words.any(word => ["$", "/m/n/", "/m/it/"].any(sign => word.contains(sign)))
+    and line.opening() is none
 }
 
 // Judges the line below a box's text that reached the margin. Returns none if the box has ended.
@@ -126,7 +146,8 @@ fn role_below_margin(lines: [Line]) -> Role? {
     return if is_quoted { :quote } else { none }
   }
 
-  is_plain = not marks.looks_like_chatter(text) and marks.find_opened(text).is_empty()
+  is_plain = not marks.looks_like_chatter(text)
+    and not marks.find_marks(text).any(mark => mark is :open(_) | :close)
   if is_plain { :quote } else { :likely_chatter }
 }
 
@@ -162,7 +183,13 @@ fn after_runaway(lines: [Line]) -> List<Role> {
 }
 
 fn after_engine_warning(lines: [Line]) -> List<Role> {
-  if not lines.first_items(1).any(is_context) { return [] }
+  // TeX breaks the line before a macro's context, even if that leaves a blank row.
+  has_context = match lines {
+    [gap, next, ..] if gap.text.is_empty() => next.text.starts_with(`\`)
+    else => lines.first_items(1).any(is_context)
+  }
+
+  if not has_context { return [] }
   end = through_context(lines) else return []
   List.filled(end - 1, Role.quote) + [Role.open_quote]
 }

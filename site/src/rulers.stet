@@ -14,7 +14,10 @@ fn find_width(rows: [Str]) -> Int? {
   }
 
   longest = try lengths.max()
-  if lengths.count(n => n == longest) >= 3 { longest } else { none }
+
+  // A message that's repeated has the same length each time too, but it's whole.
+  broken = rows.count(row => row.size == longest and row.bytes.last() is not some('.' | '!'))
+  if broken >= 3 { longest } else { none }
 }
 
 pub fn Ruler.new(rows: [Str], engine: Str) -> Ruler {

@@ -441,9 +441,12 @@ test "no message hides a change of chapter below it, whatever that row begins wi
   var tex = typeset([:input(:short)], each(true, false), false)
   tex.perform(each(messages_padded(each(0..80))), 2)
   if each(true, false) { tex.perform(:skip_comment, 3) }
-  for step in [Step.finish_file, :input_padded(:shared, 0), :cite([])] { tex.perform(step, 4) }
-  tex.finish()
-  expect certain_places(tex.log()) == tex.truths
+  tex.perform(:finish_file, 4)
+  if each(true, false) { tex.input_padded(:shared, 0) }
+  tex.perform(:cite([]), 5)
+  found = report.decode(tex.log()).complaints.sorted_by(it => it.entry)
+  expect found.map(it => (it.kind, it.place.file, it.place.line)) == tex.truths
+  expect found.all(it => it.place.doubt is none) or tex.has_second_reading()
 }
 
 test "in a log that isn't wrapped, no row is joined, though a long message is repeated" {

@@ -42,6 +42,7 @@ fn goes_on(line: Str, next: Str, line_above: Str, piece: Piece?, ruler: Ruler) -
 
   // That holds for a note too, but LuaTeX's margin is too uneven to rely on.
   if openings.opening(line) == :note and not ruler.is_uneven() { return true }
+  if openings.opening(line) == :missing_character and line.ends_with("!") { return false }
   if piece is not none { return piece == :later }
   if marks.read_heading(next) is not none { return false }
 
