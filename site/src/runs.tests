@@ -28,3 +28,9 @@ test "the document's own text can't end a run" {
   quoted = each(written, "! Emergency stop.")
   expect last_run("{banner}\nOverfull \\hbox (1pt too wide)\n{quoted}\n []\n").ending == :cut_off
 }
+
+test "a run that's started inside another doesn't hide that one's errors" {
+  inner = "===== Invoking 'xelatex -interaction=batchmode' =====\n{banner}\nentering extended mode"
+  run = last_run("{banner}\n(./t.tex (./a.tex\n! Oh.\nl.3 a\n\n{inner}\n[3]) (./b.tex))\n{written}")
+  expect run.entries.any(entry => entry.text == "! Oh.") and run.earlier_runs == 0
+}
