@@ -459,6 +459,37 @@ test "in a log that isn't wrapped, no row is joined, though a long message is re
   expect certain_places(tex.log()) == tex.truths
 }
 
+type Earlier { steps: List<Step>, is_finished: Bool }
+
+test "the last run is read whole, whatever ran before it or inside it" (
+  earlier: Earlier?,
+  stretches: List<List<Step>>,
+  is_finished: Bool,
+) {
+  set_time_limit(120s)
+  var above = ""
+  if earlier is some(run) {
+    var first = typeset(run.steps, true, false)
+    if run.is_finished { first.finish() }
+    above = "{first.log()}\n"
+  }
+
+  var tex = Typesetter(is_terminal: true, names_files: false)
+  for steps in stretches {
+    for step in steps { tex.perform(step, 1) }
+    tex.print_on_new_line("\n===== Invoking 'pdflatex -interaction=batchmode' =====\n")
+    tex.print_banner()
+  }
+
+  if is_finished { tex.finish() }
+  decoded = report.decode(above + tex.log())
+  expect decoded.run.earlier_runs == if earlier is none { 0 } else { 1 }
+  expect decoded.complaints
+      .sorted_by(it => it.entry)
+      .map(it => (it.kind, it.place.file, it.place.line))
+    == tex.truths
+}
+
 test "where chatter runs on from a quote, a place is either right or marked uncertain" (
   quoted: List<Word>,
   steps: List<Step>,
