@@ -1,5 +1,6 @@
 // Picks one run of LaTeX out of what was pasted, and finds how it ended.
 import ./entries { Entry }
+import ./marks
 import ./openings
 import ./rulers { Ruler }
 import ./trimming
@@ -47,11 +48,45 @@ fn read_lines(rows: [Str], engine: Str, first_number: Size) -> List<unwrap.Line>
   )
 }
 
+fn first_opened(rows: [Str]) -> Text? {
+  try marks.find_opened(try rows.first_where(row => not marks.find_opened(row).is_empty())).first()
+}
+
+fn is_end(row: Str) -> Bool {
+  ["Output written on ", "No pages of output", "Transcript written on "].any(
+    end => row.starts_with(end)
+  ) or row.contains("==> Fatal error")
+}
+
+// Returns the rows where runs begin. A run may start another, as TikZ does for each picture, and
+// then goes on below that one's banner. After a run that was only interrupted, the next one opens
+// the same main file.
+fn find_starts(rows: [Str]) -> List<Int> {
+  var banners = List<Int>()
+  for at, row in rows {
+    if openings.read_banner(row) is not none { banners.push(at) }
+  }
+
+  var starts = List<Int>(), still_open: Text? = none
+  for index, banner in banners {
+    below = rows[banner..banners.get(index + 1) else rows.size]
+    opened = first_opened(below)
+    if still_open is none or opened == still_open {
+      starts.push(banner)
+      still_open = opened
+    }
+
+    if below.any(is_end) { still_open = none }
+  }
+
+  starts
+}
+
 // Tools such as latexmk print several runs, and only the last says what's still wrong.
 pub fn last_run(log: Str) -> Run {
   rows = log.lines()
-  start = rows.find_last_where(row => openings.read_banner(row) is not none) else 0
-  earlier_runs = rows[..start].count(row => openings.read_banner(row) is not none)
+  starts = find_starts(rows)
+  (start, earlier_runs) = (starts.last() else 0, max(starts.size - 1, 0))
   engine = openings.read_banner(rows.get(start) else "")
   lines = read_lines(rows[start..], engine else "pdfTeX", start + 1)
 
