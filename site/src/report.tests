@@ -59,3 +59,26 @@ test "a parenthesis in siunitx's help leaves the next place certain, in an unfin
   expect decode(begun(body)).complaints.map(it => (it.place.file, it.place.line, it.place.doubt))
     == [("results.tex", 1, none), ("results.tex", 2, none)]
 }
+
+test "an error in Lua code is listed, though no \"!\" begins it" {
+  lua = "[\\directlua]:1: unexpected symbol near '='.\nl.5 \\directlua\{=)}\n      \nSorry.\n\n"
+  decoded = in_thesis("(./a.tex\n{lua})")
+  expect decoded.verdict == :fix_errors
+  expect decoded.complaints.map(it => it.place) == [Place { file: "a.tex", line: 5 }]
+}
+
+test "a run whose PDF can't be written has stopped with an error, and isn't cut off" {
+  failure = each(
+    "Error 256 (driver return code) generating output;\nfile t.pdf may not be valid.",
+    "!pdfTeX error: pdflatex (file a.pfb): cannot open\n ==> Fatal error occurred, no output PDF!",
+  )
+  decoded = decode(begun("(./t.tex [1] )\n{failure}\n"))
+  expect decoded.verdict == :fix_errors and decoded.run.ending == :stopped
+  expect decoded.complaints.map(it => it.place) == [Place {}]
+}
+
+test "a run that ends with a brace or an \\if still open isn't clean" {
+  remark = each("inside a group at level 1", `when \iftrue on line 3 was incomplete`)
+  decoded = decode(whole("(./t.tex [1] )\n(\\end occurred {remark})\n"))
+  expect decoded.complaints.map(it => (it.kind, it.place)) == [(:warning, Place {})]
+}
