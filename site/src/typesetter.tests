@@ -39,6 +39,14 @@ pub table Spelling | printed: Str                                      | shown: 
   no_folder        | "results%.tex"                                    | "results%.tex"
 }
 
+// What TeX may print in place of an error's heading, before it shows where it has stopped.
+pub table Reason | text: Str {
+  lua_syntax     | "[\\directlua]:1: unexpected symbol near '='."
+  lua_call       | "[\\directlua]:1: a nil value (global 'f')\nstack traceback:\n\t[\\directlua]:1: in main chunk."
+  show           | "\n> \\rate=undefined."
+  nothing        | ""
+}
+
 pub type Step =
   | input(Name)
   | input_padded(Spelling, padding: u8)
@@ -47,6 +55,7 @@ pub type Step =
   | skip_comment
   | missing_character(padding: u8)
   | error(before: List<Word>, after: List<Word>)
+  | bare_error(Reason, List<Word>)
   | latex_error(List<Word>)
   | package_error(List<Word>, has_more_help: Bool)
   | runaway(List<Word>, ends_file: Bool)
@@ -301,6 +310,12 @@ fn Typesetter.perform(edit self, step: Step, line: Int) {
       @show_context("l.{line} ", before, after)
       @end_error("If you have\nmisspelled it (e.g., oops), sorry.")
     }
+    :bare_error(reason, words) => {
+      @print(reason.text)
+      @complain(:error, line, "")
+      @show_context("l.{line} ", words, words)
+      @end_error("The remainder of this chunk will be ignored.")
+    }
     :latex_error(words) => @latex_error(line, words)
     :package_error(words, has_more_help) => @package_error(line, words, has_more_help)
     :runaway(words, ends_file) => @runaway(line, words, ends_file and @open.size > 1)
@@ -416,6 +431,7 @@ fn messages_padded(padding: Int) -> List<Step> {
     Step.note(words),
     Step.overfull(words),
     Step.error(words, words),
+    Step.bare_error(:lua_call, words),
     Step.latex_error(words),
     Step.package_error(words, true),
     Step.package_warning(words),
