@@ -1,4 +1,5 @@
 // What TeX's errors mean, in plain words.
+import ./openings
 
 pub data Diagnosis {
   signs: List<Text>,  // An error has this diagnosis if its message holds any of these.
@@ -6,6 +7,9 @@ pub data Diagnosis {
   advice: Text,
   is_symptom: Bool = false,  // TeX often says this only because an earlier error confused it.
 }
+
+// This stands for the message of an error that has none of its own.
+pub const no_heading = "TeX stopped here."
 
 const diagnoses: List<Diagnosis> = [
   Diagnosis {
@@ -47,6 +51,16 @@ const diagnoses: List<Diagnosis> = [
     signs: ["TeX capacity exceeded"],
     title: "TeX ran out of room",
     advice: "This is nearly always a command that calls itself, or a file that inputs itself.",
+  },
+  Diagnosis {
+    signs: [no_heading],
+    title: "TeX stopped without naming an error",
+    advice: "Press the place, and read just above it in the log. It's usually an error in Lua code, or a \\show that was left in.",
+  },
+  Diagnosis {
+    signs: [openings.driver_failure],
+    title: "The PDF couldn't be written",
+    advice: "Close any program that has the PDF open. Otherwise it's usually a font or a picture, which the terminal's output names.",
   },
   Diagnosis {
     signs: ["Emergency stop", "Fatal error occurred"],

@@ -35,9 +35,16 @@ fn is_last_context(line: Line) -> Bool {
 
 fn is_context(line: Line) -> Bool { openings.begins_context(line.text) }
 
+// Whether pdfTeX's warning runs on from a package's words. The next context is then that warning's.
+fn is_interrupted(line: Line) -> Bool {
+  line.text.contains(marks.interruption) and not is_context(line) and not line.text.starts_with(" ")
+}
+
 // Counts the lines up to the end of a context, if the message has one.
 fn through_context(lines: [Line]) -> Int? {
-  last = try lines.find_where(line => is_last_context(line) or ends_message(line))
+  last = try lines.find_where(
+    line => is_last_context(line) or ends_message(line) or is_interrupted(line)
+  )
   if not is_last_context(lines[last]) { return none }
 
   // A lower half that's blank may have been lost in the copying.
@@ -46,7 +53,8 @@ fn through_context(lines: [Line]) -> Int? {
 }
 
 fn paragraph_size(lines: [Line]) -> Int {
-  lines.find_where(line => line.text.is_blank() or ends_message(line)) else lines.size
+  lines.find_where(line => line.text.is_blank() or ends_message(line) or is_last_context(line))
+    else lines.size
 }
 
 fn run_together(lines: [Line]) -> Text { lines.map(line => line.text[..]).join(" ") }
@@ -71,9 +79,7 @@ fn is_only_words(text: Str) -> Bool {
 // none, and what a package prints there may end in a full stop too.
 fn is_first_sentence(text: Str) -> Bool {
   words = phrases.outside_quotes(text) else ""
-  text.ends_with(".")
-    and marks.find_opened(words).is_empty()
-    and not words.contains(marks.interruption)
+  text.ends_with(".") and not marks.changes_file(words) and not words.contains(marks.interruption)
 }
 
 // Newer packages put a blank row above their help, and between its paragraphs.
@@ -146,8 +152,7 @@ fn role_below_margin(lines: [Line]) -> Role? {
     return if is_quoted { :quote } else { none }
   }
 
-  is_plain = not marks.looks_like_chatter(text)
-    and not marks.find_marks(text).any(mark => mark is :open(_) | :close)
+  is_plain = not marks.looks_like_chatter(text) and not marks.changes_file(text)
   if is_plain { :quote } else { :likely_chatter }
 }
 
@@ -216,11 +221,9 @@ fn next_roles(lines: [Line]) -> List<Role> {
   first = lines[0]
   if first.opening() is some(opening) { return [Role.start(opening)] + roles_after(opening, lines) }
 
-  // \show prints a context with no error above it, and \showbox lists a box's characters.
-  if is_last_context(first) {
-    return List.filled(through_context(lines) else 1, Role.quote)
-  }
+  if is_last_context(first) { return after_error(lines) }
 
+  // \showbox lists a box's characters.
   if first.text.starts_with(".") and first.text.contains(`.\`) { [:quote] } else { [:chatter] }
 }
 
@@ -264,6 +267,12 @@ pub fn classify(take lines: List<Line>) -> List<Entry> {
   var entries = List<Entry>(), at = 0
   while at < lines.size {
     start = at
+
+    // Lua's errors and \show have no heading, but TeX still shows where it has stopped.
+    if is_last_context(lines[at]) and lines[at].opening() is none {
+      entries.push(Entry { text: "", number: lines[at].number, role: :start(:error) })
+    }
+
     for role in next_roles(lines[at..]) {
       seam: Int? = match role {
         :chatter | :start(_) => find_seam(lines[at].text)

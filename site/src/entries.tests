@@ -102,6 +102,7 @@ test "on a terminal, words below an error aren't help if a file opens or closes 
   next = each(
     "Excluding 'comment' comment. [3]) (./b.tex",
     "<use rig.png> [3])",
+    "Excluding comment. [3])[\\directlua]:1: oh.",
     "Excluding comment.) (./b.tex Excluding comment.",
   )
   expect chatter(["! Oh.", "l.4 a", "     ", next]) == [next]

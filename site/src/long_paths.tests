@@ -103,16 +103,16 @@ test "a path with spaces needs no root or quotes, if the log has opened it" {
   expect places_in(log) == ["{path}, line 12", "{path}, line 30"]
 }
 
-test "words in front of a file and a line don't make an error" {
+test "words in front of a file and a line aren't an error's path" {
   expect places_in(whole("(thesis.tex (ch/a.tex\nTo do in ch/a.tex:3: cite Nye\n))")).is_empty()
-  expect places_in(whole("(thesis.tex\n> at 10:3: tea.\nl.3 \\show\n\n)")).is_empty()
+  expect places_in(whole("(thesis.tex\n> at 10:3: tea.\nl.3 \\show\n\n)")) == ["thesis.tex, line 3"]
 }
 
 test "an error whose path can't be made out is still listed, if TeX shows that line below it" {
   path = each("my notes/a.tex", "- University/results.tex")
   error = "(thesis.tex\n{path}:3: Undefined control sequence.\n<argument> \\SI\n     "
   expect places_in(whole("{error}\nl.3 a\n\n)")) == ["{path}, line 3 (uncertain)"]
-  expect places_in(whole("{error}\nl.4 a\n\n)")).is_empty()
+  expect places_in(whole("{error}\nl.4 a\n\n)")) == ["thesis.tex, line 4"]
   expect places_in(whole("{error}\n! Oh.\nl.3 a\n\n)")) == ["thesis.tex, line 3"]
 }
 

@@ -67,6 +67,9 @@ pub fn find_marks(text: Str) -> List<Mark> {
   marks
 }
 
+// Whether a file opens or closes here, as only TeX would print it.
+pub fn changes_file(text: Str) -> Bool { find_marks(text).any(mark => mark is :open(_) | :close) }
+
 pub fn find_opened(text: Str) -> List<Text> {
   if not text.has('(') { return [] }
   text.split_text(interruption)

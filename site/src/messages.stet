@@ -40,7 +40,7 @@ fn culprit(words: Str, quotes: [Text]) -> Text? {
 
 fn read_error(message: [Entry]) -> Complaint {
   text = message[0].text
-  first = openings.read_error_line(text) else openings.ErrorLine { message: text }
+  first = openings.read_error_line(text) else openings.ErrorLine { message: diagnoses.no_heading }
   (words, quotes) = (words_of(first.message, message), quotes_of(message))
   source = source_of(quotes)
   title = diagnoses.diagnose(words)

@@ -5,7 +5,7 @@ pub type Opening =
   | error
   | runaway  // "Runaway argument?", which quotes the text that ran away.
   | warning
-  | engine_warning  // A warning from pdfTeX or LuaTeX itself.
+  | engine_warning  // A warning from TeX itself.
   | hbox
   | vbox
   | missing_character
@@ -15,10 +15,17 @@ pub type Opening =
 // An error's first line. It names a file and a line if TeX was run with -file-line-error.
 pub data ErrorLine { message: Str, named: (Str, Int)? = none }
 
+// XeTeX has another program write the PDF, and says this at the very end if that fails.
+pub const driver_failure = "(driver return code)"
+
 // This takes any words for a file's name. `opening` says whether they look like one.
 pub fn read_error_line(text: Str) -> ErrorLine? {
   if ["! ", "!pdfTeX error"].any(start => text.starts_with(start)) {
     return ErrorLine { message: text[1..].trim() }
+  }
+
+  if text.starts_with("Error ") and text.contains(driver_failure) {
+    return ErrorLine { message: text }
   }
 
   (location, some(message)) = text.cut_text(": ") else return none
@@ -54,6 +61,13 @@ pub fn may_quote_document(text: Str) -> Bool {
     or (text.starts_with("(") and strip_indent(text) is not none)
 }
 
+const engine_warning_starts: List<Text> = [
+  "pdfTeX warning",
+  "! pdfTeX warning",
+  "warning  (",
+  `(\end occurred `,
+]
+
 const note_starts: List<Text> = [
   "File: ",
   "Package: ",
@@ -66,9 +80,7 @@ const note_starts: List<Text> = [
 ]
 
 pub fn opening(text: Str) -> Opening? {
-  if ["pdfTeX warning", "! pdfTeX warning", "warning  ("].any(start => text.starts_with(start)) {
-    return :engine_warning
-  }
+  if engine_warning_starts.any(start => text.starts_with(start)) { return :engine_warning }
 
   if read_error_line(text) is some(error) {
     (file, _) = error.named else return :error

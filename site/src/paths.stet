@@ -94,5 +94,5 @@ pub fn leading_name(text: Str) -> Str? {
 
   if rooted_name(text, has_known_extension) is some(name) { return name }
   if rooted_name(text, has_extension) is some(name) { return name }
-  if word.starts_with("./") { word } else { none }
+  if word.starts_with("./") and word != "./" { word } else { none }
 }

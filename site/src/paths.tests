@@ -15,8 +15,9 @@ test "a name may hold spaces, accents and parentheses" {
 }
 
 test "ordinary remarks aren't names" {
-  expect leading_name(each("", "e.g. this)", "version 2.1)", "12.5pt too wide)", "/ 2)", `"so`))
-    is none
+  expect leading_name(
+    each("", "e.g. this)", "version 2.1)", "12.5pt too wide)", "/ 2)", "./", `"so`)
+  ) is none
 }
 
 test "each file has one spelling" {

@@ -59,13 +59,16 @@ fn is_known_path(printed: Str, visits: [Visit]) -> Bool {
   visits.any(visit => paths.without_spaces(visit.path) == path)
 }
 
+// TeX says these as it finishes, after the main file has closed.
+const afterwords: List<Text> = ["pdfTeX warning (dest)", "pdfTeX error", `(\end occurred `]
+
 fn is_about_whole_document(complaint: Complaint, position: Position) -> Bool {
   is_afterword =
     complaint.kind is :error | :warning and position.visit is none and complaint.place.line is none
   complaint.kind is :rerun | :bibliography | :duplicate_label
     or (is_afterword
       and (runs.is_stop(complaint.message)
-        or complaint.message.starts_with("pdfTeX warning (dest)")))
+        or afterwords.any(start => complaint.message.starts_with(start))))
 }
 
 spec fn names_her_file(first: Entry) -> Bool {

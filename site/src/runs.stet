@@ -18,7 +18,9 @@ pub data Run {
 
 // Whether an error's message says that TeX is giving up.
 pub fn is_stop(message: Str) -> Bool {
-  message.starts_with("Emergency stop") or message.starts_with("==> Fatal error")
+  message.starts_with("Emergency stop")
+    or message.starts_with("==> Fatal error")
+    or message.contains(openings.driver_failure)
 }
 
 fn gives_up(entry: Entry) -> Bool {
@@ -27,7 +29,8 @@ fn gives_up(entry: Entry) -> Bool {
     return is_stop(error.message) or error.message.starts_with("TeX capacity exceeded")
   }
 
-  entry.text.starts_with("(That makes 100 errors") or entry.text.equals_no_case_ascii("? x")
+  [" ==> Fatal error", "(That makes 100 errors"].any(start => entry.text.starts_with(start))
+    or entry.text.equals_no_case_ascii("? x")
 }
 
 // Reads the line that ends a run, and returns the number of pages.

@@ -134,6 +134,11 @@ test "a real error below a box's trimmed row isn't taken for its text" {
   expect report.decode(begun("(./t.tex\n{box}\n{error}")).verdict == :fix_errors
 }
 
+test "a box's \"! \" isn't made an error by the context of a warning below it" {
+  body = "(./t.tex\n{box}\n! she said\nLoadingpdfTeX warning: twice\nl.3 a\n     "
+  expect report.decode(begun(body)).complaints.map(it => it.kind) == [:overfull, :warning]
+}
+
 test "a sound log may be just the same as another thesis's trimmed one" {
   text = List.filled(38, Word.letter) + [Word.open]
   sound =

@@ -22,7 +22,7 @@ pub fn Line.opening(self) -> openings.Opening? {
 fn begins_new_words(row: Str) -> Bool {
   word = row.cut(' ').0.trim_suffix(".")
   match row.get(0) {
-    some('A'..='Z' | '\\') => true
+    some('A'..='Z' | '\\' | '>') => true
     some('a'..='z' | '0'..='9' | '*' | '-') => not word.has('.') and not word.has('/')
     else => false
   }

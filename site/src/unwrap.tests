@@ -30,6 +30,7 @@ test "a file name that ends at the margin doesn't swallow the words below it" {
   name = "(./{"a".repeat(72)}.tex"
   expect texts("{name}\nExcluding comment") == [name, "Excluding comment"]
   expect texts("{name}\nsad :(") == [name, "sad :("]
+  expect texts("{name}\n> 3.0pt.") == [name, "> 3.0pt."]
   expect texts("{name}\nlive/a.sty") == ["{name}live/a.sty"]
 }
 
