@@ -62,3 +62,15 @@ test "a quote that may have chatter after it changes no file, but casts doubt" {
   expect files(begun("{start} {each(")", "b (./b.tex")}\nhere")) == ["a.tex?"]
   expect files(begun("{start} [1]) (./b.tex\nhere")) == ["a.tex?"]
 }
+
+test "a \")\" in a quote that TeX didn't end may be a file's, even with words after it" {
+  start = "(./t.tex (./a.tex\npdfTeX warning (ext4): twice\nl.3 a\n     "
+  quote = each(") Excluding comment. [2]", `)[\directlua]`)
+  expect files(begun("{start}{quote}\nhere")) == ["a.tex?"]
+  expect files(whole("{start}{quote}\nhere\n))")) == ["a.tex"]
+}
+
+test "two loose parentheses that could cancel out aren't settled by a log that balances" {
+  preamble = "(t.tex (/texmf/xy.sty (/texmf/xy.tex loaded)\n)"
+  expect files(whole("{preamble} (a.tex (_minted/A1.pygtex\n)\nhere\n))")) == ["a.tex?"]
+}
