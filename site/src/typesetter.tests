@@ -419,6 +419,39 @@ test "with one stray parenthesis in a whole log, a place is either right or mark
   }
 }
 
+// Files whose parentheses look like a remark's.
+type Oddity = usual(Step) | unfamiliar_name | close_after_words
+
+test "however many files open or close oddly, a place is either right or marked uncertain" (
+  oddities: List<Oddity>,
+  is_terminal: Bool,
+) {
+  var tex = Typesetter(is_terminal, names_files: false)
+  for at, oddity in oddities {
+    match oddity {
+      :usual(step) => tex.perform(step, at + 1)
+      :unfamiliar_name => {
+        tex.input("_minted/A1.pygtex", "_minted/A1.pygtex")
+        tex.perform(:cite([]), at + 1)
+        tex.perform(:finish_file, at + 1)
+      }
+      :close_after_words => {
+        tex.print(" (/texmf/xy.tex")
+        tex.print_on_new_line("Xy-pic loaded)")
+      }
+    }
+
+    tex.perform(:cite([]), at + 1)
+  }
+
+  tex.finish()
+  found = report.decode(tex.log()).complaints.sorted_by(it => it.entry)
+  expect found.size == tex.truths.size
+  for index, complaint in found {
+    expect complaint.place.doubt is not none or complaint.place.file == tex.truths[index].1
+  }
+}
+
 // One of each kind of message, with words that grow with the padding.
 fn messages_padded(padding: Int) -> List<Step> {
   words: List<Word> = List.filled(padding / 2, Word.letter)
