@@ -149,7 +149,11 @@ fn Nesting.follow(edit self, entry: Entry, reading: Reading) {
       for mark in find_marks(entry.text) { @apply(mark, reading) }
       if reading == :guess and may_quote_marks(entry) { @lose_track() }
     }
-    :open_quote => if marks.may_hide_chatter(entry.text) { @lose_track() }
+    :open_quote => {
+      // A close that's hidden by itself would leave a whole log unbalanced.
+      may_close = reading == :guess and marks.may_hide_close(entry.text)
+      if may_close or marks.may_hide_chatter(entry.text) { @lose_track() }
+    }
     :start(:error) => if @is_contradicted(entry.text) { @lose_track() }
     else => {}
   }
@@ -192,6 +196,10 @@ fn walk(run: Run, reading: Reading) -> (Trace, Bool) {
   (Trace { visits: nesting.visits, positions }, not (has_too_many or has_too_few))
 }
 
+fn has_mark(run: Run, mark: Mark) -> Bool {
+  run.entries.any(entry => entry.role.is_chatter() and find_marks(entry.text).has(mark))
+}
+
 pub fn follow_files(run: Run) -> Trace {
   claim only_chatter_moves(run.entries, result.positions)
   claim every position in result.positions {
@@ -204,6 +212,11 @@ pub fn follow_files(run: Run) -> Trace {
   )
   if run.ending == :finished and run.engine is not none and not may_open_falsely {
     for reading in [Reading.closes_file, Reading.is_text] {
+      // To take both for text would also balance if one opened a file and the other closed one.
+      if reading == :is_text and has_mark(run, :loose_open) and has_mark(run, :loose_close) {
+        break
+      }
+
       (checked, adds_up) = walk(run, reading)
       if adds_up { return checked }
     }

@@ -57,7 +57,9 @@ test "an error that names another file casts doubt on the open one" {
 
 test "a quote that may have chatter after it changes no file, but casts doubt" {
   start = "(./t.tex (./a.tex\npdfTeX warning (ext4): twice\nl.3 a\n     "
-  expect files(begun("{start} b) c [1] (d) e\nhere")) == ["a.tex"]
+  expect files(whole("{start} b) c [1] (d) e\nhere\n))")) == ["a.tex"]
+  expect files(begun("{start} b) c [1] (d) e\nhere")) == ["a.tex?"]
+  expect files(begun("{start} b c [1] (d) e\nhere")) == ["a.tex"]
   expect files(begun("{start} b) [1] (./t.toc)\nhere")) == ["a.tex?"]
   expect files(begun("{start} {each(")", "b (./b.tex")}\nhere")) == ["a.tex?"]
   expect files(begun("{start} [1]) (./b.tex\nhere")) == ["a.tex?"]
