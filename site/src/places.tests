@@ -51,3 +51,9 @@ test "a paragraph that ends on an earlier line than it began spans two files" {
 test "a request for another run belongs to no file" {
   expect places_in(whole("(./t.tex\nNo file t.toc.\n)")) == [Place {}]
 }
+
+test "an \\if that's never closed is in the file that has just ended, unless none has" {
+  error = "! Incomplete \\iffalse; all text was ignored after line 12.\nl.90 a\n\n\n"
+  expect places_in(whole("(./t.tex (./a.tex [1])\n{error})")) == [Place { file: "a.tex", line: 12 }]
+  expect places_in(whole("(./t.tex (./a.tex) [1]\n{error})")) == [Place { file: "t.tex", line: 90 }]
+}
