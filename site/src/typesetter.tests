@@ -59,6 +59,7 @@ pub type Step =
   | latex_error(List<Word>)
   | package_error(List<Word>, has_more_help: Bool)
   | runaway(List<Word>, ends_file: Bool)
+  | unfinished_if
   | repeated_anchor(before: List<Word>)
   | repeated_anchor_in_macro(List<Word>)
   | page_group(padding: u8)
@@ -252,6 +253,17 @@ fn Typesetter.runaway(edit self, line: Int, words: [Word], ends_file: Bool) {
   @end_error("I suspect you've forgotten a `}', causing me to apply this\nto too much text.")
 }
 
+// This and a runaway are all that TeX checks as a file ends, and it has closed the file by then.
+fn Typesetter.end_file_inside_if(edit self, line: Int) {
+  at_fault = copy @open.last()?.shown
+  @perform(:finish_file, line)
+  @begin_error(line, "Incomplete \\iffalse; all text was ignored after line {line + 500}.")
+  @truths[@truths.size - 1] = (:error, at_fault, line + 500)
+  @show_context("<inserted text> ", [], [])
+  @show_context("l.{line} ", [], [])
+  @end_error("The file ended while I was skipping conditional text.")
+}
+
 // pdfTeX neither begins a line for its own warnings nor ends one.
 fn Typesetter.warn_of_anchor(
   edit self,
@@ -319,6 +331,7 @@ fn Typesetter.perform(edit self, step: Step, line: Int) {
     :latex_error(words) => @latex_error(line, words)
     :package_error(words, has_more_help) => @package_error(line, words, has_more_help)
     :runaway(words, ends_file) => @runaway(line, words, ends_file and @open.size > 1)
+    :unfinished_if => if @open.size > 1 { @end_file_inside_if(line) }
     :repeated_anchor(before) => {
       @warn_of_anchor(line, "figure.1", before, [])
       @print("\n")
