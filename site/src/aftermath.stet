@@ -30,7 +30,7 @@ fn closes_added_math(error: Complaint, previous: Complaint) -> Bool {
 fn explains_stop(previous: Complaint, stop: Complaint) -> Bool {
   stop.place != Place {}
     or runs.is_stop(previous.message)
-    or previous.message.starts_with("File ended")
+    or ["File ended", `Incomplete \if`].any(start => previous.message.starts_with(start))
 }
 
 // `first` is the latest first error, and `previous` is either that or the last of its aftermath.

@@ -41,3 +41,8 @@ test "the $ that TeX adds at the end of a paragraph only closes the one that it 
   at_blank_line = Complaint { ..error(dollar, 19), excerpt: complaints.Excerpt { before: "" } }
   expect find_causes([error(dollar, 10), at_blank_line]) == [none, 0]
 }
+
+test "an \\if that's never closed can hide the end of the document" {
+  stop = Complaint { ..error("Emergency stop.", 90), place: Place {} }
+  expect find_causes([error(`Incomplete \iffalse; all text was ignored.`, 10), stop]) == [none, 0]
+}

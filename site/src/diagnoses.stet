@@ -38,6 +38,11 @@ const diagnoses: List<Diagnosis> = [
     advice: "TeX reached the end of the file still looking for a closing brace or an \\end. Search for the quoted text, which is where it starts.",
   },
   Diagnosis {
+    signs: ["Incomplete \\if"],
+    title: "An \\if is never closed",
+    advice: "TeX skipped everything from the line that the message gives, looking for a \\fi. If there's no \\if there, put \\protect before a command in a heading or caption.",
+  },
+  Diagnosis {
     signs: ["already defined"],
     title: "% is defined twice",
     advice: "Pick another name, or use \\renewcommand if you mean to replace it. Two packages may also clash.",

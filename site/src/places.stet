@@ -102,20 +102,34 @@ pub spec fn is_in_open_file(
     or paths.origin(open.path) == :library
     or names_her_file(first)
     or complaint.message.starts_with("File ended while")
+    or complaint.message.starts_with(`Incomplete \if`)
 }
 
-fn locate(complaint: Complaint, first: Entry, visits: [Visit], position: Position) -> Place {
+// An \if may also be cut short in the middle of a file, by a command that can't be skipped.
+fn is_about_ended_file(complaint: Complaint, above: [Entry]) -> Bool {
+  complaint.message.starts_with("File ended while")
+    or (complaint.message.starts_with(`Incomplete \if`)
+      and above.last_where(entry => not entry.text.is_blank())?.text.ends_with(")") == true)
+}
+
+fn locate(
+  complaint: Complaint,
+  first: Entry,
+  above: [Entry],
+  visits: [Visit],
+  position: Position,
+) -> Place {
   claim keeps_doubt(Complaint { ..complaint, place: result }, first, position)
   claim is_in_open_file(Complaint { ..complaint, place: result }, first, position, visits)
 
   if is_about_whole_document(complaint, position) { return Place {} }
 
-  // TeX only says this after it has closed the file at fault, and shows a line of the outer one.
-  if complaint.message.starts_with("File ended while") {
+  // TeX only says these after it has closed the file at fault, and shows a line of the outer one.
+  if is_about_ended_file(complaint, above) {
     return by_nesting(
       visits,
       Position { ..position, visit: position.last_closed, chapter: none },
-      none,
+      phrases.number_after(complaint.message, "ignored after line "),
     )
   }
 
@@ -172,7 +186,7 @@ pub fn find_complaints(entries: [Entry], found: Trace) -> List<Complaint> {
   for at, entry in entries {
     if entry.role is not :start(_) { continue }
     complaint = messages.read_message(entries[at..message_end(entries, at)]) else continue
-    place = locate(complaint, entry, found.visits, found.positions[at])
+    place = locate(complaint, entry, entries[..at], found.visits, found.positions[at])
     excerpt = messages.runaway_text(entries[..at]) else complaint.excerpt
     is_in_helper = helper_files.is_helper(place.file else "", job)
     located.push(Complaint { ..complaint, place, excerpt, is_in_helper, entry: at })
