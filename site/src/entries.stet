@@ -167,6 +167,7 @@ fn after_hbox(lines: [Line]) -> List<Role> {
 
   var roles = List.filled(min(1, lines.size), Role.quote)
   for at in 1..lines.size {
+    if is_last_context(lines[at]) { break }
     if looks_like_box_text(lines[at]) {
       roles.push(:quote)
     } else if lines[at - 1].may_run_on and role_below_margin(lines[at..]) is some(role) {

@@ -130,7 +130,7 @@ test "a file that may open below a box's trimmed row is uncertain, though the lo
 }
 
 test "a real error below a box's trimmed row isn't taken for its text" {
-  error = each("! Oh.", "! Oh\nl.3 a")
+  error = each("! Oh.", "! Oh\nl.3 a", "l.3 $a$")
   expect report.decode(begun("(./t.tex\n{box}\n{error}")).verdict == :fix_errors
 }
 
