@@ -57,3 +57,8 @@ test "an \\if that's never closed is in the file that has just ended, unless non
   expect places_in(whole("(./t.tex (./a.tex [1])\n{error})")) == [Place { file: "a.tex", line: 12 }]
   expect places_in(whole("(./t.tex (./a.tex) [1]\n{error})")) == [Place { file: "t.tex", line: 90 }]
 }
+
+test "a chapter is over once the next has begun, even in a file inside its own" {
+  expect places_in(whole("(./t.tex\nChapter 1.\n(./b.tex\nChapter 2.\n) (./c.tex{warning}))"))
+    == [Place { file: "c.tex", line: 7 }]
+}
