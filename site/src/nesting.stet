@@ -166,6 +166,22 @@ pub spec fn only_chatter_moves(entries: [Entry], positions: [Position]) -> Bool 
   }
 }
 
+// A line's chapter, if it has one, is the latest to have begun.
+pub spec fn keeps_latest_chapter(entries: [Entry], positions: [Position]) -> Bool {
+  positions.size == entries.size and every i in 1..entries.size {
+    positions[i].chapter is none
+      or positions[i].chapter == latest_chapter(entries[i - 1], positions[i - 1].chapter)
+  }
+}
+
+spec fn latest_chapter(entry: Entry, before: Text?) -> Text? {
+  if entry.role.is_chatter() and marks.read_heading(entry.text) is some(title) {
+    title
+  } else {
+    before
+  }
+}
+
 // No reading can balance a log that finishes with a file open, or that closes more than it opens.
 pub spec fn cannot_balance(run: Run) -> Bool {
   (run.ending == :finished and run.entries.sum(least_change) > 0)
@@ -175,6 +191,7 @@ pub spec fn cannot_balance(run: Run) -> Bool {
 // Also returns whether the parentheses add up, as far as this much of the log can show.
 fn walk(run: Run, reading: Reading) -> (Trace, Bool) {
   claim only_chatter_moves(run.entries, result.0.positions)
+  claim keeps_latest_chapter(run.entries, result.0.positions)
   claim every position in result.0.positions {
     position.visit is not none or position.doubt is not none
   }
@@ -202,6 +219,7 @@ fn has_mark(run: Run, mark: Mark) -> Bool {
 
 pub fn follow_files(run: Run) -> Trace {
   claim only_chatter_moves(run.entries, result.positions)
+  claim keeps_latest_chapter(run.entries, result.positions)
   claim every position in result.positions {
     if position.visit is none or cannot_balance(run) { position.doubt is not none }
   }

@@ -12,6 +12,7 @@ import ./runs
 // Nobody edits a package, so its complaints go to the nearest file of hers that led to it.
 fn leave_packages(take place: Place, visits: [Visit], innermost: Int) -> Place {
   claim if place.doubt is not none or result.file is none { result.doubt is not none }
+  claim result.chapter == place.chapter
   claim if visits.get(innermost) is some(open) and paths.origin(open.path) != :library {
     result.file == open.path
   }
@@ -121,6 +122,7 @@ fn locate(
 ) -> Place {
   claim keeps_doubt(Complaint { ..complaint, place: result }, first, position)
   claim is_in_open_file(Complaint { ..complaint, place: result }, first, position, visits)
+  claim result.chapter is none or result.chapter == position.chapter
 
   if is_about_whole_document(complaint, position) { return Place {} }
 
@@ -163,6 +165,7 @@ pub spec fn is_faithful(complaint: Complaint, entries: [Entry], files: Trace) ->
     and (complaint.kind == :error) == (first.role == :start(:error))
     and keeps_doubt(complaint, first, position)
     and is_in_open_file(complaint, first, position, files.visits)
+    and (complaint.place.chapter is none or complaint.place.chapter == position.chapter)
 }
 
 pub spec fn is_in_log_order(complaints: [Complaint]) -> Bool {

@@ -63,6 +63,9 @@ pub fn decode(log: Str) -> Report {
     if position.visit is none or nesting.cannot_balance(result.run) { position.doubt is not none }
   }
 
+  // A chapter never comes back once the next has begun.
+  claim nesting.keeps_latest_chapter(lines, result.files.positions)
+
   // Each complaint has a message of its own, and has the file and the doubt of that line.
   claim every it in result.complaints { places.is_faithful(it, lines, result.files) }
   claim result.complaints.all_distinct(it => it.entry)
