@@ -34,6 +34,11 @@ pub fn looks_like_chatter(text: Str) -> Bool {
 }
 
 pub fn find_marks(text: Str) -> List<Mark> {
+  claim match read_heading(text) {
+    some(heading) => result == [Mark.heading(heading)]
+    none => result.all(mark => mark is not :heading(_))
+  }
+
   if read_heading(text) is some(heading) { return [:heading(heading)] }
 
   var marks = List<Mark>(), at = 0

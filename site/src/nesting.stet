@@ -24,13 +24,15 @@ pub data Trace { visits: List<Visit>, positions: List<Position> }
 // What to make of a loose ")". The first two can be checked by whether the whole log balances.
 type Reading = closes_file | is_text | guess
 
-type Frame { visit: Int, chapter: Text?, open_remarks: Size = 0 }
+type Frame { visit: Int, open_remarks: Size = 0 }
 
 type Nesting {
   visits: List<Visit> = [],
   open: List<Frame> = [],
   doubted: Int = 0,  // How many of the outermost open files may not really be open.
   last_closed: Int? = none,
+  chapter: Text? = none,
+  chapter_depth: Int = 0,  // A chapter ends with the file that it began in, which is this deep.
   has_extra_close: Bool = false,
 }
 
@@ -66,7 +68,7 @@ fn Nesting.position(self) -> Position {
     else => none
   }
 
-  Position { visit: top?.visit, chapter: top?.chapter, last_closed: @last_closed, doubt }
+  Position { visit: top?.visit, chapter: @chapter, last_closed: @last_closed, doubt }
 }
 
 fn Nesting.lose_track(edit self) { @doubted = @open.size }
@@ -78,7 +80,7 @@ fn Nesting.open_file(edit self, path: Str) {
   }
 
   outer = @position()
-  @open.push(Frame { visit: @visits.size, chapter: outer.chapter })
+  @open.push(Frame { visit: @visits.size })
   @visits.push(Visit { path, outer })
   @last_closed = none
 }
@@ -87,6 +89,12 @@ fn Nesting.close_file(edit self) {
   if @open.is_empty() { @has_extra_close = true }
   @last_closed = @open.pop()?.visit
   @doubted = min(@doubted, @open.size)
+  if @open.size < @chapter_depth { @chapter = none }
+}
+
+fn Nesting.begin_chapter(edit self, title: Str) {
+  @chapter = if @open.is_empty() { none } else { title }
+  @chapter_depth = @open.size
 }
 
 // Packages often print words just before they close, and chapters hardly ever do.
@@ -115,11 +123,12 @@ fn Nesting.apply(edit self, mark: Mark, reading: Reading) {
   claim @open.size >= (old @open).size + least_step(mark)
   claim @has_extra_close or total_depth(@open) <= total_depth(old @open) + most_step(mark)
   claim @has_extra_close or not old @has_extra_close
+  claim @chapter is none or @chapter == if mark is :heading(title) { title } else { old @chapter }
 
   match (mark, reading) {
     (:open(path), _) => @open_file(path)
     (:close, _) => @close_innermost()
-    (:heading(title), _) => if edit @open.last() is some(top) { top.chapter = title }
+    (:heading(title), _) => @begin_chapter(title)
     (:loose_close, :closes_file) => @close_file()
     (:loose_close, :guess) => @guess_loose_close()
     (:loose_open, :guess) => if edit @open.last() is some(top) { top.open_remarks += 1 }
@@ -143,10 +152,17 @@ fn Nesting.follow(edit self, entry: Entry, reading: Reading) {
   claim @open.size >= (old @open).size + least_change(entry)
   claim @has_extra_close or total_depth(@open) <= total_depth(old @open) + most_change(entry)
   claim @has_extra_close or not old @has_extra_close
+  claim @chapter is none or @chapter == latest_chapter(entry, old @chapter)
 
   match entry.role {
     :chatter | :likely_chatter => {
-      for mark in find_marks(entry.text) { @apply(mark, reading) }
+      for at, mark in find_marks(entry.text) {
+        invariant @chapter is none
+          or @chapter == if at == 0 { old @chapter } else { latest_chapter(entry, old @chapter) }
+
+        @apply(mark, reading)
+      }
+
       if reading == :guess and may_quote_marks(entry) { @lose_track() }
     }
     :open_quote => {
