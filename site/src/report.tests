@@ -82,3 +82,19 @@ test "a run that ends with a brace or an \\if still open isn't clean" {
   decoded = decode(whole("(./t.tex [1] )\n(\\end occurred {remark})\n"))
   expect decoded.complaints.map(it => (it.kind, it.place)) == [(:warning, Place {})]
 }
+
+test "it's never \"Nothing urgent\" when LaTeX says that references are undefined or repeated" {
+  twice = "Package natbib Warning: Citation `a' multiply defined.\n\n"
+  expect in_thesis(each(summary, twice)).verdict == :fix_missing
+  expect in_thesis("{twice}{rerun}").verdict == :rerun_and_fix
+}
+
+test "another run is advised for the lists that packages write" {
+  request = each(
+    "No file t.tdo.\n",
+    "No file t.loe.\n",
+    "No file t.brf.\n",
+    "Package glossaries Warning: Empty glossary. Rerun may be required.\n\n",
+  )
+  expect in_thesis(request).verdict == :rerun
+}
