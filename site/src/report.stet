@@ -103,6 +103,14 @@ pub fn decode(log: Str) -> Report {
     is_whole and result.complaints.all(it => it.kind.urgency is :warning | :cosmetic)
   }
 
+  // Nor does dropping an echo, or listing something as a plain warning, make the news any better.
+  claim every original in places.find_complaints(lines, result.files) {
+    if not left_out.may_be_left_out(lines, original.entry, result.files) {
+      (result.verdict != :polish or not verdicts.leaves_pdf_wrong(original))
+        and (result.verdict != :rerun or original.kind != :missing_file)
+    }
+  }
+
   claim (result.verdict == :clean)
     == (is_whole and not lines.any(line => line.role.begins_complaint()))
 

@@ -45,6 +45,14 @@ pub spec fn may_only_need_rerun(complaints: [Complaint]) -> Bool {
     )
 }
 
+// Whether the log itself says that something is missing from the PDF, or wrong or out of date in
+// it.
+pub spec fn leaves_pdf_wrong(complaint: Complaint) -> Bool {
+  complaint.kind.urgency is :error | :missing
+    or complaint.kind is :bibliography | :rerun
+    or (complaint.kind == :warning and complaint.message.starts_with("There were undefined"))
+}
+
 pub fn judge(complaints: [Complaint], is_whole: Bool) -> Verdict {
   // She's told that another run may be all she needs just when a whole log asks for one, and has
   // nothing in it that a run is known not to mend.
@@ -55,6 +63,7 @@ pub fn judge(complaints: [Complaint], is_whole: Bool) -> Verdict {
     is_whole and complaints.all(it => it.kind.urgency is :warning | :cosmetic)
   }
 
+  claim if result is :polish | :clean { not complaints.any(leaves_pdf_wrong) }
   claim (result == :clean) == (is_whole and complaints.is_empty())
   claim (result is :fix_errors | :clear_helpers) == complaints.any(it => it.kind == :error)
 
