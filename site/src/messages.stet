@@ -58,8 +58,9 @@ fn read_error(message: [Entry]) -> Complaint {
 fn asks_for_rerun(words: Str) -> Bool {
   // biblatex ends with "rerun LaTeX afterwards" when a key is simply wrong.
   lower = words.lower_ascii()
-  ["rerun to", "rerun latex", "please rerun", "run latex again"].any(sign => lower.contains(sign))
-    and not lower.contains("could not be found")
+  ["rerun to", "rerun latex", "please rerun", "rerun may be", "run latex again"].any(
+    sign => lower.contains(sign)
+  ) and not lower.contains("could not be found")
 }
 
 fn warning_kind(speaker: Str, words: Str) -> Kind {
@@ -69,7 +70,10 @@ fn warning_kind(speaker: Str, words: Str) -> Kind {
     return :reference
   }
 
-  if words.starts_with("Label ") and words.contains("multiply defined") { return :duplicate_label }
+  if words.cut(' ').0 is "Label" | "Citation" and words.contains("multiply defined") {
+    return :duplicate_label
+  }
+
   if words.starts_with("File ") and words.contains("' not found") { return :missing_file }
   if words.contains("(re)run Bib") { return :bibliography }
   if asks_for_rerun(words) { return :rerun }

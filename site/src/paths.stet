@@ -4,7 +4,8 @@
 pub type Origin = own | generated | library
 
 const generated_extensions: List<Text> = [
-  "aux", "bbl", "toc", "lof", "lot", "loa", "lol", "out", "ind", "gls", "acr", "nls",
+  "aux", "bbl", "toc", "lof", "lot", "loa", "lol", "out", "ind", "gls", "acr", "nls", "tdo", "loe",
+  "brf",
 ]
 
 const package_extensions: List<Text> = [

@@ -14,7 +14,7 @@ pub data Report { run: Run, files: Trace, complaints: List<Complaint>, verdict: 
 // Whether a warning only repeats what other complaints say, so that counting it would count twice.
 fn is_echo(warning: Complaint, all: [Complaint]) -> Bool {
   claim if result {
-    may_be_echo(warning) and all.any(other => not may_be_echo(other))
+    may_be_echo(warning) and all.any(other => is_as_bad(other, warning))
   }
 
   match warning.kind {
@@ -34,6 +34,13 @@ spec fn may_be_echo(warning: Complaint) -> Bool {
     or (warning.kind == :warning and warning.message.starts_with("There were "))
 }
 
+// Whether a complaint that's always kept says as much against the PDF as an echo does.
+spec fn is_as_bad(kept: Complaint, echo: Complaint) -> Bool {
+  not may_be_echo(kept)
+    and verdicts.leaves_pdf_wrong(kept)
+    and (echo.kind != :missing_file or kept.kind == :error)
+}
+
 spec fn is_error(entry: Entry) -> Bool { entry.role == :start(:error) }
 
 // Puts the errors first, and leaves out the echoes.
@@ -42,7 +49,8 @@ fn arrange(found: [Complaint]) -> List<Complaint> {
   claim every it in result { found.has(Complaint { ..it, cause: none }) }
   claim every it in result { it.kind == :error or it.cause is none }
   claim every it in found {
-    may_be_echo(it) or result.any(kept => Complaint { ..kept, cause: none } == it)
+    result.any(kept => Complaint { ..kept, cause: none } == it)
+      or (may_be_echo(it) and result.any(kept => is_as_bad(kept, it)))
   }
 
   claim result.all_distinct(it => it.entry)

@@ -31,6 +31,12 @@ fn outlasts_rerun(complaint: Complaint) -> Bool {
   complaint.kind is :missing_file | :duplicate_label | :missing_character
 }
 
+// This is only listed when a package has reported the references themselves in its own way, or not
+// at all.
+fn sums_up_undefined(complaint: Complaint) -> Bool {
+  complaint.message.starts_with("There were undefined")
+}
+
 fn may_go_with_its_file(error: Complaint) -> Bool {
   error.is_in_helper
     and error.place.doubt is none
@@ -77,6 +83,9 @@ pub fn judge(complaints: [Complaint], is_whole: Bool) -> Verdict {
     return if complaints.any(outlasts_rerun) { :rerun_and_fix } else { :rerun }
   }
 
-  if complaints.any(it => it.kind.urgency == :missing) { return :fix_missing }
+  if complaints.any(it => it.kind.urgency == :missing or sums_up_undefined(it)) {
+    return :fix_missing
+  }
+
   if complaints.is_empty() { :clean } else { :polish }
 }
