@@ -98,3 +98,9 @@ test "another run is advised for the lists that packages write" {
   )
   expect in_thesis(request).verdict == :rerun
 }
+
+test "one missing font shape is one font warning" {
+  shape = "LaTeX Font Warning: Font shape `T1/a/b/c' undefined on input line 3.\n\n"
+  sum = "LaTeX Font Warning: Some font shapes were not available, defaults substituted.\n\n"
+  expect in_thesis("{shape}{sum}").complaints.size == 1
+}
