@@ -1,6 +1,7 @@
 // The claims take each complaint's subject as given. This checks the counts against what was
 // typeset, so that repeats can't be parted or run together by how they're read.
 import ./agenda
+import ./helpers { whole }
 import ./outline
 import ./report
 import ./typesetter { Engine, Name, Step, Word, typeset }
@@ -45,4 +46,24 @@ test "each count is the number of citations that were typeset" (
     expect row?.complaints.filter_map(it => it.place.file)
       == citations.filter(it => it.cited == cited).map(it => "{it.file.path}")
   }
+}
+
+// Each summary that LaTeX or natbib prints as a run ends, beside a warning that leads to it.
+table Summed | warning: Str                                     | summary: Str {
+  reference  | "LaTeX Warning: Reference `a' undefined"         | "LaTeX Warning: There were undefined references"
+  citation   | "Package natbib Warning: Citation `a' undefined" | "Package natbib Warning: There were undefined citations"
+  label      | "LaTeX Warning: Label `a' multiply defined"      | "LaTeX Warning: There were multiply-defined labels"
+  entry      | "Package natbib Warning: Citation `a' multiply defined" | "Package natbib Warning: There were multiply defined citations"
+  shape      | "LaTeX Font Warning: Font shape `T1/a/b/c' undefined" | "LaTeX Font Warning: Some font shapes were not available"
+  resized    | "LaTeX Font Warning: Font shape `T1/a/m/n' in size <9> not available" | "LaTeX Font Warning: Size substitutions with differences"
+}
+
+test "the summaries add nothing to a count, and aren't dropped if they're all there is" (
+  drawn: List<Summed>,
+) {
+  warnings = drawn.map(it => "{it.warning}.\n\n").join("")
+  summaries = Summed.all.filter(it => drawn.has(it)).map(it => "{it.summary}.\n\n")
+  expect report.decode(whole("(./t.tex\n{warnings}{summaries.join("")})")).complaints.size
+    == drawn.size
+  expect report.decode(whole("(./t.tex\n{summaries.join("")})")).complaints.size == summaries.size
 }
