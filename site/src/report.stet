@@ -11,6 +11,11 @@ import ./verdicts { Verdict }
 
 pub data Report { run: Run, files: Trace, complaints: List<Complaint>, verdict: Verdict }
 
+fn sums_up_fonts(warning: Complaint) -> Bool {
+  warning.message.starts_with("Some font shapes")
+    or warning.message.starts_with("Size substitutions")
+}
+
 // Whether a warning only repeats what other complaints say, so that counting it would count twice.
 fn is_echo(warning: Complaint, all: [Complaint]) -> Bool {
   claim if result {
@@ -22,6 +27,8 @@ fn is_echo(warning: Complaint, all: [Complaint]) -> Bool {
       all.any(other => other.kind is :citation | :reference | :bibliography)
     :warning if warning.message.starts_with("There were multiply") =>
       all.any(other => other.kind == :duplicate_label)
+    :font if sums_up_fonts(warning) =>
+      all.any(other => other.kind == :font and not sums_up_fonts(other))
     :missing_file => all.any(
       other => other.kind == :error and other.message.contains("`{warning.subject}' not found")
     )
@@ -32,12 +39,15 @@ fn is_echo(warning: Complaint, all: [Complaint]) -> Bool {
 spec fn may_be_echo(warning: Complaint) -> Bool {
   warning.kind == :missing_file
     or (warning.kind == :warning and warning.message.starts_with("There were "))
+    or (warning.kind == :font
+      and (warning.message.starts_with("Some font shapes")
+        or warning.message.starts_with("Size substitutions")))
 }
 
 // Whether a complaint that's always kept says as much against the PDF as an echo does.
 spec fn is_as_bad(kept: Complaint, echo: Complaint) -> Bool {
   not may_be_echo(kept)
-    and verdicts.leaves_pdf_wrong(kept)
+    and (verdicts.leaves_pdf_wrong(kept) or not verdicts.leaves_pdf_wrong(echo))
     and (echo.kind != :missing_file or kept.kind == :error)
 }
 
