@@ -1,5 +1,6 @@
 import test_tabs { becomes_true, css, open_tab }
 import ./helpers { whole }
+import ./report
 
 // This is about 1.5 MB, which is several times the log of a long thesis.
 fn large_log() -> Text {
@@ -37,4 +38,9 @@ test "a file that's too large is refused" with test_tabs {
   tab.add_file("t.log", "text/plain", "x".repeat(20_000_001).bytes)
   tab.drop_files(css("h1"), ["t.log"])
   expect tab.has_text(css(".alert"), "over 20 MB")
+}
+
+test "a line of 4 MB is read in good time" {
+  rows = "{"x".repeat(79)}\n".repeat(50_000)
+  expect report.decode(whole("(./t.tex\n{rows})")).verdict == :clean
 }
