@@ -44,3 +44,11 @@ test "a line of 4 MB is read in good time" {
   rows = "{"x".repeat(79)}\n".repeat(50_000)
   expect report.decode(whole("(./t.tex\n{rows})")).verdict == :clean
 }
+
+test "time keeps in step with a line's length, however that begins and ends" {
+  start = each("", "(./", "! ", "LaTeX Warning: ", "Overfull \\hbox\n", "pdfTeX warning: ")
+  (filler, end) = each(("[1 <./a.png>] ", ""), ("some words ", "a.tex:3: Oh."))
+  line = "{start}{filler.repeat(2_000_000 / filler.size)}{end}"
+  rows = line.bytes.chunks(79).map(row => row.utf8_lossy()).join("\n")
+  expect report.decode(whole("(./t.tex\n{rows}\n\n)")).run.ending == :finished
+}
