@@ -64,12 +64,15 @@ fn find_start(starts: [Start], rows: [Str], end: Int, opened: Set<Text>) -> Int?
   choose_start(starts, rows, opened) else confirm_start(try starts.last(), rows[end + 1..])
 }
 
+// No system allows a path that takes more rows than this.
+pub const most_path_rows = 80
+
 // `text` is the rows from `from` to `to`, put together.
 fn list_starts(text: Str, rows: [Str], from: Int, to: Int) -> List<Start> {
   var starts = List<Start>(), offset = 0
   for row in from..=to {
     rest = text[offset..]
-    if openings.read_error_line(rest)?.named is some((path, line)) {
+    if to - row < most_path_rows and openings.read_error_line(rest)?.named is some((path, line)) {
       starts.push(Start { row, text: rest, path, line })
     }
 

@@ -91,11 +91,9 @@ fn list_parts(report: Report, headings: Headings) -> Outline {
   }
 
   // Files with the same name, as in intro/main.tex and results/main.tex, keep their folders.
-  labels = parts.map((_, part) => part.label)
+  namesakes = parts.map((_, part) => part.label).group_by(label => label)
   for full_name in parts.keys() {
-    if labels.count(label => label == parts[full_name].label) > 1 {
-      parts[full_name].label = full_name
-    }
+    if namesakes[parts[full_name].label].size > 1 { parts[full_name].label = full_name }
   }
 
   parts

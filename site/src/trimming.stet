@@ -1,13 +1,10 @@
 // Copying from a terminal trims the spaces from the ends of rows. A row that was wrapped just after
 // a space then stops short of the margin, and looks like a whole line. This puts those spaces back.
-import ./error_paths { Piece }
+import ./error_paths { Piece, most_path_rows }
 import ./marks
 import ./openings
 import ./paths
 import ./rulers { Ruler }
-
-// No system allows a path that takes more rows than this.
-const most_path_rows = 52
 
 // The last row doesn't count, since it may be a prompt.
 pub fn may_be_trimmed(rows: [Str]) -> Bool {

@@ -635,7 +635,7 @@ test "a usual path is still whole if the log has lost the line that opens it" {
   expect certain_places(tex.log()[lost..]) == tex.truths
 }
 
-test "a path may take any number of rows" {
+test "a path may be longer than any system allows" {
   var tex = Typesetter(is_terminal: false, names_files: true)
   tex.input_padded(Spelling.all[each(0..Spelling.all.size)], each(400, 1000, 5000))
   tex.perform(:error([], []), 12)

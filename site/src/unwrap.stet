@@ -65,6 +65,9 @@ fn goes_on(line: Str, next: Str, line_above: Str, piece: Piece?, ruler: Ruler) -
   not (paths.has_known_extension(line) and begins_new_words(next))
 }
 
+// Only a line's ends tell whether it goes on, and to reread a long one for each row would be slow.
+const telling_bytes = 1000
+
 // Says for each row whether it continues the row above.
 fn find_joins(rows: [Str], is_full: [Bool], pieces: [Piece?], ruler: Ruler) -> List<Bool> {
   var joins = List<Bool>(), line = "", line_above = ""
@@ -72,6 +75,10 @@ fn find_joins(rows: [Str], is_full: [Bool], pieces: [Piece?], ruler: Ruler) -> L
     is_joined = at > 0 and is_full[at - 1] and goes_on(line, row, line_above, pieces[at], ruler)
     if not is_joined { line_above = replace(edit line, "") }
     line.add(row)
+    if line.size > 3 * telling_bytes {
+      line = "{line.first_bytes(telling_bytes)}{line.last_bytes(telling_bytes)}"
+    }
+
     joins.push(is_joined)
   }
 
