@@ -92,3 +92,13 @@ test "the page fits a phone" {
   tab.click("The night before")
   expect not tab.overflows_horizontally(css("html"))
 }
+
+test "the open log doesn't hide why a dropped file was refused" {
+  tab = open_tab("/")
+  tab.click("The night before")
+  tab.click("Read the log")
+  tab.add_file("t.pdf", "application/pdf", [0xff, 0xfe])
+  tab.drop_files(css("#unwrapped"), ["t.pdf"])
+  expect becomes_true(5s, () => tab.count(css(".alert")) == 1)
+  expect tab.count(css("#unwrapped")) == 0
+}
