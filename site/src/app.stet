@@ -15,7 +15,7 @@ view Page() {
     <uploads.DropZone class="page" on.files={desk.open_file(value)}>
       <Masthead/>
       <main>
-        if not desk.refusal.is_empty() { <p class="alert warning" role="alert">{desk.refusal}</p> }
+        if desk.refusal is some(reason) { <p class="alert warning" role="alert">{reason}</p> }
         if desk.opened is some(opened) { <Decoded opened={opened}/> } else { <Welcome/> }
       </main>
     </uploads.DropZone>

@@ -11,9 +11,14 @@ pub type Opened { pub readonly name: Text, pub readonly log: Text, pub readonly 
   claim @report == decode(@log)
 
 pub var opened = reopen()
-pub var refusal = ""
 pub var chosen_part: Text? = none
-pub var shown_entry: Int? = none
+
+// The open log would hide a refusal, so there's only ever one of the two.
+type Overlay = refusal(Text) | reader(entry: Int)
+
+var overlay: Overlay? = none
+pub live refusal: Text? = if @overlay is some(:refusal(reason)) { reason } else { none }
+pub live shown_entry: Int? = if @overlay is some(:reader(entry)) { entry } else { none }
 
 pub live parts = if @opened is some(opened) {
   outline.make_outline(opened.report)
@@ -35,7 +40,9 @@ fn reopen() -> Opened? {
 // Returns false, and tells her, if a log of this size would hang the page.
 fn check_size(bytes: Int) -> Bool {
   if bytes <= most_megabytes * 1_000_000 { return true }
-  @refusal = "That's over {most_megabytes} MB, which is too large. Paste the first part of the log."
+  @overlay = :refusal(
+    "That's over {most_megabytes} MB, which is too large. Paste the first part of the log."
+  )
   false
 }
 
@@ -46,7 +53,6 @@ pub fn open(name: Str, log: Str) {
 
 pub fn paste(text: Str) {
   if text.is_blank() { return }
-  @shown_entry = none  // The open log would hide a refusal.
   open("Pasted log", text)
 }
 
@@ -55,8 +61,9 @@ fn show(name: Str, log: Str) {
   if not check_size(log.size) { return }
   decoded = decode(log)
   if not decoded.is_log() {
-    @refusal =
+    @overlay = :refusal(
       "That doesn't look like a LaTeX log. It's the file that ends in .log, next to your PDF."
+    )
     return
   }
 
@@ -78,15 +85,14 @@ pub action open_file(files: List<File>) {
   if await Files.read_bytes(file) is some(bytes) {
     show(name, log_file.read_text(bytes))
   } else {
-    @refusal = "{name} couldn't be read. Try pasting it instead."
+    @overlay = :refusal("{name} couldn't be read. Try pasting it instead.")
   }
 }
 
 pub fn close() {
   @opened = none
-  @shown_entry = none
+  @overlay = none
   @chosen_part = none
-  @refusal = ""
   _ = Storage.set(:tab, "log", none)
 }
 
@@ -95,4 +101,4 @@ pub fn choose_part(name: Text?) {
   Window.scroll_into_view("list-heading")
 }
 
-pub fn show_entry(entry: Int?) { @shown_entry = entry }
+pub fn show_entry(entry: Int?) { @overlay = entry.map(at => Overlay.reader(at)) }
