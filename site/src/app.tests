@@ -102,3 +102,11 @@ test "the open log doesn't hide why a dropped file was refused" {
   expect becomes_true(5s, () => tab.count(css(".alert")) == 1)
   expect tab.count(css("#unwrapped")) == 0
 }
+
+test "a log that doesn't add up says so, though it has no complaint to mark uncertain" {
+  tab = open_tab("/")
+  tab.paste(css("h1"), whole(each("(./t.tex (./a.tex [1]\n[9])", "(./t.tex [1]\n[9]))")))
+  expect tab.has_text(css(".doubts"), "part of it may be missing")
+  tab.paste(css("h1"), whole("(./t.tex (./a.tex [1]\n[2]))"))
+  expect tab.count(css(".doubts")) == 0
+}
