@@ -1,4 +1,5 @@
 // The answer at the top of the page: what to do next, and where.
+import ./nesting { Doubt }
 import ./report { Report }
 import ./verdicts
 import ./wording
@@ -18,6 +19,9 @@ pub view Summary(name: Str, report: Report) {
       </p>
     }
     <p class="explanation">{verdicts.explain(report.verdict)}</p>
+    if report.files.positions.first()?.doubt is some(:unbalanced) {
+      <p class="doubts">{Doubt.unbalanced.reason}</p>
+    }
     uncertain = report.complaints.count(it => it.place.doubt is not none)
     if uncertain > 0 {
       <p class="doubts">
