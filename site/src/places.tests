@@ -62,3 +62,12 @@ test "a chapter is over once the next has begun, even in a file inside its own" 
   expect places_in(whole("(./t.tex\nChapter 1.\n(./b.tex\nChapter 2.\n) (./c.tex{warning}))"))
     == [Place { file: "c.tex", line: 7 }]
 }
+
+test "a name that's been cut short, or has run into other words, is uncertain" {
+  log = each(
+    "(./t.tex\n(./{"x".repeat(73)}\nresults.tex{warning}",
+    "(./t.tex (./a.tex./plot.lua:7: oh\nl.5 a\n",
+    "{"x".repeat(79)}\nlts.tex:3: Oh.\nl.3 a\n",
+  )
+  expect places_in(log).map(place => place.doubt is none) == [false]
+}
