@@ -178,3 +178,15 @@ test "in a trimmed log no complaint is lost, and a place is either right or mark
       or spelling(complaint.place.file, engine) == spelling(tex.truths[index].1, engine)
   }
 }
+
+test "however many spaces a name loses at the margin, a place is either right or marked uncertain" {
+  path =
+    "{"x".repeat(each(60..80))}{" ".repeat(each(1..6))}{each("results.tex", "old/results.tex")}"
+  printed = "{each("./", "/Users/ann/")}{path}"
+  rows = ["({printed}", "{printed}:12: Oh."].map(
+    line => line.bytes.chunks(79).map(row => row.utf8_lossy()).join("\n")
+  )
+  log = trimmed(begun("(./t.tex\n{rows[0]}\n{citation}{rows[1]}\nl.12 a\n"))
+  expect report.decode(log).complaints.size == 2
+  expect certain_places(log).all(place => place.1 == printed.trim_prefix("./"))
+}
