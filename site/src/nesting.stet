@@ -10,6 +10,7 @@ pub table Doubt | reason: Str {
   lost_track    | "Something earlier in the log may or may not have opened or closed a file."
   unbalanced    | "The log's parentheses don't add up, so part of it may be missing."
   unknown_path  | "The log never opens a file by this name, so the name may have lost its start."
+  odd_name      | "This file's name has no extension, so it may be cut short or run into other words."
   spans_files   | "This paragraph begins in one file and ends in another."
 }
 

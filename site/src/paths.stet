@@ -55,7 +55,7 @@ pub fn is_rooted(text: Str) -> Bool {
 }
 
 // An extension begins with a letter, which tells "intro.tex" from "MiKTeX 2.9".
-fn has_extension(path: Str) -> Bool {
+pub fn has_extension(path: Str) -> Bool {
   ending = extension(path)
   ending.get(0) is some('a'..='z' | 'A'..='Z')
     and ending.bytes.all(c => c is 'a'..='z' | 'A'..='Z' | '0'..='9' | '_' | '-')

@@ -23,6 +23,7 @@ fn leave_packages(take place: Place, visits: [Visit], innermost: Int) -> Place {
     at = visits[at].outer.visit else return Place { ..place, doubt: :no_file }
   }
 
+  if not paths.has_extension(visits[at].path) { doubt = doubt else :odd_name }
   Place { ..place, file: visits[at].path, doubt }
 }
 
@@ -53,9 +54,12 @@ fn by_name(visits: [Visit], position: Position, file: Str, line: Int) -> Place {
   Place { file, line, chapter: if nested.file == file { nested.chapter } else { none } }
 }
 
-// Whether an error's path has the look of one, or else names a file that the log opens.
-fn is_known_path(printed: Str, visits: [Visit]) -> Bool {
-  if paths.leading_name(printed) == printed { return true }
+// Whether an error's path looks whole, or else names a file that the log opens. One with no root
+// may be the end of another, unless it has a folder and the log has lost whatever was open.
+fn is_known_path(printed: Str, visits: [Visit], position: Position) -> Bool {
+  looks_whole = paths.is_rooted(printed.trim_prefix("\""))
+    or (position.visit is none and paths.tidy(printed).has('/'))
+  if looks_whole and paths.leading_name(printed) == printed { return true }
   path = paths.without_spaces(paths.tidy(printed))
   visits.any(visit => paths.without_spaces(visit.path) == path)
 }
@@ -138,7 +142,11 @@ fn locate(
   if first.role == :start(:error)
       and openings.read_error_line(first.text)?.named is some((file, line)) {
     named = by_name(visits, position, paths.tidy(file), line)
-    return if is_known_path(file, visits) { named } else { Place { ..named, doubt: :unknown_path } }
+    return if is_known_path(file, visits, position) {
+      named
+    } else {
+      Place { ..named, doubt: :unknown_path }
+    }
   }
 
   place = by_nesting(visits, position, complaint.place.line)
