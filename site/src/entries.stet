@@ -191,7 +191,7 @@ fn after_runaway(lines: [Line]) -> List<Role> {
 fn after_engine_warning(lines: [Line]) -> List<Role> {
   // TeX breaks the line before a macro's context, even if that leaves a blank row.
   has_context = match lines {
-    [gap, next, ..] if gap.text.is_empty() => next.text.starts_with(`\`)
+    [gap, next, ..] if gap.text.is_empty() => is_context(next) and not is_last_context(next)
     else => lines.first_items(1).any(is_context)
   }
 

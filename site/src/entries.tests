@@ -123,3 +123,9 @@ test "below pdfTeX's warning, a macro's context begins with a blank row" {
   rows: List<Str> = [warning, "", `\ship ->a)`, "          b", "l.3 a", "      [1]) (./b.tex"]
   expect chatter(rows) == [" [1]) (./b.tex"]
 }
+
+test "the context of pdfTeX's warning is never taken for an error with no heading" {
+  upper = each("<to be read again> ", `\ship ->`)
+  log = "pdfTeX warning (ext4): twice{each("\n", "\n\n")}{upper}\n          a\nl.3 a\n     "
+  expect classify(unwrap.unwrap(log.lines())).all(entry => entry.role != :start(:error))
+}
