@@ -43,7 +43,8 @@ pub data Complaint {
   excerpt: Excerpt? = none,
   excess: u32 = 0,  // How far an overfull box sticks out, in hundredths of a point.
   place: Place = Place {},
-  is_in_helper: Bool = false,  // LaTeX wrote its file, and would write it again.
+  // LaTeX wrote its file, and would write it again.
+  is_in_helper: Bool = false,
   cause: Text? = none,  // For a likely aftermath, the subject of the first error that set it off.
-  entry: Int = 0,  // The index of the log's entry where it begins.
+  entry: Int = 0,       // The index of the log's entry where it begins.
 }

@@ -96,7 +96,5 @@ pub fn may_hide_chatter(quote: Str) -> Bool {
     or find_marks(quote).any(mark => mark is :open(_))
 }
 
-// Any ")" with no partner in such a quote may be TeX's, with a package's words after it.
-pub fn may_hide_close(quote: Str) -> Bool {
-  not quote.ends_with("...") and find_marks(quote).any(mark => mark is :close | :loose_close)
-}
+// Any ")" in such a quote may be TeX's, with a package's words after it.
+pub fn may_hide_close(quote: Str) -> Bool { not quote.ends_with("...") and quote.has(')') }

@@ -59,7 +59,7 @@ test "a quote that may have chatter after it changes no file, but casts doubt" {
   start = "(./t.tex (./a.tex\npdfTeX warning (ext4): twice\nl.3 a\n     "
   expect files(whole("{start} b) c [1] (d) e\nhere\n))")) == ["a.tex"]
   expect files(begun("{start} b) c [1] (d) e\nhere")) == ["a.tex?"]
-  expect files(begun("{start} b c [1] (d) e\nhere")) == ["a.tex"]
+  expect files(begun("{start} b c [1] (d e\nhere")) == ["a.tex"]
   expect files(begun("{start} b) [1] (./t.toc)\nhere")) == ["a.tex?"]
   expect files(begun("{start} {each(")", "b (./b.tex")}\nhere")) == ["a.tex?"]
   expect files(begun("{start} [1]) (./b.tex\nhere")) == ["a.tex?"]
@@ -67,7 +67,7 @@ test "a quote that may have chatter after it changes no file, but casts doubt" {
 
 test "a \")\" in a quote that TeX didn't end may be a file's, even with words after it" {
   start = "(./t.tex (./a.tex\npdfTeX warning (ext4): twice\nl.3 a\n     "
-  quote = each(") Excluding comment. [2]", `)[\directlua]`)
+  quote = each(") Excluding comment. [2]", "( [1]) Excluding comment.", `)[\directlua]`)
   expect files(begun("{start}{quote}\nhere")) == ["a.tex?"]
   expect files(whole("{start}{quote}\nhere\n))")) == ["a.tex"]
 }
