@@ -1,7 +1,6 @@
 // Works out who is speaking on each line of a log. That decides whose parentheses count.
 import ./marks
 import ./openings { Opening }
-import ./paths
 import ./phrases
 import ./unwrap { Line }
 
@@ -130,13 +129,12 @@ fn after_warning(lines: [Line]) -> List<Role> {
 const most_box_lines = 12
 
 // A shared drive's name often ends in a "$", which isn't math.
-fn begins_path(word: Str) -> Bool {
-  word.get(0) is some('(' | '<' | '{')
-    and (paths.is_rooted(word[1..]) or paths.leading_name(word[1..]) is not none)
+fn names_drive(word: Str) -> Bool {
+  ["(/", "</", "\{/", `(\\`, `<\\`].any(root => word.contains(root))
 }
 
 fn looks_like_box_text(line: Line) -> Bool {
-  words = line.text.split(' ').list().filter(word => not begins_path(word))
+  words = line.text.split(' ').list().filter(word => not names_drive(word))
   words.any(word => ["$", "/m/n/", "/m/it/"].any(sign => word.contains(sign)))
     and line.opening() is none
 }

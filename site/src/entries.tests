@@ -114,7 +114,12 @@ test "a missing character that ends at the margin doesn't swallow the chatter" {
 }
 
 test "the $ in a shared drive's name isn't a box's math" {
-  next = each("[3]) (//uni/ann$/b.tex", `) (\\uni\ann$\b.tex`, "[3 <//uni/ann$/rig.png>])")
+  next = each(
+    "[3]) (//uni/ann$/b.tex",
+    "[3])(//uni/ann$/b.tex",
+    `) (\\uni\ann$\b.tex`,
+    "[3 <//uni/ann$/rig.png>])",
+  )
   expect chatter([`Overfull \hbox (1pt too wide)`, "a", next]) == [next]
 }
 
