@@ -46,6 +46,11 @@ fn goes_on(line: Str, next: Str, line_above: Str, piece: Piece?, ruler: Ruler) -
   if piece is not none { return piece == :later }
   if marks.read_heading(next) is not none { return false }
 
+  // LaTeX's own "No file" ends in a full stop, so this is more of a path whose start was cut off.
+  if line.ends_with("/") and openings.opening(next) == :missing_file and not next.ends_with(".") {
+    return true
+  }
+
   if openings.opening(next) is not none or openings.read_source_line(next) is not none {
     return ends_in_folder(line) or (openings.may_quote_document(line) and not line.ends_with("."))
   }

@@ -38,6 +38,7 @@ test "the rest of a path that's being opened is joined even where it looks like 
   folder = "(./{"a".repeat(75)}/"
   expect texts("{folder}\nNo file yet.tex") == ["{folder}No file yet.tex"]
   expect texts("{full[1..]}/\nNo file a.toc.").size == 2
+  expect texts("{full[1..]}/\nNo file yet.tex").size == 1
 }
 
 test "quoted text is joined even where it looks like a message" {
