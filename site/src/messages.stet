@@ -132,6 +132,12 @@ fn read_box(message: [Entry]) -> Complaint {
   }
 }
 
+pub spec fn misses_index(entry: Entry) -> Bool {
+  name = paths.tidy(entry.text.trim_prefix("No file ").trim_suffix("."))
+  entry.role == :start(:missing_file)
+    and [".ind", ".nls", ".gls", ".acr"].any(ending => name.ends_with(ending))
+}
+
 // LaTeX writes most of its own helper files, so those are only missing until the next run.
 fn read_missing_file(words: Str) -> Complaint {
   name = words.trim_prefix("No file ").trim_suffix(".")

@@ -4,6 +4,7 @@ import ./agenda
 import ./complaints { Complaint, Place }
 import ./entries { Entry }
 import ./left_out
+import ./messages
 import ./nesting { Trace }
 import ./places
 import ./runs { Run }
@@ -128,6 +129,9 @@ pub fn decode(log: Str) -> Report {
         and (result.verdict != :rerun or original.kind != :missing_file)
     }
   }
+
+  // Nor is she reassured while a line says that an index or a glossary is missing.
+  claim if lines.any(messages.misses_index) { result.verdict is not (:polish | :rerun | :clean) }
 
   claim (result.verdict == :clean)
     == (is_whole and not lines.any(line => line.role.begins_complaint()))
