@@ -18,6 +18,7 @@ pub table Kind      | urgency: Urgency {
   duplicate_label   | :missing
   missing_character | :missing
   bibliography      | :warning
+  index             | :warning
   rerun             | :warning
   warning           | :warning
   overfull          | :cosmetic

@@ -138,12 +138,22 @@ pub spec fn misses_index(entry: Entry) -> Bool {
     and [".ind", ".nls", ".gls", ".acr"].any(ending => name.ends_with(ending))
 }
 
+fn index_builder(path: Str) -> Text? {
+  lower = path.lower_ascii()
+  if lower.ends_with(".ind") or lower.ends_with(".nls") { return "makeindex" }
+  if lower.ends_with(".gls") or lower.ends_with(".acr") { "makeglossaries" } else { none }
+}
+
 // LaTeX writes most of its own helper files, so those are only missing until the next run.
 fn read_missing_file(words: Str) -> Complaint {
   name = words.trim_prefix("No file ").trim_suffix(".")
+  path = paths.tidy(name)
+  if index_builder(path) is some(builder) {
+    return Complaint { kind: :index, subject: "{path}, which {builder} builds", message: words }
+  }
+
   kind: Kind = match paths.extension(name) {
     "bbl" => :bibliography
-    "ind" | "gls" | "acr" | "nls" => :warning
     "fd" => :font
     "out" => :missing_file  // hyperref never reports its own as missing, so this one is hers.
     else => if paths.origin(name) == :generated { :rerun } else { :missing_file }
@@ -164,6 +174,8 @@ pub fn read_message(message: [Entry]) -> Complaint? {
   claim if result is some(complaint) {
     (complaint.kind == :error) == (message[0].role == :start(:error)) and complaint.cause is none
   }
+
+  claim if message.size > 0 and misses_index(message[0]) { result?.kind == :index }
 
   first = try message.first()
   match first.role {

@@ -70,7 +70,7 @@ const afterwords: List<Text> = ["pdfTeX warning (dest)", "pdfTeX error", `(\end 
 fn is_about_whole_document(complaint: Complaint, position: Position) -> Bool {
   is_afterword =
     complaint.kind is :error | :warning and position.visit is none and complaint.place.line is none
-  complaint.kind is :rerun | :bibliography | :duplicate_label
+  complaint.kind is :rerun | :bibliography | :index | :duplicate_label
     or (is_afterword
       and (runs.is_stop(complaint.message)
         or afterwords.any(start => complaint.message.starts_with(start))))
@@ -88,7 +88,7 @@ pub spec fn keeps_doubt(complaint: Complaint, first: Entry, position: Position) 
   if complaint.place.doubt is not none { return true }
   if complaint.place.file is not none { return position.doubt is none or names_her_file(first) }
   match complaint.kind {
-    :rerun | :bibliography | :duplicate_label => true
+    :rerun | :bibliography | :index | :duplicate_label => true
     :error | :warning => position.visit is none or first.role == :start(:missing_file)
     else => false
   }
@@ -171,6 +171,7 @@ pub spec fn is_faithful(complaint: Complaint, entries: [Entry], files: Trace) ->
     (entries.get(complaint.entry), files.positions.get(complaint.entry)) else return false
   first.role.begins_complaint()
     and (complaint.kind == :error) == (first.role == :start(:error))
+    and (complaint.kind == :index or not messages.misses_index(first))
     and keeps_doubt(complaint, first, position)
     and is_in_open_file(complaint, first, position, files.visits)
     and (complaint.place.chapter is none or complaint.place.chapter == position.chapter)

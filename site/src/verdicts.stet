@@ -7,6 +7,7 @@ pub table Verdict  | tone: Literal  | headline: Str {
   clear_helpers    | "tone-error"   | "Delete LaTeX's helper files, then run again"
   partial_log      | "tone-warning" | "This is only part of a log"
   run_bibliography | "tone-rerun"   | "Run BibTeX or Biber, then LaTeX twice"
+  build_index      | "tone-rerun"   | "Build the index or glossary, then run again"
   rerun            | "tone-rerun"   | "Another run may be all you need"
   rerun_and_fix    | "tone-missing" | "Another run will help, but won't fix everything"
   fix_missing      | "tone-missing" | "Another run of LaTeX alone won't fix this"
@@ -19,6 +20,7 @@ pub table explain(verdict: Verdict) -> Str {
   :clear_helpers    => "The first error is in a file that LaTeX wrote, which an interrupted run can damage. Delete the .aux files, and the .toc, .lof, .lot and .out that have the same name as your PDF. If it comes back, look at the heading, caption or label that it quotes."
   :partial_log      => "There's no error in this part, but the beginning or the end is missing. Paste the whole .log file to be sure."
   :run_bibliography => "There are no errors, but the bibliography hasn't been built or is out of date. Citations will be missing until it is."
+  :build_index      => "There are no errors, but an index or a glossary hasn't been built. It will be missing from the PDF until it is, however often LaTeX is run."
   :rerun            => "There are no errors, and LaTeX hasn't finished settling its cross-references. Run it again before you hunt for any citation or label."
   :rerun_and_fix    => "LaTeX needs another run for its cross-references. Missing files, missing characters and repeated labels will still need you."
   :fix_missing      => "There are no errors, and LaTeX didn't ask for another run, but something is missing or wrong in the PDF."
@@ -46,7 +48,7 @@ fn may_go_with_its_file(error: Complaint) -> Bool {
 pub spec fn may_only_need_rerun(complaints: [Complaint]) -> Bool {
   complaints.any(it => it.kind == :rerun)
     and not complaints.any(
-      it => it.kind is :error | :bibliography | :missing_file | :duplicate_label
+      it => it.kind is :error | :bibliography | :index | :missing_file | :duplicate_label
         | :missing_character
     )
 }
@@ -55,7 +57,7 @@ pub spec fn may_only_need_rerun(complaints: [Complaint]) -> Bool {
 // it.
 pub spec fn leaves_pdf_wrong(complaint: Complaint) -> Bool {
   complaint.kind.urgency is :error | :missing
-    or complaint.kind is :bibliography | :rerun
+    or complaint.kind is :bibliography | :index | :rerun
     or (complaint.kind == :warning and complaint.message.starts_with("There were undefined"))
 }
 
@@ -70,6 +72,11 @@ pub fn judge(complaints: [Complaint], is_whole: Bool) -> Verdict {
   }
 
   claim if result is :polish | :clean { not complaints.any(leaves_pdf_wrong) }
+  claim (result == :build_index)
+    == (is_whole
+      and complaints.any(it => it.kind == :index)
+      and not complaints.any(it => it.kind is :error | :bibliography))
+
   claim (result == :clean) == (is_whole and complaints.is_empty())
   claim (result is :fix_errors | :clear_helpers) == complaints.any(it => it.kind == :error)
 
@@ -79,6 +86,7 @@ pub fn judge(complaints: [Complaint], is_whole: Bool) -> Verdict {
 
   if not is_whole { return :partial_log }
   if complaints.any(it => it.kind == :bibliography) { return :run_bibliography }
+  if complaints.any(it => it.kind == :index) { return :build_index }
   if complaints.any(it => it.kind == :rerun) {
     return if complaints.any(outlasts_rerun) { :rerun_and_fix } else { :rerun }
   }

@@ -93,7 +93,7 @@ pub fn title(item: Item) -> Text {
   // Each bad box needs its own fix, while one fix mends all the repeats of anything else.
   claim match item.topic.kind {
     :error => result == item.topic.error
-    :bibliography | :rerun => true
+    :bibliography | :index | :rerun => true
     :overfull | :underfull => begins_with_number(result, item.complaints.size)
     else => begins_with_number(result, different_subjects(item.complaints))
   }
@@ -108,6 +108,7 @@ pub fn title(item: Item) -> Text {
     :duplicate_label => distinct.with_noun("repeated label", "repeated labels")
     :missing_character => distinct.with_noun("missing character", "missing characters")
     :bibliography => "The bibliography needs building"
+    :index => "The index or glossary needs building"
     :rerun => "LaTeX needs another run"
     :warning => distinct.with_noun("other warning", "other warnings")
     :overfull => total.with_noun("overfull line or box", "overfull lines or boxes")
@@ -124,6 +125,7 @@ table general_advice(kind: Kind) -> Str {
   :duplicate_label   => "References go to the last one. Search your files for each label, and rename one."
   :missing_character => "The font doesn't have these, so they're left out of the PDF."
   :bibliography      => "Run BibTeX or Biber, and then LaTeX twice. latexmk does all of that for you."
+  :index             => "Run the program that's named beside each file, and then LaTeX again."
   :rerun             => "Page numbers, citations and the contents come from the run before."
   :warning           => "These didn't stop LaTeX."
   :overfull          => "These stick out into the margin, the worst first. Under a millimeter is hard to see."
