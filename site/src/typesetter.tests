@@ -3,6 +3,7 @@
 import ./complaints { Kind }
 import ./log_file
 import ./report
+import ./wording
 
 // Pieces of a document that could be mistaken for the log's own structure.
 pub table Word | text: Str {
@@ -86,6 +87,7 @@ pub type Typesetter {
   bytes: List<u8> = [],
   column: Int = 0,
   open: List<Source> = [Source { printed: "./thesis.tex", shown: "thesis.tex" }],
+  sources: List<Text> = ["thesis.tex"],  // Her files that have been opened, each once.
   pub truths: List<Truth> = [],
   // Where the log had got to, after a box a column short of the margin.
   short_box_end: Int? = none,
@@ -159,6 +161,7 @@ fn Typesetter.complain(edit self, kind: Kind, line: Int?, text: Str) {
 }
 
 fn Typesetter.input(edit self, printed: Str, shown: Str) {
+  @sources.push_unique(shown)
   @print(" (")
   @print_path(printed)
   @open.push(Source { printed, shown })
@@ -387,6 +390,16 @@ pub fn Typesetter.finish(edit self) {
   @print_on_new_line("Output written on thesis.pdf (1 page, 9 bytes).\n")
 }
 
+// LaTeX only misses an \end as the document ends, when the file with the \begin may be long closed.
+fn Typesetter.end_inside(edit self, environment: Str, begun_at: Int) {
+  while @open.size > 1 { @perform(:finish_file, 0) }
+  @print_on_new_line("\n")
+  opening = "\\begin\{{environment}} on input line {begun_at}"
+  @begin_error(9000, "LaTeX Error: {opening} ended by \\end\{document}.\n\n")
+  @show_context("l.9000 ", [], [])
+  @end_error("Your command was ignored.")
+}
+
 // Whether this is also the trimmed log of another thesis, where a box's text goes on with " )".
 fn Typesetter.has_second_reading(self) -> Bool {
   @closes_below_short_box and not @log().contains(" \n")
@@ -430,6 +443,35 @@ test "with one stray parenthesis in a whole log, a place is either right or mark
   for index, complaint in found {
     expect complaint.place.doubt is not none or complaint.place.file == tex.truths[index].1
   }
+}
+
+test "an environment that's left open is given a file just if no other of hers could hold it" (
+  steps: List<Step>,
+  is_terminal: Bool,
+  names_files: Bool,
+  engine: Engine,
+) {
+  var tex = typeset(steps, is_terminal, names_files, engine: engine)
+  tex.print_on_new_line("\n(/texmf/pgf.code.tex) (./uni.sty) (./thesis.bbl)")
+  tex.end_inside("proof", 57)
+  tex.print("(./later.tex)")
+  tex.finish()
+  found = report.decode(tex.log()).complaints.sorted_by(it => it.entry)
+  expect found.map(it => it.kind) == tex.truths.map(truth => truth.0)
+  error = found[found.size - 1]
+  if tex.sources.size == 1 {
+    expect wording.describe_place(error.place) == "thesis.tex, line 57"
+  } else {
+    expect wording.describe_place(error.place) == "Unknown file, line 57 (uncertain)"
+    expect wording.advice(error).contains(": {tex.sources.join(", ")}. ")
+  }
+}
+
+test "an environment that's left open is seen wherever the margin falls, though rows are trimmed" {
+  var tex = typeset([], false, each(true, false), engine: each(:pdftex, :xetex, :luatex))
+  tex.end_inside("x".repeat(each(1..81)), 57)
+  tex.finish()
+  expect certain_places(each(tex.log(), tex.trimmed_log())) == [(:error, "thesis.tex", 57)]
 }
 
 // Files whose parentheses look like a remark's.
