@@ -8,20 +8,28 @@ import ./runs
 // TeX has usually recovered within this many lines.
 const reach = 5
 
+// What follows from an error depends on where TeX was, and not on where she's sent.
+fn stopped_at(error: Complaint) -> Place { error.moved_from else error.place }
+
+fn share_file(error: Complaint, other: Complaint) -> Bool {
+  stopped_at(error).file == stopped_at(other).file
+}
+
 fn is_just_below(error: Complaint, earlier: Complaint) -> Bool {
-  (some(line), some(earlier_line)) = (error.place.line, earlier.place.line) else return false
-  error.place.file == earlier.place.file and earlier_line <= line and line - earlier_line <= reach
+  (some(line), some(earlier_line)) =
+    (stopped_at(error).line, stopped_at(earlier).line) else return false
+  share_file(error, earlier) and earlier_line <= line and line - earlier_line <= reach
 }
 
 // The same complaint on another line is more likely the same slip made twice.
 fn is_same_slip(error: Complaint, first: Complaint) -> Bool {
-  error.subject == first.subject and error.place.line != first.place.line
+  error.subject == first.subject and stopped_at(error).line != stopped_at(first).line
 }
 
 // Once TeX has added a $, it has to add another at the blank line that ends the paragraph.
 fn closes_added_math(error: Complaint, previous: Complaint) -> Bool {
   [error, previous].all(either => either.message.starts_with("Missing $"))
-    and error.place.file == previous.place.file
+    and share_file(error, previous)
     and error.excerpt?.before == ""
     and previous.excerpt?.before != ""
 }
@@ -46,7 +54,7 @@ fn count_inside(first: Complaint, later: [Complaint]) -> Int {
   name = phrases.between(first.message, "Environment ", " undefined") else return 0
   ending = "ended by \\end\{{name}}"
   for at, error in later {
-    if error.place.file != first.place.file or error.subject == first.subject { break }
+    if not share_file(error, first) or error.subject == first.subject { break }
     if error.message.contains(ending) { return at + 1 }
   }
 

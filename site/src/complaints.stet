@@ -44,6 +44,7 @@ pub data Complaint {
   excerpt: Excerpt? = none,
   excess: u32 = 0,  // How far an overfull box sticks out, in hundredths of a point.
   place: Place = Place {},
+  moved_from: Place? = none,  // Where TeX stopped, if the fault is known to be elsewhere.
   // LaTeX wrote its file, and would write it again.
   is_in_helper: Bool = false,
   cause: Text? = none,  // For a likely aftermath, the subject of the first error that set it off.

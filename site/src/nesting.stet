@@ -5,20 +5,38 @@ import ./openings
 import ./paths
 import ./runs { Run }
 
-pub table Doubt | reason: Str {
-  no_file       | "No file is open at this point, so part of the log may be missing."
-  lost_track    | "Something earlier in the log may or may not have opened or closed a file."
-  unbalanced    | "The log's parentheses don't add up, so part of it may be missing."
-  unknown_path  | "The log never opens a file by this name, so the name may have lost its start."
-  odd_name      | "This file's name has no extension, so it may be cut short or run into other words."
-  spans_files   | "This paragraph begins in one file and ends in another."
+pub type Doubt =
+  | no_file
+  | lost_track
+  | unbalanced
+  | unknown_path
+  | odd_name
+  | spans_files
+  | left_open(environment: Text, sources: List<Text>)
+
+pub fn Doubt.reason(self) -> Text {
+  match self {
+    :no_file => "No file is open at this point, so part of the log may be missing."
+    :lost_track => "Something earlier in the log may or may not have opened or closed a file."
+    :unbalanced => "The log's parentheses don't add up, so part of it may be missing."
+    :unknown_path => "The log never opens a file by this name, so the name may have lost its start."
+    :odd_name => "This file's name has no extension, so it may be cut short or run into other words."
+    :spans_files => "This paragraph begins in one file and ends in another."
+    :left_open(_, _) => "LaTeX gives the line of the \\begin, but doesn't say which file it's in."
+  }
 }
 
 // One reading of a file. `outer` is where it was opened from.
 pub data Visit { path: Text, outer: Position }
 
 // Where TeX was when it began a line of the log.
-pub data Position { visit: Int?, chapter: Text?, last_closed: Int?, doubt: Doubt? }
+pub data Position {
+  visit: Int?,
+  chapter: Text?,
+  last_closed: Int?,
+  visits_so_far: Size,
+  doubt: Doubt?,
+}
 
 pub data Trace { visits: List<Visit>, positions: List<Position> }
 
@@ -69,7 +87,7 @@ fn Nesting.position(self) -> Position {
     else => none
   }
 
-  Position { visit: top?.visit, chapter: @chapter, last_closed: @last_closed, doubt }
+  Position { visit: top?.visit, chapter: @chapter, last_closed: @last_closed, visits_so_far: @visits.size, doubt }
 }
 
 fn Nesting.lose_track(edit self) { @doubted = @open.size }

@@ -1,5 +1,7 @@
 import test_tabs { css, open_tab }
-import ./helpers { whole }
+import ./helpers { begun, whole }
+import ./report
+import ./wording
 
 const chapters = "(./thesis.aux) (./chapters/intro.tex [1]) (./chapters/methods.tex [2])"
 
@@ -39,4 +41,41 @@ test "a mismatch with any other \\end is where TeX stopped" with test_tabs {
   error = mismatch("! ", 12, each("figure", "documentation"), 30)
   tab.paste(css("h1"), whole("(./thesis.tex (./chapters/methods.tex{error}))"))
   expect tab.texts(css(".spot")) == ["chapters/methods.tex, line 30"]
+}
+
+test "she's told where to search, though another error heads the item" with test_tabs {
+  tab = open_tab("/")
+  earlier = each(mismatch("! ", 12, "figure", 30), "\n! Oh.\nl.78 a\n\n\n")
+  tab.paste(css("h1"), whole("(./thesis.tex {chapters}{earlier}{left_open()})"))
+  expect tab.count(css(".item")) == 1
+  expect tab.texts(css(".advice")).map(it => it.contains("thesis.tex, chapters/intro.tex"))
+    == [false, true]
+}
+
+fn labels(log: Str) -> List<Text> {
+  report.decode(log).complaints.map(it => wording.describe_place(it.place))
+}
+
+test "one file isn't certain if the log may have lost another" {
+  unknown: List<Text> = ["Unknown file, line 57 (uncertain)"]
+  expect labels("{each("", "(./last.tex", "(./last.tex)")}{left_open()})") == unknown
+  expect labels(begun("(./thesis.tex{left_open(start: "./last.tex:80: ")}")) == unknown
+  error = left_open(start: each("! ", "./thesis.tex:80: "))
+  expect labels(each(whole("(./thesis.tex{error}))"), begun("(./thesis.tex (my a.tex\n){error}")))
+    == ["thesis.tex, line 57 (uncertain)"]
+}
+
+test "with no file to list, the advice has no list" {
+  expect wording.advice(report.decode(left_open()).complaints[0])
+    == `Look for \begin{itemize} at line 57 of your source files. It needs an \end{itemize}.`
+}
+
+test "aftermath goes by where TeX stopped, and not by the line of the \\begin" {
+  (above, below) = ("\n! Oh.\nl.55 a\n\n\n", "! Missing } inserted.\nl.80 a\n\n\n")
+  log = whole("(./thesis.tex {each("", chapters)}{above}{left_open()}{below})")
+  expect report.decode(log).complaints.map(it => (it.subject, it.cause)) == [
+    ("Oh.", none),
+    (`A \begin and its \end don't match`, none),
+    ("A brace or bracket has no partner", `A \begin and its \end don't match`),
+  ]
 }

@@ -4,6 +4,7 @@ import ./entries { Entry }
 import ./helper_files
 import ./messages
 import ./nesting { Position, Trace, Visit }
+import ./open_environments
 import ./openings
 import ./paths
 import ./phrases
@@ -108,6 +109,19 @@ pub spec fn is_in_open_file(
     or names_her_file(first)
     or complaint.message.starts_with("File ended while")
     or complaint.message.starts_with(`Incomplete \if`)
+    or open_environments.read_left_open(complaint) is not none
+}
+
+// An environment that's left open is at the line of its \begin. It only has a file if she has no
+// other that it could be in, and is otherwise uncertain.
+spec fn is_at_begin(complaint: Complaint, position: Position, visits: [Visit]) -> Bool {
+  (_, line) = open_environments.read_left_open(complaint) else return true
+  complaint.place.line == line and match complaint.place.file {
+    none => complaint.place.doubt is not none
+    some(file) => every at, visit in visits {
+      at >= position.visits_so_far or paths.origin(visit.path) != :own or visit.path == file
+    }
+  }
 }
 
 // An \if may also be cut short in the middle of a file, by a command that can't be skipped.
@@ -156,6 +170,26 @@ fn locate(
   if ends_earlier { Place { ..place, doubt: :spans_files } } else { place }
 }
 
+// Finds the \begin of an environment that's left open, and returns none for any other complaint.
+fn locate_begin(
+  complaint: Complaint,
+  stopped: Place,
+  has_top: Bool,
+  visits: [Visit],
+  position: Position,
+) -> Place? {
+  (name, line) = try open_environments.read_left_open(complaint)
+  var sources = open_environments.list_sources(visits[..position.visits_so_far])
+
+  // An error may name a file that the log has lost the opening of.
+  if stopped.file is some(file) and paths.origin(file) == :own { sources.add(file) }
+  if has_top and sources.keys() is [file] {
+    return Place { file, line, doubt: by_nesting(visits, position, none).doubt }
+  }
+
+  Place { line, doubt: :left_open(name, sources.keys()) }
+}
+
 // Returns the index after the last entry of the message that begins at `start`.
 pub fn message_end(entries: [Entry], start: Int) -> Int {
   rest = entries[start + 1..]
@@ -174,6 +208,7 @@ pub spec fn is_faithful(complaint: Complaint, entries: [Entry], files: Trace) ->
     and (complaint.kind == :index or not messages.misses_index(first))
     and keeps_doubt(complaint, first, position)
     and is_in_open_file(complaint, first, position, files.visits)
+    and is_at_begin(complaint, position, files.visits)
     and (complaint.place.chapter is none or complaint.place.chapter == position.chapter)
 }
 
@@ -194,14 +229,18 @@ pub fn find_complaints(entries: [Entry], found: Trace) -> List<Complaint> {
   }
 
   job = helper_files.find_job(entries, found.visits)
+  has_top = openings.read_banner(entries.first()?.text else "") is not none
   var located = List<Complaint>()
   for at, entry in entries {
     if entry.role is not :start(_) { continue }
     complaint = messages.read_message(entries[at..message_end(entries, at)]) else continue
-    place = locate(complaint, entry, entries[..at], found.visits, found.positions[at])
+    position = found.positions[at]
+    stopped = locate(complaint, entry, entries[..at], found.visits, position)
+    begin = locate_begin(complaint, stopped, has_top, found.visits, position)
+    (place, moved_from) = (begin else stopped, begin.map(_ => stopped))
     excerpt = messages.runaway_text(entries[..at]) else complaint.excerpt
     is_in_helper = helper_files.is_helper(place.file else "", job)
-    located.push(Complaint { ..complaint, place, excerpt, is_in_helper, entry: at })
+    located.push(Complaint { ..complaint, place, moved_from, excerpt, is_in_helper, entry: at })
   }
 
   located

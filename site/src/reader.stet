@@ -54,7 +54,7 @@ pub view Reader(opened: Opened, entry: Int) {
       </button>
     </div>
     if @complaint?.place.doubt is some(doubt) {
-      <p class="alert warning">"This place is uncertain. {doubt.reason}"</p>
+      <p class="alert warning">"This place is uncertain. {doubt.reason()}"</p>
     }
     <tabs.Panel id="forms" class="panel">
       match @form {

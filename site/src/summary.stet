@@ -20,7 +20,7 @@ pub view Summary(name: Str, report: Report) {
     }
     <p class="explanation">{verdicts.explain(report.verdict)}</p>
     if report.files.positions.first()?.doubt is some(:unbalanced) {
-      <p class="doubts">{Doubt.unbalanced.reason}</p>
+      <p class="doubts">{Doubt.unbalanced.reason()}</p>
     }
     uncertain = report.complaints.count(it => it.place.doubt is not none)
     if uncertain > 0 {

@@ -47,7 +47,7 @@ view ErrorDetails(item: Item) {
       </code>
     }
   </div>
-  <p class="advice">{wording.advice(first)}</p>
+  for advice in wording.advice_for_errors(item) { <p class="advice">{advice}</p> }
   if not @aftermath.is_empty() { <Aftermath errors={@aftermath}/> }
 }
 
@@ -111,7 +111,7 @@ view Spots(complaints: [Complaint]) {
       class="plain spot"
       on.click={desk.show_entry(spot.first.entry)}
       class.uncertain={place.doubt is not none}
-      title={place.doubt?.reason}
+      title={place.doubt?.reason()}
     >
       <Icon name={if place.doubt is none { icons.file_text } else { icons.circle_question_mark }}/>
       {spot.text()}

@@ -135,6 +135,11 @@ table general_advice(kind: Kind) -> Str {
 
 pub fn advice(complaint: Complaint) -> Text {
   if complaint.kind != :error { return general_advice(complaint.kind) }
+  if complaint.place is Place { line: some(line), doubt: some(:left_open(name, sources)), .. } {
+    list = if sources.is_empty() { "" } else { ": {sources.join(", ")}" }
+    return "Look for \\begin\{{name}} at line {line} of your source files{list}. It needs an \\end\{{name}}."
+  }
+
   usual: Text = diagnoses.diagnose(complaint.message)?.advice else general_advice(:error)
   file = complaint.place.file else ""
   if paths.extension(file) == "bbl" {
@@ -146,4 +151,14 @@ pub fn advice(complaint: Complaint) -> Text {
   }
 
   usual
+}
+
+// The first error's advice does for the rest, unless she has to search for one's file.
+pub fn advice_for_errors(item: Item) -> List<Text> {
+  var paragraphs = Set<Text>()
+  for at, error in item.complaints {
+    if at == 0 or error.place.doubt is some(:left_open(_, _)) { paragraphs.add(advice(error)) }
+  }
+
+  paragraphs.keys()
 }
