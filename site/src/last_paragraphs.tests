@@ -1,0 +1,53 @@
+import test_tabs { css, open_tab }
+import ./helpers { whole }
+import ./report
+import ./wording
+
+fn box(lines: Str, text: Str = "wide") -> Text {
+  "\nOverfull \\hbox (9.0pt too wide) in paragraph at lines {lines}\n{text}\n []\n\n"
+}
+
+fn labels(body: Str) -> List<Text> {
+  report.decode(whole("(./thesis.tex {body})")).complaints
+    .map(it => wording.describe_place(it.place))
+}
+
+test "a paragraph that ends on an earlier line began in the file that has just closed"
+    with test_tabs {
+  tab = open_tab("/")
+  tab.paste(css("h1"), whole("(./thesis.tex (./chapters/methods.tex){box("212--61").repeat(2)})"))
+  expect tab.texts(css(".item h3")) == ["2 overfull lines or boxes"]
+  expect tab.texts(css(".spot")) == ["chapters/methods.tex, line 212 (uncertain) ×2"]
+  expect tab.texts(css(`.part[title="chapters/methods.tex"] .tally`)) == ["2"]
+  expect tab.count(css(`.part[title="thesis.tex"] .tally`)) == 0
+}
+
+test "any other may be from that file, which the reason names" with test_tabs {
+  boxes = "{box("1--44")}{box("50--53", text: "later")}"
+  tab = open_tab("/")
+  tab.paste(css("h1"), whole("(./thesis.tex (./chapters/methods.tex (./tables/flux.tex){boxes}))"))
+  expect tab.texts(css(".spot"))
+    == ["chapters/methods.tex, line 1 (uncertain)", "chapters/methods.tex, line 50"]
+  tab.click("Copy list")
+  expect tab.copied()?.ends_with(
+    "“wide” — chapters/methods.tex, line 1 (uncertain)\n   - “later” — chapters/methods.tex, line 50\n"
+  ) == true
+  tab.click("chapters/methods.tex, line 1 (uncertain)")
+  expect tab.has_text(css("dialog .alert"), "tables/flux.tex")
+}
+
+test "a box is certain once anything else is printed, or if the file that closed isn't hers" {
+  above = each(
+    "(./tables/flux.tex) [7]",
+    "(./tables/flux.tex)\n[7]",
+    "(./tables/flux.tex) (a remark)",
+    "(./tables/flux.tex)\n(a remark)",
+    "(./tables/flux.tex)\nStep 1)",
+    "(./tables/flux.tex)\nPackage x Info: (done)\n",
+    "(./tables/flux.tex) (/texmf/omllmm.fd)",
+    "(./omllmm.fd)",
+    "(./thesis.bbl)",
+  )
+  expect labels("(./chapters/methods.tex {above}{box("1--44")})")
+    == ["chapters/methods.tex, line 1"]
+}
