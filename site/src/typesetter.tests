@@ -48,6 +48,14 @@ pub table Reason | text: Str {
   nothing        | ""
 }
 
+// The lines that a box's paragraph may be said to cover.
+pub table Lines | from: Int | to: Int {
+  whole_file    | 1         | 44
+  longer        | 1         | 45
+  single        | 44        | 44
+  spanning      | 212       | 44
+}
+
 pub type Step =
   | input(Name)
   | input_padded(Spelling, padding: u8)
@@ -65,6 +73,7 @@ pub type Step =
   | repeated_anchor_in_macro(List<Word>)
   | page_group(padding: u8)
   | overfull(List<Word>)
+  | last_paragraph(List<Lines>)
   | cite(List<Word>)
   | package_warning(List<Word>)
   | note(List<Word>)
@@ -79,6 +88,9 @@ pub type Truth = (Kind, Text?, Int?)
 
 type Source { printed: Text, shown: Text }
 
+// A file that has closed, with the range of the boxes since, and where the log had got to by then.
+type Closed { shown: Text, lines: (Int, Int)?, end: Int }
+
 pub type Typesetter {
   is_terminal: Bool,  // A terminal gets no help after an error, and no outline after a box.
   names_files: Bool,  // It was run with -file-line-error.
@@ -89,6 +101,10 @@ pub type Typesetter {
   open: List<Source> = [Source { printed: "./thesis.tex", shown: "thesis.tex" }],
   sources: List<Text> = ["thesis.tex"],  // Her files that have been opened, each once.
   pub truths: List<Truth> = [],
+  // The truths that the log can't show, by their index, each with words that its reason has to
+  // have.
+  guesses: Map<Int, Text> = Map(),
+  closed: Closed? = none,
   // Where the log had got to, after a box a column short of the margin.
   short_box_end: Int? = none,
   closes_below_short_box: Bool = false,
@@ -300,6 +316,25 @@ fn Typesetter.warn_of_page_group(edit self, page: Int, picture: Str) {
   @print("multiple pdfs with page group included in a single page>]")
 }
 
+// TeX reports a box as its paragraph ends, which may be just after its file has closed.
+fn Typesetter.overfull(edit self, words: [Word], from: Int, to: Int) {
+  (index, start) = (@truths.size, @bytes.size)
+  @complain(
+    :overfull,
+    from,
+    "\nOverfull \\hbox (1.0pt too wide) in paragraph at lines {from}--{to}\n",
+  )
+  @print(spell(words))
+  if @column == 78 { @short_box_end = @bytes.size + 1 }
+  @print("\n{if @is_terminal { "" } else { " []\n\n" }}")
+
+  if from > to { @guesses[index] = "begins in one file" }
+  closed = @closed.take() else return
+  if closed.end != start or (closed.lines else (from, to)) != (from, to) { return }
+  if from > to { @truths[index].1 = closed.shown } else { @guesses[index] = closed.shown }
+  @closed = Closed { shown: closed.shown, lines: (from, to), end: @bytes.size }
+}
+
 fn Typesetter.perform(edit self, step: Step, line: Int) {
   match step {
     :input(name) => @input("./{name.path}", name.path)
@@ -307,7 +342,7 @@ fn Typesetter.perform(edit self, step: Step, line: Int) {
     :finish_file => if @open.size > 1 {
       if @short_box_end == @bytes.size { @closes_below_short_box = true }
       @print(")")
-      _ = @open.pop()
+      @closed = @open.pop().map(file => Closed { shown: file.shown, lines: none, end: @bytes.size })
     }
     :ship_page(padding) => @print(" [{line} <./{"p".repeat(padding % 80)}.png>]")
     :skip_comment => {
@@ -344,15 +379,10 @@ fn Typesetter.perform(edit self, step: Step, line: Int) {
       @print("\n")
     }
     :page_group(padding) => @warn_of_page_group(line, "./{"p".repeat(padding % 80)} (1).pdf")
-    :overfull(words) => {
-      @complain(
-        :overfull,
-        line,
-        "\nOverfull \\hbox (1.0pt too wide) in paragraph at lines {line}--{line}\n",
-      )
-      @print(spell(words))
-      if @column == 78 { @short_box_end = @bytes.size + 1 }
-      @print("\n{if @is_terminal { "" } else { " []\n\n" }}")
+    :overfull(words) => @overfull(words, line, line)
+    :last_paragraph(boxes) => {
+      @perform(:finish_file, line)
+      for lines in boxes.first_items(4) { @overfull([:plain], lines.from, lines.to) }
     }
     :cite(words) => @complain(
       :citation,
@@ -417,7 +447,13 @@ test "every complaint is found in its true file and line, whatever the document 
   decoded = report.decode(tex.log())
   found = decoded.complaints.sorted_by(it => it.entry)
   expect found.map(it => (it.kind, it.place.file, it.place.line)) == tex.truths
-  expect found.all(it => it.place.doubt is none) or tex.has_second_reading()
+  for index, complaint in found {
+    match tex.guesses.get(index) {
+      some(clue) => expect complaint.place.doubt?.reason().contains(clue) == true
+      none => expect complaint.place.doubt is none or tex.has_second_reading()
+    }
+  }
+
   expect (decoded.run.ending == :finished) == is_finished
 }
 
