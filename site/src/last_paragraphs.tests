@@ -51,3 +51,32 @@ test "a box is certain once anything else is printed, or if the file that closed
   expect labels("(./chapters/methods.tex {above}{box("1--44")})")
     == ["chapters/methods.tex, line 1"]
 }
+
+test "of several files that close together, the last is taken" {
+  closes = each("))", ") ) ", ")\n\n)\n\n")
+  expect labels("(./chapters/methods.tex (./tables/flux.tex{closes}{box("212--61")}")
+    == ["chapters/methods.tex, line 212 (uncertain)"]
+}
+
+test "a box of another range, or of none, ends the doubt" {
+  other = each(box("50--53"), "\nOverfull \\hbox (1pt too wide) detected at line 50\na\n []\n\n")
+  expect labels("(./a.tex){box("1--44")}{other}{box("1--44")}")
+    == ["thesis.tex, line 1 (uncertain)", "thesis.tex, line 50", "thesis.tex, line 1"]
+}
+
+test "a loose line and a table's row are treated alike" {
+  heading = each(
+    `Underfull \hbox (badness 10000) in paragraph`,
+    `Overfull \hbox (1pt too wide) in alignment`,
+  )
+  expect labels("(./a.tex)\n{heading} at lines 4--4\n [] \n []\n\n")
+    == ["thesis.tex, line 4 (uncertain)"]
+}
+
+test "a place that two tables share names both of their files" with test_tabs {
+  tab = open_tab("/")
+  tab.paste(css("h1"), whole("(./thesis.tex (./a.tex){box("1--9")}(./b.tex){box("1--9")})"))
+  expect tab.texts(css(".spot")) == ["thesis.tex, line 1 (uncertain) ×2"]
+  reasons = tab.attribute(css(".spot"), "title") else ""
+  expect reasons.contains("after a.tex closes") and reasons.contains("after b.tex closes")
+}

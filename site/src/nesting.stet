@@ -12,6 +12,7 @@ pub type Doubt =
   | unknown_path
   | odd_name
   | spans_files
+  | after_close(file: Text)
   | left_open(environment: Text, sources: List<Text>)
 
 pub fn Doubt.reason(self) -> Text {
@@ -22,6 +23,7 @@ pub fn Doubt.reason(self) -> Text {
     :unknown_path => "The log never opens a file by this name, so the name may have lost its start."
     :odd_name => "This file's name has no extension, so it may be cut short or run into other words."
     :spans_files => "This paragraph begins in one file and ends in another."
+    :after_close(file) => "This comes just after {file} closes, so it may be from that file's last paragraph."
     :left_open(_, _) => "LaTeX gives the line of the \\begin, but doesn't say which file it's in."
   }
 }

@@ -2,6 +2,7 @@
 import ./complaints { Complaint, Place }
 import ./entries { Entry }
 import ./helper_files
+import ./last_paragraphs
 import ./messages
 import ./nesting { Position, Trace, Visit }
 import ./open_environments
@@ -95,7 +96,8 @@ pub spec fn keeps_doubt(complaint: Complaint, first: Entry, position: Position) 
   }
 }
 
-// Where a file of hers is open, that's the one that's given, unless an error says otherwise.
+// Where a file of hers is open, that's the one that's given, unless an error says otherwise or a
+// box may be from the file that closed last.
 pub spec fn is_in_open_file(
   complaint: Complaint,
   first: Entry,
@@ -110,6 +112,10 @@ pub spec fn is_in_open_file(
     or complaint.message.starts_with("File ended while")
     or complaint.message.starts_with(`Incomplete \if`)
     or open_environments.read_left_open(complaint) is not none
+    or (first.role == :start(:hbox)
+      and complaint.place.doubt is not none
+      and position.last_closed is some(closed)
+      and visits.get(closed)?.path == file)
 }
 
 // An environment that's left open is at the line of its \begin. It only has a file if she has no
@@ -135,6 +141,7 @@ fn locate(
   complaint: Complaint,
   first: Entry,
   above: [Entry],
+  follows_close: Bool,
   visits: [Visit],
   position: Position,
 ) -> Place {
@@ -164,10 +171,20 @@ fn locate(
   }
 
   place = by_nesting(visits, position, complaint.place.line)
-  ends_earlier = first.role == :start(:hbox)
-    and (place.line, phrases.number_after(first.text, "--")) is (some(from), some(to))
-    and to < from
-  if ends_earlier { Place { ..place, doubt: :spans_files } } else { place }
+  if first.role != :start(:hbox) { return place }
+  (from, to) = last_paragraphs.read_range(first) else return place
+  if follows_close
+      and position.last_closed is some(closed)
+      and paths.origin(visits[closed].path) == :own {
+    file = visits[closed].path
+    if from > to {
+      return Place { file, line: from, chapter: position.chapter, doubt: :spans_files }
+    }
+
+    return Place { ..place, doubt: :after_close(file) }
+  }
+
+  if from > to and place.package is none { Place { ..place, doubt: :spans_files } } else { place }
 }
 
 // Finds the \begin of an environment that's left open, and returns none for any other complaint.
@@ -230,12 +247,13 @@ pub fn find_complaints(entries: [Entry], found: Trace) -> List<Complaint> {
 
   job = helper_files.find_job(entries, found.visits)
   has_top = openings.read_banner(entries.first()?.text else "") is not none
+  after_close = last_paragraphs.find_boxes_after_close(entries, found.positions)
   var located = List<Complaint>()
   for at, entry in entries {
     if entry.role is not :start(_) { continue }
     complaint = messages.read_message(entries[at..message_end(entries, at)]) else continue
     position = found.positions[at]
-    stopped = locate(complaint, entry, entries[..at], found.visits, position)
+    stopped = locate(complaint, entry, entries[..at], after_close.has(at), found.visits, position)
     begin = locate_begin(complaint, stopped, has_top, found.visits, position)
     (place, moved_from) = (begin else stopped, begin.map(_ => stopped))
     excerpt = messages.runaway_text(entries[..at]) else complaint.excerpt

@@ -111,7 +111,7 @@ view Spots(complaints: [Complaint]) {
       class="plain spot"
       on.click={desk.show_entry(spot.first.entry)}
       class.uncertain={place.doubt is not none}
-      title={place.doubt?.reason()}
+      title={spot.reasons}
     >
       <Icon name={if place.doubt is none { icons.file_text } else { icons.circle_question_mark }}/>
       {spot.text()}

@@ -30,7 +30,7 @@ pub fn describe_place(place: Place) -> Text {
 }
 
 // Complaints that came from the same place.
-pub data Spot { label: Text, count: Int, first: Complaint }
+pub data Spot { label: Text, count: Int, first: Complaint, reasons: Text? }
 
 pub fn Spot.text(self) -> Text {
   claim result.starts_with(@label)
@@ -40,6 +40,12 @@ pub fn Spot.text(self) -> Text {
 }
 
 fn label_of(complaint: Complaint) -> Text { describe_place(complaint.place) }
+
+// Boxes that share a place may each have followed a different file.
+fn list_reasons(complaints: [Complaint]) -> Text? {
+  reasons = Set.of(complaints.filter_map(it => it.place.doubt?.reason()))
+  if reasons.is_empty() { none } else { reasons.keys().join("\n") }
+}
 
 pub fn spots_of(complaints: [Complaint]) -> List<Spot> {
   claim every spot in result {
@@ -53,7 +59,7 @@ pub fn spots_of(complaints: [Complaint]) -> List<Spot> {
 
   groups = complaints.group_by(label_of)
   proof sum_by_groups(complaints, label_of, groups, _ => 1)
-  groups.map((label, same) => Spot { label, count: same.size, first: same[0] })
+  groups.map((label, same) => Spot { label, count: same.size, first: same[0], reasons: list_reasons(same) })
 }
 
 // TeX's point is 1/72.27 of an inch.

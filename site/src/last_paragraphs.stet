@@ -1,0 +1,37 @@
+// TeX reports a box when its paragraph ends, and a file's last paragraph may only end after the
+// file has closed.
+import ./entries { Entry }
+import ./marks
+import ./nesting { Position }
+import ./phrases
+
+// Reads the lines of a box that's "at lines 1--44".
+pub fn read_range(entry: Entry) -> (Int, Int)? {
+  if entry.role is not :start(:hbox | :vbox) { return none }
+  (try phrases.number_after(entry.text, "at lines "), try phrases.number_after(entry.text, "--"))
+}
+
+// Whether the last thing in an entry is the ")" of a file, and not that of a remark.
+fn ends_with_close(entry: Entry, before: Position, after: Position) -> Bool {
+  rest = entry.text.trim_end().strip_suffix(")") else return false
+  after.last_closed != before.last_closed and marks.find_marks(rest).last() != :loose_open
+}
+
+// Finds the boxes that follow a file's close, with only blank rows and boxes of the same range
+// between.
+pub fn find_boxes_after_close(entries: [Entry], positions: [Position]) -> Set<Int> {
+  var boxes = Set<Int>(), above = 0
+  for at, entry in entries {
+    is_blank = entry.role.is_chatter() and entry.text.is_blank()
+    if is_blank or (entry.role == :quote and boxes.has(above)) { continue }
+    if read_range(entry) is some(range)
+        and (ends_with_close(entries[above], positions[above], positions[at])
+          or (boxes.has(above) and read_range(entries[above]) == range)) {
+      boxes.add(at)
+    }
+
+    above = at
+  }
+
+  boxes
+}
