@@ -1,5 +1,8 @@
 import test_tabs { css, open_tab }
 import ./helpers { whole }
+import ./outline
+import ./report
+import ./wording
 
 fn in_methods(body: Str) -> Text {
   whole("(./thesis.tex (./chapters/methods.tex\nChapter 2.\n{body}))")
@@ -17,4 +20,56 @@ test "an error in a listing sends her to the chapter that has it" with test_tabs
   expect tab.texts(css(`.part[title="chapters/methods.tex"] .tally`)) == ["1"]
   tab.click("Copy list")
   expect tab.copied()?.ends_with("\n   {place}\n") == true
+}
+
+// The ways that TeX Live and MiKTeX print minted's files. Padding goes in place of the "%".
+table Written | path: Str {
+  highlighted | "./_minted/%.highlight.minted"
+  older       | "./_minted-thesis/%.pygtex"
+  style       | "./_minted-thesis/%.pygstyle"
+  bare        | "_minted/%.highlight.minted"
+  drive       | `C:\My Thesis\_minted/%.PYGTEX`
+}
+
+// Each kind of complaint, and how its place should end. The listing's path goes in place of the
+// "%".
+table Trouble | text: Str                                       | line: Str {
+  error       | "! Oh.\nl.3 a\n\n\n"                            | ", line 3"
+  named       | "%:4: Oh.\nl.4 a\n\n\n"                         | ", line 4"
+  warning     | "\nLaTeX Warning: Oh on input line 5.\n\n"      | ", line 5"
+  overfull    | "\nOverfull \\hbox (1pt too wide) in paragraph at lines 6--7\na\n []\n\n" | ", line 6"
+  spanning    | "\nOverfull \\hbox (1pt too wide) in paragraph at lines 90--7\na\n []\n\n" | ", line 90 (uncertain)"
+  character   | "Missing character: There is no ) in font a!\n" | ""
+}
+
+type Drawn { written: Written, padding: u8, is_in_contents: Bool, troubles: List<Trouble> }
+
+// Breaks each line as pdfTeX does.
+fn wrapped(text: Str) -> Text {
+  text.split('\n')
+    .list()
+    .map(line => {
+      rows = line.bytes.chunks(79).map(row => row.utf8_lossy()).join("\n")
+      if line.size > 0 and line.size % 79 == 0 { "{rows}\n" } else { rows }
+    })
+    .join("\n")
+}
+
+test "whatever goes wrong in a listing, she's sent to her own file and its chapter" (
+  listings: List<Drawn>,
+) {
+  var body = "", expected = List<Text>()
+  for listing in listings.first_items(5) {
+    path = listing.written.path.replace("%", "A".repeat(listing.padding + 1))
+    troubles = listing.troubles.first_items(5)
+    inside = "({path}\n{troubles.map(it => it.text.replace("%", path)).join("")})"
+    body.add(if listing.is_in_contents { "(./thesis.toc {inside})\n" } else { "{inside}\n" })
+    expected.append(troubles.map(it => "chapters/methods.tex, in a code listing{it.line}"))
+  }
+
+  decoded = report.decode(wrapped(in_methods(body)))
+  found = decoded.complaints.sorted_by(it => it.entry)
+  expect found.map(it => wording.describe_place(it.place)) == expected
+  expect found.all(it => it.place.chapter == "Chapter 2")
+  expect outline.make_outline(decoded).keys() == ["thesis.tex", "chapters/methods.tex"]
 }
