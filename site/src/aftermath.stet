@@ -9,7 +9,14 @@ import ./runs
 const reach = 5
 
 // What follows from an error depends on where TeX was, and not on where she's sent.
-fn stopped_at(error: Complaint) -> Place { error.moved_from else error.place }
+fn stopped_at(error: Complaint) -> Place {
+  place = error.moved_from else error.place
+  if place.listing is some(listing) {
+    Place { file: listing.path, line: listing.line }
+  } else {
+    place
+  }
+}
 
 fn share_file(error: Complaint, other: Complaint) -> Bool {
   stopped_at(error).file == stopped_at(other).file

@@ -40,7 +40,8 @@ pub fn make_agenda(complaints: [Complaint]) -> List<Item> {
   proof sum_by_groups(complaints, topic_of, groups, _ => 1)
   var items = groups.map((topic, members) => Item { topic, complaints: members })
   prove items.sum(item => item.complaints.size) == complaints.size
-  first_topic = complaints.first_where(other => other.kind == :error).map(topic_of)
+  first_topic =
+    complaints.find_where(other => other.kind == :error).map(at => topic_of(complaints[at]))
   items.sort_by(item => if item.topic == first_topic { -1 } else { Int(item.topic.kind) })
   items
 }

@@ -26,11 +26,15 @@ pub table Kind      | urgency: Urgency {
   underfull         | :cosmetic
 }
 
+// A line of the file that minted wrote for a code listing.
+pub data Listing { path: Text, line: Int? }
+
 pub data Place {
   file: Text? = none,  // With no doubt, none means the document as a whole.
   line: Int? = none,
   chapter: Text? = none,
-  package: Text? = none,  // The package that the file was loading at the time.
+  package: Text? = none,     // The package that the file was loading at the time.
+  listing: Listing? = none,  // Or the listing that it was setting.
   doubt: Doubt? = none,
 }
 

@@ -73,3 +73,40 @@ test "whatever goes wrong in a listing, she's sent to her own file and its chapt
   expect found.all(it => it.place.chapter == "Chapter 2")
   expect outline.make_outline(decoded).keys() == ["thesis.tex", "chapters/methods.tex"]
 }
+
+const minted = "./_minted/A1.highlight.minted"
+
+fn places_of(body: Str) -> List<(Text, Text?)> {
+  report.decode(in_methods(body)).complaints
+    .map(it => (wording.describe_place(it.place), it.place.chapter))
+}
+
+test "a brace that a listing never closes is in its chapter" {
+  expect places_of("({minted})\n! File ended while scanning use of \\PYG.\nl.9 a\n\n\n")
+    == [("chapters/methods.tex, in a code listing", "Chapter 2")]
+}
+
+test "an error that names a listing or a package is in that one, whichever is open" {
+  expect places_of("(./a.sty\n{minted}:3: Oh.\nl.3 a\n\n\n)")
+    == [("chapters/methods.tex, in a code listing, line 3", "Chapter 2")]
+  expect places_of("({minted}\n./a.sty:3: Oh.\nl.3 a\n\n\n)")
+    == [("chapters/methods.tex, while loading a.sty, line 3", "Chapter 2")]
+}
+
+test "a listing isn't one of her source files" {
+  box = "\nOverfull \\hbox (1pt too wide) in paragraph at lines 1--9\na\n []\n\n"
+  expect places_of("({minted}){box}") == [("chapters/methods.tex, line 1", "Chapter 2")]
+  error = `! LaTeX Error: \begin{proof} on input line 57 ended by \end{document}.`
+  decoded = report.decode(whole("(./thesis.tex ({minted})\n{error}\n\n)"))
+  expect decoded.complaints.map(it => wording.describe_place(it.place)) == ["thesis.tex, line 57"]
+}
+
+test "an aftermath is in the same listing as its first error" {
+  (first, symptom) = ("! Oh.\nl.3 a\n\n\n", "! Missing $ inserted.\nl.4 a\n\n\n")
+  (body, cause): (Text, Text?) = each(
+    ("({minted}\n{first}{symptom})", "Oh."),
+    ("({minted}\n{first}) (./B2.pygtex\n{symptom})", none),
+    ("{first}({minted}\n{symptom})", none),
+  )
+  expect report.decode(in_methods(body)).complaints.map(it => it.cause) == [none, cause]
+}

@@ -21,9 +21,11 @@ pub fn Doubt.reason(self) -> Text {
     :lost_track => "Something earlier in the log may or may not have opened or closed a file."
     :unbalanced => "The log's parentheses don't add up, so part of it may be missing."
     :unknown_path => "The log never opens a file by this name, so the name may have lost its start."
-    :odd_name => "This file's name has no extension, so it may be cut short or run into other words."
+    :odd_name =>
+      "This file's name has no extension, so it may be cut short or run into other words."
     :spans_files => "This paragraph begins in one file and ends in another."
-    :after_close(file) => "This comes just after {file} closes, so it may be from that file's last paragraph."
+    :after_close(file) =>
+      "This comes just after {file} closes, so it may be from that file's last paragraph."
     :left_open(_, _) => "LaTeX gives the line of the \\begin, but doesn't say which file it's in."
   }
 }
@@ -89,7 +91,13 @@ fn Nesting.position(self) -> Position {
     else => none
   }
 
-  Position { visit: top?.visit, chapter: @chapter, last_closed: @last_closed, visits_so_far: @visits.size, doubt }
+  Position {
+    visit: top?.visit,
+    chapter: @chapter,
+    last_closed: @last_closed,
+    visits_so_far: @visits.size,
+    doubt,
+  }
 }
 
 fn Nesting.lose_track(edit self) { @doubted = @open.size }

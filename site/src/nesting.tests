@@ -74,5 +74,5 @@ test "a \")\" in a quote that TeX didn't end may be a file's, even with words af
 
 test "two loose parentheses that could cancel out aren't settled by a log that balances" {
   preamble = "(t.tex (/texmf/xy.sty (/texmf/xy.tex loaded)\n)"
-  expect files(whole("{preamble} (a.tex (_minted/A1.pygtex\n)\nhere\n))")) == ["a.tex?"]
+  expect files(whole("{preamble} (a.tex (plots/melt.dat\n)\nhere\n))")) == ["a.tex?"]
 }

@@ -18,6 +18,7 @@ pub fn read_left_open(complaint: Complaint) -> (Str, Int)? {
 // Lists her source files once each, in the order that they were opened.
 pub fn list_sources(visits: [Visit]) -> Set<Text> {
   claim every visit in visits { paths.origin(visit.path) != :own or result.has(visit.path) }
+  claim every path in result { paths.origin(path) == :own }
 
   var sources = Set<Text>()
   for visit in visits {

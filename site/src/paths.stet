@@ -12,6 +12,9 @@ const package_extensions: List<Text> = [
   "sty", "cls", "clo", "def", "cfg", "fd", "ldf", "bbx", "cbx", "lbx", "dfu", "mkii",
 ]
 
+// minted writes these for her code listings, and they count as packages.
+const listing_extensions: List<Text> = ["pygtex", "pygstyle", "minted"]
+
 const source_extensions: List<Text> = ["tex", "ltx", "tikz", "pgf", "pdf_tex", "txt"]
 
 pub fn base_name(path: Str) -> Str {
@@ -25,8 +28,11 @@ pub fn has_known_extension(path: Str) -> Bool {
   ending = extension(path).lower_ascii()
   source_extensions.has(ending)
     or package_extensions.has(ending)
+    or listing_extensions.has(ending)
     or generated_extensions.has(ending)
 }
+
+pub fn is_listing(path: Str) -> Bool { listing_extensions.has(extension(path).lower_ascii()) }
 
 // Gives each file one spelling, so that "./a.tex" and "a.tex" are counted together.
 pub fn tidy(path: Str) -> Text {
@@ -41,7 +47,7 @@ pub fn origin(path: Str) -> Origin {
   lower = path.lower_ascii()
   ending = extension(lower)
   if ["texmf", "/texlive/", "/miktex"].any(folder => lower.contains(folder)) { return :library }
-  if package_extensions.has(ending) { return :library }
+  if package_extensions.has(ending) or listing_extensions.has(ending) { return :library }
   if generated_extensions.has(ending) { :generated } else { :own }
 }
 

@@ -1,5 +1,5 @@
 // Assigns each complaint to the file that someone should open.
-import ./complaints { Complaint, Place }
+import ./complaints { Complaint, Listing, Place }
 import ./entries { Entry }
 import ./helper_files
 import ./last_paragraphs
@@ -11,16 +11,25 @@ import ./paths
 import ./phrases
 import ./runs
 
-// Nobody edits a package, so its complaints go to the nearest file of hers that led to it.
+spec fn is_outside_packages(place: Place) -> Bool {
+  file = place.file else return true
+  paths.origin(file) != :library
+}
+
+// Nobody edits a package, so its complaints go to the nearest file that led to it. A listing's go
+// on to one of hers, since code in a heading is also set from the .toc.
 fn leave_packages(take place: Place, visits: [Visit], innermost: Int) -> Place {
   claim if place.doubt is not none or result.file is none { result.doubt is not none }
   claim result.chapter == place.chapter
+  claim if place.file is none { is_outside_packages(result) }
   claim if visits.get(innermost) is some(open) and paths.origin(open.path) != :library {
     result.file == open.path
   }
 
+  is_listing = paths.is_listing(visits[innermost].path)
   var at = innermost, doubt = place.doubt
-  while paths.origin(visits[at].path) == :library {
+  while paths.origin(visits[at].path) == :library
+      or (is_listing and paths.origin(visits[at].path) == :generated) {
     doubt = doubt else visits[at].outer.doubt
     at = visits[at].outer.visit else return Place { ..place, doubt: :no_file }
   }
@@ -29,9 +38,12 @@ fn leave_packages(take place: Place, visits: [Visit], innermost: Int) -> Place {
   Place { ..place, file: visits[at].path, doubt }
 }
 
-fn in_package(path: Str, line: Int?) -> Text {
+// Notes the package or the listing that a complaint's line belongs to.
+fn in_package(take place: Place, path: Str, line: Int?) -> Place {
+  outer = Place { file: place.file, chapter: place.chapter, doubt: place.doubt }
+  if paths.is_listing(path) { return Place { ..outer, listing: Listing { path, line } } }
   name = paths.base_name(path)
-  if line is some(number) { "{name}, line {number}" } else { name }
+  Place { ..outer, package: if line is some(number) { "{name}, line {number}" } else { name } }
 }
 
 // Finds a place from the nesting alone.
@@ -41,18 +53,14 @@ fn by_nesting(visits: [Visit], position: Position, line: Int?) -> Place {
 
   at = position.visit else return Place { line, doubt: :no_file }
   var place = Place { line, chapter: position.chapter, doubt: position.doubt }
-  if paths.origin(visits[at].path) == :library {
-    place.package = in_package(visits[at].path, line)
-    place.line = none
-  }
-
+  if paths.origin(visits[at].path) == :library { place = in_package(place, visits[at].path, line) }
   leave_packages(place, visits, at)
 }
 
 // Finds the place of an error that names its own file, which is better evidence than the nesting.
 fn by_name(visits: [Visit], position: Position, file: Str, line: Int) -> Place {
   nested = by_nesting(visits, position, none)
-  if paths.origin(file) == :library { return Place { ..nested, package: in_package(file, line) } }
+  if paths.origin(file) == :library { return in_package(nested, file, line) }
   Place { file, line, chapter: if nested.file == file { nested.chapter } else { none } }
 }
 
@@ -148,16 +156,20 @@ fn locate(
   claim keeps_doubt(Complaint { ..complaint, place: result }, first, position)
   claim is_in_open_file(Complaint { ..complaint, place: result }, first, position, visits)
   claim result.chapter is none or result.chapter == position.chapter
+  claim is_outside_packages(result)
 
   if is_about_whole_document(complaint, position) { return Place {} }
 
   // TeX only says these after it has closed the file at fault, and shows a line of the outer one.
   if is_about_ended_file(complaint, above) {
-    return by_nesting(
+    ended = by_nesting(
       visits,
-      Position { ..position, visit: position.last_closed, chapter: none },
+      Position { ..position, visit: position.last_closed },
       phrases.number_after(complaint.message, "ignored after line "),
     )
+
+    // A listing lies within one chapter, which can't be said of any other file.
+    return if ended.listing is none { Place { ..ended, chapter: none } } else { ended }
   }
 
   if first.role == :start(:error)
@@ -195,6 +207,14 @@ fn locate_begin(
   visits: [Visit],
   position: Position,
 ) -> Place? {
+  claim (result is none) == (open_environments.read_left_open(complaint) is none)
+  claim if result is some(place) {
+    is_at_begin(Complaint { ..complaint, place }, position, visits)
+      and is_outside_packages(place)
+      and place.chapter is none
+      and (position.doubt is none or place.doubt is not none)
+  }
+
   (name, line) = try open_environments.read_left_open(complaint)
   var sources = open_environments.list_sources(visits[..position.visits_so_far])
 
@@ -226,6 +246,7 @@ pub spec fn is_faithful(complaint: Complaint, entries: [Entry], files: Trace) ->
     and keeps_doubt(complaint, first, position)
     and is_in_open_file(complaint, first, position, files.visits)
     and is_at_begin(complaint, position, files.visits)
+    and is_outside_packages(complaint.place)
     and (complaint.place.chapter is none or complaint.place.chapter == position.chapter)
 }
 

@@ -522,7 +522,7 @@ test "however many files open or close oddly, a place is either right or marked 
     match oddity {
       :usual(step) => tex.perform(step, at + 1)
       :unfamiliar_name => {
-        tex.input("_minted/A1.pygtex", "_minted/A1.pygtex")
+        tex.input("plots/melt.dat", "plots/melt.dat")
         tex.perform(:cite([]), at + 1)
         tex.perform(:finish_file, at + 1)
       }

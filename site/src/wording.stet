@@ -25,6 +25,11 @@ pub fn describe_place(place: Place) -> Text {
     else if place.doubt is none { "Whole document" } else { "Unknown file" }
   if place.line is some(line) { words.add(", line {line}") }
   if place.package is some(package) { words.add(", while loading {package}") }
+  if place.listing is some(listing) {
+    words.add(", in a code listing")
+    if listing.line is some(line) { words.add(", line {line}") }
+  }
+
   if place.doubt is not none { words.add(" (uncertain)") }
   words
 }
@@ -59,7 +64,12 @@ pub fn spots_of(complaints: [Complaint]) -> List<Spot> {
 
   groups = complaints.group_by(label_of)
   proof sum_by_groups(complaints, label_of, groups, _ => 1)
-  groups.map((label, same) => Spot { label, count: same.size, first: same[0], reasons: list_reasons(same) })
+  groups.map((label, same) => Spot {
+    label,
+    count: same.size,
+    first: same[0],
+    reasons: list_reasons(same),
+  })
 }
 
 // TeX's point is 1/72.27 of an inch.
