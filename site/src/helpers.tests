@@ -5,3 +5,32 @@ pub fn whole(body: Str) -> Text {
 
 // Makes a log that's cut off before its end.
 pub fn begun(body: Str) -> Text { "This is pdfTeX, Version 3.141592653\n{body}" }
+
+// Makes BibTeX's log of a run.
+pub fn bibtex_log(body: Str, job: Str = "thesis.aux") -> Text {
+  """
+    This is BibTeX, Version 0.99d (TeX Live 2024)
+    The top-level auxiliary file: {job}
+    The style file: plainnat.bst
+    Database file #1: refs.bib
+    {body}
+    """
+}
+
+// Makes Biber's log of a run, as a terminal shows it.
+pub fn biber_log(body: Str, job: Str = "thesis.bcf") -> Text {
+  "INFO - This is Biber 2.19\nINFO - Reading '{job}'\n{body}"
+}
+
+// What BibTeX says of an entry that lacks a comma.
+pub const lost_comma = """
+  I was expecting a `,' or a `}'---line 14 of file refs.bib
+   :{"   "}
+   :   title = \{Flow (part 1},
+  (Error may have been on previous line)
+  I'm skipping whatever remains of this entry
+  Warning--I didn't find a database entry for "smith2019"
+  Warning--empty year in nye1976
+  (There was 1 error message)
+
+  """
