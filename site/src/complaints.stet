@@ -12,6 +12,7 @@ pub table Urgency | label: Str {
 // These are in order too.
 pub table Kind      | urgency: Urgency {
   error             | :error
+  bib_error         | :error
   missing_file      | :missing
   citation          | :missing
   reference         | :missing
@@ -41,6 +42,9 @@ pub data Place {
 // The source on each side of the point where TeX stopped.
 pub data Excerpt { before: Text, after: Text = "" }
 
+// Which log a complaint is from: LaTeX's, or else BibTeX's or Biber's.
+pub type Source = latex | bibliography
+
 pub data Complaint {
   kind: Kind,
   subject: Text,  // What it's about, such as a citation's key. Repeats have the same subject.
@@ -52,5 +56,7 @@ pub data Complaint {
   // LaTeX wrote its file, and would write it again.
   is_in_helper: Bool = false,
   cause: Text? = none,  // For a likely aftermath, the subject of the first error that set it off.
-  entry: Int = 0,       // The index of the log's entry where it begins.
+  is_unfound: Bool = false,  // It's a citation whose key BibTeX or Biber didn't find.
+  source: Source = :latex,
+  entry: Int = 0,  // The index of the entry where it begins, or of the row in a bibliography log.
 }

@@ -108,7 +108,7 @@ spec fn begins_with_number(text: Str, number: Int) -> Bool {
 pub fn title(item: Item) -> Text {
   // Each bad box needs its own fix, while one fix mends all the repeats of anything else.
   claim match item.topic.kind {
-    :error => result == item.topic.error
+    :error | :bib_error => result == item.topic.error
     :bibliography | :index | :rerun => true
     :overfull | :underfull => begins_with_number(result, item.complaints.size)
     else => begins_with_number(result, different_subjects(item.complaints))
@@ -117,7 +117,7 @@ pub fn title(item: Item) -> Text {
   total = item.complaints.size
   distinct = count_subjects(item.complaints)
   match item.topic.kind {
-    :error => item.topic.error
+    :error | :bib_error => item.topic.error
     :missing_file => distinct.with_noun("missing file", "missing files")
     :citation => distinct.with_noun("missing citation", "missing citations")
     :reference => distinct.with_noun("broken cross-reference", "broken cross-references")
@@ -135,6 +135,7 @@ pub fn title(item: Item) -> Text {
 
 table general_advice(kind: Kind) -> Str {
   :error             => "The log may have TeX's own advice."
+  :bib_error         => "Press the place to see this in the log. After a fix, run BibTeX or Biber again."
   :missing_file      => "LaTeX went on, and left a gap. Check the name and its folder."
   :citation          => "These print as [?] or a bare key. If another run leaves them, run BibTeX or Biber, and check each key against your .bib file."
   :reference         => "These print as ??. If another run leaves them, no \\label has that name."

@@ -1,0 +1,149 @@
+// Reads the complaints of BibTeX and Biber, each with its place.
+import ./bib_rows { Located, Program }
+import ./bib_runs { BibRun }
+import ./complaints { Complaint, Excerpt, Place }
+import ./paths
+import ./phrases
+
+const no_entry = "I didn't find a database entry for "
+
+fn complain(program: Program, is_error: Bool, words: Str, take place: Place) -> Complaint {
+  subject = "{program.title}: {words}"
+  Complaint {
+    kind: if is_error { :bib_error } else { :warning },
+    subject,
+    message: subject,
+    place,
+    source: :bibliography,
+  }
+}
+
+fn warn(program: Program, words: Str, take place: Place) -> Complaint {
+  if not words.starts_with(no_entry) { return complain(program, false, words, place) }
+  quoted = if program == :bibtex {
+    words.cut('"').1?.trim_suffix("\"")
+  } else {
+    phrases.quoted_name(words)
+  }
+
+  Complaint {
+    kind: :citation,
+    subject: quoted else words[no_entry.size..],
+    message: words,
+    is_unfound: true,
+    source: :bibliography,
+  }
+}
+
+// Any file but a .bib is one that she didn't write.
+fn place_in(file: Str, line: Int?) -> Place {
+  path = paths.tidy(file)
+  if paths.extension(path).lower_ascii() == "bib" { Place { file: path, line } } else { Place {} }
+}
+
+// Biber takes a data source of any name.
+fn place_in_data_source(file: Str, line: Int) -> Place {
+  path = paths.tidy(file)
+  if paths.extension(path).lower_ascii() is "aux" | "bcf" | "bst" { return Place {} }
+  Place { file: path, line }
+}
+
+// The lower row is indented by the width of the upper one.
+fn read_quote(rows: [Str]) -> Excerpt? {
+  [upper, lower, ..] = rows else return none
+  if not (bib_rows.is_quote(upper) and bib_rows.is_quote(lower)) { return none }
+  (before, rest) = (upper[2..].trim_prefix(" "), lower[2..].trim_prefix(" "))
+  after = rest.strip_prefix(" ".repeat(before.size)) else rest.trim_start()
+  if before.is_blank() and after.is_blank() { none } else { Excerpt { before, after } }
+}
+
+fn read_bibtex_error(found: Located, rows: [Str], at: Int) -> Complaint {
+  start = if found.is_below_message() { max(at - 1, 0) } else { at }
+  words = if start < at { rows[start] } else { found.words }
+  var error = complain(:bibtex, true, words.trim(), place_in(found.file, found.line))
+  error.entry = start
+  error.excerpt = read_quote(rows[at + 1..])
+  if rows.get(at + 3)?.trim() == bib_rows.may_be_above and bib_rows.is_quote(rows[at + 1]) {
+    error.message.add(" {bib_rows.may_be_above}")
+  }
+
+  error
+}
+
+fn read_bibtex_row(rows: [Str], at: Int) -> Complaint? {
+  if bib_rows.read_error_place(rows[at]) is some(found) {
+    return read_bibtex_error(found, rows, at)
+  }
+
+  var words = try rows[at].strip_prefix("Warning--"), place = Place {}
+  next = rows.get(at + 1) else ""
+  if bib_rows.places_error_above(next) { return none }
+  if bib_rows.read_warning_place(words) is some(found) {
+    words = found.words
+    place = place_in(found.file, found.line)
+  } else if bib_rows.read_warning_place(next) is some(found) and found.is_below_message() {
+    place = place_in(found.file, found.line)
+  }
+
+  Complaint { ..warn(:bibtex, words.trim(), place), entry: at }
+}
+
+// Reads "BibTeX subsystem: FILE, line 14, WORDS", where the file is usually a temporary copy.
+fn locate_biber(message: Str, data_source: Text?) -> (Place, Str)? {
+  rest = try message.strip_prefix("BibTeX subsystem: ")
+  lower = rest.lower_ascii()
+  ending = try [".utf8", ".bib"].first_where(it => lower.contains("{it}, line "))
+  end = (try lower.find_bytes("{ending}, line ")) + ending.size
+  (digits, words) = rest[end..].trim_prefix(", line ").cut(',')
+  line = try digits.parse_digits(10)
+  place = if ending == ".bib" {
+    place_in(rest[..end], line)
+  } else if data_source is some(file) {
+    place_in_data_source(file, line)
+  } else {
+    Place { line, doubt: :temporary_copy }
+  }
+
+  (place, words?.trim().trim_prefix("warning: ") else message)
+}
+
+fn read_biber_row(row: Str, data_source: Text?) -> Complaint? {
+  (level, message) = try bib_rows.read_biber(row)
+  if level is not ("ERROR" | "WARN") { return none }
+  (place, words) = locate_biber(message, data_source) else (Place {}, message)
+  if level == "ERROR" { complain(:biber, true, words, place) } else { warn(:biber, words, place) }
+}
+
+fn read_data_source(row: Str) -> Text? {
+  ("INFO", words) = try bib_rows.read_biber(row) else return none
+  if not words.starts_with("Found ") { return none }
+  (try words.cut_text(" data source '").1).trim_suffix("'")
+}
+
+fn read_run(run: BibRun, log: [Str]) -> List<Complaint> {
+  rows = log[run.from..run.to]
+  var found = List<Complaint>(), data_source: Text? = none
+  for at, row in rows {
+    if read_data_source(row) is some(file) { data_source = file }
+    reading = match run.program {
+      :bibtex => read_bibtex_row(rows, at)
+      :biber => read_biber_row(row, data_source).map(it => Complaint { ..it, entry: at })
+    }
+
+    complaint = reading else continue
+    found.push(Complaint { ..complaint, entry: run.from + complaint.entry })
+  }
+
+  found
+}
+
+// What a bibliography log says. Its complaints are in the log's order.
+pub data Bibliography { runs: List<BibRun>, earlier_runs: Int, complaints: List<Complaint> }
+
+pub fn read_log(log: Str) -> Bibliography {
+  rows = log.lines()
+  all = bib_runs.find_runs(rows)
+  runs = bib_runs.runs_that_count(all)
+  complaints = runs.flat_map(run => read_run(run, rows))
+  Bibliography { runs, earlier_runs: all.size - runs.size, complaints }
+}
