@@ -10,8 +10,8 @@ pub data Item { key topic: Topic, complaints: List<Complaint> }
 pub data Repeats { subject: Text, complaints: List<Complaint> }
 
 pub fn topic_of(complaint: Complaint) -> Topic {
-  if complaint.kind != :error { return Topic { kind: complaint.kind, error: "" } }
-  Topic { kind: :error, error: complaint.cause else complaint.subject }
+  if complaint.kind.urgency != :error { return Topic { kind: complaint.kind, error: "" } }
+  Topic { kind: complaint.kind, error: complaint.cause else complaint.subject }
 }
 
 pub fn make_agenda(complaints: [Complaint]) -> List<Item> {
@@ -67,6 +67,8 @@ pub fn group_repeats(complaints: [Complaint]) -> List<Repeats> {
 pub fn Repeats.worst_excess(self) -> u32 {
   @complaints.map(complaint => complaint.excess).max() else 0
 }
+
+pub fn Repeats.is_unfound(self) -> Bool { @complaints.any(it => it.is_unfound) }
 
 pub fn Item.to_fix(self) -> List<Complaint> { @complaints.filter(it => it.cause is none) }
 

@@ -12,13 +12,14 @@ pub fn write(report: Report) -> Text {
   var text = "{report.verdict.headline}\n"
   for at, item in agenda.make_agenda(report.complaints) {
     text.add("\n{at + 1}. {wording.title(item)}\n")
-    if item.topic.kind == :error {
+    if item.topic.kind.urgency == :error {
       text.add("   {list_places(item.to_fix())}\n")
       continue
     }
 
     for group in agenda.group_repeats(item.complaints) {
-      text.add("   - {group.subject} — {list_places(group.complaints)}\n")
+      mark = if group.is_unfound() { " ({wording.unfound_mark})" } else { "" }
+      text.add("   - {group.subject}{mark} — {list_places(group.complaints)}\n")
     }
   }
 

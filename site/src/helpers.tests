@@ -34,3 +34,19 @@ pub const lost_comma = """
   (There was 1 error message)
 
   """
+
+pub const asks_for_run =
+  "LaTeX Warning: Label(s) may have changed. Rerun to get cross-references right.\n\n"
+
+// Makes the log of a thesis with two missing citations, with more at the end of their chapter.
+pub fn citing_log(more: Str = asks_for_run) -> Text {
+  citations = [("nye1976", 30), ("smith2019", 44), ("nye1976", 48)].map(
+    ((
+      cited,
+      line,
+    )) => "LaTeX Warning: Citation `{cited}' on page 2 undefined on input line {line}.\n\n"
+  )
+  whole("(./thesis.tex (./chapters/methods.tex\n{citations.join("")}{more}))")
+}
+
+pub fn no_entry(cited: Str) -> Text { "Warning--I didn't find a database entry for \"{cited}\"\n" }

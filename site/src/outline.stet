@@ -90,6 +90,15 @@ fn list_parts(report: Report, headings: Headings) -> Outline {
     }
   }
 
+  // LaTeX never opens a .bib file.
+  for complaint in report.complaints {
+    if complaint.source == :bibliography
+        and complaint.place.file is some(file)
+        and not parts.has(file) {
+      add_file(edit parts, file, none, headings)
+    }
+  }
+
   // Files with the same name, as in intro/main.tex and results/main.tex, keep their folders.
   namesakes = parts.map((_, part) => part.label).group_by(label => label)
   for full_name in parts.keys() {

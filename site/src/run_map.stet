@@ -41,7 +41,7 @@ pub view RunMap(report: Report) {
     </div>
     <figcaption>
       "The run from left to right, with each file under the one that opened it. "
-      if @layout.pins.size < report.complaints.size {
+      if @layout.pins.size < report.complaints.count(it => it.source == :latex) {
         "Each pin is the most urgent complaint near it."
       } else if not @layout.pins.is_empty() {
         "Each pin is a complaint, and a hollow one is likely aftermath."

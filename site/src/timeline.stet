@@ -40,7 +40,10 @@ fn thin_out(pins: [Pin], steps: Int) -> List<Pin> {
 
 pub fn lay_out(report: Report) -> Timeline {
   visits = report.files.visits
-  by_entry = Map.of(report.complaints, complaint => (complaint.entry, complaint))
+  by_entry = Map.of(
+    report.complaints.filter(it => it.source == :latex),
+    complaint => (complaint.entry, complaint),
+  )
   var bars = Map<Int, Bar>(), pins = List<Pin>(), step = 0
   var innermost: Int? = none, open = List<Int>()
   for at, position in report.files.positions {

@@ -5,6 +5,7 @@ import ./paths
 pub table Verdict  | tone: Literal  | headline: Str {
   fix_errors       | "tone-error"   | "Fix the first error, then run again"
   clear_helpers    | "tone-error"   | "Delete LaTeX's helper files, then run again"
+  fix_bibliography | "tone-error"   | "Fix the bibliography, then build it again"
   partial_log      | "tone-warning" | "This is only part of a log"
   run_bibliography | "tone-rerun"   | "Run BibTeX or Biber, then LaTeX twice"
   build_index      | "tone-rerun"   | "Build the index or glossary, then run again"
@@ -18,6 +19,7 @@ pub table Verdict  | tone: Literal  | headline: Str {
 pub table explain(verdict: Verdict) -> Str {
   :fix_errors       => "Another run won't help until it's fixed. Later complaints often go with it. Paste the next log anywhere on this page."
   :clear_helpers    => "The first error is in a file that LaTeX wrote, which an interrupted run can damage. Delete the .aux files, and the .toc, .lof, .lot and .out that have the same name as your PDF. If it comes back, look at the heading, caption or label that it quotes."
+  :fix_bibliography => "Running LaTeX again won't mend this. After the fix, run BibTeX or Biber, and then LaTeX twice. Paste the next log anywhere on this page."
   :partial_log      => "There's no error in this part, but the beginning or the end is missing. Paste the whole .log file to be sure."
   :run_bibliography => "There are no errors, but the bibliography hasn't been built or is out of date. Citations will be missing until it is."
   :build_index      => "There are no errors, but an index or a glossary hasn't been built. It will be missing from the PDF until it is, however often LaTeX is run."
@@ -30,7 +32,7 @@ pub table explain(verdict: Verdict) -> Str {
 
 // Whether running LaTeX again leaves this as it was, with the PDF still wrong.
 fn outlasts_rerun(complaint: Complaint) -> Bool {
-  complaint.kind is :missing_file | :duplicate_label | :missing_character
+  complaint.kind is :missing_file | :duplicate_label | :missing_character or complaint.is_unfound
 }
 
 // This is only listed when a package has reported the references themselves in its own way, or not
@@ -48,8 +50,9 @@ fn may_go_with_its_file(error: Complaint) -> Bool {
 pub spec fn may_only_need_rerun(complaints: [Complaint]) -> Bool {
   complaints.any(it => it.kind == :rerun)
     and not complaints.any(
-      it => it.kind is :error | :bibliography | :index | :missing_file | :duplicate_label
-        | :missing_character
+      it => it.is_unfound
+        or it.kind is :error | :bib_error | :bibliography | :index | :missing_file
+          | :duplicate_label | :missing_character
     )
 }
 
@@ -75,15 +78,18 @@ pub fn judge(complaints: [Complaint], is_whole: Bool) -> Verdict {
   claim (result == :build_index)
     == (is_whole
       and complaints.any(it => it.kind == :index)
-      and not complaints.any(it => it.kind is :error | :bibliography))
+      and not complaints.any(it => it.kind is :error | :bib_error | :bibliography))
 
   claim (result == :clean) == (is_whole and complaints.is_empty())
   claim (result is :fix_errors | :clear_helpers) == complaints.any(it => it.kind == :error)
+  claim (result == :fix_bibliography)
+    == (complaints.any(it => it.kind == :bib_error) and not complaints.any(it => it.kind == :error))
 
   if complaints.first_where(it => it.kind == :error) is some(first) {
     return if may_go_with_its_file(first) { :clear_helpers } else { :fix_errors }
   }
 
+  if complaints.any(it => it.kind == :bib_error) { return :fix_bibliography }
   if not is_whole { return :partial_log }
   if complaints.any(it => it.kind == :bibliography) { return :run_bibliography }
   if complaints.any(it => it.kind == :index) { return :build_index }

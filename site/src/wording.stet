@@ -34,6 +34,8 @@ pub fn describe_place(place: Place) -> Text {
   words
 }
 
+pub const unfound_mark = "not found in your .bib files"
+
 // Complaints that came from the same place.
 pub data Spot { label: Text, count: Int, first: Complaint, reasons: Text? }
 
