@@ -1,5 +1,7 @@
 // Puts runs, places and items into words.
 import ./agenda { Item }
+import ./bib_advice
+import ./bib_rows
 import ./complaints { Complaint, Kind, Place }
 import ./diagnoses
 import ./paths
@@ -35,6 +37,7 @@ pub fn describe_place(place: Place) -> Text {
 }
 
 pub const unfound_mark = "not found in your .bib files"
+pub const unfound_advice = "Another run won't mend a key that's marked. Check its spelling and its capitals, or add its entry. An error in a .bib file can also hide an entry that's there."
 
 // Complaints that came from the same place.
 pub data Spot { label: Text, count: Int, first: Complaint, reasons: Text? }
@@ -153,6 +156,10 @@ table general_advice(kind: Kind) -> Str {
 }
 
 pub fn advice(complaint: Complaint) -> Text {
+  if complaint.kind == :bib_error and bib_advice.advise(complaint.message) is some(words) {
+    return words
+  }
+
   if complaint.kind != :error { return general_advice(complaint.kind) }
   if complaint.place is Place { line: some(line), doubt: some(:left_open(name, sources)), .. } {
     list = if sources.is_empty() { "" } else { ": {sources.join(", ")}" }
@@ -177,6 +184,10 @@ pub fn advice_for_errors(item: Item) -> List<Text> {
   var paragraphs = Set<Text>()
   for at, error in item.complaints {
     if at == 0 or error.place.doubt is some(:left_open(_, _)) { paragraphs.add(advice(error)) }
+  }
+
+  if item.complaints.any(it => it.source == :bibliography and it.message.ends_with(bib_rows.may_be_above)) {
+    paragraphs.add("The slip may be on the line before, so look at the end of that one first.")
   }
 
   paragraphs.keys()
