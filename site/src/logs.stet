@@ -1,0 +1,69 @@
+// The logs that are open, and what a new one does to them.
+import ./bib_messages { Bibliography }
+import ./bib_runs
+import ./bibliography
+import ./report { Report, decode }
+
+pub const most_megabytes = 20
+pub const most_bytes = most_megabytes * 1_000_000
+
+pub data Log { name: Text, text: Text }
+
+pub type Refusal = not_a_log | too_large | too_large_together
+
+fn text_of(log: Log?) -> Str {
+  if log is some(it) { it.text } else { "" }
+}
+
+pub type Opened {
+  pub readonly latex: Log?,
+  pub readonly bibliography: Log?,
+  pub readonly built: Bibliography,
+  pub readonly report: Report,
+}
+  // The page only shows what these gave, so the claims about them hold of the page's report.
+  claim @built == bib_messages.read_log(text_of(@bibliography))
+  claim @report == bibliography.join(decode(text_of(@latex)), @built.complaints)
+
+// What was pasted or dropped at one time. `decoded` is the report on its LaTeX log.
+type Given { latex: Log?, decoded: Report, bibliography: Log? }
+
+fn sort_out(logs: [Log]) -> Given {
+  claim result.decoded == decode(text_of(result.latex))
+
+  var latex: Log? = none, decoded = decode(""), others = List<Log>()
+  for log in logs {
+    invariant decoded == decode(text_of(latex))
+
+    (rest, runs) = bib_runs.separate(log.text)
+    found = decode(rest)
+    is_latex = latex is none and found.is_log()
+    if is_latex {
+      latex = Log { name: log.name, text: rest }
+      decoded = found
+    }
+
+    if not runs.is_empty() {
+      others.push(Log { name: log.name, text: if is_latex { runs } else { log.text } })
+    }
+  }
+
+  (name, text) = (others.map(it => it.name).join(", "), others.map(it => it.text).join("\n"))
+  Given { latex, decoded, bibliography: if others.is_empty() { none } else { Log { name, text } } }
+}
+
+// Returns what's open once she has given these logs.
+pub fn receive(open: Opened?, logs: [Log]) -> Opened {
+  if logs.sum(log => log.text.size) > most_bytes { fail Refusal.too_large }
+  given = sort_out(logs)
+  if given.latex is none and given.bibliography is none { fail Refusal.not_a_log }
+
+  latex = if given.latex is none { open?.latex } else { given.latex }
+  keeps_bibliography = given.bibliography is none and open?.latex is none
+  kept = if keeps_bibliography { open?.bibliography } else { given.bibliography }
+  if text_of(latex).size + text_of(kept).size > most_bytes { fail Refusal.too_large_together }
+
+  decoded = if given.latex is none { decode(text_of(latex)) } else { given.decoded }
+  built = bib_messages.read_log(text_of(kept))
+  Opened { latex, bibliography: kept, built, report: bibliography.join(decoded, built.complaints) }
+}
