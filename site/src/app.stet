@@ -3,7 +3,8 @@ import uploads
 import widgets/toasts
 import ./chapters { Chapters }
 import ./checklist
-import ./desk { Opened }
+import ./desk
+import ./logs { Opened }
 import ./reader { Reader }
 import ./run_map { RunMap }
 import ./summary { Summary }
@@ -37,11 +38,14 @@ action copy_list() {
 view Masthead() {
   <header class="masthead">
     <span class="name"><span aria-hidden="true">"(!)"</span> " Typesetting Log Decoder"</span>
-    if desk.opened is not none {
+    if desk.opened is some(opened) {
       <button class="ghost" on.click={copy_list()}>
         <Icon name={icons.list_checks}/>"Copy list"
       </button>
-      <button class="ghost" on.click={desk.show_entry(0)}>
+      <button
+        class="ghost"
+        on.click={desk.show_entry(if opened.latex is none { :bibliography } else { :latex }, 0)}
+      >
         <Icon name={icons.scroll_text}/>"Read the log"
       </button>
       <button class="ghost" on.click={desk.close()}>
@@ -52,7 +56,7 @@ view Masthead() {
 }
 
 view Decoded(opened: Opened) {
-  <Summary name={opened.name} report={opened.report}/>
+  <Summary opened={opened}/>
   <RunMap report={opened.report}/>
   <div class="workspace">
     <section>
@@ -69,5 +73,7 @@ view Decoded(opened: Opened) {
     </section>
     <Chapters/>
   </div>
-  if desk.shown_entry is some(entry) { <Reader opened={opened} entry={entry}/> }
+  if desk.shown_entry is some((source, entry)) {
+    <Reader opened={opened} source={source} entry={entry}/>
+  }
 }

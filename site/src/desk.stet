@@ -1,24 +1,24 @@
-// The page's state: the log that's open, and what she's looking at in it.
+// The page's state: the logs that are open, and what she's looking at in them.
 import ./agenda
+import ./complaints { Source }
 import ./log_file
+import ./logs { Log, Opened, Refusal, most_megabytes }
 import ./outline { Outline }
-import ./report { Report, decode }
-
-const most_megabytes = 20
-
-pub type Opened { pub readonly name: Text, pub readonly log: Text, pub readonly report: Report }
-  // The page only shows what `decode` gave, so the claims about that hold of the page's report.
-  claim @report == decode(@log)
 
 pub var opened = reopen()
 pub var chosen_part: Text? = none
 
 // The open log would hide a refusal, so there's only ever one of the two.
-type Overlay = refusal(Text) | reader(entry: Int)
+type Overlay = refusal(Text) | reader(source: Source, entry: Int)
 
 var overlay: Overlay? = none
 pub live refusal: Text? = if @overlay is some(:refusal(reason)) { reason } else { none }
-pub live shown_entry: Int? = if @overlay is some(:reader(entry)) { entry } else { none }
+
+pub live shown_entry: (Source, Int)? = if @overlay is some(:reader(source, entry)) {
+  (source, entry)
+} else {
+  none
+}
 
 pub live parts = if @opened is some(opened) {
   outline.make_outline(opened.report)
@@ -31,24 +31,45 @@ pub live items = match @chosen_part {
   none => agenda.make_agenda(@opened?.report.complaints else [])
 }
 
-// The log is kept for this tab alone, since a browser reloads tabs that have been left for a while.
+// The logs are kept for this tab alone, since a browser reloads tabs that have been left for a
+// while.
+table storage_keys(source: Source) -> (Str, Str) {
+  :latex        => ("name", "log")
+  :bibliography => ("bibliography name", "bibliography log")
+}
+
+fn load(source: Source) -> Log? {
+  (name, text) = storage_keys(source)
+  Log { name: try Storage.get(:tab, name), text: try Storage.get(:tab, text) }
+}
+
+// Returns false if the log doesn't fit.
+fn save(source: Source, log: Log?) -> Bool {
+  (name, text) = storage_keys(source)
+  kept = log else return true
+  Storage.set(:tab, name, kept.name) and Storage.set(:tab, text, kept.text)
+}
+
+fn forget() {
+  for source in Source.all { _ = Storage.set(:tab, storage_keys(source).1, none) }
+}
+
 fn reopen() -> Opened? {
-  log = try Storage.get(:tab, "log")
-  Opened { name: try Storage.get(:tab, "name"), log, report: decode(log) }
+  logs.receive(none, Source.all.filter_map(load)) catch Refusal(_) { none }
 }
 
-// Returns false, and tells her, if a log of this size would hang the page.
-fn check_size(bytes: Int) -> Bool {
-  if bytes <= most_megabytes * 1_000_000 { return true }
-  @overlay = :refusal(
-    "That's over {most_megabytes} MB, which is too large. Paste the first part of the log."
-  )
-  false
+fn refuse(refusal: Refusal) {
+  @overlay = :refusal(match refusal {
+    :not_a_log => "That doesn't look like a LaTeX log. It's the file that ends in .log, next to your PDF. BibTeX's or Biber's ends in .blg."
+    :too_large =>
+      "That's over {most_megabytes} MB, which is too large. Paste the first part of the log."
+    :too_large_together => "With the log that's open, that's over {most_megabytes} MB, which is too large. Press New log to read it by itself."
+  })
 }
 
-pub fn open(name: Str, log: Str) {
+pub fn open(name: Str, text: Str) {
   open_file.stop()
-  show(name, log)
+  show([Log { name, text }])
 }
 
 pub fn paste(text: Str) {
@@ -56,23 +77,20 @@ pub fn paste(text: Str) {
   open("Pasted log", text)
 }
 
-// Text that isn't a log never replaces the log that's open.
-fn show(name: Str, log: Str) {
-  if not check_size(log.size) { return }
-  decoded = decode(log)
-  if not decoded.is_log() {
-    @overlay = :refusal(
-      "That doesn't look like a LaTeX log. It's the file that ends in .log, next to your PDF."
-    )
+// Whatever is refused leaves the open logs as they were.
+fn show(given: [Log]) {
+  received = logs.receive(@opened, given) catch Refusal(reason) {
+    refuse(reason)
     return
   }
 
   close()
-  @opened = Opened { name, log, report: decoded }
-  Window.focus("verdict")
 
-  // A log that doesn't fit in storage is still shown, and `close` has removed the one before it.
-  _ = Storage.set(:tab, "name", name) and Storage.set(:tab, "log", log)
+  // Logs that don't fit in storage are still shown. Neither is kept without the other, since
+  // LaTeX's alone might reassure her.
+  if not (save(:latex, received.latex) and save(:bibliography, received.bibliography)) { forget() }
+  @opened = received
+  Window.focus("verdict")
 }
 
 // She may drop a whole folder's files, so this looks for the log among them.
@@ -81,9 +99,13 @@ pub action open_file(files: List<File>) {
 
   file = files.first_where(it => Files.name(it).ends_with(".log")) else files.first() else return
   name = Files.name(file)
-  if not check_size(Files.size(file)) { return }
+  if Files.size(file) > logs.most_bytes {
+    refuse(:too_large)
+    return
+  }
+
   if await Files.read_bytes(file) is some(bytes) {
-    show(name, log_file.read_text(bytes))
+    show([Log { name, text: log_file.read_text(bytes) }])
   } else {
     @overlay = :refusal("{name} couldn't be read. Try pasting it instead.")
   }
@@ -93,7 +115,7 @@ pub fn close() {
   @opened = none
   @overlay = none
   @chosen_part = none
-  _ = Storage.set(:tab, "log", none)
+  forget()
 }
 
 pub fn choose_part(name: Text?) {
@@ -101,4 +123,6 @@ pub fn choose_part(name: Text?) {
   Window.scroll_into_view("list-heading")
 }
 
-pub fn show_entry(entry: Int?) { @overlay = entry.map(at => Overlay.reader(at)) }
+pub fn show_entry(source: Source, entry: Int) { @overlay = :reader(source, entry) }
+
+pub fn close_reader() { @overlay = none }

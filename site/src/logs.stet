@@ -2,6 +2,7 @@
 import ./bib_messages { Bibliography }
 import ./bib_runs
 import ./bibliography
+import ./complaints { Source }
 import ./report { Report, decode }
 
 pub const most_megabytes = 20
@@ -24,6 +25,10 @@ pub type Opened {
   // The page only shows what these gave, so the claims about them hold of the page's report.
   claim @built == bib_messages.read_log(text_of(@bibliography))
   claim @report == bibliography.join(decode(text_of(@latex)), @built.complaints)
+
+pub fn Opened.log_from(self, source: Source) -> read Log? {
+  if source == :latex { @latex } else { @bibliography }
+}
 
 // What was pasted or dropped at one time. `decoded` is the report on its LaTeX log.
 type Given { latex: Log?, decoded: Report, bibliography: Log? }

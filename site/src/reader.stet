@@ -3,31 +3,43 @@ import icons { Icon }
 import extra/code_view
 import widgets/dialog
 import widgets/tabs
-import ./desk { Opened }
+import ./complaints { Source }
+import ./desk
+import ./logs { Opened }
 import ./paths
 import ./places
 import ./report { Report }
 
-table Form  | title: Str {
-  unwrapped | "Unwrapped"
-  original  | "As TeX wrote it"
+table Form     | title: Str         | source: Source {
+  unwrapped    | "Unwrapped"        | :latex
+  original     | "As TeX wrote it"  | :latex
+  bibliography | "Bibliography log" | :bibliography
 }
 
 // This many pixels of the log show above the complaint.
 const lead_in = 160.0
 
-pub view Reader(opened: Opened, entry: Int) {
-  var form = Form.unwrapped
-  live number = opened.report.run.entries.get(entry)?.number else 1
-  live complaint = opened.report.complaints.first_where(it => it.entry == entry)
+pub view Reader(opened: Opened, source: Source, entry: Int) {
+  var form: Form = if source == :latex { :unwrapped } else { :bibliography }
+  live forms = Form.all.filter(it => opened.log_from(it.source) is not none)
+  live number = match source {
+    :latex => opened.report.run.entries.get(entry)?.number else 1
+    :bibliography => entry + 1
+  }
+
+  // Nothing is marked in the other log.
+  live complaint = opened.report.complaints.first_where(
+    it => it.entry == entry and it.source == source and source == @form.source
+  )
 
   task reveal_entry {
     restart on @form
 
+    if @form.source != source { return }
     await next_draw()
     match @form {
       :unwrapped => Window.scroll_to_row("unwrapped", "{entry}", -lead_in)
-      :original => Window.scroll_to_row("original", "{@number}", -lead_in)
+      :original | :bibliography => Window.scroll_to_row("original", "{@number}", -lead_in)
     }
   }
 
@@ -37,19 +49,19 @@ pub view Reader(opened: Opened, entry: Int) {
     on.paste={desk.paste(event.text)}
     class="reader"
     aria-label="The log"
-    on.close={desk.show_entry(none)}
+    on.close={desk.close_reader()}
   >
     <div class="bar">
       <tabs.Tabs
         id="forms"
         aria-label="Form of the log"
-        items={Form.all}
+        items={@forms}
         selected={@form}
         on.select={@form = value}
       >
         view label(choice) { {choice.title} }
       </tabs.Tabs>
-      <button class="ghost icon" aria-label="Close the log" on.click={desk.show_entry(none)}>
+      <button class="ghost icon" aria-label="Close the log" on.click={desk.close_reader()}>
         <Icon name={icons.x}/>
       </button>
     </div>
@@ -59,10 +71,11 @@ pub view Reader(opened: Opened, entry: Int) {
     <tabs.Panel id="forms" class="panel">
       match @form {
         :unwrapped => <Unwrapped report={opened.report} marked={@complaint?.entry}/>
-        :original => <code_view.Lines
+        :original | :bibliography => <code_view.Lines
+          key={@form.name}
           id="original"
           title="The original log"
-          text={opened.log}
+          text={opened.log_from(@form.source)?.text else ""}
           marked={@complaint.map(_ => (@number, @number))}
         />
       }

@@ -21,7 +21,7 @@ pub view RunMap(report: Report) {
           title="{complaint.subject} · {wording.describe_place(complaint.place)}"
           style.margin-left="{@layout.percent(pin.step)}%"
           style.width="{@layout.percent(1)}%"
-          on.click={desk.show_entry(complaint.entry)}
+          on.click={desk.show_entry(:latex, complaint.entry)}
         ></button>
       }
     </div>

@@ -1,14 +1,21 @@
 // The answer at the top of the page: what to do next, and where.
+import ./logs { Opened }
 import ./nesting { Doubt }
-import ./report { Report }
 import ./verdicts
 import ./wording
 
-pub view Summary(name: Str, report: Report) {
+pub view Summary(opened: Opened) {
+  report = opened.report
+
   <section class={report.verdict.tone} class.summary={true} aria-label="Verdict">
-    <p class="facts">"{name} · {wording.describe_run(report.run)}"</p>
+    if opened.latex is some(log) {
+      <p class="facts">"{log.name} · {wording.describe_run(report.run)}"</p>
+    }
+    if opened.bibliography is some(log) {
+      <p class="facts">"{log.name} · {wording.describe_build(opened.built)}"</p>
+    }
     <h1 id="verdict" tabindex="-1">{report.verdict.headline}</h1>
-    if report.complaints.first_where(it => it.kind == :error) is some(first)
+    if report.complaints.first_where(it => it.kind.urgency == :error) is some(first)
         and first.place.file is not none {
       <p class="start">
         "Start in "
@@ -18,7 +25,19 @@ pub view Summary(name: Str, report: Report) {
         }
       </p>
     }
-    <p class="explanation">{verdicts.explain(report.verdict)}</p>
+    if opened.latex is not none or report.verdict != :partial_log {
+      <p class="explanation">
+        {verdicts.explain(report.verdict)}
+        if report.verdict == :rerun_and_fix and report.complaints.any(it => it.is_unfound) {
+          " So will any key that's {wording.unfound_mark}."
+        }
+      </p>
+    }
+    if opened.latex is none {
+      <p class="explanation">
+        "This is just the bibliography's log. Paste LaTeX's log too, or drop its .log file, to see the rest."
+      </p>
+    }
     if report.files.positions.first()?.doubt is some(:unbalanced) {
       <p class="doubts">{Doubt.unbalanced.reason()}</p>
     }

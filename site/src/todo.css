@@ -54,6 +54,7 @@ samp { color: var(--muted-foreground); }
 .about, .places { display: flex; flex-wrap: wrap; align-items: center; gap: 0.35rem 0.5rem; }
 .subject { font: 1.08rem var(--font-heading); }
 .count { color: var(--tone); font-size: 0.85rem; font-weight: 600; }
+.unfound { padding-inline: 0.4rem; border-radius: 4px; background: var(--highlight); font-size: 0.85rem; }
 .excess { display: flex; align-items: center; gap: 0.5rem; margin-inline-start: auto; font-size: 0.85rem; }
 .slug { height: 0.9rem; background: var(--foreground); }
 

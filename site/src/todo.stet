@@ -1,7 +1,7 @@
 // The list of things to fix.
 import icons { Icon }
 import ./agenda { Item, Repeats }
-import ./complaints { Complaint }
+import ./complaints { Complaint, Excerpt }
 import ./desk
 import ./wording
 
@@ -18,7 +18,7 @@ pub view TodoList(items: [Item]) {
             <h3>{wording.title(item)}</h3>
             <span class="urgency">{item.topic.kind.urgency.label}</span>
           </header>
-          if item.topic.kind == :error {
+          if item.topic.kind.urgency == :error {
             <ErrorDetails item={item}/>
           } else {
             <WarningDetails item={item}/>
@@ -39,16 +39,35 @@ view ErrorDetails(item: Item) {
     if @to_fix.size > 1 { <span class="count">"{@to_fix.size} times"</span> }
     <Spots complaints={@to_fix}/>
   </div>
-  <div class="evidence">
-    <samp>"! {first.message}"</samp>
-    if first.excerpt is some(excerpt) {
-      <code class="excerpt">
-        {excerpt.before} <span class="caret" title="TeX had read this far"></span> {excerpt.after}
-      </code>
-    }
-  </div>
+  if first.source == :latex {
+    <div class="evidence">
+      <samp>"! {first.message}"</samp>
+      if first.excerpt is some(excerpt) { <Quoted excerpt={excerpt} reader="TeX"/> }
+    </div>
+  } else {
+    <BibQuotes errors={item.complaints}/>
+  }
   for advice in wording.advice_for_errors(item) { <p class="advice">{advice}</p> }
   if not @aftermath.is_empty() { <Aftermath errors={@aftermath}/> }
+}
+
+view Quoted(excerpt: Excerpt, reader: Str) {
+  <code class="excerpt">
+    {excerpt.before} <span class="caret" title="{reader} had read this far"></span> {excerpt.after}
+  </code>
+}
+
+// BibTeX's messages don't say which entry they're about, so each repeat needs its own quote.
+view BibQuotes(errors: [Complaint]) {
+  live quoting = errors.filter(it => it.excerpt is not none)
+
+  for error in @quoting.first_items(first_few) key error.entry {
+    excerpt = error.excerpt else continue
+    <div class="evidence">
+      if errors.size > 1 { <samp>{wording.describe_place(error.place)}</samp> }
+      <Quoted excerpt={excerpt} reader="BibTeX"/>
+    </div>
+  }
 }
 
 view Aftermath(errors: [Complaint]) {
@@ -70,6 +89,7 @@ view WarningDetails(item: Item) {
   first = item.complaints.first() else return
 
   <p class="advice">{wording.advice(first)}</p>
+  if item.complaints.any(it => it.is_unfound) { <p class="advice">{wording.unfound_advice}</p> }
   <ul>
     for group in @groups.first_items(@shown) key group.subject { <RepeatsRow group={group}/> }
   </ul>
@@ -88,6 +108,7 @@ view RepeatsRow(group: Repeats) {
     <div class="about">
       <span class="subject">{group.subject}</span>
       if count > 1 { <span class="count">"{count} times"</span> }
+      if group.is_unfound() { <span class="unfound">{wording.unfound_mark}</span> }
       if excess > 0 {
         <span class="excess">
           // Like the black bar that LaTeX draws in a draft, but as wide as the excess.
@@ -109,7 +130,7 @@ view Spots(complaints: [Complaint]) {
     place = spot.first.place
     <button
       class="plain spot"
-      on.click={desk.show_entry(spot.first.entry)}
+      on.click={desk.show_entry(spot.first.source, spot.first.entry)}
       class.uncertain={place.doubt is not none}
       title={spot.reasons}
     >

@@ -1,6 +1,7 @@
 // Puts runs, places and items into words.
 import ./agenda { Item }
 import ./bib_advice
+import ./bib_messages { Bibliography }
 import ./bib_rows
 import ./complaints { Complaint, Kind, Place }
 import ./diagnoses
@@ -16,6 +17,26 @@ pub fn describe_run(run: Run) -> Text {
   })
 
   if run.earlier_runs > 0 { facts.push("the last of {run.earlier_runs + 1} runs") }
+  facts.join(" · ")
+}
+
+const most_named_runs = 6
+
+pub fn describe_build(built: Bibliography) -> Text {
+  var facts = built.runs.first_items(most_named_runs).map(run => if run.job is some(job) {
+    "{run.program.title} on {job}"
+  } else {
+    "{run.program.title}"
+  })
+
+  if built.runs.size > most_named_runs {
+    facts.push("and {built.runs.size - most_named_runs} more")
+  }
+
+  if built.earlier_runs > 0 {
+    facts.push("not counting {built.earlier_runs.with_noun("earlier run", "earlier runs")}")
+  }
+
   facts.join(" · ")
 }
 
@@ -186,7 +207,9 @@ pub fn advice_for_errors(item: Item) -> List<Text> {
     if at == 0 or error.place.doubt is some(:left_open(_, _)) { paragraphs.add(advice(error)) }
   }
 
-  if item.complaints.any(it => it.source == :bibliography and it.message.ends_with(bib_rows.may_be_above)) {
+  if item.complaints.any(
+    it => it.source == :bibliography and it.message.ends_with(bib_rows.may_be_above)
+  ) {
     paragraphs.add("The slip may be on the line before, so look at the end of that one first.")
   }
 
