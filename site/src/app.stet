@@ -48,6 +48,9 @@ view Masthead() {
       >
         <Icon name={icons.scroll_text}/>"Read the log"
       </button>
+      <uploads.FileButton class="ghost" accept=".log,.blg,.txt" on.files={desk.open_file(value)}>
+        <Icon name={icons.folder_open}/>"Open a file"
+      </uploads.FileButton>
       <button class="ghost" on.click={desk.close()}>
         <Icon name={icons.clipboard_paste}/>"New log"
       </button>

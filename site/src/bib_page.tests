@@ -1,4 +1,4 @@
-import test_tabs { BrowserTab, css, open_tab }
+import test_tabs { BrowserTab, becomes_true, css, open_tab }
 import ./helpers { asks_for_run, bibtex_log, citing_log, lost_comma, no_entry }
 
 with test_tabs
@@ -73,6 +73,39 @@ test "it's the same if BibTeX's log comes first, or both are in one paste" {
   )
   expect_lost_comma(tab)
   tab.reload()
+  expect_lost_comma(tab)
+}
+
+fn with_files() -> BrowserTab {
+  tab = open_tab("/")
+  tab.add_file("thesis.log", "text/plain", citing_log().bytes)
+  tab.add_file("thesis.txt", "text/plain", citing_log().bytes)
+  tab.add_file("thesis.blg", "text/plain", bibtex_log(lost_comma).replace("\n", "\r\n").bytes)
+  tab.add_file("intro.blg", "text/plain", bibtex_log("", job: "intro.aux").bytes)
+  tab.add_file("thesis.pdf", "application/pdf", [0xff, 0xfe])
+  tab
+}
+
+test "it's the same if the files are dropped together, among others" {
+  set_time_limit(120s)
+  (tab, latex) = (with_files(), each("thesis.log", "thesis.txt"))
+  tab.drop_files(css("h1"), ["thesis.pdf", "intro.blg", "thesis.blg", latex])
+  expect becomes_true(5s, () => tab.count(css(".item")) > 0)
+  expect_lost_comma(tab)
+  expect tab.texts(css(".facts")) == [
+    "{latex} · pdfTeX · 3 pages",
+    "intro.blg, thesis.blg · BibTeX on intro.aux · BibTeX on thesis.aux",
+  ]
+}
+
+test "it's the same if the files are opened one after the other" {
+  set_time_limit(120s)
+  tab = with_files()
+  for at, name in each(["thesis.log", "thesis.blg"], ["thesis.blg", "thesis.log"]) {
+    tab.type(css("input[type=file]"), name)
+    expect becomes_true(5s, () => tab.count(css(".facts")) == at + 1)
+  }
+
   expect_lost_comma(tab)
 }
 

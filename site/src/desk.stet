@@ -93,22 +93,40 @@ fn show(given: [Log]) {
   Window.focus("verdict")
 }
 
-// She may drop a whole folder's files, so this looks for the log among them.
+fn with_ending(files: [File], ending: Str) -> List<File> {
+  files.filter(file => Files.name(file).ends_with(ending))
+}
+
+// She may drop a whole folder's files, so this looks for the logs among them. A thesis with a
+// bibliography in each chapter has a .blg for each.
+fn pick_logs(files: [File]) -> List<File> {
+  (latex, others) = (with_ending(files, ".log"), with_ending(files, ".blg"))
+  if latex.is_empty() and others.is_empty() { return files.first_items(1).list() }
+  (latex + with_ending(files, ".txt")).first_items(1).list() + others
+}
+
 pub action open_file(files: List<File>) {
   restart if running
 
-  file = files.first_where(it => Files.name(it).ends_with(".log")) else files.first() else return
-  name = Files.name(file)
-  if Files.size(file) > logs.most_bytes {
+  picked = pick_logs(files)
+  if picked.is_empty() { return }
+  if picked.sum(file => Files.size(file)) > logs.most_bytes {
     refuse(:too_large)
     return
   }
 
-  if await Files.read_bytes(file) is some(bytes) {
-    show([Log { name, text: log_file.read_text(bytes) }])
-  } else {
-    @overlay = :refusal("{name} couldn't be read. Try pasting it instead.")
+  var given = List<Log>()
+  for file in picked {
+    name = Files.name(file)
+    bytes = await Files.read_bytes(file) else {
+      @overlay = :refusal("{name} couldn't be read. Try pasting it instead.")
+      return
+    }
+
+    given.push(Log { name, text: log_file.read_text(bytes) })
   }
+
+  show(given)
 }
 
 pub fn close() {

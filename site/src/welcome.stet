@@ -37,15 +37,15 @@ view PasteForm() {
   <form on.submit={desk.paste(@draft)}>
     <textarea
       aria-label="Your log"
-      placeholder="Paste the whole log here, or drop the .log file"
+      placeholder="Paste the whole log here, or drop the .log and .blg files"
       spellcheck="false"
       autofocus
       value={edit @draft}
     ></textarea>
     <div class="row">
       <button class="primary" disabled={@draft.is_blank()}>"Decode"</button>
-      <uploads.FileButton accept=".log,.txt" multiple={false} on.files={desk.open_file(value)}>
-        "Open a .log file"
+      <uploads.FileButton accept=".log,.blg,.txt" on.files={desk.open_file(value)}>
+        "Open a .log or .blg file"
       </uploads.FileButton>
       <small class="muted">"Your log never leaves this browser."</small>
     </div>
