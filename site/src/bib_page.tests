@@ -122,7 +122,7 @@ test "keys are matched exactly, and another run isn't promised to mend them" {
   bibtex = bibtex_log(no_entry("nye1976") + no_entry("Smith2019"))
   tab = after_pasting([citing_log(), bibtex])
   expect verdict(tab) == ["Another run will help, but won't fix everything"]
-  expect tab.has_text(css(".explanation"), "any key that's not found in your .bib files")
+  expect tab.has_text(css(".explanation"), "any key that BibTeX or Biber didn't find")
   expect list(tab)[..11] == [
     "3 missing citations",
     "nye1976", "2 times", "not found in your .bib files", "chapters/methods.tex, line 30",
@@ -274,4 +274,30 @@ test "a paste that the last version kept is opened, with BibTeX's part now read"
   tab.store(:tab, "log", bibtex_log(lost_comma) + citing_log())
   tab.reload()
   expect_lost_comma(tab)
+}
+
+test "the sample has BibTeX's error, which is copied with the marks, and it fits a phone" {
+  tab = open_tab("/")
+  tab.resize(360, 800)
+  tab.click("A lost comma")
+  expect not tab.overflows_horizontally(css("html"))
+  tab.click("Copy list")
+  expect tab.copied() == """
+    Fix the bibliography, then build it again
+
+    1. BibTeX: I was expecting a `,' or a `}'
+       glaciers.bib, line 14
+
+    2. 2 missing citations
+       - rothlisberger1972 — chapters/introduction.tex, line 14
+       - Shreve1972 (not found in your .bib files) — chapters/background.tex, line 9
+
+    3. LaTeX needs another run
+       - Label(s) may have changed. Rerun to get cross-references right. — Whole document
+
+    4. 2 other warnings
+       - BibTeX: string name "june" is undefined — glaciers.bib, line 22
+       - BibTeX: empty year in nye1976 — Whole document
+
+    """
 }

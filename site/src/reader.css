@@ -9,6 +9,7 @@
   background: var(--sheet);
 }
 .bar { display: flex; align-items: center; justify-content: space-between; gap: 1rem; }
+.bar :global([role="tablist"]) { flex-wrap: wrap; row-gap: 0; }
 .panel {
   --code-max-height: 100%;
   display: flex;

@@ -1,5 +1,6 @@
 .summary { margin-bottom: 1.75rem; }
 .facts { color: var(--muted-foreground); font-size: 0.85rem; overflow-wrap: anywhere; }
+.facts:has(+ .facts) { margin-bottom: 0; }
 h1 {
   margin-block: 0.3rem 0.5rem;
   color: var(--tone);

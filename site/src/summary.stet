@@ -29,7 +29,7 @@ pub view Summary(opened: Opened) {
       <p class="explanation">
         {verdicts.explain(report.verdict)}
         if report.verdict == :rerun_and_fix and report.complaints.any(it => it.is_unfound) {
-          " So will any key that's {wording.unfound_mark}."
+          " So will any key that BibTeX or Biber didn't find."
         }
       </p>
     }
