@@ -1,6 +1,9 @@
 // Whatever is pasted, decoding it has to end with counts that add up.
 import ./agenda
+import ./bib_runs
 import ./checklist
+import ./helpers { biber_log }
+import ./logs { Log }
 import ./outline
 import ./report
 import ./samples { Sample }
@@ -48,6 +51,29 @@ test "a damaged log is decoded, and each complaint is counted once" (damages: Li
   expect checklist.write(decoded).starts_with(decoded.verdict.headline)
   layout = timeline.lay_out(decoded)
   expect layout.bars.all(bar => 0 <= bar.from < bar.to <= layout.steps)
+}
+
+test "a damaged paste with bibliography runs loses no text, and counts each complaint once" (
+  damages: List<Damage>,
+) {
+  biber = biber_log(
+    "ERROR - BibTeX subsystem: é.utf8, line 3, é\nWARN - I didn't find a database entry for 'é'\n"
+  )
+  paste = damaged(biber + Sample.bibtex.log, damages)
+  (rest, runs) = bib_runs.separate(paste)
+  expect (rest + runs).bytes.sorted() == paste.bytes.sorted()
+  opened = logs.receive(none, [Log { name: "", text: paste }]) catch :not_a_log {
+    expect runs.is_empty() and not report.decode(paste).is_log()
+    return
+  }
+
+  total = opened.report.complaints.size
+  expect agenda.make_agenda(opened.report.complaints).sum(item => item.complaints.size) == total
+  expect outline.make_outline(opened.report).values().sum(part => part.complaints.size) == total
+
+  // A reload reads what was kept, and not the paste.
+  expect logs.receive(none, [opened.latex, opened.bibliography].filter_map(it => it)).report
+    == opened.report
 }
 
 test "a log that's cut off at any line keeps the files of its complaints" {

@@ -1,5 +1,5 @@
 import test_tabs { becomes_true, css, open_tab }
-import ./helpers { whole }
+import ./helpers { bibtex_log, no_entry, whole }
 import ./report
 
 // This is about 1.5 MB, which is several times the log of a long thesis.
@@ -30,6 +30,23 @@ test "a very long log still makes a short list, with exact counts" with test_tab
   expect tab.texts(css(".count")).first() == "40 times"
   tab.click(css(".spot", text: "t.tex, line 9"))
   expect becomes_true(5s, () => tab.is_visible(css(".marked mark")))
+}
+
+test "a very long bibliography log is counted exactly too" with test_tabs {
+  set_time_limit(120s)
+  var body = ""
+  for line in 1..=5000 {
+    body.add("Repeated entry---line {line} of file a.bib\n{no_entry("key{line}")}")
+  }
+
+  tab = open_tab("/")
+  tab.add_file("t.log", "text/plain", large_log().bytes)
+  tab.add_file("t.blg", "text/plain", bibtex_log(body).bytes)
+  tab.drop_files(css("h1"), ["t.log", "t.blg"])
+  expect becomes_true(60s, () => tab.count(css(".item")) > 0)
+  expect tab.texts(css(".item h3"))
+    == ["Oh.", "BibTeX: Repeated entry", "5,000 missing citations", "8,000 overfull lines or boxes"]
+  expect tab.texts(css(".count"))[..2] == ["5000 times", "40 times"]
 }
 
 test "a file that's too large is refused" with test_tabs {
