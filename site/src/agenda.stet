@@ -31,6 +31,13 @@ pub fn make_agenda(complaints: [Complaint]) -> List<Item> {
     }
   }
 
+  // The kinds keep their order too, which puts LaTeX's errors before the bibliography's.
+  claim every later in 0..result.size {
+    every earlier in 0..later {
+      Int(result[earlier].topic.kind) <= Int(result[later].topic.kind)
+    }
+  }
+
   // The list opens with the first error.
   claim if complaints.find_where(other => other.kind == :error) is some(first) {
     result.size > 0 and result[0].complaints.first() == complaints[first]

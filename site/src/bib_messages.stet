@@ -7,6 +7,29 @@ import ./phrases
 
 const no_entry = "I didn't find a database entry for "
 
+// Such a complaint is never aftermath, and never sends her to a helper file or has her delete one.
+pub spec fn is_sound(complaint: Complaint) -> Bool {
+  complaint.source == :bibliography
+    and complaint.kind is :bib_error | :citation | :warning
+    and complaint.is_unfound == (complaint.kind == :citation)
+    and (not complaint.is_unfound or complaint.place == Place {})
+    and complaint.cause is none
+    and not complaint.is_in_helper
+    and avoids_helpers(complaint.place)
+}
+
+spec fn avoids_helpers(place: Place) -> Bool {
+  file = place.file else return true
+  paths.extension(file).lower_ascii() is not ("aux" | "bcf" | "bst")
+}
+
+pub spec fn reports_error(program: Program, row: Str) -> Bool {
+  match program {
+    :bibtex => bib_rows.read_error_place(row) is not none
+    :biber => bib_rows.read_biber(row) is some(("ERROR", _))
+  }
+}
+
 fn complain(program: Program, is_error: Bool, words: Str, take place: Place) -> Complaint {
   subject = "{program.title}: {words}"
   Complaint {
@@ -71,6 +94,9 @@ fn read_bibtex_error(found: Located, rows: [Str], at: Int) -> Complaint {
 }
 
 fn read_bibtex_row(rows: [Str], at: Int) -> Complaint? {
+  claim if result is some(complaint) { is_sound(complaint) }
+  claim if rows.get(at) is some(row) { (result?.kind == :bib_error) == reports_error(:bibtex, row) }
+
   if bib_rows.read_error_place(rows[at]) is some(found) {
     return read_bibtex_error(found, rows, at)
   }
@@ -108,6 +134,9 @@ fn locate_biber(message: Str, data_source: Text?) -> (Place, Str)? {
 }
 
 fn read_biber_row(row: Str, data_source: Text?) -> Complaint? {
+  claim if result is some(complaint) { is_sound(complaint) }
+  claim (result?.kind == :bib_error) == reports_error(:biber, row)
+
   (level, message) = try bib_rows.read_biber(row)
   if level is not ("ERROR" | "WARN") { return none }
   (place, words) = locate_biber(message, data_source) else (Place {}, message)
@@ -120,7 +149,15 @@ fn read_data_source(row: Str) -> Text? {
   (try words.cut_text(" data source '").1).trim_suffix("'")
 }
 
+pub spec fn error_rows(run: BibRun, log: [Str]) -> Int {
+  rows = log.slice(run.from, run.to) else return 0
+  rows.count(row => reports_error(run.program, row))
+}
+
 fn read_run(run: BibRun, log: [Str]) -> List<Complaint> {
+  claim result.all(is_sound)
+  claim result.count(it => it.kind == :bib_error) == error_rows(run, log)
+
   rows = log[run.from..run.to]
   var found = List<Complaint>(), data_source: Text? = none
   for at, row in rows {
@@ -138,9 +175,19 @@ fn read_run(run: BibRun, log: [Str]) -> List<Complaint> {
 }
 
 // What a bibliography log says. Its complaints are in the log's order.
-pub data Bibliography { runs: List<BibRun>, earlier_runs: Int, complaints: List<Complaint> }
+pub type Bibliography {
+  pub readonly runs: List<BibRun>,
+  pub readonly earlier_runs: Int,
+  pub readonly complaints: List<Complaint>,
+}
+  claim @complaints.all(is_sound)
 
 pub fn read_log(log: Str) -> Bibliography {
+  // Each error of each run that counts is listed once.
+  claim result.runs == bib_runs.runs_that_count(bib_runs.find_runs(log.lines()))
+  claim result.complaints.count(it => it.kind == :bib_error)
+    == result.runs.sum(run => error_rows(run, log.lines()))
+
   rows = log.lines()
   all = bib_runs.find_runs(rows)
   runs = bib_runs.runs_that_count(all)

@@ -70,11 +70,22 @@ pub fn find_runs(rows: [Str]) -> List<BibRun> {
   found
 }
 
+spec fn is_replaced(run: BibRun, runs: [BibRun]) -> Bool {
+  run.job is not none and runs.any(other => other.job == run.job and other.from > run.from)
+}
+
 // Only the last run on each file says what's still wrong. One that names no file always counts.
 pub fn runs_that_count(runs: [BibRun]) -> List<BibRun> {
+  claim result == runs.filter(run => not is_replaced(run, runs))
+
   var last = Map<Text, Int>()
-  for run in runs {
-    if run.job is some(job) { last[job] = run.from }
+  for at, run in runs {
+    invariant every job, from in last { runs[..at].any(it => it.job == job and it.from == from) }
+    invariant every it in runs[..at] {
+      if it.job is some(job) { last.get(job) is some(from) and from >= it.from }
+    }
+
+    if run.job is some(job) { last[job] = max(run.from, last.get(job) else run.from) }
   }
 
   runs.filter(run => if run.job is some(job) { last[job] == run.from } else { true })

@@ -1,4 +1,5 @@
 // The logs that are open, and what a new one does to them.
+import ./agenda
 import ./bib_messages { Bibliography }
 import ./bib_runs
 import ./bibliography
@@ -59,6 +60,10 @@ fn sort_out(logs: [Log]) -> Given {
 
 // Returns what's open once she has given these logs.
 pub fn receive(open: Opened?, logs: [Log]) -> Opened {
+  claim if succeeds {
+    text_of(result.latex).size + text_of(result.bibliography).size <= 20_000_000
+  }
+
   if logs.sum(log => log.text.size) > most_bytes { fail Refusal.too_large }
   given = sort_out(logs)
   if given.latex is none and given.bibliography is none { fail Refusal.not_a_log }
@@ -71,4 +76,27 @@ pub fn receive(open: Opened?, logs: [Log]) -> Opened {
   decoded = if given.latex is none { decode(text_of(latex)) } else { given.decoded }
   built = bib_messages.read_log(text_of(kept))
   Opened { latex, bibliography: kept, built, report: bibliography.join(decoded, built.complaints) }
+}
+
+// While a run that counts has an error or an unfound key, the page has no good news.
+pub proof fn never_reassures(latex: Report, log: Str) {
+  claim if bib_messages.read_log(log) returns built
+      and bibliography.join(latex, built.complaints) returns both
+      and (built.runs.any(run => bib_messages.error_rows(run, log.lines()) > 0)
+        or built.complaints.any(it => it.is_unfound)) {
+    both.verdict is not (:clean | :polish | :rerun)
+  }
+}
+
+pub proof fn latex_error_comes_first(log: Str, built: Bibliography) {
+  claim if decode(log) returns latex
+      and bibliography.join(latex, built.complaints) returns both
+      and latex.run.entries.find_where(report.is_error) is some(at) {
+    both.verdict is :fix_errors | :clear_helpers
+      and agenda.make_agenda(both.complaints).first() is some(item)
+      and item.complaints.first() is some(first)
+      and first.source == :latex
+      and first.kind == :error
+      and first.entry == at
+  }
 }

@@ -168,6 +168,10 @@ fn read_missing_character(words: Str) -> Complaint {
   Complaint { kind: :missing_character, subject, message: words }
 }
 
+pub spec fn is_from_latex(complaint: Complaint) -> Bool {
+  complaint.source == :latex and complaint.kind != :bib_error and not complaint.is_unfound
+}
+
 // Returns none for a message that doesn't complain.
 pub fn read_message(message: [Entry]) -> Complaint? {
   claim (result is not none) == (message.size > 0 and message[0].role.begins_complaint())
@@ -175,6 +179,7 @@ pub fn read_message(message: [Entry]) -> Complaint? {
     (complaint.kind == :error) == (message[0].role == :start(:error)) and complaint.cause is none
   }
 
+  claim if result is some(complaint) { is_from_latex(complaint) }
   claim if message.size > 0 and misses_index(message[0]) { result?.kind == :index }
 
   first = try message.first()

@@ -241,6 +241,7 @@ pub spec fn is_faithful(complaint: Complaint, entries: [Entry], files: Trace) ->
   (some(first), some(position)) =
     (entries.get(complaint.entry), files.positions.get(complaint.entry)) else return false
   first.role.begins_complaint()
+    and messages.is_from_latex(complaint)
     and (complaint.kind == :error) == (first.role == :start(:error))
     and (complaint.kind == :index or not messages.misses_index(first))
     and keeps_doubt(complaint, first, position)

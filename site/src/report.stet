@@ -52,7 +52,7 @@ spec fn is_as_bad(kept: Complaint, echo: Complaint) -> Bool {
     and (echo.kind != :missing_file or kept.kind == :error)
 }
 
-spec fn is_error(entry: Entry) -> Bool { entry.role == :start(:error) }
+pub spec fn is_error(entry: Entry) -> Bool { entry.role == :start(:error) }
 
 // Puts the errors first, and leaves out the echoes.
 fn arrange(found: [Complaint]) -> List<Complaint> {
