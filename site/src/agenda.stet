@@ -14,6 +14,32 @@ pub fn topic_of(complaint: Complaint) -> Topic {
   Topic { kind: complaint.kind, error: complaint.cause else complaint.subject }
 }
 
+fn group_topics(complaints: [Complaint]) -> List<Item> {
+  claim every item in result {
+    item.complaints.size > 0
+      and item.complaints == complaints.filter(other => topic_of(other) == item.topic)
+  }
+
+  claim result.sum(item => item.complaints.size) == complaints.size
+  claim every complaint in complaints { result.any(item => item.topic == topic_of(complaint)) }
+
+  var items = Map<Topic, Item>()
+  for at, complaint in complaints {
+    invariant items.values().sum(item => item.complaints.size) == at
+    invariant every done in complaints[..at] { items.has(topic_of(done)) }
+    invariant every topic, item in items {
+      item.topic == topic
+        and item.complaints.size > 0
+        and item.complaints == complaints[..at].filter(other => topic_of(other) == topic)
+    }
+
+    topic = topic_of(complaint)
+    items.get_or_insert(topic, Item { topic, complaints: [] }).complaints.push(complaint)
+  }
+
+  items.values()
+}
+
 pub fn make_agenda(complaints: [Complaint]) -> List<Item> {
   // Each item holds exactly the complaints on its topic, so none is lost or counted twice.
   claim every item in result {
@@ -43,10 +69,7 @@ pub fn make_agenda(complaints: [Complaint]) -> List<Item> {
     result.size > 0 and result[0].complaints.first() == complaints[first]
   }
 
-  groups = complaints.group_by(topic_of)
-  proof sum_by_groups(complaints, topic_of, groups, _ => 1)
-  var items = groups.map((topic, members) => Item { topic, complaints: members })
-  prove items.sum(item => item.complaints.size) == complaints.size
+  var items = group_topics(complaints)
   first_topic =
     complaints.find_where(other => other.kind == :error).map(at => topic_of(complaints[at]))
   items.sort_by(item => if item.topic == first_topic { -1 } else { Int(item.topic.kind) })
