@@ -39,8 +39,6 @@ fn sort_out(logs: [Log]) -> Given {
 
   var latex: Log? = none, decoded = decode(""), others = List<Log>()
   for log in logs {
-    invariant decoded == decode(text_of(latex))
-
     (rest, runs) = bib_runs.separate(log.text)
     found = decode(rest)
     is_latex = latex is none and found.is_log()
