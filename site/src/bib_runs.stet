@@ -13,6 +13,7 @@ pub data BibRun {
 // One row alone begins no run, since LaTeX may be quoting it from the document.
 fn read_start(rows: [Str]) -> Program? {
   [first, second, ..] = rows else return none
+  if bib_rows.read_biber(first) is some(("ERROR", _)) { return none }
   program = try (bib_rows.read_banner(first) else bib_rows.read_job(first).map(job => job.0))
   if program.wrote(second) { program } else { none }
 }

@@ -83,6 +83,11 @@ test "a run that couldn't find its .bcf is replaced by one that did" {
     == [("thesis.bcf", 2)]
 }
 
+test "an error that names the .bcf stays in its run, with what came before it" {
+  log = biber_log("WARN - Oh\nERROR - Cannot find 'thesis.bcf'!\nINFO - ERRORS: 1\n")
+  expect counted(log) == [("thesis.bcf", 0)]
+}
+
 test "a run that names no file is never replaced" {
   nameless = "INFO - This is Biber 2.19\nERROR - Oh\n"
   expect counted(nameless + nameless + biber_log("")) == [(none, 0), (none, 2), ("thesis.bcf", 4)]
