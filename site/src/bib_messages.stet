@@ -23,9 +23,13 @@ spec fn avoids_helpers(place: Place) -> Bool {
   paths.extension(file).lower_ascii() is not ("aux" | "bcf" | "bst")
 }
 
-pub spec fn reports_error(program: Program, row: Str) -> Bool {
+// An error that has its place on the next row is counted there.
+pub spec fn reports_error(program: Program, rows: [Str], at: Int) -> Bool {
+  row = rows.get(at) else return false
   match program {
     :bibtex => bib_rows.read_error_place(row) is not none
+      or (bib_rows.is_general_error(row)
+        and not bib_rows.places_error_above(rows.get(at + 1) else ""))
     :biber => bib_rows.read_biber(row) is some(("ERROR", _))
   }
 }
@@ -83,7 +87,8 @@ fn read_quote(rows: [Str]) -> Excerpt? {
 fn read_bibtex_error(found: Located, rows: [Str], at: Int) -> Complaint {
   start = if found.is_below_message() { max(at - 1, 0) } else { at }
   words = if start < at { rows[start] } else { found.words }
-  var error = complain(:bibtex, true, words.trim(), place_in(found.file, found.line))
+  place = if bib_rows.is_general_error(words) { Place {} } else { place_in(found.file, found.line) }
+  var error = complain(:bibtex, true, words.trim(), place)
   error.entry = start
   error.excerpt = read_quote(rows[at + 1..])
   if rows.get(at + 3)?.trim() == bib_rows.may_be_above and bib_rows.is_quote(rows[at + 1]) {
@@ -95,15 +100,20 @@ fn read_bibtex_error(found: Located, rows: [Str], at: Int) -> Complaint {
 
 fn read_bibtex_row(rows: [Str], at: Int) -> Complaint? {
   claim if result is some(complaint) { is_sound(complaint) }
-  claim if rows.get(at) is some(row) { (result?.kind == :bib_error) == reports_error(:bibtex, row) }
+  claim (result?.kind == :bib_error) == reports_error(:bibtex, rows, at)
 
   if bib_rows.read_error_place(rows[at]) is some(found) {
     return read_bibtex_error(found, rows, at)
   }
 
-  var words = try rows[at].strip_prefix("Warning--"), place = Place {}
   next = rows.get(at + 1) else ""
   if bib_rows.places_error_above(next) { return none }
+  if bib_rows.is_general_error(rows[at]) {
+    rest = if next.starts_with(bib_rows.refers_to) { " {next.trim()}" } else { "" }
+    return Complaint { ..complain(:bibtex, true, "{rows[at].trim()}{rest}", Place {}), entry: at }
+  }
+
+  var words = try rows[at].strip_prefix("Warning--"), place = Place {}
   if bib_rows.read_warning_place(words) is some(found) {
     words = found.words
     place = place_in(found.file, found.line)
@@ -133,11 +143,11 @@ fn locate_biber(message: Str, data_source: Text?) -> (Place, Str)? {
   (place, words?.trim().trim_prefix("warning: ") else message)
 }
 
-fn read_biber_row(row: Str, data_source: Text?) -> Complaint? {
+fn read_biber_row(rows: [Str], at: Int, data_source: Text?) -> Complaint? {
   claim if result is some(complaint) { is_sound(complaint) }
-  claim (result?.kind == :bib_error) == reports_error(:biber, row)
+  claim (result?.kind == :bib_error) == reports_error(:biber, rows, at)
 
-  (level, message) = try bib_rows.read_biber(row)
+  (level, message) = try bib_rows.read_biber(rows[at])
   if level is not ("ERROR" | "WARN") { return none }
   (place, words) = locate_biber(message, data_source) else (Place {}, message)
   if level == "ERROR" { complain(:biber, true, words, place) } else { warn(:biber, words, place) }
@@ -151,7 +161,7 @@ fn read_data_source(row: Str) -> Text? {
 
 pub spec fn error_rows(run: BibRun, log: [Str]) -> Int {
   rows = log.slice(run.from, run.to) else return 0
-  rows.count(row => reports_error(run.program, row))
+  range_list(0, rows.size).count(at => reports_error(run.program, rows, at))
 }
 
 fn read_run(run: BibRun, log: [Str]) -> List<Complaint> {
@@ -164,7 +174,7 @@ fn read_run(run: BibRun, log: [Str]) -> List<Complaint> {
     if read_data_source(row) is some(file) { data_source = file }
     reading = match run.program {
       :bibtex => read_bibtex_row(rows, at)
-      :biber => read_biber_row(row, data_source).map(it => Complaint { ..it, entry: at })
+      :biber => read_biber_row(rows, at, data_source).map(it => Complaint { ..it, entry: at })
     }
 
     complaint = reading else continue

@@ -26,7 +26,8 @@ test "trimming the rows loses no quote" {
 }
 
 test "a quote is never read as a message" {
-  quoted = each("a---line 9 of file b.bib", "a---while reading file b.aux", "Warning--a")
+  quoted =
+    each("a---line 9 of file b.bib", "a---while reading file b.aux", "Warning--a", "Sorry---a")
   expect summary(bibtex_log("Repeated entry---line 3 of file refs.bib\n : {quoted}\n : \n"))
     == ["bib_error | BibTeX: Repeated entry | refs.bib, line 3"]
 }
@@ -62,6 +63,9 @@ table Message | program: Program | printed: Str                                 
   unopened    | :bibtex          | "I couldn't open database file refs.bib\n---line 5 of file thesis.aux\n : \\bibdata\{refs\n :              }" | :bib_error | "BibTeX: I couldn't open database file refs.bib" | "Whole document"
   no_files    | :bibtex          | "I found no database files---while reading file thesis.aux" | :bib_error                             | "BibTeX: I found no database files"                  | "Whole document"
   commas      | :bibtex          | "Too many commas in name 1 of \"a,b,c,d\" for entry a\nwhile executing---line 1049 of file plain.bst" | :bib_error | "BibTeX: Too many commas in name 1 of \"a,b,c,d\" for entry a" | "Whole document"
+  overflow    | :bibtex          | "Sorry---you've exceeded BibTeX's hash size 100000"  | :bib_error                                    | "BibTeX: Sorry---you've exceeded BibTeX's hash size 100000" | "Whole document"
+  placed      | :bibtex          | "Sorry---too long\n---line 5 of file refs.bib"       | :bib_error                                    | "BibTeX: Sorry---too long"                           | "Whole document"
+  crossref    | :bibtex          | "A bad cross reference---entry \"a\"\nrefers to entry \"b\", which doesn't exist" | :bib_error       | "BibTeX: A bad cross reference---entry \"a\" refers to entry \"b\", which doesn't exist" | "Whole document"
   month       | :bibtex          | "Warning--string name \"june\" is undefined\n--line 22 of file refs.bib" | :warning                  | "BibTeX: string name \"june\" is undefined"          | "refs.bib, line 22"
   braces      | :bibtex          | "Warning--\"a\" isn't a brace-balanced string\nwhile executing--line 9 of file plain.bst" | :warning | "BibTeX: \"a\" isn't a brace-balanced string"        | "Whole document"
   unknown     | :bibtex          | "Warning--I didn't find a database entry for \"O'Neill:19\"" | :citation                             | "O'Neill:19"                                         | "Whole document"

@@ -188,6 +188,21 @@ test "an error in the .aux is about the whole document, and nothing is to be del
   expect not tab.screen().lower_ascii().contains("delete")
 }
 
+test "running out of room and a bad cross reference are errors about the whole document" {
+  set_time_limit(120s)
+  (first, rest, more) = each(
+    ("Sorry---you've exceeded BibTeX's hash size 100000", "(That was a fatal error)", ""),
+    (
+      `A bad cross reference---entry "nye1976"`,
+      "refers to entry \"proc76\", which doesn't exist\n(There was 1 error message)",
+      ` refers to entry "proc76", which doesn't exist`,
+    ),
+  )
+  tab = after_pasting([citing_log(), bibtex_log("{first}\n{rest}")])
+  expect verdict(tab) == [fix_bibliography]
+  expect list(tab) == ["BibTeX: {first}{more}", "Whole document"] + latex_alone
+}
+
 const repeats = """
   Warning--string name "june" is undefined
   --line 22 of file refs.bib

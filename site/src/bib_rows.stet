@@ -69,6 +69,14 @@ pub fn read_error_place(row: Str) -> Located? {
 
 pub fn places_error_above(row: Str) -> Bool { read_error_place(row)?.is_below_message() == true }
 
+// These errors are about the whole document, and need no place to show that they're errors.
+pub fn is_general_error(row: Str) -> Bool {
+  row.starts_with("A bad cross reference") or row.starts_with("Sorry---")
+}
+
+// The second row of a bad cross reference begins so.
+pub const refers_to = "refers to entry "
+
 // A warning's place comes after two dashes.
 pub fn read_warning_place(row: Str) -> Located? {
   if is_quote(row) or read_error_place(row) is not none { return none }
@@ -86,6 +94,7 @@ const bibtex_starts: List<Text> = [
   "Warning--",
   "I'm skipping whatever remains",
   may_be_above,
+  refers_to,
 ]
 
 // A .blg ends by counting the calls of each function, as in "write$ -- 55".
@@ -98,16 +107,18 @@ pub fn Program.wrote(self, row: Str) -> Bool {
     :bibtex => bibtex_starts.any(start => row.starts_with(start))
       or is_quote(row)
       or is_statistic(row)
+      or is_general_error(row)
       or read_error_place(row) is not none
       or read_warning_place(row) is not none
   }
 }
 
-// A run that had anything to complain of ends with the totals.
+// A run that had anything to complain of ends with the totals, or by saying that it gave up.
 pub fn Program.sums_up(self, row: Str) -> Bool {
   match self {
     :biber => read_biber(row) is some(("INFO", words)) and words.cut(':').0 is "WARNINGS" | "ERRORS"
-    :bibtex => ["(There was ", "(There were "].any(start => row.starts_with(start))
-      and (row.contains(" error message") or row.contains(" warning"))
+    :bibtex => row.starts_with("(That was a fatal error)")
+      or (["(There was ", "(There were "].any(start => row.starts_with(start))
+        and (row.contains(" error message") or row.contains(" warning")))
   }
 }

@@ -7,6 +7,8 @@ table Output | text: Str {
   statistics | bibtex_log("Done.\nYou've used 2 entries,\n* -- 5\nwrite$ -- 55\n")
   no_style   | bibtex_log("I couldn't open style file (./a.tex\n---line 2 of file thesis.aux\n")
   noisy      | bibtex_log("** A style (./a.tex\nWarning--a)\n(There was 1 warning)\n")
+  fatal      | bibtex_log("Sorry---you've exceeded BibTeX's hash size 9\n(That was a fatal error)\n")
+  crossref   | bibtex_log("A bad cross reference---entry \"a)\"\nrefers to entry \"b)\"\n")
   no_banner  | "The top-level auxiliary file: thesis.aux\nThe style file: plain.bst\n"
   biber      | biber_log("WARN - a) {"long ".repeat(30)}\nINFO - WARNINGS: 1\nINFO - ERRORS: 0\n")
   prefixed   | "[0] Config.pm:307> INFO - This is Biber 2.19\n[9] biber:3> ERROR - a.tex:3: (\n"
