@@ -2,6 +2,7 @@
 import ./bib_rows { Located, Program }
 import ./bib_runs { BibRun }
 import ./complaints { Complaint, Excerpt, Place }
+import ./nesting { Doubt }
 import ./paths
 import ./phrases
 
@@ -69,11 +70,13 @@ fn place_in(file: Str, line: Int?) -> Place {
 }
 
 // Biber takes a data source of any name.
-fn place_in_data_source(file: Str, line: Int) -> Place {
-  path = paths.tidy(file)
+fn place_in_data_source(path: Str, line: Int, doubt: Doubt?) -> Place {
   if paths.extension(path).lower_ascii() is "aux" | "bcf" | "bst" { return Place {} }
-  Place { file: path, line }
+  Place { file: path, line, doubt }
 }
+
+// The data sources that a run of Biber has named so far.
+data DataSources { last: Text, are_several: Bool }
 
 // The lower row is indented by the width of the upper one.
 fn read_quote(rows: [Str]) -> Excerpt? {
@@ -125,7 +128,7 @@ fn read_bibtex_row(rows: [Str], at: Int) -> Complaint? {
 }
 
 // Reads "BibTeX subsystem: FILE, line 14, WORDS", where the file is usually a temporary copy.
-fn locate_biber(message: Str, data_source: Text?) -> (Place, Str)? {
+fn locate_biber(message: Str, is_warning: Bool, sources: DataSources?) -> (Place, Str)? {
   rest = try message.strip_prefix("BibTeX subsystem: ")
   lower = rest.lower_ascii()
   ending = try [".utf8", ".bib"].first_where(it => lower.contains("{it}, line "))
@@ -134,8 +137,10 @@ fn locate_biber(message: Str, data_source: Text?) -> (Place, Str)? {
   line = try digits.parse_digits(10)
   place = if ending == ".bib" {
     place_in(rest[..end], line)
-  } else if data_source is some(file) {
-    place_in_data_source(file, line)
+  } else if sources is some(named) {
+    // An error comes as its file is read, but a warning may be kept until all of them have been.
+    doubt: Doubt? = if is_warning and named.are_several { :several_sources } else { none }
+    place_in_data_source(named.last, line, doubt)
   } else {
     Place { line, doubt: :temporary_copy }
   }
@@ -143,20 +148,20 @@ fn locate_biber(message: Str, data_source: Text?) -> (Place, Str)? {
   (place, words?.trim().trim_prefix("warning: ") else message)
 }
 
-fn read_biber_row(rows: [Str], at: Int, data_source: Text?) -> Complaint? {
+fn read_biber_row(rows: [Str], at: Int, sources: DataSources?) -> Complaint? {
   claim if result is some(complaint) { is_sound(complaint) }
   claim (result?.kind == :bib_error) == reports_error(:biber, rows, at)
 
   (level, message) = try bib_rows.read_biber(rows[at])
   if level is not ("ERROR" | "WARN") { return none }
-  (place, words) = locate_biber(message, data_source) else (Place {}, message)
+  (place, words) = locate_biber(message, level == "WARN", sources) else (Place {}, message)
   if level == "ERROR" { complain(:biber, true, words, place) } else { warn(:biber, words, place) }
 }
 
 fn read_data_source(row: Str) -> Text? {
   ("INFO", words) = try bib_rows.read_biber(row) else return none
   if not words.starts_with("Found ") { return none }
-  (try words.cut_text(" data source '").1).trim_suffix("'")
+  paths.tidy((try words.cut_text(" data source '").1).trim_suffix("'"))
 }
 
 pub spec fn error_rows(run: BibRun, log: [Str]) -> Int {
@@ -169,12 +174,16 @@ fn read_run(run: BibRun, log: [Str]) -> List<Complaint> {
   claim result.count(it => it.kind == :bib_error) == error_rows(run, log)
 
   rows = log[run.from..run.to]
-  var found = List<Complaint>(), data_source: Text? = none
+  var found = List<Complaint>(), sources: DataSources? = none
   for at, row in rows {
-    if read_data_source(row) is some(file) { data_source = file }
+    if read_data_source(row) is some(file) {
+      are_several = sources is some(named) and (named.are_several or named.last != file)
+      sources = DataSources { last: file, are_several }
+    }
+
     reading = match run.program {
       :bibtex => read_bibtex_row(rows, at)
-      :biber => read_biber_row(rows, at, data_source).map(it => Complaint { ..it, entry: at })
+      :biber => read_biber_row(rows, at, sources).map(it => Complaint { ..it, entry: at })
     }
 
     complaint = reading else continue

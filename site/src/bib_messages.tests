@@ -51,6 +51,32 @@ test "a temporary copy stands for the data source named last above it, in its ow
   ]
 }
 
+type Named = refs | own
+
+test "a warning about a temporary copy is uncertain just if different sources are named above it" (
+  above: List<(Named, Bool)>,
+  last: Named,
+) {
+  found = "INFO - Found BibTeX data source"
+  rows = above.map(
+    ((file, is_rooted)) => "{found} '{if is_rooted { "./" } else { "" }}{file.name}.bib'\n"
+  )
+  earlier = biber_log("{found} 'earlier.bib'\n", job: "other.bcf")
+  log = biber_log("""
+    {rows.join("")}{found} '{last.name}.bib'
+    WARN - {subsystem}warning: junk
+    ERROR - {subsystem}syntax error
+    WARN - BibTeX subsystem: named.bib, line 3, warning: junk
+    {found} 'later.bib'
+    """)
+  mark = if above.any(it => it.0 != last) { " (uncertain)" } else { "" }
+  expect summary(earlier + log) == [
+    "warning | Biber: junk | {last.name}.bib, line 14{mark}",
+    "bib_error | Biber: syntax error | {last.name}.bib, line 14",
+    "warning | Biber: junk | named.bib, line 3",
+  ]
+}
+
 test "a data source needn't end in .bib, but she's never sent to a helper file" {
   (name, place) = each(("refs.txt", "refs.txt, line 14"), ("thesis.bcf", "Whole document"))
   expect summary(biber_log("INFO - Found BibTeX data source '{name}'\nERROR - {subsystem}oh\n"))
@@ -101,7 +127,12 @@ test "each message of each run that counts is read once, in any company" (runs: 
       continue
     }
 
-    expected.append(run.own().map(it => "{it.kind.name} | {it.subject} | {it.place}"))
+    // The warning names b.bib, so it has two sources above it if the error has named a.bib.
+    own = run.own()
+    for index, it in own {
+      mark = if it == :macro and own[..index].has(:syntax) { " (uncertain)" } else { "" }
+      expected.push("{it.kind.name} | {it.subject} | {it.place}{mark}")
+    }
   }
 
   expect summary(runs.map(it => it.log()).join("Latexmk: applying rule\n")) == expected

@@ -167,6 +167,24 @@ test "Biber's error is in the data source named last, with or without its prefix
   expect tab.has_text(css("dialog .alert"), "temporary copy")
 }
 
+test "Biber's warning about a copy is uncertain if she has two .bib files" {
+  rows: List<Text> = [
+    "INFO - This is Biber 2.19",
+    "INFO - Reading 'thesis.bcf'",
+    "INFO - Found BibTeX data source 'refs.bib'",
+    "INFO - Found BibTeX data source 'own.bib'",
+    "WARN - BibTeX subsystem: /tmp/biber_tmp_x/9f_77.utf8, line 9, warning: 1 characters of junk seen at toplevel",
+    "INFO - WARNINGS: 1",
+  ]
+  tab = after_pasting([rows.filter(row => not row.contains("own.bib")).join("\n")])
+  expect tab.texts(css(".spot")) == ["refs.bib, line 9"]
+  tab.click("New log")
+  tab.paste(css("h1"), rows.join("\n"))
+  expect tab.texts(css(".spot")) == ["own.bib, line 9 (uncertain)"]
+  tab.click("own.bib, line 9 (uncertain)")
+  expect tab.has_text(css("dialog .alert"), "may be of any .bib file")
+}
+
 test "an error in the .aux is about the whole document, and nothing is to be deleted" {
   body = """
     I couldn't open database file refs.bib
