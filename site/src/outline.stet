@@ -16,9 +16,9 @@ pub data Part {
 pub type Outline = Map<Text, Part>
 
 // The chapters that begin in each file.
-type Headings = Map<Text, List<Text>>
+pub type Headings = Map<Text, List<Text>>
 
-fn find_headings(report: Report) -> Headings {
+pub fn find_headings(report: Report) -> Headings {
   var headings = Headings()
   for at, entry in report.run.entries {
     if not entry.role.is_chatter() { continue }
@@ -37,7 +37,7 @@ spec fn is_part_for(name: Str, place: Place) -> Bool {
 }
 
 // A file that holds several chapters is divided among them.
-fn part_name(place: Place, headings: Headings) -> Text {
+pub fn part_name(place: Place, headings: Headings) -> Text {
   claim is_part_for(result, place)
 
   file = place.file else return if place.doubt is none { "Whole document" } else { "Unknown file" }
@@ -46,7 +46,8 @@ fn part_name(place: Place, headings: Headings) -> Text {
   if all.size > 1 and all.has(chapter) { "{chapter} of {file}" } else { file }
 }
 
-fn parent_name(outer: Position, visits: [Visit], headings: Headings) -> Text? {
+// Names the part of hers that's open at a position, passing over packages and generated files.
+pub fn parent_name(outer: Position, visits: [Visit], headings: Headings) -> Text? {
   var position = copy outer
   while position.visit is some(at) {
     if paths.origin(visits[at].path) == :own {

@@ -51,6 +51,11 @@ pub fn origin(path: Str) -> Origin {
   if generated_extensions.has(ending) { :generated } else { :own }
 }
 
+// Not every file of hers is LaTeX, since a listing may read a program.
+pub fn is_source(path: Str) -> Bool {
+  origin(path) == :own and source_extensions.has(extension(path).lower_ascii())
+}
+
 pub fn is_absolute(text: Str) -> Bool {
   has_drive = text.get(1) == ':' and text.get(2) is some('/' | '\\')
   has_drive or text.starts_with("/") or text.starts_with("~/")
