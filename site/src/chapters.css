@@ -19,6 +19,8 @@
 }
 .tally.tone-error { background: var(--tone); color: var(--sheet); }
 
+.clear { display: flex; flex: none; align-items: center; gap: 0.15rem; color: var(--tone); font-size: 0.75rem; }
+
 .legend {
   display: flex;
   flex-wrap: wrap;

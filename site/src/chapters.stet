@@ -1,4 +1,5 @@
 // The tree of her files, which counts each one's complaints and narrows the list to it.
+import icons { Icon }
 import extra/tree_view
 import ./complaints { Urgency }
 import ./desk
@@ -43,6 +44,9 @@ pub view Chapters() {
 view PartLabel(name: Str, part: Part) {
   <span class="part" title={name}>
     <span class="label"><span>{part.label}</span> <small>{part.caption()}</small></span>
+    if desk.clear_parts.has(name) {
+      <span class="clear tone-good"><Icon name={icons.check}/>"All clear"</span>
+    }
     for urgency in Urgency.all {
       count = part.count(urgency)
       if count > 0 {

@@ -1,5 +1,6 @@
 // The page's state: the logs that are open, and what she's looking at in them.
 import ./agenda
+import ./all_clear
 import ./complaints { Source }
 import ./log_file
 import ./logs { Log, Opened, Refusal, most_megabytes }
@@ -24,6 +25,12 @@ pub live parts = if @opened is some(opened) {
   outline.make_outline(opened.report)
 } else {
   Outline()
+}
+
+pub live clear_parts = if @opened is some(opened) {
+  all_clear.find_clear(opened.report, @parts)
+} else {
+  Set<Text>()
 }
 
 pub live items = match @chosen_part {

@@ -1,0 +1,75 @@
+import test_tabs { BrowserTab, css, open_tab }
+import ./helpers { asks_for_run, whole }
+import ./paths
+
+with test_tabs
+
+const chapter_files: List<Text> = [
+  "chapters/intro.tex", "chapters/methods.tex", "chapters/results.tex",
+]
+
+// Makes the log of a thesis with a file for each of its three chapters.
+fn thesis(intro: Str = "", methods: Str = "", results: Str = "", end: Str = "") -> Text {
+  whole("""
+    (./thesis.tex (./chapters/intro.tex
+    Chapter 1.
+    {intro}[1]) (./chapters/methods.tex
+    Chapter 2.
+    {methods}[2]) (./chapters/results.tex
+    Chapter 3.
+    {results}[3])
+    {end})
+    """)
+}
+
+fn undefined(what: Str, line: Int) -> Text {
+  "\nLaTeX Warning: {what} on page 1 undefined on input line {line}.\n\n"
+}
+
+fn after_pasting(log: Str) -> BrowserTab {
+  tab = open_tab("/")
+  tab.paste(css("h1"), log)
+  tab
+}
+
+fn expect_marked(tab: BrowserTab, names: [Text]) {
+  expect tab.texts(css(".part .clear")) == List<Text>.filled(names.size, "All clear")
+  expect tab.texts(css(".part:has(.clear svg) .label span"))
+    == names.map(name => "{paths.base_name(name).cut_text(" of ").0}")
+}
+
+test "a request for a run belongs to no file, and a reload or a choice changes no mark" {
+  tab = after_pasting(thesis(methods: undefined("Citation `nye1976'", 30), end: asks_for_run))
+  for step in 0..3 {
+    if step == 1 { tab.reload() }
+    if step == 2 { tab.click(css(`.part[title="chapters/methods.tex"]`)) }
+    expect tab.texts(css("h1")) == ["Another run may be all you need"]
+    expect tab.is_visible(css(`.part[title="Whole document"]`))
+    expect_marked(tab, ["chapters/intro.tex", "chapters/results.tex"])
+  }
+}
+
+test "a table's overfull line counts for its chapter" {
+  box = "\nOverfull \\hbox (9.0pt too wide) in paragraph at lines 3--9\n[]\n []\n\n"
+  tab = after_pasting(thesis(results: "(./tables/flux.tex{box}) (./tables/sites.tex) "))
+  expect_marked(tab, ["chapters/intro.tex", "chapters/methods.tex", "tables/sites.tex"])
+}
+
+test "a table that two chapters bring in counts for both" {
+  units = "(./tables/units.tex{undefined("Reference `a'", 4)}) "
+  expect_marked(after_pasting(thesis(intro: units, results: units)), ["chapters/methods.tex"])
+}
+
+test "a thesis in one file has its chapters marked" {
+  log = whole("(./thesis.tex\nChapter 1.\nChapter 2.\n{undefined("Reference `a'", 4)}Chapter 3.\n)")
+  expect_marked(after_pasting(log), ["Chapter 1 of thesis.tex", "Chapter 3 of thesis.tex"])
+}
+
+test "a clean run has every file marked, and the next log takes the marks away" {
+  tab = after_pasting(thesis())
+  expect tab.texts(css("h1")) == ["A clean run"]
+  expect_marked(tab, ["thesis.tex"] + chapter_files)
+  cited = undefined("Citation `nye1976'", 30)
+  tab.paste(css("h1"), thesis(intro: cited, methods: cited, results: cited))
+  expect_marked(tab, [])
+}
