@@ -1,8 +1,8 @@
 // Finds the files and chapters that she can close, since nothing in them or under them complains.
-import ./complaints { Place }
 import ./outline { Headings, Outline }
 import ./paths
 import ./report { Report }
+import ./suspects
 
 // For each part, those that it lies in or that bring it in.
 type Holders = Map<Text, Set<Text>>
@@ -43,18 +43,12 @@ fn find_blamed(report: Report, parts: Outline, headings: Headings) -> Set<Text> 
   blamed
 }
 
-// The names of a file and of its chapters, if it holds several.
-fn parts_of(file: Str, headings: Headings) -> List<Text> {
-  chapters = headings.get(file) else []
-  chapters.map(chapter => outline.part_name(Place { file, chapter }, headings)) + ["{file}"]
-}
-
 // Returns the names of the parts that get the mark. `parts` is the report's outline.
 pub fn find_clear(report: Report, parts: Outline) -> Set<Text> {
   headings = outline.find_headings(report)
-  unclear =
-    with_holders(find_blamed(report, parts, headings), find_holders(report, parts, headings))
+  blamed = find_blamed(report, parts, headings).union(suspects.find_suspects(report, headings))
+  unclear = with_holders(blamed, find_holders(report, parts, headings))
   sources =
     Set.of(report.files.visits.map(visit => visit.path)).filter(file => paths.is_source(file))
-  Set.of(sources.keys().flat_map(file => parts_of(file, headings))).difference(unclear)
+  Set.of(sources.keys().flat_map(file => outline.parts_of(file, headings))).difference(unclear)
 }

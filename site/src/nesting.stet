@@ -46,7 +46,8 @@ pub data Position {
   doubt: Doubt?,
 }
 
-pub data Trace { visits: List<Visit>, positions: List<Position> }
+// `end` is where TeX was after the last line.
+pub data Trace { visits: List<Visit>, positions: List<Position>, end: Position }
 
 // What to make of a loose ")". The first two can be checked by whether the whole log balances.
 type Reading = closes_file | is_text | guess
@@ -259,7 +260,8 @@ fn walk(run: Run, reading: Reading) -> (Trace, Bool) {
 
   has_too_many = nesting.has_extra_close and run.engine is not none
   has_too_few = run.ending == :finished and not nesting.open.is_empty()
-  (Trace { visits: nesting.visits, positions }, not (has_too_many or has_too_few))
+  end = nesting.position()
+  (Trace { visits: nesting.visits, positions, end }, not (has_too_many or has_too_few))
 }
 
 fn has_mark(run: Run, mark: Mark) -> Bool {
@@ -292,5 +294,5 @@ pub fn follow_files(run: Run) -> Trace {
   (guessed, is_balanced) = walk(run, :guess)
   if is_balanced { return guessed }
   positions = guessed.positions.map(position => Position { ..position, doubt: :unbalanced })
-  Trace { visits: guessed.visits, positions }
+  Trace { visits: guessed.visits, positions, end: Position { ..guessed.end, doubt: :unbalanced } }
 }

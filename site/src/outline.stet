@@ -46,6 +46,12 @@ pub fn part_name(place: Place, headings: Headings) -> Text {
   if all.size > 1 and all.has(chapter) { "{chapter} of {file}" } else { file }
 }
 
+// The names of a file and of its chapters, if it holds several.
+pub fn parts_of(file: Str, headings: Headings) -> List<Text> {
+  chapters = headings.get(file) else []
+  chapters.map(chapter => part_name(Place { file, chapter }, headings)) + ["{file}"]
+}
+
 // Names the part of hers that's open at a position, passing over packages and generated files.
 pub fn parent_name(outer: Position, visits: [Visit], headings: Headings) -> Text? {
   var position = copy outer
