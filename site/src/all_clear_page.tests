@@ -32,10 +32,18 @@ fn after_pasting(log: Str) -> BrowserTab {
   tab
 }
 
+// Reads the marks in the tree, and then at the end of the copied list.
 fn expect_marked(tab: BrowserTab, names: [Text]) {
   expect tab.texts(css(".part .clear")) == List<Text>.filled(names.size, "All clear")
   expect tab.texts(css(".part:has(.clear svg) .label span"))
     == names.map(name => "{paths.base_name(name).cut_text(" of ").0}")
+  tab.click("Copy list")
+  copied = tab.copied() else panic("the list is copied")
+  if names.is_empty() {
+    expect not copied.contains("All clear") and not copied.ends_with("\n\n")
+  } else {
+    expect copied.ends_with("\n\nAll clear: {names.join("; ")}\n") and not copied.contains("\n\n\n")
+  }
 }
 
 test "a request for a run belongs to no file, and a reload or a choice changes no mark" {
@@ -72,4 +80,13 @@ test "a clean run has every file marked, and the next log takes the marks away" 
   cited = undefined("Citation `nye1976'", 30)
   tab.paste(css("h1"), thesis(intro: cited, methods: cited, results: cited))
   expect_marked(tab, [])
+}
+
+test "the names are copied in the tree's order, which isn't the log's" {
+  log = whole(
+    "(./t.tex (./macros.tex)\nChapter 1.\n(./a.tex) (./b.tex)\nChapter 2.\n(./a.tex (./c.tex)))"
+  )
+  expect_marked(after_pasting(log), [
+    "t.tex", "Chapter 1 of t.tex", "a.tex", "c.tex", "b.tex", "Chapter 2 of t.tex", "macros.tex",
+  ])
 }

@@ -3,10 +3,7 @@ import icons { Icon }
 import extra/tree_view
 import ./complaints { Urgency }
 import ./desk
-import ./outline { Outline, Part }
-
-// TeX itself stops at 15 open files, so only a damaged log is this deep.
-const deepest = 40
+import ./outline { Outline, Part, deepest }
 
 fn items_under(parent: Text?, parts: Outline, depth: Int = 0) -> List<tree_view.Item> {
   var items = List<tree_view.Item>()

@@ -1,6 +1,8 @@
 // The list as plain text, to keep beside an editor or send to someone who can help.
 import ./agenda
+import ./all_clear
 import ./complaints { Complaint }
+import ./outline
 import ./report { Report }
 import ./wording
 
@@ -23,5 +25,9 @@ pub fn write(report: Report) -> Text {
     }
   }
 
+  parts = outline.make_outline(report)
+  clear = all_clear.find_clear(report, parts)
+  marked = outline.in_tree_order(parts).filter(name => clear.has(name))
+  if not marked.is_empty() { text.add("\nAll clear: {marked.join("; ")}\n") }
   text
 }

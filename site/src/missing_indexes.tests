@@ -29,6 +29,8 @@ test "a missing index and glossary come before the request for a run" with test_
     2. LaTeX needs another run
        - Label(s) may have changed. Rerun to get cross-references right. — Whole document
 
+    All clear: thesis.tex
+
     """
 }
 

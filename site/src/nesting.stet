@@ -27,7 +27,8 @@ pub fn Doubt.reason(self) -> Text {
       "This file's name has no extension, so it may be cut short or run into other words."
     :spans_files => "This paragraph begins in one file and ends in another."
     :temporary_copy => "Biber names a temporary copy, and no .bib file is named above it."
-    :several_sources => "Biber names a temporary copy, which may be of any .bib file that's named above it."
+    :several_sources =>
+      "Biber names a temporary copy, which may be of any .bib file that's named above it."
     :after_close(file) =>
       "This comes just after {file} closes, so it may be from that file's last paragraph."
     :left_open(_, _) => "LaTeX gives the line of the \\begin, but doesn't say which file it's in."

@@ -15,6 +15,9 @@ pub data Part {
 // A part's key is its name in full, and a parent comes before its children.
 pub type Outline = Map<Text, Part>
 
+// TeX itself stops at 15 open files, so only a damaged log is this deep.
+pub const deepest = 40
+
 // The chapters that begin in each file.
 pub type Headings = Map<Text, List<Text>>
 
@@ -149,6 +152,17 @@ pub fn make_outline(report: Report) -> Outline {
   }
 
   parts
+}
+
+fn names_under(parent: Text?, children: Map<Text?, List<Text>>, depth: Int = 0) -> List<Text> {
+  if depth > deepest { return [] }
+  names = children.get(parent) else return []
+  names.flat_map(name => [name].list() + names_under(name, children, depth: depth + 1))
+}
+
+// Lists the parts as the tree shows them, with all that's under each one before the next.
+pub fn in_tree_order(parts: Outline) -> List<Text> {
+  names_under(none, parts.keys().group_by(name => parts[name].parent))
 }
 
 pub fn Part.count(self, urgency: Urgency) -> Int {
