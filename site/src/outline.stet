@@ -49,8 +49,14 @@ pub fn part_name(place: Place, headings: Headings) -> Text {
   if all.size > 1 and all.has(chapter) { "{chapter} of {file}" } else { file }
 }
 
+pub spec fn is_in_file(name: Text, file: Str) -> Bool {
+  name == file or name.ends_with(" of {file}")
+}
+
 // The names of a file and of its chapters, if it holds several.
 pub fn parts_of(file: Str, headings: Headings) -> List<Text> {
+  claim result.any(name => name == file) and result.all(name => is_in_file(name, file))
+
   chapters = headings.get(file) else []
   chapters.map(chapter => part_name(Place { file, chapter }, headings)) + ["{file}"]
 }

@@ -29,6 +29,8 @@ fn is_in_source(complaint: Complaint) -> Bool {
 }
 
 pub fn find_suspects(report: Report, headings: Headings) -> Set<Text> {
+  claim if report.run.ending == :finished and report.complaints.is_empty() { result.is_empty() }
+
   visits = report.files.visits
   var suspects = Set<Text>()
   var whole_files = Set<Text>()  // Any of their chapters may have the fault.
