@@ -1,5 +1,5 @@
 import test_tabs { BrowserTab, css, open_tab }
-import ./helpers { asks_for_run, whole }
+import ./helpers { asks_for_run, bibtex_log, whole }
 import ./paths
 
 with test_tabs
@@ -55,6 +55,13 @@ test "a request for a run belongs to no file, and a reload or a choice changes n
     expect tab.is_visible(css(`.part[title="Whole document"]`))
     expect_marked(tab, ["chapters/intro.tex", "chapters/results.tex"])
   }
+}
+
+test "BibTeX's error about the whole document takes no mark away" {
+  tab = after_pasting(thesis(methods: undefined("Citation `nye1976'", 30), end: asks_for_run))
+  tab.paste(css("h1"), bibtex_log("Sorry---you've exceeded BibTeX's hash size 100000"))
+  expect tab.texts(css("h1, .start")) == ["Fix the bibliography, then build it again"]
+  expect_marked(tab, ["chapters/intro.tex", "chapters/results.tex"])
 }
 
 test "a table's overfull line counts for its chapter" {

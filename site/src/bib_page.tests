@@ -1,5 +1,5 @@
 import test_tabs { BrowserTab, becomes_true, css, open_tab }
-import ./helpers { asks_for_run, bibtex_log, citing_log, lost_comma, no_entry }
+import ./helpers { asks_for_run, biber_log, bibtex_log, citing_log, lost_comma, no_entry }
 
 with test_tabs
 
@@ -144,6 +144,10 @@ test "a later run of BibTeX replaces one on the same .aux, and no other" {
   ]
   tab.paste(css("h1"), first + bibtex_log("", job: "chapters/intro.aux") + citing_log())
   expect_lost_comma(tab)
+}
+
+test "a later run of Biber doesn't replace BibTeX's" {
+  expect_lost_comma(after_pasting([bibtex_log(lost_comma) + biber_log("") + citing_log()]))
 }
 
 const biber_rows: List<Text> = [
