@@ -102,9 +102,9 @@ fn covers(outer: Spot, inner: Spot) -> Bool { outer == inner or outer == (inner.
 // Looks down from a file or a chapter, where the code works up from each complaint.
 fn Thesis.complains(self, spot: Spot, seen: [File]) -> Bool {
   @complaining.any(it => covers(spot, it))
-    or @inputs.any(
-      ((from, file)) => covers(spot, from)
-        and not seen.has(file)
+    or File.all.any(
+      file => not seen.has(file)
+        and @inputs.any(it => covers(spot, it.0) and it.1 == file)
         and @complains((file, none), seen.list() + [file])
     )
 }
