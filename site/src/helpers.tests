@@ -1,7 +1,10 @@
 // Makes a whole log, with its first and last lines.
-pub fn whole(body: Str) -> Text {
-  "{begun(body)}\nOutput written on thesis.pdf (3 pages, 900 bytes).\n"
+pub fn whole(body: Str, pages: Int = 3) -> Text {
+  "{begun(body)}\nOutput written on thesis.pdf ({pages} pages, 900 bytes).\n"
 }
+
+// An error at line 9 of whichever file is open.
+pub const foo_error = "! Undefined control sequence.\nl.9 \\foo\n        \n"
 
 // Makes a log that's cut off before its end.
 pub fn begun(body: Str) -> Text { "This is pdfTeX, Version 3.141592653\n{body}" }
