@@ -166,9 +166,15 @@ fn Typesetter.print_path(edit self, path: Str) {
 
 fn Typesetter.print_banner(edit self) { @print("This is {@engine.title}, Version 3.141592653\n") }
 
-fn Typesetter.print_on_new_line(edit self, text: Str) {
+pub fn Typesetter.print_on_new_line(edit self, text: Str) {
   if @column > 0 { @print("\n") }
   @print(text)
+}
+
+// Another program writes straight to the terminal, so TeX doesn't wrap it.
+pub fn Typesetter.let_print(edit self, rows: Str) {
+  @bytes.extend(rows)
+  @column = 0
 }
 
 fn Typesetter.complain(edit self, kind: Kind, line: Int?, text: Str) {
@@ -335,7 +341,7 @@ fn Typesetter.overfull(edit self, words: [Word], from: Int, to: Int) {
   @closed = Closed { shown: closed.shown, lines: (from, to), end: @bytes.size }
 }
 
-fn Typesetter.perform(edit self, step: Step, line: Int) {
+pub fn Typesetter.perform(edit self, step: Step, line: Int) {
   match step {
     :input(name) => @input("./{name.path}", name.path)
     :input_padded(spelling, padding) => @input_padded(spelling, padding)
@@ -415,9 +421,9 @@ pub fn typeset(
   tex
 }
 
-pub fn Typesetter.finish(edit self) {
+pub fn Typesetter.finish(edit self, job: Str = "thesis") {
   @print(" )".repeat(@open.size))
-  @print_on_new_line("Output written on thesis.pdf (1 page, 9 bytes).\n")
+  @print_on_new_line("Output written on {job}.pdf (1 page, 9 bytes).\n")
 }
 
 // LaTeX only misses an \end as the document ends, when the file with the \begin may be long closed.
