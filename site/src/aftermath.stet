@@ -50,6 +50,7 @@ fn explains_stop(previous: Complaint, stop: Complaint) -> Bool {
 
 // `first` is the latest first error, and `previous` is either that or the last of its aftermath.
 fn follows_from(error: Complaint, previous: Complaint, first: Complaint) -> Bool {
+  if error.inner_run != previous.inner_run { return false }
   if runs.is_stop(error.message) { return explains_stop(previous, error) }
   if closes_added_math(error, previous) { return true }
   is_symptom = diagnoses.diagnose(error.message)?.is_symptom else false
@@ -61,6 +62,7 @@ fn count_inside(first: Complaint, later: [Complaint]) -> Int {
   name = phrases.between(first.message, "Environment ", " undefined") else return 0
   ending = "ended by \\end\{{name}}"
   for at, error in later {
+    if error.inner_run != first.inner_run { break }
     if not share_file(error, first) or error.subject == first.subject { break }
     if error.message.contains(ending) { return at + 1 }
   }

@@ -18,14 +18,6 @@ fn read_start(rows: [Str]) -> Program? {
   if program.wrote(second) { program } else { none }
 }
 
-fn looks_like_latex(row: Str) -> Bool {
-  openings.opening(row) is not none
-    or openings.read_source_line(row) is not none
-    or marks.looks_like_chatter(row)
-    or not marks.find_opened(row).is_empty()
-    or row.contains(marks.interruption)
-}
-
 // Counts a run's rows, given all of those up to the next run. With no totals to end it, LaTeX's
 // may follow it with no banner, if that was lost or if LaTeX ran the program itself.
 fn run_size(program: Program, rows: [Str]) -> Int {
@@ -33,7 +25,7 @@ fn run_size(program: Program, rows: [Str]) -> Int {
   var size = 1
   for at in 1..rows.size {
     is_own = program.wrote(rows[at]) or bib_rows.places_error_above(rows.get(at + 1) else "")
-    if is_own { size = at + 1 } else if looks_like_latex(rows[at]) { return size }
+    if is_own { size = at + 1 } else if marks.looks_like_latex(rows[at]) { return size }
   }
 
   rows.size

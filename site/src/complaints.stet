@@ -58,5 +58,6 @@ pub data Complaint {
   cause: Text? = none,  // For a likely aftermath, the subject of the first error that set it off.
   is_unfound: Bool = false,  // It's a citation whose key BibTeX or Biber didn't find.
   source: Source = :latex,
+  inner_run: Int? = none,  // It's from this run inside the thesis's.
   entry: Int = 0,  // The index of the entry where it begins, or of the row in a bibliography log.
 }

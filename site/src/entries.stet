@@ -20,7 +20,14 @@ pub spec fn Role.begins_complaint(self) -> Bool {
   self is :start(opening) and opening is not (:note | :runaway)
 }
 
-pub data Entry { text: Text, number: Int, role: Role }
+pub data Entry {
+  text: Text,
+  number: Int,
+  role: Role,
+  inner_run: Int? = none,  // Which of the runs inside the thesis's printed it, if one did.
+}
+
+pub fn Entry.is_own(self) -> Bool { @inner_run is none }
 
 fn ends_message(line: Line) -> Bool {
   line.opening() is not none or marks.looks_like_chatter(line.text)

@@ -18,10 +18,11 @@ fn ends_with_close(entry: Entry, before: Position, after: Position) -> Bool {
 }
 
 // Finds the boxes that follow a file's close, with only blank rows and boxes of the same range
-// between.
+// between. What another run prints doesn't come between.
 pub fn find_boxes_after_close(entries: [Entry], positions: [Position]) -> Set<Int> {
-  var boxes = Set<Int>(), above = 0
+  var boxes = Set<Int>(), last_words = Map<Int?, Int>()
   for at, entry in entries {
+    above = last_words.get(entry.inner_run) else at
     is_blank = entry.role.is_chatter() and entry.text.is_blank()
     if is_blank or (entry.role == :quote and boxes.has(above)) { continue }
     if read_range(entry) is some(range)
@@ -30,7 +31,7 @@ pub fn find_boxes_after_close(entries: [Entry], positions: [Position]) -> Set<In
       boxes.add(at)
     }
 
-    above = at
+    last_words[entry.inner_run] = at
   }
 
   boxes

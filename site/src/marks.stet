@@ -82,6 +82,14 @@ pub fn find_opened(text: Str) -> List<Text> {
     .filter_map(mark => if mark is :open(path) { path } else { none })
 }
 
+pub fn looks_like_latex(row: Str) -> Bool {
+  openings.opening(row) is not none
+    or openings.read_source_line(row) is not none
+    or looks_like_chatter(row)
+    or not find_opened(row).is_empty()
+    or row.contains(interruption)
+}
+
 // A quote that's this long may have reached the margin, which can cut any sign in two.
 const near_margin = 75
 

@@ -73,7 +73,7 @@ table least_step(mark: Mark) -> Int {
 }
 
 // And it deepens it by at most this much.
-table most_step(mark: Mark) -> Int {
+pub table most_step(mark: Mark) -> Int {
   :open(_) or :loose_open => 1
   :close                  => -1
   else                    => 0
@@ -187,12 +187,13 @@ fn Nesting.follow(edit self, entry: Entry, reading: Reading) {
   claim @open.size >= (old @open).size + least_change(entry)
   claim @has_extra_close or total_depth(@open) <= total_depth(old @open) + most_change(entry)
   claim @has_extra_close or not old @has_extra_close
-  claim @chapter is none or @chapter == latest_chapter(entry, old @chapter)
+  claim @chapter is none or not entry.is_own() or @chapter == latest_chapter(entry, old @chapter)
 
   match entry.role {
     :chatter | :likely_chatter => {
       for at, mark in find_marks(entry.text) {
         invariant @chapter is none
+          or not entry.is_own()
           or @chapter == if at == 0 { old @chapter } else { latest_chapter(entry, old @chapter) }
 
         @apply(mark, reading)
@@ -210,10 +211,28 @@ fn Nesting.follow(edit self, entry: Entry, reading: Reading) {
   }
 }
 
-// The file only changes across a line of chatter, and so never across a quote.
+// Within a run the file only changes across a line of chatter, and so never across a quote.
 pub spec fn only_chatter_moves(entries: [Entry], positions: [Position]) -> Bool {
   positions.size == entries.size and every i in 1..entries.size {
-    entries[i - 1].role.is_chatter() or positions[i].visit == positions[i - 1].visit
+    entries[i - 1].role.is_chatter()
+      or entries[i - 1].inner_run != entries[i].inner_run
+      or positions[i].visit == positions[i - 1].visit
+  }
+}
+
+spec fn only_own_chatter_moves(entries: [Entry], positions: [Position]) -> Bool {
+  positions.size == entries.size and every i in 1..entries.size {
+    (entries[i - 1].is_own() and entries[i - 1].role.is_chatter())
+      or positions[i].visit == positions[i - 1].visit
+  }
+}
+
+// The thesis's lines are placed by a reading in which nothing but its own chatter moves.
+pub spec fn ignores_inner_runs(run: Run, files: Trace) -> Bool {
+  if follow_own_files(run) returns own {
+    only_own_chatter_moves(run.entries, own.positions) and every at, entry in run.entries {
+      not entry.is_own() or files.positions.get(at) == own.positions.get(at)
+    }
   }
 }
 
@@ -226,7 +245,7 @@ pub spec fn keeps_latest_chapter(entries: [Entry], positions: [Position]) -> Boo
 }
 
 spec fn latest_chapter(entry: Entry, before: Text?) -> Text? {
-  if entry.role.is_chatter() and marks.read_heading(entry.text) is some(title) {
+  if entry.is_own() and entry.role.is_chatter() and marks.read_heading(entry.text) is some(title) {
     title
   } else {
     before
@@ -235,13 +254,13 @@ spec fn latest_chapter(entry: Entry, before: Text?) -> Text? {
 
 // No reading can balance a log that finishes with a file open, or that closes more than it opens.
 pub spec fn cannot_balance(run: Run) -> Bool {
-  (run.ending == :finished and run.entries.sum(least_change) > 0)
-    or (run.engine is not none and run.entries.sum(most_change) < 0)
+  (run.ending == :finished and run.entries.filter(it => it.is_own()).sum(least_change) > 0)
+    or (run.engine is not none and run.entries.filter(it => it.is_own()).sum(most_change) < 0)
 }
 
 // Also returns whether the parentheses add up, as far as this much of the log can show.
 fn walk(run: Run, reading: Reading) -> (Trace, Bool) {
-  claim only_chatter_moves(run.entries, result.0.positions)
+  claim only_own_chatter_moves(run.entries, result.0.positions)
   claim keeps_latest_chapter(run.entries, result.0.positions)
   claim every position in result.0.positions {
     position.visit is not none or position.doubt is not none
@@ -251,12 +270,12 @@ fn walk(run: Run, reading: Reading) -> (Trace, Bool) {
 
   var nesting = Nesting {}, positions = List<Position>()
   for at, entry in run.entries {
-    invariant nesting.open.size >= run.entries[..at].sum(least_change)
+    invariant nesting.open.size >= run.entries[..at].filter(it => it.is_own()).sum(least_change)
     invariant nesting.has_extra_close
-      or total_depth(nesting.open) <= run.entries[..at].sum(most_change)
+      or total_depth(nesting.open) <= run.entries[..at].filter(it => it.is_own()).sum(most_change)
 
     positions.push(nesting.position())
-    nesting.follow(entry, reading)
+    if entry.is_own() { nesting.follow(entry, reading) }
   }
 
   has_too_many = nesting.has_extra_close and run.engine is not none
@@ -266,11 +285,14 @@ fn walk(run: Run, reading: Reading) -> (Trace, Bool) {
 }
 
 fn has_mark(run: Run, mark: Mark) -> Bool {
-  run.entries.any(entry => entry.role.is_chatter() and find_marks(entry.text).has(mark))
+  run.entries.any(
+    entry => entry.is_own() and entry.role.is_chatter() and find_marks(entry.text).has(mark)
+  )
 }
 
-pub fn follow_files(run: Run) -> Trace {
-  claim only_chatter_moves(run.entries, result.positions)
+// Passes over the inner runs, whose lines get the place where the thesis was waiting for them.
+fn follow_own_files(run: Run) -> Trace {
+  claim only_own_chatter_moves(run.entries, result.positions)
   claim keeps_latest_chapter(run.entries, result.positions)
   claim every position in result.positions {
     if position.visit is none or cannot_balance(run) { position.doubt is not none }
@@ -278,7 +300,9 @@ pub fn follow_files(run: Run) -> Trace {
 
   // A whole log that balances has no false close, unless a false open makes up for it.
   may_open_falsely = run.entries.any(
-    entry => entry.role == :likely_chatter and not marks.find_opened(entry.text).is_empty()
+    entry => entry.is_own()
+      and entry.role == :likely_chatter
+      and not marks.find_opened(entry.text).is_empty()
   )
   if run.ending == :finished and run.engine is not none and not may_open_falsely {
     for reading in [Reading.closes_file, Reading.is_text] {
@@ -296,4 +320,57 @@ pub fn follow_files(run: Run) -> Trace {
   if is_balanced { return guessed }
   positions = guessed.positions.map(position => Position { ..position, doubt: :unbalanced })
   Trace { visits: guessed.visits, positions, end: Position { ..guessed.end, doubt: :unbalanced } }
+}
+
+// An inner run's files lie inside the one that the thesis had open. They're listed after all of the
+// thesis's own, so that none of them counts as having opened by the time of its complaints.
+pub fn follow_files(run: Run) -> Trace {
+  claim only_chatter_moves(run.entries, result.positions)
+  claim ignores_inner_runs(run, result)
+  claim keeps_latest_chapter(run.entries, result.positions)
+  claim every position in result.positions {
+    if position.visit is none or cannot_balance(run) { position.doubt is not none }
+  }
+
+  own = follow_own_files(run)
+  var inner = Nesting { visits: own.visits }, positions = List<Position>()
+  for at, entry in run.entries {
+    invariant only_chatter_moves(run.entries[..at], positions)
+    invariant every done in 0..at {
+      not run.entries[done].is_own() or positions[done] == own.positions[done]
+    }
+
+    // The inner run's file can't have changed since its last line, unless that was chatter.
+    invariant if at > 0
+        and not (run.entries[at - 1].is_own() or run.entries[at - 1].role.is_chatter()) {
+      positions[at - 1].visit == inner.open.last()?.visit
+    }
+
+    waiting = own.positions[at]
+    if entry.is_own() {
+      positions.push(waiting)
+      continue
+    }
+
+    if at == 0 or run.entries[at - 1].inner_run != entry.inner_run {
+      open: List<Frame> = if waiting.visit is some(visit) { [Frame { visit }] } else { [] }
+      inner = Nesting { visits: inner.visits.take(), open, chapter: waiting.chapter }
+    }
+
+    here = inner.position()
+    positions.push(Position {
+      ..here,
+      chapter: waiting.chapter,
+      doubt: waiting.doubt else here.doubt,
+    })
+
+    inner.follow(entry, :guess)
+  }
+
+  // TikZ reads the main file again, which isn't the same as a chapter bringing it in.
+  for edit visit in inner.visits[own.visits.size..] {
+    if own.visits.first() is some(main) and main.path == visit.path { visit.outer = main.outer }
+  }
+
+  Trace { visits: inner.visits, positions, end: own.end }
 }

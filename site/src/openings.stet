@@ -118,3 +118,10 @@ pub fn read_banner(text: Str) -> Str? {
   (name, some(_)) = (try text.strip_prefix("This is ")).cut_text(", Version") else return none
   if name.ends_with("TeX") and not name.contains("BibTeX") { name } else { none }
 }
+
+// Whether this is the first line of any program's run, such as METAFONT's.
+pub fn is_any_banner(text: Str) -> Bool {
+  words = text.strip_prefix("This is ") else return false
+  (name, some(rest)) = words.cut_text(", ") else return false
+  read_banner(text) is not none or (not name.has(' ') and rest.cut(' ').0 is "Version" | "version")
+}

@@ -24,7 +24,7 @@ pub type Headings = Map<Text, List<Text>>
 pub fn find_headings(report: Report) -> Headings {
   var headings = Headings()
   for at, entry in report.run.entries {
-    if not entry.role.is_chatter() { continue }
+    if not (entry.role.is_chatter() and entry.is_own()) { continue }
     heading = marks.read_heading(entry.text) else continue
     visit = report.files.positions[at].visit else continue
     headings.get_or_insert(report.files.visits[visit].path, []).push(heading)

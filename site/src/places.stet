@@ -280,7 +280,15 @@ pub fn find_complaints(entries: [Entry], found: Trace) -> List<Complaint> {
     (place, moved_from) = (begin else stopped, begin.map(_ => stopped))
     excerpt = messages.runaway_text(entries[..at]) else complaint.excerpt
     is_in_helper = helper_files.is_helper(place.file else "", job)
-    located.push(Complaint { ..complaint, place, moved_from, excerpt, is_in_helper, entry: at })
+    located.push(Complaint {
+      ..complaint,
+      place,
+      moved_from,
+      excerpt,
+      is_in_helper,
+      inner_run: entry.inner_run,
+      entry: at,
+    })
   }
 
   located

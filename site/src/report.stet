@@ -17,6 +17,11 @@ fn sums_up_fonts(warning: Complaint) -> Bool {
     or warning.message.starts_with("Size substitutions")
 }
 
+// A run only repeats itself, and never what another has said.
+fn any_beside(warning: Complaint, all: [Complaint], test: fn(Complaint) -> Bool) -> Bool {
+  all.any(other => other.inner_run == warning.inner_run and test(other))
+}
+
 // Whether a warning only repeats what other complaints say, so that counting it would count twice.
 fn is_echo(warning: Complaint, all: [Complaint]) -> Bool {
   claim if result {
@@ -25,13 +30,15 @@ fn is_echo(warning: Complaint, all: [Complaint]) -> Bool {
 
   match warning.kind {
     :warning if warning.message.starts_with("There were undefined") =>
-      all.any(other => other.kind is :citation | :reference | :bibliography)
+      any_beside(warning, all, other => other.kind is :citation | :reference | :bibliography)
     :warning if warning.message.starts_with("There were multiply") =>
-      all.any(other => other.kind == :duplicate_label)
+      any_beside(warning, all, other => other.kind == :duplicate_label)
     :font if sums_up_fonts(warning) =>
-      all.any(other => other.kind == :font and not sums_up_fonts(other))
-    :missing_file => all.any(
-      other => other.kind == :error and other.message.contains("`{warning.subject}' not found")
+      any_beside(warning, all, other => other.kind == :font and not sums_up_fonts(other))
+    :missing_file => any_beside(
+      warning,
+      all,
+      other => other.kind == :error and other.message.contains("`{warning.subject}' not found"),
     )
     else => false
   }
@@ -81,6 +88,9 @@ pub fn decode(log: Str) -> Report {
   claim every position in result.files.positions {
     if position.visit is none or nesting.cannot_balance(result.run) { position.doubt is not none }
   }
+
+  // Whatever a run inside the thesis's prints, the thesis goes on from where it was.
+  claim nesting.ignores_inner_runs(result.run, result.files)
 
   // A chapter never comes back once the next has begun.
   claim nesting.keeps_latest_chapter(lines, result.files.positions)

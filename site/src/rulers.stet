@@ -4,11 +4,15 @@ pub const usual_width = 79
 
 pub type Ruler { width: Int, engine: Text }
 
+// These begin a banner, and the rows of the scripts that build a font.
+fn is_never_wrapped(row: Str) -> Bool {
+  ["This is ", "kpathsea: ", "mktex"].any(start => row.starts_with(start))
+}
+
 // Returns none for a log that isn't wrapped, as when max_print_line has been raised.
 fn find_width(rows: [Str]) -> Int? {
-  // The banner is never wrapped, and only plain rows have a length that's beyond doubt.
-  lengths =
-    rows.map(row => if row.starts_with("This is ") or not row.is_ascii() { 0 } else { row.size })
+  // Only plain rows have a length that's beyond doubt.
+  lengths = rows.map(row => if is_never_wrapped(row) or not row.is_ascii() { 0 } else { row.size })
   if lengths.count(n => n == usual_width) >= lengths.count(n => n > usual_width + 1) {
     return usual_width
   }

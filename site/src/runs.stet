@@ -2,7 +2,9 @@
 import ./entries { Entry }
 import ./marks
 import ./openings
+import ./paths
 import ./rulers { Ruler }
+import ./run_bounds
 import ./trimming
 import ./unwrap
 
@@ -41,66 +43,97 @@ fn read_pages(entry: Entry) -> Int? {
   (try rest.cut_last('(').1).cut(' ').0.parse_digits(10)
 }
 
-fn read_lines(rows: [Str], engine: Str, first_number: Size) -> List<unwrap.Line> {
-  restored = trimming.restore_spaces(rows, Ruler(rows, engine))
-  unwrap.unwrap(
-    restored.map(row => row[..]),
-    engine: engine,
-    first_number: first_number,
-    may_be_trimmed: trimming.may_be_trimmed(rows),
-  )
+type Row { text: Str, number: Int }
+
+// Another program doesn't wait for TeX to end its row. Finds where one has cut in on the chatter.
+fn find_intrusion(row: Str) -> Int? {
+  at = try row.find_bytes("This is ")
+  chatter = row[..at]
+  is_chatter = marks.looks_like_chatter(chatter)
+    or paths.has_known_extension(chatter)
+    or chatter.bytes.last() is some(')' | ']')
+  if is_chatter and openings.is_any_banner(row[at..]) and not openings.begins_context(row) {
+    at
+  } else {
+    none
+  }
 }
 
-fn first_opened(rows: [Str]) -> Text? {
-  try marks.find_opened(try rows.first_where(row => not marks.find_opened(row).is_empty())).first()
-}
-
-fn is_end(row: Str) -> Bool {
-  ["Output written on ", "No pages of output", "Transcript written on "].any(
-    end => row.starts_with(end)
-  ) or row.contains("==> Fatal error")
-}
-
-// Returns the rows where runs begin. A run may start another, as TikZ does for each picture, and
-// then goes on below that one's banner. After a run that was only interrupted, the next one opens
-// the same main file.
-fn find_starts(rows: [Str]) -> List<Int> {
-  var banners = List<Int>()
-  for at, row in rows {
-    if openings.read_banner(row) is not none { banners.push(at) }
+fn split_rows(log: Str) -> List<Row> {
+  var rows = List<Row>()
+  for at, text in log.lines() {
+    cut = find_intrusion(text) else 0
+    if cut > 0 { rows.push(Row { text: text[..cut], number: at + 1 }) }
+    rows.push(Row { text: text[cut..], number: at + 1 })
   }
 
-  var starts = List<Int>(), still_open: Text? = none
-  for index, banner in banners {
-    below = rows[banner..banners.get(index + 1) else rows.size]
-    opened = first_opened(below)
-    if still_open is none or opened == still_open {
-      starts.push(banner)
-      still_open = opened
+  rows
+}
+
+// Each program has its own margin and its own messages, so its rows are read by themselves.
+fn read_rows(rows: [Row], inner_run: Int?) -> List<Entry> {
+  texts = rows.map(row => row.text)
+  engine = openings.read_banner(texts.first() else "") else "pdfTeX"
+  restored = trimming.restore_spaces(texts, Ruler(texts, engine))
+  var found = entries.classify(
+    unwrap.unwrap(
+      restored.map(row => row[..]),
+      engine: engine,
+      may_be_trimmed: trimming.may_be_trimmed(texts),
+    )
+  )
+  for edit entry in found {
+    entry.number = rows[entry.number - 1].number
+    entry.inner_run = inner_run
+  }
+
+  found
+}
+
+// Puts each inner run where it was printed, though never in the middle of a message.
+fn interleave(take own: List<Entry>, inner: [[Row]], has_end: Bool) -> List<Entry> {
+  var all = List<Entry>(), next = 0
+  for entry in take own {
+    while entry.role is :chatter | :likely_chatter | :start(_)
+        and next < inner.size
+        and inner[next][0].number < entry.number {
+      all.append(read_rows(inner[next], next))
+      next += 1
     }
 
-    if below.any(is_end) { still_open = none }
+    all.push(entry)
   }
 
-  starts
+  if not has_end {
+    for last in next..inner.size { all.append(read_rows(inner[last], last)) }
+  }
+
+  all
 }
 
 // Tools such as latexmk print several runs, and only the last says what's still wrong.
 pub fn last_run(log: Str) -> Run {
-  rows = log.lines()
-  starts = find_starts(rows)
-  (start, earlier_runs) = (starts.last() else 0, max(starts.size - 1, 0))
-  engine = openings.read_banner(rows.get(start) else "")
-  lines = read_lines(rows[start..], engine else "pdfTeX", start + 1)
-
-  // What follows the end is statistics, or another tool repeating the warnings.
-  var found = entries.classify(lines), pages: Int? = none
-  if found.find_where(entry => read_pages(entry) is not none) is some(last) {
-    pages = read_pages(found[last])
-    found.truncate(last + 1)
+  rows = split_rows(log)
+  bounds = run_bounds.find_last(rows.map(row => row.text))
+  engine = openings.read_banner(rows.get(bounds.start)?.text else "")
+  var own_rows = List<Row>(), done = bounds.start
+  for (from, to) in bounds.inner {
+    own_rows.extend(rows[done..from])
+    done = to
   }
 
-  ending: Ending = if found.any(gives_up) {
+  own_rows.extend(rows[done..])
+
+  // What follows the end is statistics, or another tool repeating the warnings.
+  var own = read_rows(own_rows, none), pages: Int? = none
+  if own.find_where(entry => read_pages(entry) is not none) is some(last) {
+    pages = read_pages(own[last])
+    own.truncate(last + 1)
+  }
+
+  // With no end of its own, what looks like an inner run's last words may be the thesis's.
+  found = interleave(own, bounds.inner.map(((from, to)) => rows[from..to]), pages is not none)
+  ending: Ending = if found.any(entry => gives_up(entry) and (entry.is_own() or pages is none)) {
     :stopped
   } else if pages is none {
     :cut_off
@@ -108,5 +141,5 @@ pub fn last_run(log: Str) -> Run {
     :finished
   }
 
-  Run { entries: found, engine, ending, pages, earlier_runs }
+  Run { entries: found, engine, ending, pages, earlier_runs: bounds.earlier_runs }
 }

@@ -48,7 +48,9 @@ pub fn lay_out(report: Report) -> Timeline {
   var innermost: Int? = none, open = List<Int>()
   for at, position in report.files.positions {
     from = step
-    if position.visit != innermost {
+
+    // TikZ reads the whole thesis again for each picture, so an inner run's files get no bars.
+    if position.visit != innermost and report.run.entries[at].is_own() {
       innermost = position.visit
       before = replace(edit open, open_visits(innermost, visits))
       if open != before and not open.is_empty() { step += steps_per_file }

@@ -92,12 +92,7 @@ fn find_joins(rows: [Str], is_full: [Bool], pieces: [Piece?], ruler: Ruler) -> L
 
 spec fn all_text(lines: [Line]) -> [u8] { lines.flat_map(line => line.text.bytes.list()) }
 
-pub fn unwrap(
-  rows: [Str],
-  engine: Str = "pdfTeX",
-  first_number: Size = 1,
-  may_be_trimmed: Bool = true,
-) -> List<Line> {
+pub fn unwrap(rows: [Str], engine: Str = "pdfTeX", may_be_trimmed: Bool = true) -> List<Line> {
   // Whichever rows are joined, no text is lost, added or moved.
   claim all_text(result) == rows.flat_map(row => row.bytes.list())
 
@@ -115,12 +110,7 @@ pub fn unwrap(
       line.text.add(row)
       line.may_run_on = may_run_on
     } else {
-      lines.push(Line {
-        text: row,
-        number: first_number + at,
-        may_run_on,
-        names_file: pieces[at] == :first,
-      })
+      lines.push(Line { text: row, number: at + 1, may_run_on, names_file: pieces[at] == :first })
     }
   }
 
