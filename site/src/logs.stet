@@ -4,6 +4,7 @@ import ./bib_messages { Bibliography }
 import ./bib_runs
 import ./bibliography
 import ./complaints { Source }
+import ./openings
 import ./report { Report, decode }
 
 pub const most_megabytes = 20
@@ -56,8 +57,33 @@ fn sort_out(logs: [Log]) -> Given {
   Given { latex, decoded, bibliography: if others.is_empty() { none } else { Log { name, text } } }
 }
 
+pub fn is_dot_log(name: Str) -> Bool { name.lower_ascii().ends_with(".log") }
+
+// METAFONT leaves a .log too, which reads much like one of LaTeX's that has lost its top.
+fn is_latex_log(log: Log, decoded: Report) -> Bool {
+  is_foreign = decoded.run.engine is none and openings.is_any_banner(log.text.cut('\n').0)
+  decoded.is_log() and not (is_foreign and is_dot_log(log.name))
+}
+
+spec fn holds_latex(log: Log) -> Bool { is_latex_log(log, decode(bib_runs.separate(log.text).0)) }
+
+spec fn is_stray(log: Log) -> Bool {
+  is_dot_log(log.name) and not holds_latex(log) and bib_runs.separate(log.text).1.is_empty()
+}
+
+// A .log that holds LaTeX's is the one that's read. One that may have been meant for it is only
+// passed over if another is read.
+spec fn reads_what_she_meant(logs: [Log], latex: Log?) -> Bool {
+  every log in logs {
+    (not (is_dot_log(log.name) and holds_latex(log))
+        or latex == Log { name: log.name, text: bib_runs.separate(log.text).0 })
+      and (not is_stray(log) or logs.any(other => is_dot_log(other.name) and holds_latex(other)))
+  }
+}
+
 // Returns what's open once she has given these logs.
 pub fn receive(open: Opened?, logs: [Log]) -> Opened {
+  claim if succeeds { reads_what_she_meant(logs, result.latex) }
   claim if succeeds {
     text_of(result.latex).size + text_of(result.bibliography).size <= 20_000_000
   }
