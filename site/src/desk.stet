@@ -4,6 +4,7 @@ import ./all_clear
 import ./complaints { Source }
 import ./log_file
 import ./logs { Log, Opened, Refusal, most_megabytes }
+import ./openings
 import ./outline { Outline }
 
 pub var opened = reopen()
@@ -65,12 +66,19 @@ fn reopen() -> Opened? {
   logs.receive(none, Source.all.filter_map(load)) catch Refusal(_) { none }
 }
 
+fn list_names(names: [Text]) -> Text {
+  (last, others) = (names[names.size - 1], names[..names.size - 1])
+  if others.is_empty() { last } else { "{others.join(", ")} and {last}" }
+}
+
 fn refuse(refusal: Refusal) {
   @overlay = :refusal(match refusal {
     :not_a_log => "That doesn't look like a LaTeX log. It's the file that ends in .log, next to your PDF. BibTeX's or Biber's ends in .blg."
     :too_large =>
       "That's over {most_megabytes} MB, which is too large. Paste the first part of the log."
     :too_large_together => "With the log that's open, that's over {most_megabytes} MB, which is too large. Press New log to read it by itself."
+    :several_logs(names) => "{list_names(names)} each hold a LaTeX log, so nothing was read. Drop just your thesis's own .log file, with any .blg files."
+    :strays(names) => "{list_names(names)} {if names.size == 1 { "doesn't" } else { "don't" }} look like a LaTeX log, so nothing was read. Drop your thesis's own .log file, which is next to your PDF."
   })
 }
 
@@ -100,37 +108,59 @@ fn show(given: [Log]) {
   Window.focus("verdict")
 }
 
-fn with_ending(files: [File], ending: Str) -> List<File> {
-  files.filter(file => Files.name(file).ends_with(ending))
+fn has_ending(file: File, endings: [Str]) -> Bool {
+  endings.any(ending => Files.name(file).lower_ascii().ends_with(ending))
+}
+
+fn has_banner(text: Str) -> Bool { text.lines().any(row => openings.read_banner(row) is not none) }
+
+// A log by another name shows itself within this many bytes.
+const telling_bytes = 10_000
+
+fn may_be_log(file: File) -> Bool {
+  if has_ending(file, [".txt"]) { return true }
+  top = Files.slice(file, 0, min(Files.size(file), telling_bytes))
+  has_banner(await Files.read_text(top) else "")
+}
+
+// Returns none if she's been told why they can't be read.
+fn read_files(files: [File]) -> List<Log>? {
+  if files.sum(file => Files.size(file)) > logs.most_bytes {
+    refuse(:too_large)
+    return none
+  }
+
+  var given = List<Log>()
+  for file in files {
+    name = Files.name(file)
+    bytes = await Files.read_bytes(file) else {
+      @overlay = :refusal("{name} couldn't be read. Try pasting it instead.")
+      return none
+    }
+
+    given.push(Log { name, text: log_file.read_text(bytes) })
+  }
+
+  given
 }
 
 // She may drop a whole folder's files, so this looks for the logs among them. A thesis with a
 // bibliography in each chapter has a .blg for each.
-fn pick_logs(files: [File]) -> List<File> {
-  (latex, others) = (with_ending(files, ".log"), with_ending(files, ".blg"))
-  if latex.is_empty() and others.is_empty() { return files.first_items(1).list() }
-  (latex + with_ending(files, ".txt")).first_items(1).list() + others
-}
-
 pub action open_file(files: List<File>) {
   restart if running
 
-  picked = pick_logs(files)
-  if picked.is_empty() { return }
-  if picked.sum(file => Files.size(file)) > logs.most_bytes {
-    refuse(:too_large)
-    return
-  }
+  if files.is_empty() { return }
+  named = files.filter(file => files.size == 1 or has_ending(file, [".log", ".blg"]))
+  var given = await read_files(named) else return
 
-  var given = List<Log>()
-  for file in picked {
-    name = Files.name(file)
-    bytes = await Files.read_bytes(file) else {
-      @overlay = :refusal("{name} couldn't be read. Try pasting it instead.")
-      return
+  // Her other files may be large, so they're only tried if they may be needed.
+  if not given.any(log => has_banner(log.text)) {
+    var others = List<File>()
+    for file in files {
+      if not named.has(file) and await may_be_log(file) { others.push(file) }
     }
 
-    given.push(Log { name, text: log_file.read_text(bytes) })
+    given.append(await read_files(others) else return)
   }
 
   show(given)

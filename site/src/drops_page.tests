@@ -67,3 +67,27 @@ test "two LaTeX logs are refused in either order, and the notice names both" {
     "figure.log and thesis.log each hold a LaTeX log, so nothing was read. Drop just your thesis's own .log file, with any .blg files.",
   )
 }
+
+test "a LaTeX log by another name is found among other files, and beside a bibliography's" {
+  set_time_limit(120s)
+  tab = with_clean_log("")
+  tab.add_file("notes.txt", "text/plain", "Ask about the rig.".bytes)
+  tab.add_file("thesis.pdf", "application/pdf", concat(["! ", [0xff, 0xfe]]))
+  (name, beside) =
+    each(("out.txt", "thesis.blg"), ("out.txt", "bibtex.log"), ("run.out", "thesis.blg"))
+  tab.add_file(name, "text/plain", thesis(foo_error).bytes)
+  tab.add_file("bibtex.log", "text/plain", bibtex.bytes)
+  tab.drop_files(css("h1"), ["thesis.pdf", "notes.txt", name, beside])
+  expect becomes_true(5s, () => tab.is_visible("{name} · pdfTeX · 90 pages"))
+  expect tab.texts(css(".alert, .spot")) == ["methods.tex, line 9"]
+}
+
+test "a bibliography's log by itself still joins the open one, even if it's named .log" {
+  tab = with_clean_log("")
+  tab.add_file("bibtex.log", "text/plain", bibtex.bytes)
+  name = each("thesis.blg", "bibtex.log")
+  tab.drop_files(css("h1"), [name])
+  expect becomes_true(5s, () => tab.count(css(".facts")) == 2)
+  expect tab.texts(css(".alert, .facts"))
+    == ["thesis.log · pdfTeX · 90 pages", "{name} · BibTeX on thesis.aux"]
+}
