@@ -1,5 +1,9 @@
 import test_tabs { css, open_tab }
-import ./helpers { whole }
+import ./agenda
+import ./helpers { bibtex_log, whole }
+import ./logs { Log }
+import ./typesetter { Step, typeset }
+import ./wording
 
 const banner = "This is XeTeX, Version 3.141592653-2.6-0.999996\n"
 
@@ -25,4 +29,53 @@ test "a run isn't clean if xdvipdfmx then fails, unless a clean run follows" wit
   tab.click("Close the log")
   tab.paste(css("h1"), "{run}{fatal}{no_pdf}{each(run, whole("(./thesis.tex)"))}")
   expect tab.texts(css("h1, .item")) == ["A clean run"]
+}
+
+type End = written | driver_code | cut_off
+type When = during(step: u8) | after | after_bibtex | twice
+
+test "wherever xdvipdfmx fails, that's the last error, once, and the rest keep their places" (
+  steps: List<Step>,
+  end: End,
+  when: When,
+  is_alone: Bool,
+) {
+  set_time_limit(120s)
+  row = each(fatal, "xdvipdfmx:fatal: File `a).png' not found. Invalid UTF-8 in (./b.tex")
+  said: Text = if is_alone { "{row}\n" } else { "{row}{no_pdf}" }
+  var tex = typeset([], true, false, engine: :xetex)
+  for at, step in steps + [Step.input(:short)] {
+    tex.perform(step, at + 1)
+    if when is :during(drawn) and at == Int(drawn) % (steps.size + 1) {
+      tex.print_on_new_line("")
+      tex.let_print(said)
+    }
+  }
+
+  if end == :written { tex.finish() }
+  tex.print_on_new_line("")
+  if end == :driver_code {
+    tex.let_print(
+      "Error 256 (driver return code) generating output;\nfile a.pdf may not be valid.\n"
+    )
+  }
+
+  match when {
+    :during(_) => {}
+    :after => tex.let_print(said)
+    :after_bibtex => tex.let_print("{bibtex_log("")}{said}")
+    :twice => tex.let_print("{said}{said}")
+  }
+
+  decoded = logs.receive(none, [Log { name: "", text: tex.log() }]).report
+  errors = agenda.make_agenda(decoded.complaints).filter(item => item.topic.kind == :error)
+  expect errors.last()?.complaints
+      .map(it => (it.subject, it.message, wording.describe_place(it.place)))
+    == [("The PDF couldn't be written", row, "Whole document")]
+  expect decoded.verdict == :fix_errors
+  expect decoded.complaints
+      .filter(it => it.message != row)
+      .sorted_by(it => it.entry)
+      .map(it => (it.kind, it.place.file, it.place.line))
+    == tex.truths
 }
