@@ -12,6 +12,12 @@ pub data Diagnosis {
 pub const no_heading = "TeX stopped here."
 
 const diagnoses: List<Diagnosis> = [
+  // This comes first, since the driver's words may hold any other sign.
+  Diagnosis {
+    signs: [openings.driver_failure, openings.driver_fatal],
+    title: "The PDF couldn't be written",
+    advice: "Close any program that has the PDF open. Otherwise it's usually a font or a picture, which the terminal's output names.",
+  },
   Diagnosis {
     signs: ["Undefined control sequence"],
     title: "Unknown command %",
@@ -61,11 +67,6 @@ const diagnoses: List<Diagnosis> = [
     signs: [no_heading],
     title: "TeX stopped without naming an error",
     advice: "Press the place, and read just above it in the log. It's usually an error in Lua code, or a \\show that was left in.",
-  },
-  Diagnosis {
-    signs: [openings.driver_failure],
-    title: "The PDF couldn't be written",
-    advice: "Close any program that has the PDF open. Otherwise it's usually a font or a picture, which the terminal's output names.",
   },
   Diagnosis {
     signs: ["Emergency stop", "Fatal error occurred"],

@@ -2,6 +2,7 @@ import test_tabs { css, open_tab }
 import ./agenda
 import ./helpers { bibtex_log, whole }
 import ./logs { Log }
+import ./report
 import ./typesetter { Step, typeset }
 import ./wording
 
@@ -78,4 +79,23 @@ test "wherever xdvipdfmx fails, that's the last error, once, and the rest keep t
       .sorted_by(it => it.entry)
       .map(it => (it.kind, it.place.file, it.place.line))
     == tex.truths
+}
+
+fn places_in(body: Str) -> List<Text> {
+  decoded = report.decode("{banner}(./thesis.tex (./intro.tex{body}))\n{written}")
+  decoded.complaints.map(it => wording.describe_place(it.place))
+}
+
+test "xdvipdfmx may cut in on a row of chatter, or between an error and its line" {
+  error = "\n! Oh.\nl.3 a\n\n\n"
+  body = each(" [1{fatal}{no_pdf}]{error}", "{fatal}{error}", error.replace("l.3", "{fatal}\nl.3"))
+  expect places_in(body) == ["intro.tex, line 3", "Whole document"]
+}
+
+test "her own text can't be xdvipdfmx's row" {
+  body = each(
+    "\nOverfull \\hbox (1pt too wide) detected at line 3\n{fatal}\n []\n\n",
+    "\n! Oh.\nl.3 (a){fatal}\n\n\n",
+  )
+  expect places_in(body) == ["intro.tex, line 3"]
 }

@@ -18,15 +18,20 @@ pub data ErrorLine { message: Str, named: (Str, Int)? = none }
 // XeTeX has another program write the PDF, and says this at the very end if that fails.
 pub const driver_failure = "(driver return code)"
 
+// That program's own row begins so. Under latexmk it only runs after XeTeX has finished.
+pub const driver_fatal = "xdvipdfmx:fatal:"
+
+pub fn is_driver_failure(text: Str) -> Bool {
+  text.starts_with("Error ") and text.contains(driver_failure)
+}
+
 // This takes any words for a file's name. `opening` says whether they look like one.
 pub fn read_error_line(text: Str) -> ErrorLine? {
   if ["! ", "!pdfTeX error"].any(start => text.starts_with(start)) {
     return ErrorLine { message: text[1..].trim() }
   }
 
-  if text.starts_with("Error ") and text.contains(driver_failure) {
-    return ErrorLine { message: text }
-  }
+  if is_driver_failure(text) or text.starts_with(driver_fatal) { return ErrorLine { message: text } }
 
   (location, some(message)) = text.cut_text(": ") else return none
   (file, some(digits)) = location.cut_last(':') else return none

@@ -77,10 +77,15 @@ fn is_known_path(printed: Str, visits: [Visit], position: Position) -> Bool {
 // TeX says these as it finishes, after the main file has closed.
 const afterwords: List<Text> = ["pdfTeX warning (dest)", "pdfTeX error", `(\end occurred `]
 
+fn is_from_driver(complaint: Complaint) -> Bool {
+  complaint.kind == :error and complaint.message.starts_with(openings.driver_fatal)
+}
+
 fn is_about_whole_document(complaint: Complaint, position: Position) -> Bool {
   is_afterword =
     complaint.kind is :error | :warning and position.visit is none and complaint.place.line is none
   complaint.kind is :rerun | :bibliography | :index | :duplicate_label
+    or is_from_driver(complaint)
     or (is_afterword
       and (runs.is_stop(complaint.message)
         or afterwords.any(start => complaint.message.starts_with(start))))
@@ -99,7 +104,7 @@ pub spec fn keeps_doubt(complaint: Complaint, first: Entry, position: Position) 
   if complaint.place.file is not none { return position.doubt is none or names_her_file(first) }
   match complaint.kind {
     :rerun | :bibliography | :index | :duplicate_label => true
-    :error | :warning => position.visit is none or first.role == :start(:missing_file)
+    :error | :warning => position.visit is none or first.role == :start(:missing_file) or is_from_driver(complaint)
     else => false
   }
 }

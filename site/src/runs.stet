@@ -43,20 +43,17 @@ fn read_pages(entry: Entry) -> Int? {
   (try rest.cut_last('(').1).cut(' ').0.parse_digits(10)
 }
 
-type Row { text: Str, number: Int }
+type Row { text: Str, number: Int, is_from_driver: Bool = false }
 
 // Another program doesn't wait for TeX to end its row. Finds where one has cut in on the chatter.
 fn find_intrusion(row: Str) -> Int? {
-  at = try row.find_bytes("This is ")
+  at = try (row.find_bytes(openings.driver_fatal) else row.find_bytes("This is "))
   chatter = row[..at]
   is_chatter = marks.looks_like_chatter(chatter)
     or paths.has_known_extension(chatter)
     or chatter.bytes.last() is some(')' | ']')
-  if is_chatter and openings.is_any_banner(row[at..]) and not openings.begins_context(row) {
-    at
-  } else {
-    none
-  }
+  is_program = row[at..].starts_with(openings.driver_fatal) or openings.is_any_banner(row[at..])
+  if is_chatter and is_program and not openings.begins_context(row) { at } else { none }
 }
 
 fn split_rows(log: Str) -> List<Row> {
@@ -64,14 +61,19 @@ fn split_rows(log: Str) -> List<Row> {
   for at, text in log.lines() {
     cut = find_intrusion(text) else 0
     if cut > 0 { rows.push(Row { text: text[..cut], number: at + 1 }) }
-    rows.push(Row { text: text[cut..], number: at + 1 })
+
+    // The row below a box's heading is the document's text, whatever it says.
+    is_from_driver = text[cut..].starts_with(openings.driver_fatal)
+      and openings.opening(rows.last()?.text else "") != :hbox
+    rows.push(Row { text: text[cut..], number: at + 1, is_from_driver })
   }
 
   rows
 }
 
 // Each program has its own margin and its own messages, so its rows are read by themselves.
-fn read_rows(rows: [Row], inner_run: Int?) -> List<Entry> {
+fn read_rows(printed: [Row], inner_run: Int?) -> List<Entry> {
+  rows = printed.filter(row => not row.is_from_driver)
   texts = rows.map(row => row.text)
   engine = openings.read_banner(texts.first() else "") else "pdfTeX"
   restored = trimming.restore_spaces(texts, Ruler(texts, engine))
@@ -111,6 +113,17 @@ fn interleave(take own: List<Entry>, inner: [[Row]], has_end: Bool) -> List<Entr
   all
 }
 
+// The PDF is written last, so its failure is the last error, whenever and however often it's told.
+fn add_driver_error(edit found: List<Entry>, row: Row) {
+  for edit entry in found {
+    if entry.role == :start(:error) and openings.is_driver_failure(entry.text) {
+      entry.role = :start(:note)
+    }
+  }
+
+  found.push(Entry { text: row.text, number: row.number, role: :start(:error) })
+}
+
 // Tools such as latexmk print several runs, and only the last says what's still wrong.
 pub fn last_run(log: Str) -> Run {
   rows = split_rows(log)
@@ -132,13 +145,17 @@ pub fn last_run(log: Str) -> Run {
   }
 
   // With no end of its own, what looks like an inner run's last words may be the thesis's.
-  found = interleave(own, bounds.inner.map(((from, to)) => rows[from..to]), pages is not none)
+  var found = interleave(own, bounds.inner.map(((from, to)) => rows[from..to]), pages is not none)
   ending: Ending = if found.any(entry => gives_up(entry) and (entry.is_own() or pages is none)) {
     :stopped
   } else if pages is none {
     :cut_off
   } else {
     :finished
+  }
+
+  if rows[bounds.start..].first_where(row => row.is_from_driver) is some(row) {
+    add_driver_error(edit found, row)
   }
 
   Run { entries: found, engine, ending, pages, earlier_runs: bounds.earlier_runs }
