@@ -1,0 +1,44 @@
+import test_tabs { css, open_tab }
+import ./helpers { whole }
+
+with test_tabs
+
+const usual = "A _ or ^ or a math command is outside $…$, or a $ has no partner. For an underscore in text, write \\_."
+
+const error = """
+  ! Missing $ inserted.
+  l.12   \\item flow_
+                    rate, 4
+
+  """
+
+fn shown(files: Str) -> List<Text> {
+  tab = open_tab("/")
+  tab.paste(css("h1"), whole("(./thesis.tex (./thesis.aux) {files}[1] )", pages: 90))
+  tab.texts(css("h1, .item :is(h3, .spot, .advice)"))
+}
+
+test "an error in an index or a glossary sends her to her entry" {
+  set_time_limit(120s)
+  (file, list, entry) = each(
+    ("thesis.ind", "index", `\index entry`),
+    ("thesis.gls", "glossary", "glossary entry"),
+    ("thesis.acr", "acronym", "acronym entry"),
+    ("thesis.nls", "nomenclature", `\nomenclature entry`),
+  )
+  expect shown("(./{file}\n{error})") == [
+    "Fix the first error, then run again",
+    "Math and text are mixed up",
+    "{file}, line 12",
+    "{usual} {file} is built from your {list} entries. Fix the {entry} in your source, run LaTeX, and then build the file again.",
+  ]
+}
+
+test "an error in the contents still calls for deleting them" {
+  expect shown("(./thesis.toc\n{error})") == [
+    "Delete LaTeX's helper files, then run again",
+    "Math and text are mixed up",
+    "thesis.toc, line 12",
+    "LaTeX wrote this file, so don't edit it. Delete it and run again.",
+  ]
+}
