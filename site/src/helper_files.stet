@@ -21,6 +21,12 @@ pub fn find_job(entries: [Entry], visits: [Visit]) -> Text? {
 }
 
 pub fn is_helper(path: Str, job: Text?) -> Bool {
+  // Running LaTeX brings the file back, with no help from another program.
+  claim if result {
+    paths.extension(path).lower_ascii() is "aux" | "toc" | "lof" | "lot" | "loa" | "lol" | "loe"
+      | "out" | "tdo" | "brf"
+  }
+
   (name, some(ending)) = path.cut_last('.') else return false
   paths.origin(path) == :generated and (ending == "aux" or job == name)
 }

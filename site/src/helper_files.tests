@@ -1,3 +1,4 @@
+import ./agenda
 import ./helpers { whole }
 import ./report
 import ./wording
@@ -21,7 +22,38 @@ test "she's told to delete a file just if it's an .aux, or a list that's named a
   )
   aux = each("(./build/job.aux (./ch/results.aux))", "No file build/job.aux.")
   decoded = report.decode(whole("(./t.tex\n{aux}\n(./{name}.{ending}\n{error}))"))
-  is_latexs = ending == "aux" or (name == "build/job" and ending is not ("tex" | "txt"))
+  is_latexs = ending == "aux" or (name == "build/job" and ending is not ("ind" | "tex" | "txt"))
   expect wording.advice(decoded.complaints[0]).contains("Delete") == is_latexs
-  expect (decoded.verdict == :clear_helpers) == (is_latexs and ending != "ind")
+  expect (decoded.verdict == :clear_helpers) == is_latexs
+}
+
+// The files that a run may read, and whether running LaTeX brings each back.
+table Read | path: Str     | comes_back: Bool {
+  aux      | "t.aux"       | true
+  contents | "t.toc"       | true
+  figures  | "t.lof"       | true
+  index    | "t.ind"       | false
+  names    | "names.ind"   | false
+  glossary | "t.gls"       | false
+  acronyms | "t.acr"       | false
+  symbols  | "t.nls"       | false
+  sources  | "t.bbl"       | false
+  shouted  | "t.BBL"       | false
+  chapter  | "methods.tex" | false
+}
+
+test "of the files that an item lists, she's only told to delete one that LaTeX brings back" (
+  drawn: List<Read>,
+) {
+  files = drawn.first_items(4)
+  body = files.map(file => "(./{file.path}\n{error})").join(" ")
+  for item in agenda.make_agenda(report.decode(whole("(./t.tex (./t.aux) {body})")).complaints) {
+    for advice in wording.advice_for_errors(item) {
+      if not advice.lower_ascii().contains("delete") { continue }
+
+      // Advice that names no file may be taken for any of them.
+      named = files.filter(file => advice.contains(file.path))
+      expect (if named.is_empty() { files.list() } else { named }).all(file => file.comes_back)
+    }
+  }
 }
