@@ -112,7 +112,9 @@ fn has_ending(file: File, endings: [Str]) -> Bool {
   endings.any(ending => Files.name(file).lower_ascii().ends_with(ending))
 }
 
-fn has_banner(text: Str) -> Bool { text.lines().any(row => openings.read_banner(row) is not none) }
+fn has_banner(text: Str) -> Bool {
+  text.lines().any(row => openings.read_banner(row) is not none)
+}
 
 // A log by another name shows itself within this many bytes.
 const telling_bytes = 10_000

@@ -28,5 +28,7 @@ pub fn is_helper(path: Str, job: Text?) -> Bool {
   }
 
   (name, some(ending)) = path.cut_last('.') else return false
-  paths.origin(path) == :generated and (ending == "aux" or job == name)
+  paths.origin(path) == :generated
+    and paths.helper_extensions.has(paths.extension(path).lower_ascii())
+    and (ending == "aux" or job == name)
 }

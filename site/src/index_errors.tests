@@ -42,3 +42,12 @@ test "an error in the contents still calls for deleting them" {
     "LaTeX wrote this file, so don't edit it. Delete it and run again.",
   ]
 }
+
+test "the same error in the contents and in the index gets the right advice for each" {
+  expect shown("(./thesis.toc\n{error}[1]) (./thesis.ind\n{error})")[2..] == [
+    "thesis.toc, line 12",
+    "thesis.ind, line 12",
+    "LaTeX wrote thesis.toc, so don't edit it. Delete it and run again.",
+    "{usual} thesis.ind is built from your index entries. Fix the \\index entry in your source, run LaTeX, and then build the file again.",
+  ]
+}

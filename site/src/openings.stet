@@ -31,7 +31,9 @@ pub fn read_error_line(text: Str) -> ErrorLine? {
     return ErrorLine { message: text[1..].trim() }
   }
 
-  if is_driver_failure(text) or text.starts_with(driver_fatal) { return ErrorLine { message: text } }
+  if is_driver_failure(text) or text.starts_with(driver_fatal) {
+    return ErrorLine { message: text }
+  }
 
   (location, some(message)) = text.cut_text(": ") else return none
   (file, some(digits)) = location.cut_last(':') else return none

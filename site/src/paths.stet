@@ -3,10 +3,13 @@
 // Who wrote a file decides whether it's worth sending someone to look at it.
 pub type Origin = own | generated | library
 
-const generated_extensions: List<Text> = [
-  "aux", "bbl", "toc", "lof", "lot", "loa", "lol", "out", "ind", "gls", "acr", "nls", "tdo", "loe",
-  "brf",
+// LaTeX writes these as it runs.
+pub const helper_extensions: List<Text> = [
+  "aux", "toc", "lof", "lot", "loa", "lol", "out", "tdo", "loe", "brf",
 ]
+
+// Other programs build the rest.
+const generated_extensions: List<Text> = helper_extensions + ["bbl", "ind", "gls", "acr", "nls"]
 
 const package_extensions: List<Text> = [
   "sty", "cls", "clo", "def", "cfg", "fd", "ldf", "bbx", "cbx", "lbx", "dfu", "mkii",

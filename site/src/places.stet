@@ -104,7 +104,8 @@ pub spec fn keeps_doubt(complaint: Complaint, first: Entry, position: Position) 
   if complaint.place.file is not none { return position.doubt is none or names_her_file(first) }
   match complaint.kind {
     :rerun | :bibliography | :index | :duplicate_label => true
-    :error | :warning => position.visit is none or first.role == :start(:missing_file) or is_from_driver(complaint)
+    :error | :warning =>
+      position.visit is none or first.role == :start(:missing_file) or is_from_driver(complaint)
     else => false
   }
 }

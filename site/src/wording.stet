@@ -176,7 +176,22 @@ table general_advice(kind: Kind) -> Str {
   :underfull         => "The spacing is wider than TeX likes. These can nearly always wait."
 }
 
-pub fn advice(complaint: Complaint) -> Text {
+// Says where to mend an error in a file that's built from her entries.
+fn entry_advice(error: Complaint) -> Text? {
+  file = try error.place.file
+  (list, entry) = match paths.extension(file).lower_ascii() {
+    "ind" => ("index", `\index`)
+    "gls" => ("glossary", "glossary")
+    "acr" => ("acronym", "acronym")
+    "nls" => ("nomenclature", `\nomenclature`)
+    else => return none
+  }
+
+  "{file} is built from your {list} entries. Fix the {entry} entry in your source, run LaTeX, and then build the file again."
+}
+
+// Beside places that she mustn't delete, "this file" could be taken for one of those.
+pub fn advice(complaint: Complaint, all_are_helpers: Bool = true) -> Text {
   if complaint.kind == :bib_error and bib_advice.advise(complaint.message) is some(words) {
     return words
   }
@@ -189,22 +204,29 @@ pub fn advice(complaint: Complaint) -> Text {
 
   usual: Text = diagnoses.diagnose(complaint.message)?.advice else general_advice(:error)
   file = complaint.place.file else ""
-  if paths.extension(file) == "bbl" {
+  if paths.extension(file).lower_ascii() == "bbl" {
     return "{usual} This file is made from your .bib file, so make the fix there."
   }
 
+  if entry_advice(complaint) is some(words) { return "{usual} {words}" }
   if complaint.is_in_helper {
-    return "LaTeX wrote this file, so don't edit it. Delete it and run again."
+    name = if all_are_helpers { "this file" } else { file }
+    return "LaTeX wrote {name}, so don't edit it. Delete it and run again."
   }
 
   usual
 }
 
-// The first error's advice does for the rest, unless she has to search for one's file.
+// The first error's advice does for the rest, unless she has to search for one's file or entry.
 pub fn advice_for_errors(item: Item) -> List<Text> {
   var paragraphs = Set<Text>()
+  all_are_helpers = item.to_fix().all(it => it.is_in_helper)
   for at, error in item.complaints {
-    if at == 0 or error.place.doubt is some(:left_open(_, _)) { paragraphs.add(advice(error)) }
+    if at == 0
+        or error.place.doubt is some(:left_open(_, _))
+        or (error.cause is none and entry_advice(error) is not none) {
+      paragraphs.add(advice(error, all_are_helpers: all_are_helpers))
+    }
   }
 
   if item.complaints.any(
