@@ -97,3 +97,36 @@ test "the names are copied in the tree's order, which isn't the log's" {
     "t.tex", "Chapter 1 of t.tex", "a.tex", "c.tex", "b.tex", "Chapter 2 of t.tex", "macros.tex",
   ])
 }
+
+fn three_files(aux: Str = "", end: Str = "") -> Text {
+  whole(
+    "(./thesis.tex (./thesis.aux\n{aux}) (./intro.tex [1]) (./methods.tex [2]) )\n{end}",
+    pages: 90,
+  )
+}
+
+fn answers(tab: BrowserTab) -> List<Text> { tab.texts(css("h1, .item :is(h3, .subject, .spot)")) }
+
+test "a repeated label takes every mark away, though a request for a run takes none" {
+  tab = after_pasting(three_files(aux: "\nLaTeX Warning: Label `fig:rig' multiply defined.\n\n"))
+  expect answers(tab) == [
+    "Another run of LaTeX alone won't fix this",
+    "1 repeated label",
+    "fig:rig",
+    "Whole document",
+  ]
+  expect_marked(tab, [])
+  tab.paste(css("h1"), three_files(aux: "\n{asks_for_run}"))
+  expect_marked(tab, ["thesis.tex", "intro.tex", "methods.tex"])
+}
+
+test "a brace that's still open at the end takes every mark away" {
+  remark = `(\end occurred inside a group at level 1)`
+  tab = after_pasting(
+    three_files(
+      end: "{remark}\n\n### simple group (level 1) entered at line 57 (\{)\n### bottom level"
+    )
+  )
+  expect answers(tab) == ["Nothing urgent", "1 other warning", remark, "Whole document"]
+  expect_marked(tab, [])
+}
