@@ -171,6 +171,14 @@ pub fn find_clear(report: Report, parts: Outline) -> Set<Text> {
     }
   }
 
+  // Nor is anything while one of her files has a fault, and the log can't say which.
+  claim if report.complaints.any(
+    it => it.kind == :duplicate_label
+      or (it.source == :latex and it.message.starts_with(`(\end occurred inside a group`))
+  ) {
+    result.is_empty()
+  }
+
   // Only her source files and their chapters are marked.
   claim every name in result { is_in_source(name, report.files.visits) }
 

@@ -49,8 +49,18 @@ test "a .bbl counts for the file that reads it, and a .bib for none" {
   expect clear_in(bibtex_log(lost_comma)).is_empty()
 }
 
+// Faults that TeX only reports once it has left their file, and whether one costs her the marks.
+table Slip  | is_unplaced: Bool | words: Str {
+  label     | true              | "LaTeX Warning: Label `a' multiply defined."
+  citation  | true              | "Package natbib Warning: Citation `a' multiply defined."
+  summed_up | true              | "LaTeX Warning: There were multiply-defined labels."
+  brace     | true              | `(\end occurred inside a group at level 2)`
+  condition | false             | `(\end occurred when \iftrue on line 3 was incomplete)`
+  link      | false             | "pdfTeX warning (dest): name\{a} has been referenced but does not exist"
+}
+
 type File = thesis | intro | methods | flux | units
-type Step = input(File) | finish_file | begin_chapter | warn | ask_for_run
+type Step = input(File) | finish_file | begin_chapter | warn | ask_for_run | slip(Slip)
 
 // What a generated thesis did, noted as its log is written. A spot is a file, with its chapter if
 // that began in it.
@@ -65,7 +75,7 @@ fn write_thesis(steps: [Step]) -> Thesis {
     complaining: [],
   }
 
-  var open: List<Spot> = [(:thesis, none)]
+  var open: List<Spot> = [(:thesis, none)], afterwords = ""
   for at, step in steps {
     here = copy open[open.size - 1]
     match step {
@@ -88,12 +98,13 @@ fn write_thesis(steps: [Step]) -> Thesis {
         thesis.complaining.push(here)
       }
       :ask_for_run => thesis.log.add(helpers.asks_for_run)
+      :slip(slip) => afterwords.add("{slip.words}\n\n")
     }
 
     thesis.spots.push(open[open.size - 1])
   }
 
-  thesis.log = whole(thesis.log + ")\n".repeat(open.size))
+  thesis.log = whole(thesis.log + ")\n".repeat(open.size) + afterwords)
   thesis
 }
 
@@ -110,14 +121,16 @@ fn Thesis.complains(self, spot: Spot, seen: [File]) -> Bool {
 }
 
 test "just the files and chapters with no complaint in or under them are marked" (
-  steps: List<Step>,
+  drawn: List<Step>,
 ) {
   set_time_limit(120s)
+  steps = each(drawn, drawn.filter(step => step is not :slip(_)))
   thesis = write_thesis(steps)
+  is_anywhere = steps.any(step => step is :slip(slip) and slip.is_unplaced)
   spots = Set.of(thesis.spots).keys()
   var expected = List<Text>()
   for spot in spots {
-    if thesis.complains(spot, []) { continue }
+    if is_anywhere or thesis.complains(spot, []) { continue }
     match spot {
       (file, none) => expected.push("{file.name}.tex")
       (file, some(number)) => if spots.count(it => it.0 == file and it.1 is not none) > 1 {
