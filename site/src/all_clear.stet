@@ -191,6 +191,7 @@ pub fn find_clear(report: Report, parts: Outline) -> Set<Text> {
     }
   }
 
+  if report.complaints.any(suspects.may_be_anywhere) { return Set() }
   headings = outline.find_headings(report)
   blamed = find_blamed(report, parts, headings).union(suspects.find_suspects(report, headings))
   unclear = with_holders(blamed, find_holders(report, parts, headings))

@@ -28,6 +28,15 @@ fn is_in_source(complaint: Complaint) -> Bool {
     and (complaint.place.file is not none or complaint.place.doubt is not none)
 }
 
+const unplaced_starts: List<Text> = [`(\end occurred inside a group`, "There were multiply"]
+
+// A repeated label or a brace that's left open is in one of her files, but the log can't say which.
+pub fn may_be_anywhere(complaint: Complaint) -> Bool {
+  complaint.kind == :duplicate_label
+    or (complaint.source == :latex
+      and unplaced_starts.any(start => complaint.message.starts_with(start)))
+}
+
 pub fn find_suspects(report: Report, headings: Headings) -> Set<Text> {
   claim if report.run.ending == :finished and report.complaints.is_empty() { result.is_empty() }
 

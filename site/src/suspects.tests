@@ -40,6 +40,11 @@ test "while the nesting is in doubt, only the files that open later are marked" 
   expect clear_in("(./a.tex){warning}(./b.tex))\nOutput written on t.pdf (3 pages).\n") == ["b.tex"]
 }
 
+test "LaTeX's summary of repeated labels is enough, if the log has lost their own warnings" {
+  summary = "\nLaTeX Warning: There were multiply-defined labels.\n\n"
+  expect clear_in(whole("(./t.tex (./a.tex) (./b.tex){summary})")).is_empty()
+}
+
 test "an odd name casts no doubt on other files" {
   expect clear_in(whole("(./t.tex (./a.tex) (./notes{warning}))")) == ["a.tex"]
 }
