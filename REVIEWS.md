@@ -1,5 +1,9 @@
 # Reviews
 
+Each review describes the commit that it names. Since then these have been fixed: the first review's
+bug 1, the second's bugs 1, 2 and 5, and the gaps about a repeated label, an unclosed brace, two
+dropped logs and xdvipdfmx. README.md lists those that remain.
+
 ## 2027-01-08, of 4a2ca67
 
 I built the site and pasted or dropped some 60 logs in Chromium: the ticket's cases 1, 6 and 7, one
