@@ -155,6 +155,7 @@ fn Nesting.close_innermost(edit self) {
 }
 
 fn Nesting.apply(edit self, mark: Mark, reading: Reading) {
+  claim @visits.starts_with(old @visits)
   claim @open.size >= (old @open).size + least_step(mark)
   claim @has_extra_close or total_depth(@open) <= total_depth(old @open) + most_step(mark)
   claim @has_extra_close or not old @has_extra_close
@@ -183,6 +184,7 @@ fn may_quote_marks(entry: Entry) -> Bool {
 }
 
 fn Nesting.follow(edit self, entry: Entry, reading: Reading) {
+  claim @visits.starts_with(old @visits)
   claim if not entry.role.is_chatter() { @open == old @open and @visits == old @visits }
   claim @open.size >= (old @open).size + least_change(entry)
   claim @has_extra_close or total_depth(@open) <= total_depth(old @open) + most_change(entry)
@@ -230,9 +232,11 @@ spec fn only_own_chatter_moves(entries: [Entry], positions: [Position]) -> Bool 
 // The thesis's lines are placed by a reading in which nothing but its own chatter moves.
 pub spec fn ignores_inner_runs(run: Run, files: Trace) -> Bool {
   if follow_own_files(run) returns own {
-    only_own_chatter_moves(run.entries, own.positions) and every at, entry in run.entries {
-      not entry.is_own() or files.positions.get(at) == own.positions.get(at)
-    }
+    only_own_chatter_moves(run.entries, own.positions)
+      and files.visits.starts_with(own.visits)
+      and every at, entry in run.entries {
+        not entry.is_own() or files.positions.get(at) == own.positions.get(at)
+      }
   }
 }
 
@@ -336,6 +340,7 @@ pub fn follow_files(run: Run) -> Trace {
   var inner = Nesting { visits: own.visits }, positions = List<Position>()
   for at, entry in run.entries {
     invariant only_chatter_moves(run.entries[..at], positions)
+    invariant inner.visits.starts_with(own.visits)
     invariant every done in 0..at {
       not run.entries[done].is_own() or positions[done] == own.positions[done]
     }
