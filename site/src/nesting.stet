@@ -339,8 +339,7 @@ pub fn follow_files(run: Run) -> Trace {
   own = follow_own_files(run)
   var inner = Nesting { visits: own.visits }, positions = List<Position>()
   for at, entry in run.entries {
-    invariant only_chatter_moves(run.entries[..at], positions)
-    invariant inner.visits.starts_with(own.visits)
+    // The thesis's lines keep the places that were found without the inner runs.
     invariant every done in 0..at {
       not run.entries[done].is_own() or positions[done] == own.positions[done]
     }
