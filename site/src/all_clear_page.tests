@@ -1,5 +1,5 @@
 import test_tabs { BrowserTab, css, open_tab }
-import ./helpers { asks_for_run, bibtex_log, whole }
+import ./helpers { asks_for_run, bibtex_log, foo_error, whole }
 import ./paths
 
 with test_tabs
@@ -78,6 +78,14 @@ test "a table that two chapters bring in counts for both" {
 test "a thesis in one file has its chapters marked" {
   log = whole("(./thesis.tex\nChapter 1.\nChapter 2.\n{undefined("Reference `a'", 4)}Chapter 3.\n)")
   expect_marked(after_pasting(log), ["Chapter 1 of thesis.tex", "Chapter 3 of thesis.tex"])
+}
+
+test "a German thesis in one file has its error in the appendix, and its chapter marked" {
+  tab = after_pasting(whole("(./thesis.tex\nKapitel 1.\nAnhang A.\n{foo_error}[1] )", pages: 90))
+  expect tab.texts(css(".start")) == ["Start in thesis.tex, line 9 in Anhang A"]
+  expect tab.texts(css(".part :is(.label > span, .clear, .tally)"))
+    == ["thesis.tex", "Kapitel 1", "All clear", "Anhang A", "1"]
+  expect_marked(tab, ["Kapitel 1 of thesis.tex"])
 }
 
 test "a clean run has every file marked, and the next log takes the marks away" {

@@ -1,5 +1,5 @@
 import test_tabs { BrowserTab, becomes_true, css, open_tab }
-import ./helpers { asks_for_run, biber_log, bibtex_log, citing_log, lost_comma, no_entry }
+import ./helpers { asks_for_run, biber_log, bibtex_log, citing_log, lost_comma, no_entry, whole }
 
 with test_tabs
 
@@ -132,6 +132,28 @@ test "keys are matched exactly, and another run isn't promised to mend them" {
   ]
   tab.paste(css("h1"), citing_log(more: "") + bibtex)
   expect verdict(tab) == ["Another run of LaTeX alone won't fix this"]
+}
+
+test "a key that only BibTeX misses is enough to keep another run from being all she needs" {
+  tab = after_pasting([whole("(./thesis.tex\n{asks_for_run})") + bibtex_log(no_entry("nye1976"))])
+  expect verdict(tab) == ["Another run will help, but won't fix everything"]
+  expect tab.texts(css(".explanation")) == [
+    "LaTeX needs another run for its cross-references. Missing files, missing characters and repeated labels will still need you. So will any key that BibTeX or Biber didn't find.",
+  ]
+}
+
+test "of eight runs of BibTeX, six are named and the rest are counted" {
+  var paste = whole("(./thesis.tex [1] )", pages: 90)
+  for chapter in 1..=8 {
+    paste.add("This is BibTeX, Version 0.99d\nThe top-level auxiliary file: c{chapter}.aux\n")
+  }
+
+  tab = after_pasting([paste])
+  expect verdict(tab) == ["A clean run"]
+  expect tab.texts(css(".facts")) == [
+    "Pasted log · pdfTeX · 90 pages",
+    "Pasted log · BibTeX on c1.aux · BibTeX on c2.aux · BibTeX on c3.aux · BibTeX on c4.aux · BibTeX on c5.aux · BibTeX on c6.aux · and 2 more",
+  ]
 }
 
 test "a later run of BibTeX replaces one on the same .aux, and no other" {

@@ -32,6 +32,22 @@ test "a run isn't clean if xdvipdfmx then fails, unless a clean run follows" wit
   expect tab.texts(css("h1, .item")) == ["A clean run"]
 }
 
+test "XeTeX has finished if xdvipdfmx fails after it, and has stopped if it says so itself"
+    with test_tabs {
+  (end, facts) = each(
+    ("Output written on thesis.xdv (90 pages, 9000 bytes).\n{fatal}", "90 pages"),
+    (
+      "Error 256 (driver return code) generating output;\nfile thesis.pdf may not be valid.",
+      "stopped before the end",
+    ),
+  )
+  tab = open_tab("/")
+  tab.paste(css("h1"), "{banner}(./thesis.tex (./intro.tex [1]) )\n{end}\n")
+  expect tab.texts(css(".facts, .item h3"))
+    == ["Pasted log · XeTeX · {facts}", "The PDF couldn't be written"]
+  expect tab.texts(css(".part:has(.clear) .label span")) == ["thesis.tex", "intro.tex"]
+}
+
 type End = written | driver_code | cut_off
 type When = during(step: u8) | after | after_bibtex | twice
 

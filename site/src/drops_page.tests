@@ -68,6 +68,27 @@ test "two LaTeX logs are refused in either order, and the notice names both" {
   )
 }
 
+test "three LaTeX logs are named in alphabetical order" {
+  tab = with_clean_log("")
+  names: List<Text> = ["c.log", "a.log", "b.log"]
+  for name in names { tab.add_file(name, "text/plain", thesis("").bytes) }
+  tab.drop_files(css("h1"), names)
+  expect_refused(
+    tab,
+    "a.log, b.log and c.log each hold a LaTeX log, so nothing was read. Drop just your thesis's own .log file, with any .blg files.",
+  )
+}
+
+test "two strays are refused, and the notice names both" {
+  tab = with_clean_log("")
+  tab.add_file("empty.log", "text/plain", "".bytes)
+  tab.drop_files(css("h1"), ["missfont.log", "empty.log"])
+  expect_refused(
+    tab,
+    "empty.log and missfont.log don't look like a LaTeX log, so nothing was read. Drop your thesis's own .log file, which is next to your PDF.",
+  )
+}
+
 test "a LaTeX log by another name is found among other files, and beside a bibliography's" {
   set_time_limit(120s)
   tab = with_clean_log("")

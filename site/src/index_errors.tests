@@ -1,5 +1,5 @@
 import test_tabs { css, open_tab }
-import ./helpers { whole }
+import ./helpers { foo_error, whole }
 
 with test_tabs
 
@@ -41,6 +41,20 @@ test "an error in the contents still calls for deleting them" {
     "thesis.toc, line 12",
     "LaTeX wrote this file, so don't edit it. Delete it and run again.",
   ]
+}
+
+test "a list that the verdict doesn't name is only deleted by the advice, and only if it's the run's" {
+  (fix, delete) = (
+    "Fix the first error, then run again",
+    "LaTeX wrote this file, so don't edit it. Delete it and run again.",
+  )
+  (file, verdict, advice) = each(
+    ("thesis.loa", fix, delete),
+    ("thesis.lot", "Delete LaTeX's helper files, then run again", delete),
+    ("other.loa", fix, "Check its spelling, or load the package that defines it."),
+  )
+  expect shown("(./{file}\n{foo_error})")
+    == [verdict, `Unknown command \foo`, "{file}, line 9", advice]
 }
 
 test "the same error in the contents and in the index gets the right advice for each" {

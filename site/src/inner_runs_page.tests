@@ -75,3 +75,27 @@ test "a font that's built during the run doesn't hide the chapters after it" {
   expect tab.texts(css(".facts, h1, .doubts")) == ["Pasted log · pdfTeX · 90 pages", "A clean run"]
   expect marked(tab) == ["thesis.tex", "intro.tex", "methods.tex"]
 }
+
+test "a figure's warning counts towards the verdict, and its file is in the tree but not on the map" {
+  tab = after_pasting(in_methods(figure("figure", "figure", body: "No file figure.aux.\n")))
+  expect tab.texts(css(".facts, h1"))
+    == ["Pasted log · pdfTeX · 90 pages", "Another run may be all you need"]
+  expect tab.texts(css(".item :is(h3, .subject, .spot)"))
+    == ["LaTeX needs another run", "No file figure.aux.", "Whole document"]
+  expect marked(tab) == ["thesis.tex", "methods.tex", "figure.tex"]
+  expect tab.texts(css(".file-bar")) == ["thesis", "methods"]
+}
+
+// README.md gives the last two as a limit: neither row is seen to be another program's.
+test "a box stays with the file that has just closed, if what comes between is seen as a run" {
+  (between, place) = each(
+    ("", "intro.tex"),
+    (figure("figure", "figure"), "intro.tex"),
+    (font.cut('\n').1 else "", "intro.tex"),
+    (begun("entering extended mode\n"), "thesis.tex"),
+    (font, "thesis.tex"),
+  )
+  box = "\nOverfull \\hbox (9.0pt too wide) in paragraph at lines 40--4\nwide\n []\n\n"
+  tab = after_pasting(whole("(./thesis.tex (./intro.tex [1])\n{between}{box})"))
+  expect tab.texts(css(".spot")) == ["{place}, line 40 (uncertain)"]
+}
