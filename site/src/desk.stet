@@ -2,9 +2,9 @@
 import ./agenda
 import ./all_clear
 import ./complaints { Source }
+import ./drops
 import ./log_file
 import ./logs { Log, Opened, Refusal, most_megabytes }
-import ./openings
 import ./outline { Outline }
 
 pub var opened = reopen()
@@ -108,23 +108,6 @@ fn show(given: [Log]) {
   Window.focus("verdict")
 }
 
-fn has_ending(file: File, endings: [Str]) -> Bool {
-  endings.any(ending => Files.name(file).lower_ascii().ends_with(ending))
-}
-
-fn has_banner(text: Str) -> Bool {
-  text.lines().any(row => openings.read_banner(row) is not none)
-}
-
-// A log by another name shows itself within this many bytes.
-const telling_bytes = 10_000
-
-fn may_be_log(file: File) -> Bool {
-  if has_ending(file, [".txt"]) { return true }
-  top = Files.slice(file, 0, min(Files.size(file), telling_bytes))
-  has_banner(await Files.read_text(top) else "")
-}
-
 // Returns none if she's been told why they can't be read.
 fn read_files(files: [File]) -> List<Log>? {
   if files.sum(file => Files.size(file)) > logs.most_bytes {
@@ -146,22 +129,33 @@ fn read_files(files: [File]) -> List<Log>? {
   given
 }
 
-// She may drop a whole folder's files, so this looks for the logs among them. A thesis with a
-// bibliography in each chapter has a .blg for each.
+fn top_has_banner(file: File) -> Bool {
+  top = Files.slice(file, 0, min(Files.size(file), drops.top_bytes))
+  drops.has_banner(await Files.read_text(top) else "")
+}
+
+// Picks the files to try when the first have no log of LaTeX's.
+fn find_others(files: [File]) -> List<File> {
+  var others = List<File>()
+  for file in files {
+    match drops.turn_to_read(Files.name(file), files.size) {
+      :first => {}
+      :if_needed => others.push(file)
+      :if_top_has_banner => if await top_has_banner(file) { others.push(file) }
+    }
+  }
+
+  others
+}
+
 pub action open_file(files: List<File>) {
   restart if running
 
   if files.is_empty() { return }
-  named = files.filter(file => files.size == 1 or has_ending(file, [".log", ".blg"]))
-  var given = await read_files(named) else return
-
-  // Her other files may be large, so they're only tried if they may be needed.
-  if not given.any(log => has_banner(log.text)) {
-    var others = List<File>()
-    for file in files {
-      if not named.has(file) and await may_be_log(file) { others.push(file) }
-    }
-
+  first = files.filter(file => drops.turn_to_read(Files.name(file), files.size) == :first)
+  var given = await read_files(first) else return
+  if not given.any(log => drops.has_banner(log.text)) {
+    others = await find_others(files)
     given.append(await read_files(others) else return)
   }
 
