@@ -3,7 +3,7 @@
 import ./complaints { Complaint, Place }
 import ./diagnoses
 import ./phrases
-import ./runs
+import ./run_ends
 
 // TeX has usually recovered within this many lines.
 const reach = 5
@@ -44,14 +44,14 @@ fn closes_added_math(error: Complaint, previous: Complaint) -> Bool {
 // A stop outside every file means that \end{document} never came, which few errors can cause.
 fn explains_stop(previous: Complaint, stop: Complaint) -> Bool {
   stop.place != Place {}
-    or runs.is_stop(previous.message)
+    or run_ends.is_stop(previous.message)
     or ["File ended", `Incomplete \if`].any(start => previous.message.starts_with(start))
 }
 
 // `first` is the latest first error, and `previous` is either that or the last of its aftermath.
 fn follows_from(error: Complaint, previous: Complaint, first: Complaint) -> Bool {
   if error.inner_run != previous.inner_run { return false }
-  if runs.is_stop(error.message) { return explains_stop(previous, error) }
+  if run_ends.is_stop(error.message) { return explains_stop(previous, error) }
   if closes_added_math(error, previous) { return true }
   is_symptom = diagnoses.diagnose(error.message)?.is_symptom else false
   is_symptom and is_just_below(error, previous) and not is_same_slip(error, first)

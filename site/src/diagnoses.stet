@@ -1,5 +1,5 @@
 // What TeX's errors mean, in plain words.
-import ./openings
+import ./pdf_driver
 
 pub data Diagnosis {
   signs: List<Text>,  // An error has this diagnosis if its message holds any of these.
@@ -14,7 +14,7 @@ pub const no_heading = "TeX stopped here."
 const diagnoses: List<Diagnosis> = [
   // This comes first, since the driver's words may hold any other sign.
   Diagnosis {
-    signs: [openings.driver_failure, openings.driver_fatal],
+    signs: [pdf_driver.xetex_words, pdf_driver.xdvipdfmx_start],
     title: "The PDF couldn't be written",
     advice: "Close any program that has the PDF open. Otherwise it's usually a font or a picture, which the terminal's output names.",
   },

@@ -1,5 +1,7 @@
 // How each kind of message in a log begins.
 import ./paths
+import ./pdf_driver
+import ./run_ends
 
 pub type Opening =
   | error
@@ -15,23 +17,13 @@ pub type Opening =
 // An error's first line. It names a file and a line if TeX was run with -file-line-error.
 pub data ErrorLine { message: Str, named: (Str, Int)? = none }
 
-// XeTeX has another program write the PDF, and says this at the very end if that fails.
-pub const driver_failure = "(driver return code)"
-
-// That program's own row begins so. Under latexmk it only runs after XeTeX has finished.
-pub const driver_fatal = "xdvipdfmx:fatal:"
-
-pub fn is_driver_failure(text: Str) -> Bool {
-  text.starts_with("Error ") and text.contains(driver_failure)
-}
-
 // This takes any words for a file's name. `opening` says whether they look like one.
 pub fn read_error_line(text: Str) -> ErrorLine? {
   if ["! ", "!pdfTeX error"].any(start => text.starts_with(start)) {
     return ErrorLine { message: text[1..].trim() }
   }
 
-  if is_driver_failure(text) or text.starts_with(driver_fatal) {
+  if pdf_driver.is_xetex_error(text) or pdf_driver.is_xdvipdfmx_error(text) {
     return ErrorLine { message: text }
   }
 
@@ -82,8 +74,6 @@ const note_starts: List<Text> = [
   "Language: ",
   `\openout`,
   "**",
-  "Output written on ",
-  "No pages of output",
 ]
 
 pub fn opening(text: Str) -> Opening? {
@@ -105,6 +95,7 @@ pub fn opening(text: Str) -> Opening? {
   if text.starts_with("No file ") { return :missing_file }
   if read_report(text, "Info") is not none { return :note }
   if text.starts_with("This is ") and text.contains(", Version") { return :note }
+  if run_ends.is_output_row(text) { return :note }
   if text.starts_with("***") { return none }  // This is the reason for an emergency stop.
   if note_starts.any(start => text.starts_with(start)) { :note } else { none }
 }

@@ -8,8 +8,9 @@ import ./nesting { Position, Trace, Visit }
 import ./open_environments
 import ./openings
 import ./paths
+import ./pdf_driver
 import ./phrases
-import ./runs
+import ./run_ends
 
 spec fn is_outside_packages(place: Place) -> Bool {
   file = place.file else return true
@@ -77,17 +78,17 @@ fn is_known_path(printed: Str, visits: [Visit], position: Position) -> Bool {
 // TeX says these as it finishes, after the main file has closed.
 const afterwords: List<Text> = ["pdfTeX warning (dest)", "pdfTeX error", `(\end occurred `]
 
-fn is_from_driver(complaint: Complaint) -> Bool {
-  complaint.kind == :error and complaint.message.starts_with(openings.driver_fatal)
+fn is_from_xdvipdfmx(complaint: Complaint) -> Bool {
+  complaint.kind == :error and pdf_driver.is_xdvipdfmx_error(complaint.message)
 }
 
 fn is_about_whole_document(complaint: Complaint, position: Position) -> Bool {
   is_afterword =
     complaint.kind is :error | :warning and position.visit is none and complaint.place.line is none
   complaint.kind is :rerun | :bibliography | :index | :duplicate_label
-    or is_from_driver(complaint)
+    or is_from_xdvipdfmx(complaint)
     or (is_afterword
-      and (runs.is_stop(complaint.message)
+      and (run_ends.is_stop(complaint.message)
         or afterwords.any(start => complaint.message.starts_with(start))))
 }
 
@@ -105,7 +106,7 @@ pub spec fn keeps_doubt(complaint: Complaint, first: Entry, position: Position) 
   match complaint.kind {
     :rerun | :bibliography | :index | :duplicate_label => true
     :error | :warning =>
-      position.visit is none or first.role == :start(:missing_file) or is_from_driver(complaint)
+      position.visit is none or first.role == :start(:missing_file) or is_from_xdvipdfmx(complaint)
     else => false
   }
 }

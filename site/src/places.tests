@@ -1,4 +1,5 @@
 import ./helpers { begun, whole }
+import ./runs
 
 fn all_in(log: Str) -> List<Complaint> {
   run = runs.last_run(log)

@@ -6,6 +6,7 @@ import ./nesting
 import ./openings
 import ./paths
 import ./rulers { usual_width }
+import ./run_ends { read_closing }
 import ./unwrap
 
 // The row where LaTeX's last run begins, and the rows from and up to which each run inside it goes.
@@ -16,18 +17,6 @@ type End { to: Int, job: Text? }
 
 // `main` is the first file that opens below its banner.
 type Started { from: Int, is_latex: Bool, has_banner: Bool, main: Text?, end: End? = none }
-
-// A run ends with one or more of these, in this order.
-type Closing = fatal_error | output | transcript
-
-fn read_closing(row: Str) -> Closing? {
-  if row.contains("==> Fatal error") { return :fatal_error }
-  if row.starts_with("Output written on ") or row.starts_with("No pages of output") {
-    return :output
-  }
-
-  if row.starts_with("Transcript written ") { :transcript } else { none }
-}
 
 // A line that names a file may be wrapped, and may then have lost a space at the margin.
 fn may_go_on(row: Str) -> Bool {
