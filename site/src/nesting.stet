@@ -326,27 +326,38 @@ fn follow_own_files(run: Run) -> Trace {
   Trace { visits: guessed.visits, positions, end: Position { ..guessed.end, doubt: :unbalanced } }
 }
 
-// An inner run's files lie inside the one that the thesis had open. They're listed after all of the
-// thesis's own, so that none of them counts as having opened by the time of its complaints.
-pub fn follow_files(run: Run) -> Trace {
-  claim only_chatter_moves(run.entries, result.positions)
-  claim ignores_inner_runs(run, result)
-  claim keeps_latest_chapter(run.entries, result.positions)
-  claim every position in result.positions {
-    if position.visit is none or cannot_balance(run) { position.doubt is not none }
+// An inner run starts in the file that the thesis has open, with no doubt of its own.
+fn Nesting.start_inner_run(edit self, waiting: Position) {
+  open: List<Frame> = if waiting.visit is some(visit) { [Frame { visit }] } else { [] }
+  self = Nesting { visits: @visits.take(), open, chapter: waiting.chapter }
+}
+
+// Places the inner runs' lines, given the thesis's own trace. Their files are listed after all of
+// the thesis's, so that none of them counts as having opened by the time of its complaints.
+fn follow_inner_runs(entries: [Entry], own: Trace) -> Trace {
+  proved require only_own_chatter_moves(entries, own.positions)
+  claim only_chatter_moves(entries, result.positions)
+  claim result.visits.starts_with(own.visits)
+
+  // An inner run's line is in the thesis's chapter, and is never more certain than the thesis.
+  claim every at, entry in entries {
+    (not entry.is_own() or result.positions[at] == own.positions[at])
+      and result.positions[at].chapter == own.positions[at].chapter
+      and (own.positions[at].doubt is none or result.positions[at].doubt is not none)
+      and (entry.is_own()
+        or result.positions[at].visit is not none
+        or result.positions[at].doubt is not none)
   }
 
-  own = follow_own_files(run)
   var inner = Nesting { visits: own.visits }, positions = List<Position>()
-  for at, entry in run.entries {
+  for at, entry in entries {
     // The thesis's lines keep the places that were found without the inner runs.
     invariant every done in 0..at {
-      not run.entries[done].is_own() or positions[done] == own.positions[done]
+      not entries[done].is_own() or positions[done] == own.positions[done]
     }
 
     // The inner run's file can't have changed since its last line, unless that was chatter.
-    invariant if at > 0
-        and not (run.entries[at - 1].is_own() or run.entries[at - 1].role.is_chatter()) {
+    invariant if at > 0 and not (entries[at - 1].is_own() or entries[at - 1].role.is_chatter()) {
       positions[at - 1].visit == inner.open.last()?.visit
     }
 
@@ -356,11 +367,7 @@ pub fn follow_files(run: Run) -> Trace {
       continue
     }
 
-    if at == 0 or run.entries[at - 1].inner_run != entry.inner_run {
-      open: List<Frame> = if waiting.visit is some(visit) { [Frame { visit }] } else { [] }
-      inner = Nesting { visits: inner.visits.take(), open, chapter: waiting.chapter }
-    }
-
+    if at == 0 or entries[at - 1].inner_run != entry.inner_run { inner.start_inner_run(waiting) }
     here = inner.position()
     positions.push(Position {
       ..here,
@@ -371,10 +378,29 @@ pub fn follow_files(run: Run) -> Trace {
     inner.follow(entry, :guess)
   }
 
-  // TikZ reads the main file again, which isn't the same as a chapter bringing it in.
-  for edit visit in inner.visits[own.visits.size..] {
-    if own.visits.first() is some(main) and main.path == visit.path { visit.outer = main.outer }
+  Trace { visits: inner.visits, positions, end: own.end }
+}
+
+// TikZ reads the main file again, which isn't the same as a chapter bringing it in.
+fn lift_main_file(edit visits: List<Visit>, own: [Visit]) {
+  claim if (old visits).starts_with(own) { visits.starts_with(own) }
+
+  main = own.first() else return
+  for edit visit in visits[own.size..] {
+    if visit.path == main.path { visit.outer = main.outer }
+  }
+}
+
+pub fn follow_files(run: Run) -> Trace {
+  claim only_chatter_moves(run.entries, result.positions)
+  claim ignores_inner_runs(run, result)
+  claim keeps_latest_chapter(run.entries, result.positions)
+  claim every position in result.positions {
+    if position.visit is none or cannot_balance(run) { position.doubt is not none }
   }
 
-  Trace { visits: inner.visits, positions, end: own.end }
+  own = follow_own_files(run)
+  var all = follow_inner_runs(run.entries, own)
+  lift_main_file(edit all.visits, own.visits)
+  all
 }

@@ -54,8 +54,7 @@ fn gives_up(entry: Entry) -> Bool {
     return is_stop(error.message) or error.message.starts_with("TeX capacity exceeded")
   }
 
-  last_words.any(start => entry.text.starts_with(start))
-    or entry.text.equals_no_case_ascii("? x")
+  last_words.any(start => entry.text.starts_with(start)) or entry.text.equals_no_case_ascii("? x")
 }
 
 pub fn find_ending(entries: [Entry], has_end: Bool) -> Ending {
