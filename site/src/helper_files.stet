@@ -1,6 +1,7 @@
 // Which files are safe to delete. An extension doesn't tell, since a program's results may be in an
 // .out file too, but LaTeX names its lists after the run.
 import ./entries { Entry }
+import ./file_types
 import ./nesting { Visit }
 import ./paths
 
@@ -28,7 +29,7 @@ pub fn is_helper(path: Str, job: Text?) -> Bool {
   }
 
   (name, some(ending)) = path.cut_last('.') else return false
-  paths.origin(path) == :generated
-    and paths.helper_extensions.has(paths.extension(path).lower_ascii())
+  file_types.of_ending(ending.lower_ascii()) is :aux | :common_list | :rare_list
     and (ending == "aux" or job == name)
+    and not paths.is_installed(path)
 }

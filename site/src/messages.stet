@@ -138,18 +138,24 @@ pub spec fn misses_index(entry: Entry) -> Bool {
     and [".ind", ".nls", ".gls", ".acr"].any(ending => name.ends_with(ending))
 }
 
-fn index_builder(path: Str) -> Text? {
-  lower = path.lower_ascii()
-  if lower.ends_with(".ind") or lower.ends_with(".nls") { return "makeindex" }
-  if lower.ends_with(".gls") or lower.ends_with(".acr") { "makeglossaries" } else { none }
+// The table of file types has each of the endings that `misses_index` lists.
+proof fn knows_each_index(path: Str) {
+  claim if [".ind", ".nls", ".gls", ".acr"].any(ending => path.ends_with(ending)) {
+    paths.file_type(path) is :index(_)
+  }
 }
 
 // LaTeX writes most of its own helper files, so those are only missing until the next run.
 fn read_missing_file(words: Str) -> Complaint {
   name = words.trim_prefix("No file ").trim_suffix(".")
   path = paths.tidy(name)
-  if index_builder(path) is some(builder) {
-    return Complaint { kind: :index, subject: "{path}, which {builder} builds", message: words }
+  proof knows_each_index(path)
+  if paths.file_type(path) is :index(index) {
+    return Complaint {
+      kind: :index,
+      subject: "{path}, which {index.builder} builds",
+      message: words,
+    }
   }
 
   kind: Kind = match paths.extension(name) {

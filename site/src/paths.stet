@@ -1,24 +1,8 @@
 // File names, as TeX Live and MiKTeX print them.
+import ./file_types { FileType }
 
 // Who wrote a file decides whether it's worth sending someone to look at it.
 pub type Origin = own | generated | library
-
-// LaTeX writes these as it runs.
-pub const helper_extensions: List<Text> = [
-  "aux", "toc", "lof", "lot", "loa", "lol", "out", "tdo", "loe", "brf",
-]
-
-// Other programs build the rest.
-const generated_extensions: List<Text> = helper_extensions + ["bbl", "ind", "gls", "acr", "nls"]
-
-const package_extensions: List<Text> = [
-  "sty", "cls", "clo", "def", "cfg", "fd", "ldf", "bbx", "cbx", "lbx", "dfu", "mkii",
-]
-
-// minted writes these for her code listings, and they count as packages.
-const listing_extensions: List<Text> = ["pygtex", "pygstyle", "minted"]
-
-const source_extensions: List<Text> = ["tex", "ltx", "tikz", "pgf", "pdf_tex", "txt"]
 
 pub fn base_name(path: Str) -> Str {
   (whole, name) = path.cut_last('/')
@@ -27,15 +11,11 @@ pub fn base_name(path: Str) -> Str {
 
 pub fn extension(path: Str) -> Str { path.cut_last('.').1 else "" }
 
-pub fn has_known_extension(path: Str) -> Bool {
-  ending = extension(path).lower_ascii()
-  source_extensions.has(ending)
-    or package_extensions.has(ending)
-    or listing_extensions.has(ending)
-    or generated_extensions.has(ending)
-}
+pub fn file_type(path: Str) -> FileType { file_types.of_ending(extension(path).lower_ascii()) }
 
-pub fn is_listing(path: Str) -> Bool { listing_extensions.has(extension(path).lower_ascii()) }
+pub fn has_known_extension(path: Str) -> Bool { file_type(path) != :unknown }
+
+pub fn is_listing(path: Str) -> Bool { file_type(path) == :listing }
 
 // Gives each file one spelling, so that "./a.tex" and "a.tex" are counted together.
 pub fn tidy(path: Str) -> Text {
@@ -46,18 +26,23 @@ pub fn tidy(path: Str) -> Text {
 // without.
 pub fn without_spaces(path: Str) -> Text { path.replace(" ", "") }
 
-pub fn origin(path: Str) -> Origin {
+// Whether a file came with TeX, whatever its ending.
+pub fn is_installed(path: Str) -> Bool {
   lower = path.lower_ascii()
-  ending = extension(lower)
-  if ["texmf", "/texlive/", "/miktex"].any(folder => lower.contains(folder)) { return :library }
-  if package_extensions.has(ending) or listing_extensions.has(ending) { return :library }
-  if generated_extensions.has(ending) { :generated } else { :own }
+  ["texmf", "/texlive/", "/miktex"].any(folder => lower.contains(folder))
+}
+
+pub fn origin(path: Str) -> Origin {
+  if is_installed(path) { return :library }
+  match file_type(path) {
+    :source | :unknown => :own
+    :aux | :common_list | :rare_list | :bibliography | :index(_) => :generated
+    :package | :listing => :library
+  }
 }
 
 // Not every file of hers is LaTeX, since a listing may read a program.
-pub fn is_source(path: Str) -> Bool {
-  origin(path) == :own and source_extensions.has(extension(path).lower_ascii())
-}
+pub fn is_source(path: Str) -> Bool { file_type(path) == :source and not is_installed(path) }
 
 pub fn is_absolute(text: Str) -> Bool {
   has_drive = text.get(1) == ':' and text.get(2) is some('/' | '\\')

@@ -1,5 +1,6 @@
 // What to do next, and above all whether another run may be enough.
 import ./complaints { Complaint }
+import ./file_types
 import ./paths
 
 pub table Verdict  | tone: Literal  | headline: Str {
@@ -41,10 +42,12 @@ fn sums_up_undefined(complaint: Complaint) -> Bool {
   complaint.message.starts_with("There were undefined")
 }
 
+// The verdict tells her which endings to delete, so it would leave a file with any other in place.
+// An error in one of those is still an error to fix, and its own advice says to delete the file.
 fn may_go_with_its_file(error: Complaint) -> Bool {
   error.is_in_helper
     and error.place.doubt is none
-    and paths.extension(error.place.file else "") is "aux" | "toc" | "lof" | "lot" | "out"
+    and file_types.of_ending(paths.extension(error.place.file else "")) is :aux | :common_list
 }
 
 pub spec fn may_only_need_rerun(complaints: [Complaint]) -> Bool {

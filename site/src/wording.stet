@@ -179,15 +179,8 @@ table general_advice(kind: Kind) -> Str {
 // Says where to mend an error in a file that's built from her entries.
 fn entry_advice(error: Complaint) -> Text? {
   file = try error.place.file
-  (list, entry) = match paths.extension(file).lower_ascii() {
-    "ind" => ("index", `\index`)
-    "gls" => ("glossary", "glossary")
-    "acr" => ("acronym", "acronym")
-    "nls" => ("nomenclature", `\nomenclature`)
-    else => return none
-  }
-
-  "{file} is built from your {list} entries. Fix the {entry} entry in your source, run LaTeX, and then build the file again."
+  :index(index) = paths.file_type(file) else return none
+  "{file} is built from your {index.list} entries. Fix the {index.entry} entry in your source, run LaTeX, and then build the file again."
 }
 
 // Beside places that she mustn't delete, "this file" could be taken for one of those.
@@ -204,7 +197,7 @@ pub fn advice(complaint: Complaint, all_are_helpers: Bool = true) -> Text {
 
   usual: Text = diagnoses.diagnose(complaint.message)?.advice else general_advice(:error)
   file = complaint.place.file else ""
-  if paths.extension(file).lower_ascii() == "bbl" {
+  if paths.file_type(file) == :bibliography {
     return "{usual} This file is made from your .bib file, so make the fix there."
   }
 
