@@ -1,17 +1,17 @@
+import ./advice
 import ./agenda
 import ./bib_messages
 import ./helpers { bibtex_log, lost_comma }
-import ./wording
 
 fn advice_on(body: Str) -> Text {
   items = agenda.make_agenda(bib_messages.read_log(bibtex_log(body)).complaints)
-  wording.advice_for_errors(items[0]).join("\n")
+  advice.for_item(items[0]).join("\n")
 }
 
 test "no sign is taken by earlier advice, and none tells her to delete anything" {
-  for advice in known {
-    expect advice.signs.all(sign => advise(sign) == advice.words)
-    expect not advice.words.lower_ascii().contains("delete")
+  for entry in known {
+    expect entry.signs.all(sign => advise(sign) == entry.words)
+    expect not entry.words.lower_ascii().contains("delete")
   }
 }
 

@@ -1,14 +1,14 @@
+import ./advice
 import ./agenda
 import ./helpers { whole }
 import ./report
-import ./wording
 
 const error = "! LaTeX Error: Invalid UTF-8 byte \"B5.\nl.3 a\n\n\n"
 
 test "an error in a listing of her results is no reason to delete them" {
   decoded = report.decode(whole("(./t.tex (./t.aux) (./data/simulation.out\n{error}))"))
   expect decoded.verdict == :fix_errors
-  expect not wording.advice(decoded.complaints[0]).contains("Delete")
+  expect not advice.for_error(decoded.complaints[0], decoded.complaints).contains("Delete")
 }
 
 test "another run won't write her missing results" {
@@ -23,7 +23,7 @@ test "she's told to delete a file just if it's an .aux, or a list that's named a
   aux = each("(./build/job.aux (./ch/results.aux))", "No file build/job.aux.")
   decoded = report.decode(whole("(./t.tex\n{aux}\n(./{name}.{ending}\n{error}))"))
   is_latexs = ending == "aux" or (name == "build/job" and ending is not ("ind" | "tex" | "txt"))
-  expect wording.advice(decoded.complaints[0]).contains("Delete") == is_latexs
+  expect advice.for_error(decoded.complaints[0], decoded.complaints).contains("Delete") == is_latexs
   expect (decoded.verdict == :clear_helpers) == is_latexs
 }
 
@@ -48,11 +48,11 @@ test "of the files that an item lists, she's only told to delete one that LaTeX 
   files = drawn.first_items(4)
   body = files.map(file => "(./{file.path}\n{error})").join(" ")
   for item in agenda.make_agenda(report.decode(whole("(./t.tex (./t.aux) {body})")).complaints) {
-    for advice in wording.advice_for_errors(item) {
-      if not advice.lower_ascii().contains("delete") { continue }
+    for words in advice.for_item(item) {
+      if not words.lower_ascii().contains("delete") { continue }
 
       // Advice that names no file may be taken for any of them.
-      named = files.filter(file => advice.contains(file.path))
+      named = files.filter(file => words.contains(file.path))
       expect (if named.is_empty() { files.list() } else { named }).all(file => file.comes_back)
     }
   }

@@ -1,4 +1,5 @@
 import test_tabs { css, open_tab }
+import ./advice
 import ./helpers { begun, whole }
 import ./report
 import ./wording
@@ -66,7 +67,8 @@ test "one file isn't certain if the log may have lost another" {
 }
 
 test "with no file to list, the advice has no list" {
-  expect wording.advice(report.decode(left_open()).complaints[0])
+  errors = report.decode(left_open()).complaints
+  expect advice.for_error(errors[0], errors)
     == `Look for \begin{itemize} at line 57 of your source files. It needs an \end{itemize}.`
 }
 

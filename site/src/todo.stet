@@ -1,5 +1,6 @@
 // The list of things to fix.
 import icons { Icon }
+import ./advice
 import ./agenda { Item, Repeats }
 import ./complaints { Complaint, Excerpt }
 import ./desk
@@ -29,6 +30,10 @@ pub view TodoList(items: [Item]) {
   </ol>
 }
 
+view Advice(item: Item) {
+  for paragraph in advice.for_item(item) { <p class="advice">{paragraph}</p> }
+}
+
 view ErrorDetails(item: Item) {
   live to_fix = item.to_fix()
   live aftermath = item.aftermath()
@@ -47,7 +52,7 @@ view ErrorDetails(item: Item) {
   } else {
     <BibQuotes errors={item.complaints}/>
   }
-  for advice in wording.advice_for_errors(item) { <p class="advice">{advice}</p> }
+  <Advice item={item}/>
   if not @aftermath.is_empty() { <Aftermath errors={@aftermath}/> }
 }
 
@@ -86,10 +91,7 @@ view WarningDetails(item: Item) {
   live groups = agenda.group_repeats(item.complaints)
   live shown = if @shows_all { @groups.size } else { first_few }
 
-  first = item.complaints.first() else return
-
-  <p class="advice">{wording.advice(first)}</p>
-  if item.complaints.any(it => it.is_unfound) { <p class="advice">{wording.unfound_advice}</p> }
+  <Advice item={item}/>
   <ul>
     for group in @groups.first_items(@shown) key group.subject { <RepeatsRow group={group}/> }
   </ul>

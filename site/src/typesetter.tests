@@ -1,5 +1,6 @@
 // A stand-in for TeX writes logs of generated theses, and notes where each complaint really came
 // from. It shares no code with the decoder, which has to agree with its notes.
+import ./advice
 import ./complaints { Kind }
 import ./log_file
 import ./report
@@ -505,7 +506,7 @@ test "an environment that's left open is given a file just if no other of hers c
     expect wording.describe_place(error.place) == "thesis.tex, line 57"
   } else {
     expect wording.describe_place(error.place) == "Unknown file, line 57 (uncertain)"
-    expect wording.advice(error).contains(": {tex.sources.join(", ")}. ")
+    expect advice.for_error(error, [error]).contains(": {tex.sources.join(", ")}. ")
   }
 }
 

@@ -1,11 +1,7 @@
 // Puts runs, places and items into words.
 import ./agenda { Item }
-import ./bib_advice
 import ./bib_messages { Bibliography }
-import ./bib_rows
-import ./complaints { Complaint, Kind, Place }
-import ./diagnoses
-import ./paths
+import ./complaints { Complaint, Place }
 import ./runs { Run }
 
 pub fn describe_run(run: Run) -> Text {
@@ -58,7 +54,6 @@ pub fn describe_place(place: Place) -> Text {
 }
 
 pub const unfound_mark = "not found in your .bib files"
-pub const unfound_advice = "Another run won't mend a key that's marked. Check its spelling and its capitals, or add its entry. An error in a .bib file can also hide an entry that's there."
 
 // Complaints that came from the same place.
 pub data Spot { label: Text, count: Int, first: Complaint, reasons: Text? }
@@ -159,74 +154,3 @@ pub fn title(item: Item) -> Text {
   }
 }
 
-table general_advice(kind: Kind) -> Str {
-  :error             => "The log may have TeX's own advice."
-  :bib_error         => "Press the place to see this in the log. After a fix, run BibTeX or Biber again."
-  :missing_file      => "LaTeX went on, and left a gap. Check the name and its folder."
-  :citation          => "These print as [?] or a bare key. If another run leaves them, run BibTeX or Biber, and check each key against your .bib file."
-  :reference         => "These print as ??. If another run leaves them, no \\label has that name."
-  :duplicate_label   => "References go to the last one. Search your files for each label, and rename one."
-  :missing_character => "The font doesn't have these, so they're left out of the PDF."
-  :bibliography      => "Run BibTeX or Biber, and then LaTeX twice. latexmk does all of that for you."
-  :index             => "Run the program that's named beside each file, and then LaTeX again."
-  :rerun             => "Page numbers, citations and the contents come from the run before."
-  :warning           => "These didn't stop LaTeX."
-  :overfull          => "These stick out into the margin, the worst first. Under a millimeter is hard to see."
-  :font              => "LaTeX used the nearest font that it had."
-  :underfull         => "The spacing is wider than TeX likes. These can nearly always wait."
-}
-
-// Says where to mend an error in a file that's built from her entries.
-fn entry_advice(error: Complaint) -> Text? {
-  file = try error.place.file
-  :index(index) = paths.file_type(file) else return none
-  "{file} is built from your {index.list} entries. Fix the {index.entry} entry in your source, run LaTeX, and then build the file again."
-}
-
-// Beside places that she mustn't delete, "this file" could be taken for one of those.
-pub fn advice(complaint: Complaint, all_are_helpers: Bool = true) -> Text {
-  if complaint.kind == :bib_error and bib_advice.advise(complaint.message) is some(words) {
-    return words
-  }
-
-  if complaint.kind != :error { return general_advice(complaint.kind) }
-  if complaint.place is Place { line: some(line), doubt: some(:left_open(name, sources)), .. } {
-    list = if sources.is_empty() { "" } else { ": {sources.join(", ")}" }
-    return "Look for \\begin\{{name}} at line {line} of your source files{list}. It needs an \\end\{{name}}."
-  }
-
-  usual: Text = diagnoses.diagnose(complaint.message)?.advice else general_advice(:error)
-  file = complaint.place.file else ""
-  if paths.file_type(file) == :bibliography {
-    return "{usual} This file is made from your .bib file, so make the fix there."
-  }
-
-  if entry_advice(complaint) is some(words) { return "{usual} {words}" }
-  if complaint.is_in_helper {
-    name = if all_are_helpers { "this file" } else { file }
-    return "LaTeX wrote {name}, so don't edit it. Delete it and run again."
-  }
-
-  usual
-}
-
-// The first error's advice does for the rest, unless she has to search for one's file or entry.
-pub fn advice_for_errors(item: Item) -> List<Text> {
-  var paragraphs = Set<Text>()
-  all_are_helpers = item.to_fix().all(it => it.is_in_helper)
-  for at, error in item.complaints {
-    if at == 0
-        or error.place.doubt is some(:left_open(_, _))
-        or (error.cause is none and entry_advice(error) is not none) {
-      paragraphs.add(advice(error, all_are_helpers: all_are_helpers))
-    }
-  }
-
-  if item.complaints.any(
-    it => it.source == :bibliography and it.message.ends_with(bib_rows.may_be_above)
-  ) {
-    paragraphs.add("The slip may be on the line before, so look at the end of that one first.")
-  }
-
-  paragraphs.keys()
-}
