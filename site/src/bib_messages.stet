@@ -2,7 +2,7 @@
 import ./bib_rows { Located, Program }
 import ./bib_runs { BibRun }
 import ./complaints { Complaint, Excerpt, Place }
-import ./nesting { Doubt }
+import ./doubts { Doubt }
 import ./paths
 import ./phrases
 

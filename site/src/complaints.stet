@@ -1,5 +1,5 @@
 // A complaint is one error or warning, with the place that it came from.
-import ./nesting { Doubt }
+import ./doubts { Doubt }
 
 // These are in order, from the most urgent.
 pub table Urgency | label: Str {

@@ -1,39 +1,10 @@
 // Follows the parentheses to find which file is open at each line, and how sure that is.
+import ./doubts { Doubt }
 import ./entries { Entry }
 import ./marks { Mark, find_marks }
 import ./openings
 import ./paths
 import ./runs { Run }
-
-pub type Doubt =
-  | no_file
-  | lost_track
-  | unbalanced
-  | unknown_path
-  | odd_name
-  | spans_files
-  | temporary_copy
-  | several_sources
-  | after_close(file: Text)
-  | left_open(environment: Text, sources: List<Text>)
-
-pub fn Doubt.reason(self) -> Text {
-  match self {
-    :no_file => "No file is open at this point, so part of the log may be missing."
-    :lost_track => "Something earlier in the log may or may not have opened or closed a file."
-    :unbalanced => "The log's parentheses don't add up, so part of it may be missing."
-    :unknown_path => "The log never opens a file by this name, so the name may have lost its start."
-    :odd_name =>
-      "This file's name has no extension, so it may be cut short or run into other words."
-    :spans_files => "This paragraph begins in one file and ends in another."
-    :temporary_copy => "Biber names a temporary copy, and no .bib file is named above it."
-    :several_sources =>
-      "Biber names a temporary copy, which may be of any .bib file that's named above it."
-    :after_close(file) =>
-      "This comes just after {file} closes, so it may be from that file's last paragraph."
-    :left_open(_, _) => "LaTeX gives the line of the \\begin, but doesn't say which file it's in."
-  }
-}
 
 // One reading of a file. `outer` is where it was opened from.
 pub data Visit { path: Text, outer: Position }

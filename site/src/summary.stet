@@ -1,6 +1,6 @@
 // The answer at the top of the page: what to do next, and where.
+import ./doubts { Doubt }
 import ./logs { Opened }
-import ./nesting { Doubt }
 import ./verdicts
 import ./wording
 
