@@ -1,12 +1,14 @@
 // TeX reports a box when its paragraph ends, and a file's last paragraph may only end after the
 // file has closed.
+import ./complaints { Complaint, Place }
 import ./entries { Entry }
 import ./marks
-import ./nesting { Position }
+import ./nesting { Position, Trace }
+import ./paths
 import ./phrases
 
 // Reads the lines of a box that's "at lines 1--44".
-pub fn read_range(entry: Entry) -> (Int, Int)? {
+fn read_range(entry: Entry) -> (Int, Int)? {
   if entry.role is not :start(:hbox | :vbox) { return none }
   (try phrases.number_after(entry.text, "at lines "), try phrases.number_after(entry.text, "--"))
 }
@@ -35,4 +37,24 @@ pub fn find_boxes_after_close(entries: [Entry], positions: [Position]) -> Set<In
   }
 
   boxes
+}
+
+// Makes a line's place uncertain if its paragraph may be from another file. One that ends on an
+// earlier line than it began must be, and is moved to a file of hers that has just closed.
+pub fn move_box(edit box: Complaint, first: Entry, files: Trace, after_close: Set<Int>) {
+  if first.role != :start(:hbox) { return }
+  (from, to) = read_range(first) else return
+  position = files.positions[box.entry]
+  if after_close.has(box.entry)
+      and position.last_closed is some(closed)
+      and paths.origin(files.visits[closed].path) == :own {
+    file = files.visits[closed].path
+    if from > to {
+      box.place = Place { file, line: from, chapter: position.chapter, doubt: :spans_files }
+    } else {
+      box.place.doubt = :after_close(file)
+    }
+  } else if from > to and box.place.package is none {
+    box.place.doubt = :spans_files
+  }
 }
