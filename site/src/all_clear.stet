@@ -108,13 +108,13 @@ fn find_blamed(report: Report, parts: Outline, headings: Headings) -> Set<Text> 
   blamed
 }
 
-spec fn is_in_source(name: Text, visits: [Visit]) -> Bool {
+spec fn is_source_or_its_chapter(name: Text, visits: [Visit]) -> Bool {
   visits.any(visit => paths.is_source(visit.path) and outline.is_in_file(name, visit.path))
 }
 
 // Her source files, with the chapters of those that hold several.
 fn list_candidates(visits: [Visit], headings: Headings) -> Set<Text> {
-  claim every name in result { is_in_source(name, visits) }
+  claim every name in result { is_source_or_its_chapter(name, visits) }
   claim every visit in visits {
     if paths.is_source(visit.path) { result.has(visit.path) }
   }
@@ -180,7 +180,7 @@ pub fn find_clear(report: Report, parts: Outline) -> Set<Text> {
   }
 
   // Only her source files and their chapters are marked.
-  claim every name in result { is_in_source(name, report.files.visits) }
+  claim every name in result { is_source_or_its_chapter(name, report.files.visits) }
 
   // A run that finishes with no complaint has all of her source files marked.
   claim if report.run.ending == :finished

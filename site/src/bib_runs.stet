@@ -1,6 +1,6 @@
 // Finds BibTeX's and Biber's runs in what was pasted, and sets them apart from LaTeX's.
 import ./bib_rows { Program }
-import ./marks
+import ./cues
 import ./openings
 
 pub data BibRun {
@@ -25,7 +25,7 @@ fn run_size(program: Program, rows: [Str]) -> Int {
   var size = 1
   for at in 1..rows.size {
     is_own = program.wrote(rows[at]) or bib_rows.places_error_above(rows.get(at + 1) else "")
-    if is_own { size = at + 1 } else if marks.looks_like_latex(rows[at]) { return size }
+    if is_own { size = at + 1 } else if cues.looks_like_latex(rows[at]) { return size }
   }
 
   rows.size

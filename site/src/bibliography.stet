@@ -8,7 +8,7 @@ spec fn is_not_found(subject: Str, found: [Complaint]) -> Bool {
   found.any(it => it.is_unfound and it.subject == subject)
 }
 
-// LaTeX's complaints come first, and all that changes is the mark on each unfound key's.
+// LaTeX's complaints come first, and all that changes is the flag on each unfound key's.
 spec fn keeps_latex(all: [Complaint], latex: [Complaint], found: [Complaint]) -> Bool {
   all.size >= latex.size and every at, it in latex {
     all[at]
@@ -30,14 +30,16 @@ spec fn adds_found(added: [Complaint], latex: [Complaint], found: [Complaint]) -
     }
 }
 
-spec fn has_mark(complaints: [Complaint], subject: Str) -> Bool {
+spec fn cites_as_unfound(complaints: [Complaint], subject: Str) -> Bool {
   complaints.any(it => it.kind == :citation and it.is_unfound and it.subject == subject)
 }
 
-fn mark_unfound(latex: [Complaint], found: [Complaint]) -> List<Complaint> {
+fn flag_unfound(latex: [Complaint], found: [Complaint]) -> List<Complaint> {
   claim result.size == latex.size and keeps_latex(result, latex, found)
   claim every missed in found {
-    if missed.is_unfound and cites(latex, missed.subject) { has_mark(result, missed.subject) }
+    if missed.is_unfound and cites(latex, missed.subject) {
+      cites_as_unfound(result, missed.subject)
+    }
   }
 
   unfound = Set.of(found.filter(it => it.is_unfound).map(it => it.subject))
@@ -49,7 +51,9 @@ fn find_additions(latex: [Complaint], found: [Complaint]) -> List<Complaint> {
   proved require found.all(is_sound)
   claim adds_found(result, latex, found)
   claim every missed in found {
-    if missed.is_unfound and not cites(latex, missed.subject) { has_mark(result, missed.subject) }
+    if missed.is_unfound and not cites(latex, missed.subject) {
+      cites_as_unfound(result, missed.subject)
+    }
   }
 
   var listed = Set.of(latex.filter(it => it.kind == :citation).map(it => it.subject))
@@ -78,7 +82,7 @@ pub fn join(take latex: Report, found: [Complaint]) -> Report {
   claim adds_found(result.complaints[latex.complaints.size..], latex.complaints, found)
 
   claim every missed in found {
-    if missed.is_unfound { has_mark(result.complaints, missed.subject) }
+    if missed.is_unfound { cites_as_unfound(result.complaints, missed.subject) }
   }
 
   // LaTeX's first error is still the first complaint, and the verdict is still about it.
@@ -104,8 +108,7 @@ pub fn join(take latex: Report, found: [Complaint]) -> Report {
   }
 
   if found.is_empty() { return latex }
-  complaints = mark_unfound(latex.complaints, found) + find_additions(latex.complaints, found)
-  verdict =
-    verdicts.judge(complaints, latex.run.engine is not none and latex.run.ending == :finished)
+  complaints = flag_unfound(latex.complaints, found) + find_additions(latex.complaints, found)
+  verdict = verdicts.judge(complaints, latex.run.is_whole())
   Report { ..latex, complaints, verdict }
 }

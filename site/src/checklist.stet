@@ -20,8 +20,8 @@ pub fn write(report: Report) -> Text {
     }
 
     for group in agenda.group_repeats(item.complaints) {
-      mark = if group.is_unfound() { " ({wording.unfound_mark})" } else { "" }
-      text.add("   - {group.subject}{mark} — {list_places(group.complaints)}\n")
+      note = if group.is_unfound() { " ({wording.unfound_note})" } else { "" }
+      text.add("   - {group.subject}{note} — {list_places(group.complaints)}\n")
     }
   }
 

@@ -37,7 +37,7 @@ pub fn has_banner(text: Str) -> Bool {
 
 // METAFONT leaves a .log too, which reads much like one of LaTeX's that has lost its top.
 fn is_latex_log(log: Log, decoded: Report) -> Bool {
-  is_foreign = decoded.run.engine is none and openings.is_any_banner(log.text.cut('\n').0)
+  is_foreign = not decoded.run.has_top() and openings.is_any_banner(log.text.cut('\n').0)
   decoded.is_log() and not (is_foreign and naming(log.name) == :dot_log)
 }
 

@@ -1,5 +1,5 @@
 // Works out who is speaking on each line of a log. That decides whose parentheses count.
-import ./marks
+import ./cues
 import ./openings { Opening }
 import ./phrases
 import ./unwrap { Line }
@@ -30,7 +30,7 @@ pub data Entry {
 pub fn Entry.is_own(self) -> Bool { @inner_run is none }
 
 fn ends_message(line: Line) -> Bool {
-  line.opening() is not none or marks.looks_like_chatter(line.text)
+  line.opening() is not none or cues.looks_like_chatter(line.text)
 }
 
 // TeX shows its context as pairs of lines, the text that it has read above the text that it hasn't.
@@ -43,7 +43,7 @@ fn is_context(line: Line) -> Bool { openings.begins_context(line.text) }
 
 // Whether pdfTeX's warning runs on from a package's words. The next context is then that warning's.
 fn is_interrupted(line: Line) -> Bool {
-  line.text.contains(marks.interruption) and not is_context(line) and not line.text.starts_with(" ")
+  line.text.contains(cues.interruption) and not is_context(line) and not line.text.starts_with(" ")
 }
 
 // Counts the lines up to the end of a context, if the message has one.
@@ -78,14 +78,14 @@ fn help_paragraph_size(lines: [Line]) -> Int {
 // Whether nothing would be lost by taking this text for help, even if it's really chatter.
 fn is_only_words(text: Str) -> Bool {
   words = phrases.outside_quotes(text) else return false
-  marks.find_marks(words).is_empty() and not words.contains(marks.interruption)
+  cues.find_cues(words).is_empty() and not words.contains(cues.interruption)
 }
 
 // In a .log file every error has help, so the first sentence below it is that. A terminal gets
 // none, and what a package prints there may end in a full stop too.
 fn is_first_sentence(text: Str) -> Bool {
   words = phrases.outside_quotes(text) else ""
-  text.ends_with(".") and not marks.changes_file(words) and not words.contains(marks.interruption)
+  text.ends_with(".") and not cues.changes_file(words) and not words.contains(cues.interruption)
 }
 
 // Newer packages put a blank row above their help, and between its paragraphs.
@@ -149,7 +149,7 @@ fn looks_like_box_text(line: Line) -> Bool {
 // Judges the line below a box's text that reached the margin. Returns none if the box has ended.
 fn role_below_margin(lines: [Line]) -> Role? {
   text = lines[0].text
-  if text.is_blank() or text.starts_with(" ") or text.contains(marks.interruption) { return none }
+  if text.is_blank() or text.starts_with(" ") or text.contains(cues.interruption) { return none }
   if lines[0].opening() is not none {
     // The document may have a "! " in it, but an error has a full stop or a context.
     is_quoted =
@@ -157,7 +157,7 @@ fn role_below_margin(lines: [Line]) -> Role? {
     return if is_quoted { :quote } else { none }
   }
 
-  is_plain = not marks.looks_like_chatter(text) and not marks.changes_file(text)
+  is_plain = not cues.looks_like_chatter(text) and not cues.changes_file(text)
   if is_plain { :quote } else { :likely_chatter }
 }
 
@@ -236,7 +236,7 @@ fn next_roles(lines: [Line]) -> List<Role> {
 // A few messages share a line with the chatter. Returns where to cut such a line in two.
 fn find_seam(text: Str) -> Int? {
   seam = match openings.opening(text) {
-    none => try text.find_bytes(marks.interruption)
+    none => try text.find_bytes(cues.interruption)
     some(:vbox) => (try text.find_bytes("is active")) + "is active".size
     some(:engine_warning) => try text.find_bytes(">]")
     else => return none
@@ -248,14 +248,14 @@ fn find_seam(text: Str) -> Int? {
 // Finds where a quote that TeX didn't end gives way to chatter or to another warning, if that's
 // sure.
 fn find_quote_seam(warning: Str, line: Line) -> Int? {
-  (quote, next_warning) = line.text.cut_text(marks.interruption)
+  (quote, next_warning) = line.text.cut_text(cues.interruption)
 
   // A warning about a page comes just as that page is printed, so the last page number in its quote
   // is TeX's own, unless the margin has cut the line short.
   if warning.contains("name\{page.")
       and not line.may_run_on
       and quote.find_last_bytes(" [") is some(seam)
-      and marks.looks_like_chatter(quote[seam..]) {
+      and cues.looks_like_chatter(quote[seam..]) {
     return seam
   }
 

@@ -1,7 +1,7 @@
 // With -file-line-error, an error begins with "path:line: ". Once that's wrapped, its first row
 // doesn't look like an error, and its last looks like one in another file. So this finds where each
 // one ends, and works back to the row where it begins.
-import ./marks
+import ./cues
 import ./openings
 import ./paths
 
@@ -12,7 +12,7 @@ pub type Piece = first | later
 type Start { row: Int, text: Str, path: Str, line: Int }
 
 fn note_files(edit opened: Set<Text>, text: Str) {
-  for path in marks.find_opened(text) { opened.add(paths.without_spaces(path)) }
+  for path in cues.find_opened(text) { opened.add(paths.without_spaces(path)) }
 }
 
 // Whether a ":12: " ends in the text's last row, which begins at `from`.

@@ -1,8 +1,8 @@
 // TeX reports a box when its paragraph ends, and a file's last paragraph may only end after the
 // file has closed.
 import ./complaints { Complaint, Place }
+import ./cues
 import ./entries { Entry }
-import ./marks
 import ./nesting { Position, Trace }
 import ./paths
 import ./phrases
@@ -16,7 +16,7 @@ fn read_range(entry: Entry) -> (Int, Int)? {
 // Whether the last thing in an entry is the ")" of a file, and not that of a remark.
 fn ends_with_close(entry: Entry, before: Position, after: Position) -> Bool {
   rest = entry.text.trim_end().strip_suffix(")") else return false
-  after.last_closed != before.last_closed and marks.find_marks(rest).last() != :loose_open
+  after.last_closed != before.last_closed and cues.find_cues(rest).last() != :loose_open
 }
 
 // Finds the boxes that follow a file's close, with only blank rows and boxes of the same range

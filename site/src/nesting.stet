@@ -1,7 +1,7 @@
 // Follows the parentheses to find which file is open at each line, and how sure that is.
+import ./cues { Cue, find_cues }
 import ./doubts { Doubt }
 import ./entries { Entry }
-import ./marks { Mark, find_marks }
 import ./openings
 import ./paths
 import ./runs { Run }
@@ -36,26 +36,26 @@ type Nesting {
   has_extra_close: Bool = false,
 }
 
-// However a mark is read, it deepens the nesting by at least this much.
-table least_step(mark: Mark) -> Int {
+// However a cue is read, it deepens the nesting by at least this much.
+table least_step(cue: Cue) -> Int {
   :open(_)               => 1
   :close or :loose_close => -1
   else                   => 0
 }
 
 // And it deepens it by at most this much.
-pub table most_step(mark: Mark) -> Int {
+pub table most_step(cue: Cue) -> Int {
   :open(_) or :loose_open => 1
   :close                  => -1
   else                    => 0
 }
 
 spec fn least_change(entry: Entry) -> Int {
-  if entry.role.is_chatter() { find_marks(entry.text).sum(least_step) } else { 0 }
+  if entry.role.is_chatter() { find_cues(entry.text).sum(least_step) } else { 0 }
 }
 
 spec fn most_change(entry: Entry) -> Int {
-  if entry.role.is_chatter() { find_marks(entry.text).sum(most_step) } else { 0 }
+  if entry.role.is_chatter() { find_cues(entry.text).sum(most_step) } else { 0 }
 }
 
 spec fn total_depth(open: [Frame]) -> Int { open.sum(frame => 1 + frame.open_remarks) }
@@ -125,14 +125,14 @@ fn Nesting.close_innermost(edit self) {
   }
 }
 
-fn Nesting.apply(edit self, mark: Mark, reading: Reading) {
+fn Nesting.apply(edit self, cue: Cue, reading: Reading) {
   claim @visits.starts_with(old @visits)
-  claim @open.size >= (old @open).size + least_step(mark)
-  claim @has_extra_close or total_depth(@open) <= total_depth(old @open) + most_step(mark)
+  claim @open.size >= (old @open).size + least_step(cue)
+  claim @has_extra_close or total_depth(@open) <= total_depth(old @open) + most_step(cue)
   claim @has_extra_close or not old @has_extra_close
-  claim @chapter is none or @chapter == if mark is :heading(title) { title } else { old @chapter }
+  claim @chapter is none or @chapter == if cue is :heading(title) { title } else { old @chapter }
 
-  match (mark, reading) {
+  match (cue, reading) {
     (:open(path), _) => @open_file(path)
     (:close, _) => @close_innermost()
     (:heading(title), _) => @begin_chapter(title)
@@ -150,8 +150,8 @@ fn Nesting.is_contradicted(self, error: Str) -> Bool {
 }
 
 // Whether a line has parentheses that count, though they may be the document's.
-fn may_quote_marks(entry: Entry) -> Bool {
-  entry.role == :likely_chatter and find_marks(entry.text).any(mark => mark is not :heading(_))
+fn may_quote_cues(entry: Entry) -> Bool {
+  entry.role == :likely_chatter and find_cues(entry.text).any(cue => cue is not :heading(_))
 }
 
 fn Nesting.follow(edit self, entry: Entry, reading: Reading) {
@@ -164,20 +164,20 @@ fn Nesting.follow(edit self, entry: Entry, reading: Reading) {
 
   match entry.role {
     :chatter | :likely_chatter => {
-      for at, mark in find_marks(entry.text) {
+      for at, cue in find_cues(entry.text) {
         invariant @chapter is none
           or not entry.is_own()
           or @chapter == if at == 0 { old @chapter } else { latest_chapter(entry, old @chapter) }
 
-        @apply(mark, reading)
+        @apply(cue, reading)
       }
 
-      if reading == :guess and may_quote_marks(entry) { @lose_track() }
+      if reading == :guess and may_quote_cues(entry) { @lose_track() }
     }
     :open_quote => {
       // A close that's hidden by itself would leave a whole log unbalanced.
-      may_close = reading == :guess and marks.may_hide_close(entry.text)
-      if may_close or marks.may_hide_chatter(entry.text) { @lose_track() }
+      may_close = reading == :guess and cues.may_hide_close(entry.text)
+      if may_close or cues.may_hide_chatter(entry.text) { @lose_track() }
     }
     :start(:error) => if @is_contradicted(entry.text) { @lose_track() }
     else => {}
@@ -220,7 +220,7 @@ pub spec fn keeps_latest_chapter(entries: [Entry], positions: [Position]) -> Boo
 }
 
 spec fn latest_chapter(entry: Entry, before: Text?) -> Text? {
-  if entry.is_own() and entry.role.is_chatter() and marks.read_heading(entry.text) is some(title) {
+  if entry.is_own() and entry.role.is_chatter() and cues.read_heading(entry.text) is some(title) {
     title
   } else {
     before
@@ -253,15 +253,15 @@ fn walk(run: Run, reading: Reading) -> (Trace, Bool) {
     if entry.is_own() { nesting.follow(entry, reading) }
   }
 
-  has_too_many = nesting.has_extra_close and run.engine is not none
+  has_too_many = nesting.has_extra_close and run.has_top()
   has_too_few = run.ending == :finished and not nesting.open.is_empty()
   end = nesting.position()
   (Trace { visits: nesting.visits, positions, end }, not (has_too_many or has_too_few))
 }
 
-fn has_mark(run: Run, mark: Mark) -> Bool {
+fn prints_cue(run: Run, cue: Cue) -> Bool {
   run.entries.any(
-    entry => entry.is_own() and entry.role.is_chatter() and find_marks(entry.text).has(mark)
+    entry => entry.is_own() and entry.role.is_chatter() and find_cues(entry.text).has(cue)
   )
 }
 
@@ -277,12 +277,12 @@ fn follow_own_files(run: Run) -> Trace {
   may_open_falsely = run.entries.any(
     entry => entry.is_own()
       and entry.role == :likely_chatter
-      and not marks.find_opened(entry.text).is_empty()
+      and not cues.find_opened(entry.text).is_empty()
   )
-  if run.ending == :finished and run.engine is not none and not may_open_falsely {
+  if run.is_whole() and not may_open_falsely {
     for reading in [Reading.closes_file, Reading.is_text] {
       // To take both for text would also balance if one opened a file and the other closed one.
-      if reading == :is_text and has_mark(run, :loose_open) and has_mark(run, :loose_close) {
+      if reading == :is_text and prints_cue(run, :loose_open) and prints_cue(run, :loose_close) {
         break
       }
 

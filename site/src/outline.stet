@@ -1,6 +1,6 @@
 // The thesis as a tree of files and chapters, with each complaint in exactly one part.
 import ./complaints { Complaint, Place, Urgency }
-import ./marks
+import ./cues
 import ./nesting { Position, Visit }
 import ./paths
 import ./report { Report }
@@ -25,7 +25,7 @@ pub fn find_headings(report: Report) -> Headings {
   var headings = Headings()
   for at, entry in report.run.entries {
     if not (entry.role.is_chatter() and entry.is_own()) { continue }
-    heading = marks.read_heading(entry.text) else continue
+    heading = cues.read_heading(entry.text) else continue
     visit = report.files.positions[at].visit else continue
     headings.get_or_insert(report.files.visits[visit].path, []).push(heading)
   }

@@ -1,5 +1,5 @@
 // Divides the rows of LaTeX's last run among the programs that printed them.
-import ./marks
+import ./cues
 import ./openings
 import ./paths
 import ./pdf_driver
@@ -20,7 +20,7 @@ pub data Printout {
 fn find_intrusion(row: Str) -> Int? {
   at = try (row.find_bytes(pdf_driver.xdvipdfmx_start) else row.find_bytes("This is "))
   chatter = row[..at]
-  is_chatter = marks.looks_like_chatter(chatter)
+  is_chatter = cues.looks_like_chatter(chatter)
     or paths.has_known_extension(chatter)
     or chatter.bytes.last() is some(')' | ']')
   is_program = pdf_driver.is_xdvipdfmx_error(row[at..]) or openings.is_any_banner(row[at..])

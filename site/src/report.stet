@@ -155,7 +155,7 @@ pub fn decode(log: Str) -> Report {
   }
 
   prove complaints.is_empty() == not run.entries.any(line => line.role.begins_complaint())
-  verdict = verdicts.judge(complaints, run.engine is not none and run.ending == :finished)
+  verdict = verdicts.judge(complaints, run.is_whole())
   Report { run, files, complaints, verdict }
 }
 
@@ -169,5 +169,5 @@ pub proof fn list_opens_with_first_error(log: Str) {
 
 // Whether there's any sign that TeX wrote this text.
 pub fn Report.is_log(self) -> Bool {
-  @run.engine is not none or not @files.visits.is_empty() or not @complaints.is_empty()
+  @run.has_top() or not @files.visits.is_empty() or not @complaints.is_empty()
 }

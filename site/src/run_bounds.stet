@@ -1,7 +1,7 @@
 // Finds where runs begin and end in a paste. A thesis may run other programs, or LaTeX itself, and
 // on a terminal their rows come in the middle of its own.
+import ./cues
 import ./entries
-import ./marks
 import ./nesting
 import ./openings
 import ./paths
@@ -40,7 +40,7 @@ fn read_job(line: Str) -> Text? {
 }
 
 fn begins_something(row: Str) -> Bool {
-  read_closing(row) is not none or openings.is_any_banner(row) or marks.looks_like_latex(row)
+  read_closing(row) is not none or openings.is_any_banner(row) or cues.looks_like_latex(row)
 }
 
 fn read_end(rows: [Str], from: Int) -> End? {
@@ -59,7 +59,7 @@ fn find_main(rows: [Str]) -> Text? {
   var at = 0
   while at < rows.size and (at == 0 or not openings.is_any_banner(rows[at])) {
     line = first_line(rows[at..])
-    if marks.find_opened(line.join("")).first() is some(path) { return path }
+    if cues.find_opened(line.join("")).first() is some(path) { return path }
     at += line.size
   }
 
@@ -74,8 +74,8 @@ fn closes_outer_file(rows: [Str]) -> Bool {
   var depth = 0
   for entry in entries.classify(unwrap.unwrap(rows)) {
     if not entry.role.is_chatter() { continue }
-    for mark in marks.find_marks(entry.text) {
-      depth += nesting.most_step(mark)
+    for cue in cues.find_cues(entry.text) {
+      depth += nesting.most_step(cue)
       if depth < 0 { return true }
     }
   }
@@ -102,7 +102,7 @@ fn find_owner(open: [Int], started: [Started], job: Text?, above: [Str]) -> Int?
 fn find_runs(rows: [Str]) -> List<Started> {
   var started = List<Started>(), open = List<Int>()
   top = rows[..rows.find_where(row => openings.read_banner(row) is not none) else rows.size]
-  if top.any(marks.looks_like_latex) {
+  if top.any(cues.looks_like_latex) {
     started.push(Started { from: 0, is_latex: true, has_banner: false, main: find_main(top) })
     open.push(0)
   }

@@ -10,11 +10,16 @@ import ./unwrap
 
 pub data Run {
   entries: List<Entry>,
-  engine: Text?,  // This is none if the top of the log is missing.
+  engine: Text?,  // The banner names it.
   ending: Ending,
   pages: Int?,
   earlier_runs: Int,
 }
+
+pub fn Run.has_top(self) -> Bool { @engine is not none }
+
+// Whether the log has its first and last lines, and TeX didn't give up.
+pub fn Run.is_whole(self) -> Bool { @has_top() and @ending == :finished }
 
 // Each program has its own margin and its own messages, so its rows are read by themselves.
 fn read_rows(rows: [Row], inner_run: Int?) -> List<Entry> {

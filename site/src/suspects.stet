@@ -23,7 +23,8 @@ fn is_adrift(place: Place, position: Position, visits: [Visit]) -> Bool {
     or (doubt != :odd_name and closed_file(place, position, visits) is none)
 }
 
-fn is_in_source(complaint: Complaint) -> Bool {
+// Whether one of the files that LaTeX read has this fault, even if the log can't say which.
+fn is_from_an_opened_file(complaint: Complaint) -> Bool {
   complaint.source == :latex
     and (complaint.place.file is not none or complaint.place.doubt is not none)
 }
@@ -45,7 +46,7 @@ pub fn find_suspects(report: Report, headings: Headings) -> Set<Text> {
   var whole_files = Set<Text>()  // Any of their chapters may have the fault.
   var doubted_visits = 0
   for complaint in report.complaints {
-    if not is_in_source(complaint) { continue }
+    if not is_from_an_opened_file(complaint) { continue }
     (place, position) = (complaint.place, report.files.positions[complaint.entry])
     if is_adrift(place, position, visits) {
       doubted_visits = max(doubted_visits, position.visits_so_far)

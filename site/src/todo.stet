@@ -110,7 +110,7 @@ view RepeatsRow(group: Repeats) {
     <div class="about">
       <span class="subject">{group.subject}</span>
       if count > 1 { <span class="count">"{count} times"</span> }
-      if group.is_unfound() { <span class="unfound">{wording.unfound_mark}</span> }
+      if group.is_unfound() { <span class="unfound">{wording.unfound_note}</span> }
       if excess > 0 {
         <span class="excess">
           // Like the black bar that LaTeX draws in a draft, but as wide as the excess.

@@ -1,7 +1,7 @@
 // Copying from a terminal trims the spaces from the ends of rows. A row that was wrapped just after
 // a space then stops short of the margin, and looks like a whole line. This puts those spaces back.
+import ./cues
 import ./error_paths { Piece, most_path_rows }
-import ./marks
 import ./openings
 import ./paths
 import ./rulers { Ruler }
@@ -56,7 +56,7 @@ fn Guess.splits_opened_path(self, at: Int) -> Bool {
 
   while to + 1 < @rows.size and @is_full[to] and to - at < most_path_rows { to += 1 }
   tail = @rows[at + 1..to + 1].join("")
-  marks.find_opened(head + tail) != marks.find_opened(head) + marks.find_opened(tail)
+  cues.find_opened(head + tail) != cues.find_opened(head) + cues.find_opened(tail)
 }
 
 // The kinds of message whose words may be wrapped. LaTeX ends its own with a full stop.
@@ -70,12 +70,12 @@ fn Guess.speaker_after(self, at: Int, before: Speaker?) -> Speaker? {
   }
 
   // pdfTeX's warning may begin anywhere, and a picture's ends with the picture.
-  near = "{row}{(@rows.get(at + 1) else "").first_bytes(marks.interruption.size - 1)}"
+  near = "{row}{(@rows.get(at + 1) else "").first_bytes(cues.interruption.size - 1)}"
   if before != :latex and (row.contains(">]") or row.starts_with("]")) {
-    return if near.cut_last(']').1?.contains(marks.interruption) == true { :engine } else { none }
+    return if near.cut_last(']').1?.contains(cues.interruption) == true { :engine } else { none }
   }
 
-  if near.contains(marks.interruption) or row.starts_with("warning  (") { :engine } else { before }
+  if near.contains(cues.interruption) or row.starts_with("warning  (") { :engine } else { before }
 }
 
 fn Guess.splits_message(self, at: Int, speaker: Speaker?) -> Bool {
@@ -96,7 +96,7 @@ fn Guess.splits_message(self, at: Int, speaker: Speaker?) -> Bool {
     }
     some(:engine) => next[0] is not ('<' | '\\')
       and openings.opening(next) is none
-      and not marks.looks_like_chatter(next)
+      and not cues.looks_like_chatter(next)
   }
 }
 

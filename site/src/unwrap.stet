@@ -1,6 +1,6 @@
 // TeX breaks its log at a fixed width, even in the middle of a word. This puts the lines together.
+import ./cues
 import ./error_paths { Piece }
-import ./marks
 import ./openings
 import ./paths
 import ./rulers { Ruler }
@@ -31,7 +31,7 @@ fn begins_new_words(row: Str) -> Bool {
 // Whether a line stops after a folder of the file that it's opening, so that more has to follow.
 fn ends_in_folder(line: Str) -> Bool {
   line.bytes.last() is some('/' | '\\')
-    and marks.find_marks("{line}rest.tex").last() is some(:open(path))
+    and cues.find_cues("{line}rest.tex").last() is some(:open(path))
     and path.ends_with("/rest.tex")
 }
 
@@ -44,7 +44,7 @@ fn goes_on(line: Str, next: Str, line_above: Str, piece: Piece?, ruler: Ruler) -
   if openings.opening(line) == :note and not ruler.is_uneven() { return true }
   if openings.opening(line) == :missing_character and line.ends_with("!") { return false }
   if piece is not none { return piece == :later }
-  if marks.read_heading(next) is not none { return false }
+  if cues.read_heading(next) is not none { return false }
 
   // LaTeX's own "No file" ends in a full stop, so this is more of a path whose start was cut off.
   if line.ends_with("/") and openings.opening(next) == :missing_file and not next.ends_with(".") {
@@ -64,7 +64,7 @@ fn goes_on(line: Str, next: Str, line_above: Str, piece: Piece?, ruler: Ruler) -
 
   // The lower half of a context is cut to fit, so it only wraps if a warning has run on from it.
   if line.starts_with("  ") and openings.read_source_line(line_above) is not none {
-    return "{line}{next}".contains(marks.interruption)
+    return "{line}{next}".contains(cues.interruption)
   }
 
   not (paths.has_known_extension(line) and begins_new_words(next))

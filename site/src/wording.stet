@@ -36,7 +36,7 @@ pub fn describe_build(built: Bibliography) -> Text {
   facts.join(" · ")
 }
 
-// Every place that the page shows is worded here, so none can lose its mark of doubt.
+// Every place that the page shows is worded here, so none can lose its "(uncertain)".
 pub fn describe_place(place: Place) -> Text {
   claim if place.doubt is not none { result.ends_with(" (uncertain)") }
 
@@ -53,7 +53,7 @@ pub fn describe_place(place: Place) -> Text {
   words
 }
 
-pub const unfound_mark = "not found in your .bib files"
+pub const unfound_note = "not found in your .bib files"
 
 // Complaints that came from the same place.
 pub data Spot { label: Text, count: Int, first: Complaint, reasons: Text? }

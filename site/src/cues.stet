@@ -1,8 +1,8 @@
-// Finds the signs of files opening and closing in a line of chatter.
+// Finds the cues in a line of chatter: the signs that a file opens or closes, or a chapter begins.
 import ./openings
 import ./paths
 
-pub type Mark =
+pub type Cue =
   | open(path: Text)
   | close
   | loose_open   // A "(" with no file name after it, and no partner on its line.
@@ -33,35 +33,35 @@ pub fn looks_like_chatter(text: Str) -> Bool {
   rest.starts_with(")") or (rest.starts_with("[") and rest.get(1) is some('0'..='9'))
 }
 
-pub fn find_marks(text: Str) -> List<Mark> {
+pub fn find_cues(text: Str) -> List<Cue> {
   claim match read_heading(text) {
-    some(heading) => result == [Mark.heading(heading)]
-    none => result.all(mark => mark is not :heading(_))
+    some(heading) => result == [Cue.heading(heading)]
+    none => result.all(cue => cue is not :heading(_))
   }
 
   if read_heading(text) is some(heading) { return [:heading(heading)] }
 
-  var marks = List<Mark>(), at = 0
+  var cues = List<Cue>(), at = 0
   var follows_words = false, before_remarks = List<Bool>()
   while at < text.size {
     c = text[at]
     at += 1
     match c {
       '(' if paths.leading_name(text[at..]) is some(name) => {
-        marks.push(:open(paths.tidy(name)))
+        cues.push(:open(paths.tidy(name)))
         at += name.size
         follows_words = false
       }
       '(' => {
-        marks.push(:loose_open)
+        cues.push(:loose_open)
         before_remarks.push(follows_words)
       }
       // A remark that's closed on its own line leaves no trace.
-      ')' if marks.last() == :loose_open => {
-        _ = marks.pop()
+      ')' if cues.last() == :loose_open => {
+        _ = cues.pop()
         follows_words = before_remarks.pop() else panic("each remark is noted as it opens")
       }
-      ')' => marks.push(if follows_words { :loose_close } else { :close })
+      ')' => cues.push(if follows_words { :loose_close } else { :close })
       // These end a page, a picture and a font map.
       ']' | '>' | '}' => follows_words = false
       ' ' => {}
@@ -69,17 +69,17 @@ pub fn find_marks(text: Str) -> List<Mark> {
     }
   }
 
-  marks
+  cues
 }
 
 // Whether a file opens or closes here, as only TeX would print it.
-pub fn changes_file(text: Str) -> Bool { find_marks(text).any(mark => mark is :open(_) | :close) }
+pub fn changes_file(text: Str) -> Bool { find_cues(text).any(cue => cue is :open(_) | :close) }
 
 pub fn find_opened(text: Str) -> List<Text> {
   if not text.has('(') { return [] }
   text.split_text(interruption)
-    .flat_map(find_marks)
-    .filter_map(mark => if mark is :open(path) { path } else { none })
+    .flat_map(find_cues)
+    .filter_map(cue => if cue is :open(path) { path } else { none })
 }
 
 pub fn looks_like_latex(row: Str) -> Bool {
@@ -101,7 +101,7 @@ pub fn may_hide_chatter(quote: Str) -> Bool {
   if quote.size >= near_margin { return quote.has('(') or quote.has(')') }
   quote.ends_with(")")
     or after_close.any(sign => quote.contains("){sign}"))
-    or find_marks(quote).any(mark => mark is :open(_))
+    or find_cues(quote).any(cue => cue is :open(_))
 }
 
 // Any ")" in such a quote may be TeX's, with a package's words after it.
