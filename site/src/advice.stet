@@ -87,7 +87,9 @@ fn for_latex_errors(item: Item) -> List<Text> {
 }
 
 fn for_bib_errors(errors: [Complaint]) -> List<Text> {
-  var paragraphs: List<Text> = [bib_advice.advise(errors[0].message) else general_advice(:bib_error)]
+  var paragraphs: List<Text> = [
+    bib_advice.advise(errors[0].message) else general_advice(:bib_error),
+  ]
   if errors.any(it => it.message.ends_with(bib_rows.may_be_above)) {
     paragraphs.push("The slip may be on the line before, so look at the end of that one first.")
   }

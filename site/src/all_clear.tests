@@ -1,10 +1,5 @@
-import ./helpers { bibtex_log, lost_comma, whole }
-import ./logs { Log }
-
-fn clear_in(log: Str) -> List<Text> {
-  decoded = logs.receive(none, [Log { name: "", text: log }]).report
-  find_clear(decoded, outline.make_outline(decoded)).keys().sorted()
-}
+import ./answers { clear_in }
+import ./fixtures { asks_for_run, bibtex_log, lost_comma, whole }
 
 const warning = "\nLaTeX Warning: Oh on input line 4.\n\n"
 
@@ -97,7 +92,7 @@ fn write_thesis(steps: [Step]) -> Thesis {
         thesis.log.add(warning)
         thesis.complaining.push(here)
       }
-      :ask_for_run => thesis.log.add(helpers.asks_for_run)
+      :ask_for_run => thesis.log.add(asks_for_run)
       :slip(slip) => afterwords.add("{slip.words}\n\n")
     }
 

@@ -1,5 +1,6 @@
 import test_tabs { BrowserTab, css, open_tab }
-import ./helpers { asks_for_run, bibtex_log, foo_error, whole }
+import ./fixtures { asks_for_run, bibtex_log, box, foo_error, whole }
+import ./page_steps { after_pasting }
 import ./paths
 
 with test_tabs
@@ -24,12 +25,6 @@ fn thesis(intro: Str = "", methods: Str = "", results: Str = "", end: Str = "") 
 
 fn undefined(what: Str, line: Int) -> Text {
   "\nLaTeX Warning: {what} on page 1 undefined on input line {line}.\n\n"
-}
-
-fn after_pasting(log: Str) -> BrowserTab {
-  tab = open_tab("/")
-  tab.paste(css("h1"), log)
-  tab
 }
 
 // Reads the marks in the tree, and then at the end of the copied list.
@@ -65,8 +60,7 @@ test "BibTeX's error about the whole document takes no mark away" {
 }
 
 test "a table's overfull line counts for its chapter" {
-  box = "\nOverfull \\hbox (9.0pt too wide) in paragraph at lines 3--9\n[]\n []\n\n"
-  tab = after_pasting(thesis(results: "(./tables/flux.tex{box}) (./tables/sites.tex) "))
+  tab = after_pasting(thesis(results: "(./tables/flux.tex{box("3--9")}) (./tables/sites.tex) "))
   expect_marked(tab, ["chapters/intro.tex", "chapters/methods.tex", "tables/sites.tex"])
 }
 

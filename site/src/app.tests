@@ -1,5 +1,5 @@
 import test_tabs { becomes_true, css, open_tab, role }
-import ./helpers { whole }
+import ./fixtures { whole }
 import ./samples { Sample }
 
 with test_tabs

@@ -1,7 +1,7 @@
 import ./advice
 import ./agenda
 import ./bib_messages
-import ./helpers { bibtex_log, lost_comma }
+import ./fixtures { bibtex_log, lost_comma }
 
 fn advice_on(body: Str) -> Text {
   items = agenda.make_agenda(bib_messages.read_log(bibtex_log(body)).complaints)

@@ -1,5 +1,5 @@
 import ./complaints { Kind }
-import ./helpers { biber_log, bibtex_log, lost_comma }
+import ./fixtures { biber_log, bibtex_log, lost_comma }
 import ./wording
 
 fn summary(log: Str) -> List<Text> {

@@ -1,15 +1,12 @@
 import test_tabs { BrowserTab, becomes_true, css, open_tab }
-import ./helpers { asks_for_run, biber_log, bibtex_log, citing_log, lost_comma, no_entry, whole }
+import ./fixtures {
+  asks_for_run, biber_log, bibtex_log, citing_log, labels_changed, lost_comma, no_entry, whole,
+}
+import ./page_steps { after_pasting_each }
 
 with test_tabs
 
 const fix_bibliography = "Fix the bibliography, then build it again"
-
-fn after_pasting(pastes: [Text]) -> BrowserTab {
-  tab = open_tab("/")
-  for text in pastes { tab.paste(css("h1"), text) }
-  tab
-}
 
 fn verdict(tab: BrowserTab) -> List<Text> { tab.texts(css("h1, .start")) }
 
@@ -26,7 +23,7 @@ const latex_alone: List<Text> = [
   "smith2019",
   "chapters/methods.tex, line 44",
   "LaTeX needs another run",
-  "Label(s) may have changed. Rerun to get cross-references right.",
+  labels_changed,
   "Whole document",
 ]
 
@@ -44,7 +41,7 @@ fn expect_lost_comma(tab: BrowserTab) {
     "not found in your .bib files",
     "chapters/methods.tex, line 44",
     "LaTeX needs another run",
-    "Label(s) may have changed. Rerun to get cross-references right.",
+    labels_changed,
     "Whole document",
     "1 other warning",
     "BibTeX: empty year in nye1976",
@@ -53,7 +50,7 @@ fn expect_lost_comma(tab: BrowserTab) {
 }
 
 test "BibTeX's log joins LaTeX's, and both outlast a reload" {
-  tab = after_pasting([citing_log(), bibtex_log(lost_comma)])
+  tab = after_pasting_each([citing_log(), bibtex_log(lost_comma)])
   expect_lost_comma(tab)
   expect tab.texts(css(".facts"))
     == ["Pasted log · pdfTeX · 3 pages", "Pasted log · BibTeX on thesis.aux"]
@@ -68,7 +65,7 @@ test "BibTeX's log joins LaTeX's, and both outlast a reload" {
 test "it's the same if BibTeX's log comes first, or both are in one paste" {
   set_time_limit(120s)
   (latex, bibtex) = (citing_log(), bibtex_log(lost_comma))
-  tab = after_pasting(
+  tab = after_pasting_each(
     each([bibtex, latex].list(), [bibtex + latex].list(), [latex + bibtex].list())
   )
   expect_lost_comma(tab)
@@ -111,7 +108,7 @@ test "it's the same if the files are opened one after the other" {
 
 test "LaTeX's error still comes first" {
   error = "! Undefined control sequence.\nl.12 \\SI\n\n\n"
-  tab = after_pasting([citing_log(more: error + asks_for_run), bibtex_log(lost_comma)])
+  tab = after_pasting_each([citing_log(more: error + asks_for_run), bibtex_log(lost_comma)])
   expect verdict(tab)
     == ["Fix the first error, then run again", "Start in chapters/methods.tex, line 12"]
   expect tab.texts(css(".item h3"))[..2]
@@ -120,7 +117,7 @@ test "LaTeX's error still comes first" {
 
 test "keys are matched exactly, and another run isn't promised to mend them" {
   bibtex = bibtex_log(no_entry("nye1976") + no_entry("Smith2019"))
-  tab = after_pasting([citing_log(), bibtex])
+  tab = after_pasting_each([citing_log(), bibtex])
   expect verdict(tab) == ["Another run will help, but won't fix everything"]
   expect tab.has_text(css(".explanation"), "any key that BibTeX or Biber didn't find")
   expect list(tab)[..11] == [
@@ -135,7 +132,9 @@ test "keys are matched exactly, and another run isn't promised to mend them" {
 }
 
 test "a key that only BibTeX misses is enough to keep another run from being all she needs" {
-  tab = after_pasting([whole("(./thesis.tex\n{asks_for_run})") + bibtex_log(no_entry("nye1976"))])
+  tab = after_pasting_each([
+    whole("(./thesis.tex\n{asks_for_run})") + bibtex_log(no_entry("nye1976")),
+  ])
   expect verdict(tab) == ["Another run will help, but won't fix everything"]
   expect tab.texts(css(".explanation")) == [
     "LaTeX needs another run for its cross-references. Missing files, missing characters and repeated labels will still need you. So will any key that BibTeX or Biber didn't find.",
@@ -148,7 +147,7 @@ test "of eight runs of BibTeX, six are named and the rest are counted" {
     paste.add("This is BibTeX, Version 0.99d\nThe top-level auxiliary file: c{chapter}.aux\n")
   }
 
-  tab = after_pasting([paste])
+  tab = after_pasting_each([paste])
   expect verdict(tab) == ["A clean run"]
   expect tab.texts(css(".facts")) == [
     "Pasted log · pdfTeX · 90 pages",
@@ -158,7 +157,7 @@ test "of eight runs of BibTeX, six are named and the rest are counted" {
 
 test "a later run of BibTeX replaces one on the same .aux, and no other" {
   first = bibtex_log(lost_comma) + citing_log()
-  tab = after_pasting([first + bibtex_log("") + citing_log()])
+  tab = after_pasting_each([first + bibtex_log("") + citing_log()])
   expect verdict(tab) == ["Another run may be all you need"] and list(tab) == latex_alone
   expect tab.texts(css(".facts")) == [
     "Pasted log · pdfTeX · 3 pages · the last of 2 runs",
@@ -169,7 +168,7 @@ test "a later run of BibTeX replaces one on the same .aux, and no other" {
 }
 
 test "a later run of Biber doesn't replace BibTeX's" {
-  expect_lost_comma(after_pasting([bibtex_log(lost_comma) + biber_log("") + citing_log()]))
+  expect_lost_comma(after_pasting_each([bibtex_log(lost_comma) + biber_log("") + citing_log()]))
 }
 
 const biber_rows: List<Text> = [
@@ -183,7 +182,7 @@ const biber_rows: List<Text> = [
 
 test "Biber's error is in the data source named last, with or without its prefixes" {
   rows = each(biber_rows, biber_rows.map(row => "{row.cut_text("> ").1 else ""}"))
-  tab = after_pasting([citing_log(), rows.join("\n")])
+  tab = after_pasting_each([citing_log(), rows.join("\n")])
   expect verdict(tab) == [fix_bibliography, "Start in bib/ice cores.bib, line 14"]
   expect tab.texts(css(".item.tone-error .spot")) == ["bib/ice cores.bib, line 14"]
   tab.paste(css("h1"), rows.filter(row => not row.contains("data source")).join("\n"))
@@ -202,7 +201,7 @@ test "Biber's warning about a copy is uncertain if she has two .bib files" {
     "WARN - BibTeX subsystem: /tmp/biber_tmp_x/9f_77.utf8, line 9, warning: 1 characters of junk seen at toplevel",
     "INFO - WARNINGS: 1",
   ]
-  tab = after_pasting([rows.filter(row => not row.contains("own.bib")).join("\n")])
+  tab = after_pasting_each([rows.filter(row => not row.contains("own.bib")).join("\n")])
   expect tab.texts(css(".spot")) == ["refs.bib, line 9"]
   tab.click("New log")
   tab.paste(css("h1"), rows.join("\n"))
@@ -220,7 +219,10 @@ test "an error in the .aux is about the whole document, and nothing is to be del
     I'm skipping whatever remains of this command
     I found no database files---while reading file thesis.aux
     """
-  tab = after_pasting([citing_log(), bibtex_log(body).replace("Database file #1: refs.bib\n", "")])
+  tab = after_pasting_each([
+    citing_log(),
+    bibtex_log(body).replace("Database file #1: refs.bib\n", ""),
+  ])
   expect verdict(tab) == [fix_bibliography]
   expect list(tab)
     == [
@@ -242,7 +244,7 @@ test "running out of room and a bad cross reference are errors about the whole d
       ` refers to entry "proc76", which doesn't exist`,
     ),
   )
-  tab = after_pasting([citing_log(), bibtex_log("{first}\n{rest}")])
+  tab = after_pasting_each([citing_log(), bibtex_log("{first}\n{rest}")])
   expect verdict(tab) == [fix_bibliography]
   expect list(tab) == ["BibTeX: {first}{more}", "Whole document"] + latex_alone
 }
@@ -259,7 +261,7 @@ const repeats = """
   """
 
 test "a .bib file counts its complaints, and narrows the list to them" {
-  tab = after_pasting([citing_log(), bibtex_log(repeats)])
+  tab = after_pasting_each([citing_log(), bibtex_log(repeats)])
   errors: List<Text> = [
     "BibTeX: Repeated entry",
     "2 times",
@@ -280,7 +282,7 @@ test "a .bib file counts its complaints, and narrows the list to them" {
 }
 
 test "a new LaTeX log replaces both, and BibTeX's by itself is only part of a log" {
-  tab = after_pasting([citing_log(), bibtex_log(lost_comma), citing_log()])
+  tab = after_pasting_each([citing_log(), bibtex_log(lost_comma), citing_log()])
   for _ in 0..2 {
     expect verdict(tab) == ["Another run may be all you need"] and list(tab) == latex_alone
     expect tab.count(css(".facts")) == 1 and not tab.screen().contains("refs.bib")
@@ -298,7 +300,7 @@ test "a new LaTeX log replaces both, and BibTeX's by itself is only part of a lo
 }
 
 test "a place leads to its line in the right log" {
-  tab = after_pasting([citing_log() + bibtex_log(lost_comma)])
+  tab = after_pasting_each([citing_log() + bibtex_log(lost_comma)])
   tab.click("refs.bib, line 14")
   marked = css("#original [class*=mark]")
   expect tab.texts(marked) == ["I was expecting a `,' or a `}'---line 14 of file refs.bib"]
@@ -312,14 +314,14 @@ test "a place leads to its line in the right log" {
 }
 
 test "with no LaTeX log, only the bibliography's is there to read" {
-  tab = after_pasting([bibtex_log("")])
+  tab = after_pasting_each([bibtex_log("")])
   tab.click("Read the log")
   expect tab.texts(css("[role=tab]")) == ["Bibliography log"]
   expect tab.has_text(css("#original"), "This is BibTeX")
 }
 
 test "LaTeX's log never comes back without a bibliography log that couldn't be kept" {
-  tab = after_pasting([citing_log()])
+  tab = after_pasting_each([citing_log()])
   tab.set_storage_full(true)
   tab.paste(css("h1"), bibtex_log(lost_comma))
   expect_lost_comma(tab)
@@ -327,7 +329,7 @@ test "LaTeX's log never comes back without a bibliography log that couldn't be k
   expect tab.is_visible("Your log")
 }
 
-test "a paste that the last version kept is opened, with BibTeX's part now read" {
+test "BibTeX's rows are read after a reload, even if they were stored as part of LaTeX's log" {
   tab = open_tab("/")
   tab.store(:tab, "name", "Pasted log")
   tab.store(:tab, "log", bibtex_log(lost_comma) + citing_log())
@@ -352,7 +354,7 @@ test "the sample has BibTeX's error, which is copied with the marks, and it fits
        - Shreve1972 (not found in your .bib files) — chapters/background.tex, line 9
 
     3. LaTeX needs another run
-       - Label(s) may have changed. Rerun to get cross-references right. — Whole document
+       - {labels_changed} — Whole document
 
     4. 2 other warnings
        - BibTeX: string name "june" is undefined — glaciers.bib, line 22

@@ -1,4 +1,4 @@
-import ./helpers { begun, biber_log, bibtex_log, lost_comma, whole }
+import ./fixtures { begun, biber_log, bibtex_log, lost_comma, whole }
 import ./typesetter { Engine, Step, typeset }
 
 table Output | text: Str {

@@ -1,7 +1,9 @@
 import ./agenda
 import ./bib_messages
 import ./checklist
-import ./helpers { asks_for_run, begun, bibtex_log, citing_log, lost_comma, no_entry, whole }
+import ./fixtures {
+  asks_for_run, begun, bibtex_log, citing_log, labels_changed, lost_comma, no_entry, whole,
+}
 import ./outline
 import ./timeline
 
@@ -21,7 +23,7 @@ test "BibTeX's error comes first, its key is marked, and its warning joins the o
        - smith2019 (not found in your .bib files) — chapters/methods.tex, line 44
 
     3. LaTeX needs another run
-       - Label(s) may have changed. Rerun to get cross-references right. — Whole document
+       - {labels_changed} — Whole document
 
     4. 1 other warning
        - BibTeX: empty year in nye1976 — Whole document

@@ -1,7 +1,7 @@
 // The claims take each complaint's subject as given. This checks the counts against what was
 // typeset, so that repeats can't be parted or run together by how they're read.
 import ./agenda
-import ./helpers { whole }
+import ./fixtures { whole }
 import ./outline
 import ./report
 import ./typesetter { Engine, Name, Step, Word, typeset }

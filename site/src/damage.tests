@@ -2,7 +2,7 @@
 import ./agenda
 import ./bib_runs
 import ./checklist
-import ./helpers { biber_log }
+import ./fixtures { biber_log }
 import ./logs { Log }
 import ./outline
 import ./report

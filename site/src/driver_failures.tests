@@ -1,8 +1,9 @@
 import test_tabs { css, open_tab }
 import ./agenda
-import ./helpers { bibtex_log, whole }
+import ./answers { places_in }
+import ./fixtures { bibtex_log, whole }
 import ./logs { Log }
-import ./report
+import ./page_steps { marked }
 import ./typesetter { Step, typeset }
 import ./wording
 
@@ -45,7 +46,7 @@ test "XeTeX has finished if xdvipdfmx fails after it, and has stopped if it says
   tab.paste(css("h1"), "{banner}(./thesis.tex (./intro.tex [1]) )\n{end}\n")
   expect tab.texts(css(".facts, .item h3"))
     == ["Pasted log · XeTeX · {facts}", "The PDF couldn't be written"]
-  expect tab.texts(css(".part:has(.clear) .label span")) == ["thesis.tex", "intro.tex"]
+  expect marked(tab) == ["thesis.tex", "intro.tex"]
 }
 
 type End = written | driver_code | cut_off
@@ -97,15 +98,12 @@ test "wherever xdvipdfmx fails, that's the last error, once, and the rest keep t
     == tex.truths
 }
 
-fn places_in(body: Str) -> List<Text> {
-  decoded = report.decode("{banner}(./thesis.tex (./intro.tex{body}))\n{written}")
-  decoded.complaints.map(it => wording.describe_place(it.place))
-}
+fn in_intro(body: Str) -> Text { "{banner}(./thesis.tex (./intro.tex{body}))\n{written}" }
 
 test "xdvipdfmx may cut in on a row of chatter, or between an error and its line" {
   error = "\n! Oh.\nl.3 a\n\n\n"
   body = each(" [1{fatal}{no_pdf}]{error}", "{fatal}{error}", error.replace("l.3", "{fatal}\nl.3"))
-  expect places_in(body) == ["intro.tex, line 3", "Whole document"]
+  expect places_in(in_intro(body)) == ["intro.tex, line 3", "Whole document"]
 }
 
 test "her own text can't be xdvipdfmx's row" {
@@ -113,5 +111,5 @@ test "her own text can't be xdvipdfmx's row" {
     "\nOverfull \\hbox (1pt too wide) detected at line 3\n{fatal}\n []\n\n",
     "\n! Oh.\nl.3 (a){fatal}\n\n\n",
   )
-  expect places_in(body) == ["intro.tex, line 3"]
+  expect places_in(in_intro(body)) == ["intro.tex, line 3"]
 }

@@ -1,4 +1,4 @@
-import ./helpers { bibtex_log, citing_log, lost_comma, whole }
+import ./fixtures { bibtex_log, citing_log, lost_comma, whole }
 
 // What a thesis's folder may hold.
 table File  | title: Str     | text: Str                        | has_latex: Bool              | has_bibliography: Bool {
@@ -13,7 +13,9 @@ table File  | title: Str     | text: Str                        | has_latex: Boo
   other_blg | "intro.blg"    | bibtex_log("", job: "intro.aux") | false                        | true
 }
 
-test "a drop is read or refused as the ticket says, in whatever order" (drawn: List<File>) {
+test "in any order, a drop is read unless it has two LaTeX logs, or a stray and none" (
+  drawn: List<File>,
+) {
   set_time_limit(120s)
   files = Set.of(drawn.first_items(4)).keys()
   before = logs.receive(none, [Log { name: "old.log", text: whole("(./thesis.tex)") }])

@@ -1,6 +1,6 @@
 import ./advice
 import ./agenda
-import ./helpers { whole }
+import ./fixtures { whole }
 import ./report
 
 const error = "! LaTeX Error: Invalid UTF-8 byte \"B5.\nl.3 a\n\n\n"

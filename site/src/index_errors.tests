@@ -1,5 +1,5 @@
 import test_tabs { css, open_tab }
-import ./helpers { foo_error, whole }
+import ./fixtures { foo_error, whole }
 
 with test_tabs
 

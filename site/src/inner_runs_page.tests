@@ -1,17 +1,8 @@
 import test_tabs { BrowserTab, css, open_tab }
-import ./helpers { begun, foo_error, whole }
+import ./fixtures { begun, box, foo_error, run_of, whole }
+import ./page_steps { after_pasting, marked }
 
 with test_tabs
-
-fn after_pasting(log: Str) -> BrowserTab {
-  tab = open_tab("/")
-  tab.paste(css("h1"), log)
-  tab
-}
-
-fn figure(main: Str, job: Str, body: Str = "") -> Text {
-  "{begun("(./{main}.tex\n{body}[1] )")}\nOutput written on {job}.pdf (1 page, 900 bytes).\n"
-}
 
 const font = """
   kpathsea: Running mktextfm larm1200
@@ -27,8 +18,6 @@ fn in_methods(body: Str) -> Text {
   whole("(./thesis.tex (./methods.tex\n{body}[1]) )", pages: 90)
 }
 
-fn marked(tab: BrowserTab) -> List<Text> { tab.texts(css(".part:has(.clear) .label span")) }
-
 fn expect_one_error(tab: BrowserTab, place: Str) {
   expect tab.texts(css("h1, .spot")) == ["Fix the first error, then run again", place]
   expect tab.texts(css(".facts")) == ["Pasted log · pdfTeX · 90 pages"]
@@ -36,19 +25,19 @@ fn expect_one_error(tab: BrowserTab, place: Str) {
 }
 
 test "a figure that's built during the run doesn't hide her error" {
-  tab = after_pasting(in_methods(figure("figure", "figure") + foo_error))
+  tab = after_pasting(in_methods(run_of("figure", "figure") + foo_error))
   expect_one_error(tab, "methods.tex, line 9")
   expect marked(tab) == ["figure.tex"]
 }
 
 test "an error in the figure is at the figure's line" {
-  tab = after_pasting(in_methods(figure("figure", "figure", body: foo_error)))
+  tab = after_pasting(in_methods(run_of("figure", "figure", body: foo_error)))
   expect_one_error(tab, "figure.tex, line 9")
   expect marked(tab).is_empty()
 }
 
 test "TikZ's run of the main file doesn't replace the thesis's" {
-  picture = figure("thesis", "thesis-figure0")
+  picture = run_of("thesis", "thesis-figure0")
   tab = after_pasting(in_methods(each(picture + foo_error, foo_error + picture)))
   expect_one_error(tab, "methods.tex, line 9")
   expect marked(tab).is_empty()
@@ -77,7 +66,7 @@ test "a font that's built during the run doesn't hide the chapters after it" {
 }
 
 test "a figure's warning counts towards the verdict, and its file is in the tree but not on the map" {
-  tab = after_pasting(in_methods(figure("figure", "figure", body: "No file figure.aux.\n")))
+  tab = after_pasting(in_methods(run_of("figure", "figure", body: "No file figure.aux.\n")))
   expect tab.texts(css(".facts, h1"))
     == ["Pasted log · pdfTeX · 90 pages", "Another run may be all you need"]
   expect tab.texts(css(".item :is(h3, .subject, .spot)"))
@@ -90,12 +79,11 @@ test "a figure's warning counts towards the verdict, and its file is in the tree
 test "a box stays with the file that has just closed, if what comes between is seen as a run" {
   (between, place) = each(
     ("", "intro.tex"),
-    (figure("figure", "figure"), "intro.tex"),
+    (run_of("figure", "figure"), "intro.tex"),
     (font.cut('\n').1 else "", "intro.tex"),
     (begun("entering extended mode\n"), "thesis.tex"),
     (font, "thesis.tex"),
   )
-  box = "\nOverfull \\hbox (9.0pt too wide) in paragraph at lines 40--4\nwide\n []\n\n"
-  tab = after_pasting(whole("(./thesis.tex (./intro.tex [1])\n{between}{box})"))
+  tab = after_pasting(whole("(./thesis.tex (./intro.tex [1])\n{between}{box("40--4")})"))
   expect tab.texts(css(".spot")) == ["{place}, line 40 (uncertain)"]
 }

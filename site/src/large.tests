@@ -1,5 +1,5 @@
 import test_tabs { becomes_true, css, open_tab }
-import ./helpers { bibtex_log, no_entry, whole }
+import ./fixtures { bibtex_log, no_entry, whole, wrap }
 import ./report
 
 // This is about 1.5 MB, which is several times the log of a long thesis.
@@ -66,6 +66,6 @@ test "time keeps in step with a line's length, however that begins and ends" {
   start = each("", "(./", "! ", "LaTeX Warning: ", "Overfull \\hbox\n", "pdfTeX warning: ")
   (filler, end) = each(("[1 <./a.png>] ", ""), ("some words ", "a.tex:3: Oh."))
   line = "{start}{filler.repeat(2_000_000 / filler.size)}{end}"
-  rows = line.bytes.chunks(79).map(row => row.utf8_lossy()).join("\n")
+  rows = wrap(line)
   expect report.decode(whole("(./t.tex\n{rows}\n\n)")).run.ending == :finished
 }

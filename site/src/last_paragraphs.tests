@@ -1,16 +1,6 @@
 import test_tabs { css, open_tab }
-import ./helpers { whole }
-import ./report
-import ./wording
-
-fn box(lines: Str, text: Str = "wide") -> Text {
-  "\nOverfull \\hbox (9.0pt too wide) in paragraph at lines {lines}\n{text}\n []\n\n"
-}
-
-fn labels(body: Str) -> List<Text> {
-  report.decode(whole("(./thesis.tex {body})")).complaints
-    .map(it => wording.describe_place(it.place))
-}
+import ./answers { places_in }
+import ./fixtures { box, whole }
 
 test "a paragraph that ends on an earlier line began in the file that has just closed"
     with test_tabs {
@@ -48,19 +38,20 @@ test "a box is certain once anything else is printed, or if the file that closed
     "(./omllmm.fd)",
     "(./thesis.bbl)",
   )
-  expect labels("(./chapters/methods.tex {above}{box("1--44")})")
+  expect places_in(whole("(./thesis.tex (./chapters/methods.tex {above}{box("1--44")}))"))
     == ["chapters/methods.tex, line 1"]
 }
 
 test "of several files that close together, the last is taken" {
   closes = each("))", ") ) ", ")\n\n)\n\n")
-  expect labels("(./chapters/methods.tex (./tables/flux.tex{closes}{box("212--61")}")
-    == ["chapters/methods.tex, line 212 (uncertain)"]
+  expect places_in(
+    whole("(./thesis.tex (./chapters/methods.tex (./tables/flux.tex{closes}{box("212--61")})")
+  ) == ["chapters/methods.tex, line 212 (uncertain)"]
 }
 
 test "a box of another range, or of none, ends the doubt" {
   other = each(box("50--53"), "\nOverfull \\hbox (1pt too wide) detected at line 50\na\n []\n\n")
-  expect labels("(./a.tex){box("1--44")}{other}{box("1--44")}")
+  expect places_in(whole("(./thesis.tex (./a.tex){box("1--44")}{other}{box("1--44")})"))
     == ["thesis.tex, line 1 (uncertain)", "thesis.tex, line 50", "thesis.tex, line 1"]
 }
 
@@ -69,7 +60,7 @@ test "a loose line and a table's row are treated alike" {
     `Underfull \hbox (badness 10000) in paragraph`,
     `Overfull \hbox (1pt too wide) in alignment`,
   )
-  expect labels("(./a.tex)\n{heading} at lines 4--4\n [] \n []\n\n")
+  expect places_in(whole("(./thesis.tex (./a.tex)\n{heading} at lines 4--4\n [] \n []\n\n)"))
     == ["thesis.tex, line 4 (uncertain)"]
 }
 

@@ -1,12 +1,11 @@
 // \includeonly leaves a chapter out, and one that has never been typeset has no .aux file.
 import test_tabs { css, open_tab }
 import ./complaints { Kind }
-import ./helpers { whole }
+import ./fixtures { asks_for_run, labels_changed, whole }
 import ./report { decode }
 
 const helpers_read = "(./thesis.aux (./intro.aux)\nNo file results.aux.\n)"
 const reference = "\nLaTeX Warning: Reference `ch:results' on page 1 undefined on input line 4.\n\n"
-const labels = "Label(s) may have changed. Rerun to get cross-references right."
 
 const left_out =
   "results seems to be left out of this run, so references to it can't be settled yet."
@@ -32,9 +31,9 @@ test "a chapter that's left out is among the other warnings, and asks for no run
 }
 
 test "LaTeX's own request for a run stands, though a chapter is left out" {
-  log = only_intro(reference, at_end: "\n\nLaTeX Warning: {labels}\n\n")
+  log = only_intro(reference, at_end: "\n\n{asks_for_run}")
   expect decode(log).verdict == :rerun
-  expect subjects(log, :rerun) == [labels]
+  expect subjects(log, :rerun) == [labels_changed]
   expect subjects(log, :warning) == [left_out, left_out]
 }
 

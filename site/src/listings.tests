@@ -1,5 +1,6 @@
 import test_tabs { css, open_tab }
-import ./helpers { whole }
+import ./answers { places_in }
+import ./fixtures { box, whole, wrap }
 import ./outline
 import ./report
 import ./wording
@@ -44,15 +45,9 @@ table Trouble | text: Str                                       | line: Str {
 
 type Drawn { written: Written, padding: u8, is_in_contents: Bool, troubles: List<Trouble> }
 
-// Breaks each line as pdfTeX does.
-fn wrapped(text: Str) -> Text {
-  text.split('\n')
-    .list()
-    .map(line => {
-      rows = line.bytes.chunks(79).map(row => row.utf8_lossy()).join("\n")
-      if line.size > 0 and line.size % 79 == 0 { "{rows}\n" } else { rows }
-    })
-    .join("\n")
+// TeX ends a line that has just filled its row with a blank one.
+fn print_line(line: Str) -> Text {
+  if line.size > 0 and line.size % 79 == 0 { "{wrap(line)}\n" } else { wrap(line) }
 }
 
 test "whatever goes wrong in a listing, she's sent to her own file and its chapter" (
@@ -67,7 +62,7 @@ test "whatever goes wrong in a listing, she's sent to her own file and its chapt
     expected.append(troubles.map(it => "chapters/methods.tex, in a code listing{it.line}"))
   }
 
-  decoded = report.decode(wrapped(in_methods(body)))
+  decoded = report.decode(in_methods(body).split('\n').list().map(print_line).join("\n"))
   found = decoded.complaints.sorted_by(it => it.entry)
   expect found.map(it => wording.describe_place(it.place)) == expected
   expect found.all(it => it.place.chapter == "Chapter 2")
@@ -76,29 +71,28 @@ test "whatever goes wrong in a listing, she's sent to her own file and its chapt
 
 const minted = "./_minted/A1.highlight.minted"
 
-fn places_of(body: Str) -> List<(Text, Text?)> {
+fn places_and_chapters(body: Str) -> List<(Text, Text?)> {
   report.decode(in_methods(body)).complaints
     .map(it => (wording.describe_place(it.place), it.place.chapter))
 }
 
 test "a brace that a listing never closes is in its chapter" {
-  expect places_of("({minted})\n! File ended while scanning use of \\PYG.\nl.9 a\n\n\n")
+  expect places_and_chapters("({minted})\n! File ended while scanning use of \\PYG.\nl.9 a\n\n\n")
     == [("chapters/methods.tex, in a code listing", "Chapter 2")]
 }
 
 test "an error that names a listing or a package is in that one, whichever is open" {
-  expect places_of("(./a.sty\n{minted}:3: Oh.\nl.3 a\n\n\n)")
+  expect places_and_chapters("(./a.sty\n{minted}:3: Oh.\nl.3 a\n\n\n)")
     == [("chapters/methods.tex, in a code listing, line 3", "Chapter 2")]
-  expect places_of("({minted}\n./a.sty:3: Oh.\nl.3 a\n\n\n)")
+  expect places_and_chapters("({minted}\n./a.sty:3: Oh.\nl.3 a\n\n\n)")
     == [("chapters/methods.tex, while loading a.sty, line 3", "Chapter 2")]
 }
 
 test "a listing isn't one of her source files" {
-  box = "\nOverfull \\hbox (1pt too wide) in paragraph at lines 1--9\na\n []\n\n"
-  expect places_of("({minted}){box}") == [("chapters/methods.tex, line 1", "Chapter 2")]
+  expect places_and_chapters("({minted}){box("1--9")}")
+    == [("chapters/methods.tex, line 1", "Chapter 2")]
   error = `! LaTeX Error: \begin{proof} on input line 57 ended by \end{document}.`
-  decoded = report.decode(whole("(./thesis.tex ({minted})\n{error}\n\n)"))
-  expect decoded.complaints.map(it => wording.describe_place(it.place)) == ["thesis.tex, line 57"]
+  expect places_in(whole("(./thesis.tex ({minted})\n{error}\n\n)")) == ["thesis.tex, line 57"]
 }
 
 test "an aftermath is in the same listing as its first error" {

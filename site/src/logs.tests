@@ -1,5 +1,5 @@
 import ./checklist
-import ./helpers { bibtex_log, citing_log, lost_comma, whole }
+import ./fixtures { bibtex_log, citing_log, lost_comma, whole }
 import ./typesetter { Engine, Step, typeset }
 
 fn named(name: Str, text: Str) -> Log { Log { name, text } }
@@ -13,7 +13,9 @@ table Paste | text: Str                             | has_latex: Bool | has_bibl
   neither   | "@book\{a, title = \{b}}"             | false           | false
 }
 
-test "each paste joins or replaces what's open, as the ticket says" (pastes: List<Paste>) {
+test "a new LaTeX log replaces an open one and its bibliography's, and any other paste joins" (
+  pastes: List<Paste>,
+) {
   var open: Opened? = none, latex: Text? = none, other: Text? = none
   for at, paste in pastes {
     name = "paste {at}"

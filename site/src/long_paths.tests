@@ -1,21 +1,13 @@
 // With -file-line-error, an error begins with its file's path, which TeX wraps like any other text.
 import test_tabs { css, open_tab }
-import ./helpers { whole }
+import ./answers { places_in }
+import ./fixtures { whole, wrap }
 import ./outline
 import ./report
-import ./wording
 
 const citation = "LaTeX Warning: Citation `nye1976' on page 1 undefined on input line 30.\n"
 
-fn places_in(log: Str) -> List<Text> {
-  report.decode(log).complaints.map(complaint => wording.describe_place(complaint.place))
-}
-
 fn files_in(log: Str) -> List<Text> { outline.make_outline(report.decode(log)).keys() }
-
-fn wrap(line: Str) -> Text {
-  line.bytes.chunks(79).map(row => row.utf8_lossy()).join("\n")
-}
 
 test "every part of the page gives the whole of a wrapped path" with test_tabs {
   name = "seasonal-variation-of-basal-discharge.tex"

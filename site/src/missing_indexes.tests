@@ -1,10 +1,9 @@
 import test_tabs { css, open_tab }
 import ./complaints { Place }
-import ./helpers { begun, whole }
+import ./fixtures { asks_for_run, begun, labels_changed, whole }
 import ./report
 
-const rerun = "\nLaTeX Warning: Label(s) may have changed. Rerun to get cross-references right.\n\n"
-const missing = "No file thesis.acr.\nNo file thesis.ind.\n{rerun}"
+const missing = "No file thesis.acr.\nNo file thesis.ind.\n\n{asks_for_run}"
 
 test "a missing index and glossary come before the request for a run" with test_tabs {
   tab = open_tab("/")
@@ -27,7 +26,7 @@ test "a missing index and glossary come before the request for a run" with test_
        - thesis.ind, which makeindex builds — Whole document
 
     2. LaTeX needs another run
-       - Label(s) may have changed. Rerun to get cross-references right. — Whole document
+       - {labels_changed} — Whole document
 
     All clear: thesis.tex
 

@@ -1,4 +1,4 @@
-import ./helpers { begun, whole }
+import ./fixtures { begun, whole }
 
 // Returns the file at each line that says "here", with "?" after it if that's uncertain.
 fn files(log: Str) -> List<Text> {

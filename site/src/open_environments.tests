@@ -1,8 +1,8 @@
 import test_tabs { css, open_tab }
 import ./advice
-import ./helpers { begun, whole }
+import ./answers { places_in }
+import ./fixtures { begun, whole }
 import ./report
-import ./wording
 
 const chapters = "(./thesis.aux) (./chapters/intro.tex [1]) (./chapters/methods.tex [2])"
 
@@ -53,17 +53,14 @@ test "she's told where to search, though another error heads the item" with test
     == [false, true]
 }
 
-fn labels(log: Str) -> List<Text> {
-  report.decode(log).complaints.map(it => wording.describe_place(it.place))
-}
-
 test "one file isn't certain if the log may have lost another" {
   unknown: List<Text> = ["Unknown file, line 57 (uncertain)"]
-  expect labels("{each("", "(./last.tex", "(./last.tex)")}{left_open()})") == unknown
-  expect labels(begun("(./thesis.tex{left_open(start: "./last.tex:80: ")}")) == unknown
+  expect places_in("{each("", "(./last.tex", "(./last.tex)")}{left_open()})") == unknown
+  expect places_in(begun("(./thesis.tex{left_open(start: "./last.tex:80: ")}")) == unknown
   error = left_open(start: each("! ", "./thesis.tex:80: "))
-  expect labels(each(whole("(./thesis.tex{error}))"), begun("(./thesis.tex (my a.tex\n){error}")))
-    == ["thesis.tex, line 57 (uncertain)"]
+  expect places_in(
+    each(whole("(./thesis.tex{error}))"), begun("(./thesis.tex (my a.tex\n){error}"))
+  ) == ["thesis.tex, line 57 (uncertain)"]
 }
 
 test "with no file to list, the advice has no list" {

@@ -1,4 +1,4 @@
-import ./helpers { whole }
+import ./fixtures { whole }
 import ./samples { Sample }
 
 fn summary(log: Str) -> List<Text> {

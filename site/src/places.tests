@@ -1,4 +1,4 @@
-import ./helpers { begun, whole }
+import ./fixtures { begun, whole }
 import ./runs
 
 fn all_in(log: Str) -> List<Complaint> {
@@ -6,32 +6,33 @@ fn all_in(log: Str) -> List<Complaint> {
   find_complaints(run.entries, nesting.follow_files(run))
 }
 
-fn places_in(log: Str) -> List<Place> { all_in(log).map(complaint => complaint.place) }
+// These are the places in full, and not as the page words them.
+fn locate_all(log: Str) -> List<Place> { all_in(log).map(complaint => complaint.place) }
 
 const warning = "\nLaTeX Warning: Oh on input line 7.\n\n"
 
 test "a chapter covers the files inside it, and ends with its own file" {
-  expect places_in(whole("(./t.tex (./a.tex\nChapter 2.\n(./table.tex{warning})){warning})")) == [
+  expect locate_all(whole("(./t.tex (./a.tex\nChapter 2.\n(./table.tex{warning})){warning})")) == [
     Place { file: "table.tex", line: 7, chapter: "Chapter 2" },
     Place { file: "t.tex", line: 7 },
   ]
 }
 
 test "a package's complaint goes to her file, without the package's line number" {
-  expect places_in(whole("(./t.tex (/texmf/a.sty (/texmf/b.sty{warning})))"))
+  expect locate_all(whole("(./t.tex (/texmf/a.sty (/texmf/b.sty{warning})))"))
     == [Place { file: "t.tex", package: "b.sty, line 7" }]
 }
 
 test "doubt about her file isn't hidden by a package that opens inside it" {
-  expect places_in(begun("(./t.tex\nStep 1)\n(/texmf/a.sty{warning}"))[0].doubt == :lost_track
+  expect locate_all(begun("(./t.tex\nStep 1)\n(/texmf/a.sty{warning}"))[0].doubt == :lost_track
 }
 
 test "a complaint with no file open is uncertain" {
-  expect places_in(warning) == [Place { line: 7, doubt: :no_file }]
+  expect locate_all(warning) == [Place { line: 7, doubt: :no_file }]
 }
 
 test "an error that names its file is believed" {
-  expect places_in(whole("(./t.tex\n./ch/a.tex:4: Oh.\n")) == [Place { file: "ch/a.tex", line: 4 }]
+  expect locate_all(whole("(./t.tex\n./ch/a.tex:4: Oh.\n")) == [Place { file: "ch/a.tex", line: 4 }]
 }
 
 test "a brace that's never closed is in the file that has just ended" {
@@ -46,21 +47,23 @@ test "a brace that's never closed is in the file that has just ended" {
 
 test "a paragraph that ends on an earlier line than it began spans two files" {
   box = "Overfull \\hbox (1pt too wide) in paragraph at lines 40--3\ntext\n"
-  expect places_in(whole("(./t.tex (./a.tex)\n{box})"))[0].doubt == :spans_files
+  expect locate_all(whole("(./t.tex (./a.tex)\n{box})"))[0].doubt == :spans_files
 }
 
 test "a request for another run belongs to no file" {
-  expect places_in(whole("(./t.tex\nNo file t.toc.\n)")) == [Place {}]
+  expect locate_all(whole("(./t.tex\nNo file t.toc.\n)")) == [Place {}]
 }
 
 test "an \\if that's never closed is in the file that has just ended, unless none has" {
   error = "! Incomplete \\iffalse; all text was ignored after line 12.\nl.90 a\n\n\n"
-  expect places_in(whole("(./t.tex (./a.tex [1])\n{error})")) == [Place { file: "a.tex", line: 12 }]
-  expect places_in(whole("(./t.tex (./a.tex) [1]\n{error})")) == [Place { file: "t.tex", line: 90 }]
+  expect locate_all(whole("(./t.tex (./a.tex [1])\n{error})"))
+    == [Place { file: "a.tex", line: 12 }]
+  expect locate_all(whole("(./t.tex (./a.tex) [1]\n{error})"))
+    == [Place { file: "t.tex", line: 90 }]
 }
 
 test "a chapter is over once the next has begun, even in a file inside its own" {
-  expect places_in(whole("(./t.tex\nChapter 1.\n(./b.tex\nChapter 2.\n) (./c.tex{warning}))"))
+  expect locate_all(whole("(./t.tex\nChapter 1.\n(./b.tex\nChapter 2.\n) (./c.tex{warning}))"))
     == [Place { file: "c.tex", line: 7 }]
 }
 
@@ -70,5 +73,5 @@ test "a name that's been cut short, or has run into other words, is uncertain" {
     "(./t.tex (./a.tex./plot.lua:7: oh\nl.5 a\n",
     "{"x".repeat(79)}\nlts.tex:3: Oh.\nl.3 a\n",
   )
-  expect places_in(log).map(place => place.doubt is none) == [false]
+  expect locate_all(log).map(place => place.doubt is none) == [false]
 }

@@ -1,18 +1,17 @@
-import ./helpers { begun, whole }
+import ./fixtures { asks_for_run, begun, whole }
 
 const citation = "LaTeX Warning: Citation `a' on page 1 undefined on input line 2.\n\n"
-const rerun = "LaTeX Warning: Label(s) may have changed. Rerun to get cross-references right.\n\n"
 const summary = "LaTeX Warning: There were undefined references.\n\n"
 const error = "! Oh.\nl.1 a\n\n\n"
 
 fn in_thesis(body: Str) -> Report { decode(whole("(./t.tex\n{body})")) }
 
 test "another run is only advised when it may help" {
-  expect in_thesis("{citation}{rerun}").verdict == :rerun
+  expect in_thesis("{citation}{asks_for_run}").verdict == :rerun
   expect in_thesis("{citation}{summary}").verdict == :fix_missing
-  expect in_thesis("{rerun}{error}").verdict == :fix_errors
-  expect in_thesis("{citation}No file t.bbl.\n{rerun}").verdict == :run_bibliography
-  expect in_thesis("No file four.tex.\n{rerun}").verdict == :rerun_and_fix
+  expect in_thesis("{asks_for_run}{error}").verdict == :fix_errors
+  expect in_thesis("{citation}No file t.bbl.\n{asks_for_run}").verdict == :run_bibliography
+  expect in_thesis("No file four.tex.\n{asks_for_run}").verdict == :rerun_and_fix
 }
 
 test "an error in a file that LaTeX wrote calls for deleting it" {
@@ -23,7 +22,7 @@ test "an error in a file that LaTeX wrote calls for deleting it" {
 test "only a whole log can be called clean" {
   expect in_thesis("").verdict == :clean
   expect in_thesis("Overfull \\hbox (1pt too wide)\na\n").verdict == :polish
-  expect decode(begun("(./t.tex\n{rerun}")).verdict == :partial_log
+  expect decode(begun("(./t.tex\n{asks_for_run}")).verdict == :partial_log
   expect decode("(./t.aux))\nOutput written on t.pdf (1 page, 9 bytes).").verdict == :partial_log
 }
 
@@ -86,7 +85,7 @@ test "a run that ends with a brace or an \\if still open isn't clean" {
 test "it's never \"Nothing urgent\" when LaTeX says that references are undefined or repeated" {
   twice = "Package natbib Warning: Citation `a' multiply defined.\n\n"
   expect in_thesis(each(summary, twice)).verdict == :fix_missing
-  expect in_thesis("{twice}{rerun}").verdict == :rerun_and_fix
+  expect in_thesis("{twice}{asks_for_run}").verdict == :rerun_and_fix
 }
 
 test "another run is advised for the lists that packages write" {

@@ -1,18 +1,9 @@
-import ./all_clear
-import ./helpers { begun, whole }
+import ./answers { clear_in }
+import ./fixtures { begun, box, whole }
 import ./typesetter { Engine, Step, typeset }
-
-fn clear_in(log: Str) -> List<Text> {
-  decoded = report.decode(log)
-  all_clear.find_clear(decoded, outline.make_outline(decoded)).keys().sorted()
-}
 
 const warning = "\nLaTeX Warning: Oh on input line 4.\n\n"
 const two_chapters = "\nChapter 1.\nChapter 2.\n"
-
-fn box(lines: Str) -> Text {
-  "\nOverfull \\hbox (1pt too wide) in paragraph at lines {lines}\na\n []\n\n"
-}
 
 test "a box just after a file closes may be from its last chapter, and from no other file" {
   expect clear_in(

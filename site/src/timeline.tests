@@ -1,4 +1,4 @@
-import ./helpers { whole }
+import ./fixtures { whole }
 
 test "a bar covers the pins of its file and of the files inside it" {
   warning = "\nLaTeX Warning: Oh.\n\n"

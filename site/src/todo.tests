@@ -1,5 +1,5 @@
 import test_tabs { css, open_tab }
-import ./helpers { whole }
+import ./fixtures { whole }
 
 with test_tabs
 

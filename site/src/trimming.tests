@@ -1,5 +1,5 @@
 import ./complaints { Kind, Place }
-import ./helpers { begun, whole }
+import ./fixtures { begun, whole }
 import ./report
 import ./typesetter { Engine, Spelling, Step, Word, certain_places, typeset }
 import ./wording

@@ -153,4 +153,3 @@ pub fn title(item: Item) -> Text {
     :underfull => total.with_noun("loose line or page", "loose lines or pages")
   }
 }
-

@@ -1,3 +1,5 @@
+// Logs, and pieces of logs, that the tests of several subjects share.
+
 // Makes a whole log, with its first and last lines.
 pub fn whole(body: Str, pages: Int = 3) -> Text {
   "{begun(body)}\nOutput written on thesis.pdf ({pages} pages, 900 bytes).\n"
@@ -8,6 +10,21 @@ pub const foo_error = "! Undefined control sequence.\nl.9 \\foo\n        \n"
 
 // Makes a log that's cut off before its end.
 pub fn begun(body: Str) -> Text { "This is pdfTeX, Version 3.141592653\n{body}" }
+
+// Makes the log of a run of one page, whose PDF is named after `job`.
+pub fn run_of(main: Str, job: Str, body: Str = "") -> Text {
+  begun("(./{main}.tex\n{body}[1] )\nOutput written on {job}.pdf (1 page, 900 bytes).\n")
+}
+
+// Breaks a line at the margin, as pdfTeX does.
+pub fn wrap(line: Str) -> Text {
+  line.bytes.chunks(79).map(row => row.utf8_lossy()).join("\n")
+}
+
+// An overfull line in a paragraph with a range of lines, such as "1--44".
+pub fn box(lines: Str, text: Str = "wide") -> Text {
+  "\nOverfull \\hbox (9.0pt too wide) in paragraph at lines {lines}\n{text}\n []\n\n"
+}
 
 // Makes BibTeX's log of a run.
 pub fn bibtex_log(body: Str, job: Str = "thesis.aux") -> Text {
@@ -38,8 +55,8 @@ pub const lost_comma = """
 
   """
 
-pub const asks_for_run =
-  "LaTeX Warning: Label(s) may have changed. Rerun to get cross-references right.\n\n"
+pub const labels_changed = "Label(s) may have changed. Rerun to get cross-references right."
+pub const asks_for_run = "LaTeX Warning: {labels_changed}\n\n"
 
 // Makes the log of a thesis with two missing citations, with more at the end of their chapter.
 pub fn citing_log(more: Str = asks_for_run) -> Text {
