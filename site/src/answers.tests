@@ -3,6 +3,7 @@ import ./all_clear
 import ./logs { Log }
 import ./outline
 import ./report { Report }
+import ./typesetter { Truth }
 import ./wording
 
 fn list_places(decoded: Report) -> List<Text> {
@@ -22,4 +23,12 @@ pub fn run_and_places(log: Str) -> List<Text> {
 pub fn clear_in(log: Str) -> List<Text> {
   decoded = logs.receive(none, [Log { name: "", text: log }]).report
   all_clear.find_clear(decoded, outline.make_outline(decoded)).keys().sorted()
+}
+
+// The complaints that aren't in doubt, in the form of the stand-in for TeX's notes.
+pub fn certain_places(log: Str) -> List<Truth> {
+  report.decode(log).complaints
+    .filter(it => it.place.doubt is none)
+    .sorted_by(it => it.entry)
+    .map(it => (it.kind, it.place.file, it.place.line))
 }

@@ -1,8 +1,9 @@
 // \includeonly leaves a chapter out, and one that has never been typeset has no .aux file.
 import test_tabs { css, open_tab }
-import ./complaints { Kind }
+import ./complaints { Kind, Place }
 import ./fixtures { asks_for_run, labels_changed, whole }
 import ./report { decode }
+import ./typesetter { Typesetter }
 
 const helpers_read = "(./thesis.aux (./intro.aux)\nNo file results.aux.\n)"
 const reference = "\nLaTeX Warning: Reference `ch:results' on page 1 undefined on input line 4.\n\n"
@@ -61,4 +62,58 @@ test "a chapter may be opened by its full path, but a namesake elsewhere isn't t
     ("/usr/share/texmf/results.tex", false),
   )
   expect (decode(whole("(./thesis.tex {helpers_read} ({path}))")).verdict == :rerun) == is_chapter
+}
+
+type Chapter { is_included: Bool, has_aux: Bool }
+
+// These names end alike, so that one could be mistaken for another.
+const chapter_names: List<Text> = ["results", "appendix/results", "more results", "./v1.2/results"]
+
+// The "%" in `spelling` stands for a file's name.
+fn open_as(edit tex: Typesetter, spelling: Str, name: Str) {
+  tex.print(" ({spelling.replace("%", name)}")
+}
+
+fn read_aux_files(edit tex: Typesetter, chapters: [Chapter], spelling: Str) {
+  open_as(edit tex, spelling, "thesis.aux")
+  for at, chapter in chapters {
+    if chapter.has_aux {
+      open_as(edit tex, spelling, "{chapter_names[at]}.aux")
+      tex.print(")")
+    } else {
+      tex.print_on_new_line("No file {chapter_names[at]}.aux.\n")
+    }
+  }
+
+  tex.print(")")
+}
+
+// Returns the log of a run, which writes an .aux file for each chapter that it includes.
+fn run_includes(edit chapters: List<Chapter>, spelling: Str) -> Text {
+  var tex =
+    Typesetter(is_terminal: false, names_files: false, main: spelling.replace("%", "thesis.tex"))
+  read_aux_files(edit tex, chapters, spelling)
+  for at in 0..chapters.size {
+    if not chapters[at].is_included { continue }
+    open_as(edit tex, spelling, "{chapter_names[at]}.tex")
+    tex.print(" [{at + 1}])")
+    chapters[at].has_aux = true
+  }
+
+  read_aux_files(edit tex, chapters, spelling)
+  tex.finish()
+  tex.log()
+}
+
+test "whichever chapters are included, another run is advised just if it would change something" (
+  drawn: List<Chapter>,
+) {
+  spelling = each("./%", `"%"`, "/Users/ann/OneDrive - University/%", `"C:\My Thesis\%"`)
+  var chapters = drawn.first_items(chapter_names.size).list()
+  log = run_includes(edit chapters, spelling)
+  decoded = decode(log)
+  expect (decoded.verdict == :rerun) == (run_includes(edit chapters, spelling) != log)
+  expect decoded.complaints.count(it => it.kind == :warning)
+    == 2 * chapters.count(it => not it.has_aux)
+  expect decoded.complaints.all(it => it.place == Place {})
 }

@@ -1,9 +1,10 @@
 // With -file-line-error, an error begins with its file's path, which TeX wraps like any other text.
 import test_tabs { css, open_tab }
-import ./answers { places_in }
+import ./answers { certain_places, places_in }
 import ./fixtures { whole, wrap }
 import ./outline
 import ./report
+import ./typesetter { Spelling, Typesetter }
 
 const citation = "LaTeX Warning: Citation `nye1976' on page 1 undefined on input line 30.\n"
 
@@ -123,4 +124,45 @@ test "the unknown command is named wherever the error's line ends" {
   context = each(`\rate ->\mathbb `, `<argument> \mathbb `)
   expect report.decode("{error}\n{context}\n      R\nl.3 \\rate\n").complaints.map(it => it.subject)
     == [`Unknown command \mathbb`]
+}
+
+test "an error gets its whole path, wherever the margin falls in it or in the line above" {
+  var tex = Typesetter(is_terminal: false, names_files: true)
+  tex.input_padded(Spelling.all[each(0..Spelling.all.size)], each(0..240))
+  if each(true, false) { tex.print_on_new_line("Chapter 1.\n") }
+  tex.perform(:error([], []), 12)
+  tex.perform(:cite([]), 30)
+  tex.finish()
+  expect certain_places(tex.log()) == tex.truths
+}
+
+test "a row that fills the margin isn't taken for the start of the path below it" {
+  var tex = Typesetter(is_terminal: false, names_files: true)
+  tex.input_padded(Spelling.all[each(0..Spelling.all.size)], each(0, 60, 70, 160))
+  row = each("%", "see %", "figures/%", "./figures/%/", "/usr/my %.sty", "[1 <./%.png>]")
+  tex.print_on_new_line(row.replace("%", "y".repeat(each(79, 158) + 1 - row.size)))
+  tex.perform(:error([], []), 12)
+  tex.perform(:cite([]), 30)
+  tex.finish()
+  expect certain_places(tex.log()) == tex.truths
+}
+
+test "a usual path is still whole if the log has lost the line that opens it" {
+  spelling: Spelling = each(:relative, :synced, :drive, :quoted, :bare)
+  var tex = Typesetter(is_terminal: false, names_files: true)
+  tex.input_padded(spelling, each(0..160))
+  tex.print("\n")
+  lost = tex.log().size
+  tex.print(each("", "y".repeat(79), "[1 <./{"y/".repeat(72)}yy.png>]"))
+  tex.perform(:error([], []), 12)
+  expect certain_places(tex.log()[lost..]) == tex.truths
+}
+
+test "a path may be longer than any system allows" {
+  var tex = Typesetter(is_terminal: false, names_files: true)
+  tex.input_padded(Spelling.all[each(0..Spelling.all.size)], each(400, 1000, 5000))
+  tex.perform(:error([], []), 12)
+  tex.perform(:cite([]), 30)
+  tex.finish()
+  expect certain_places(tex.log()) == tex.truths
 }

@@ -1,8 +1,10 @@
 import test_tabs { css, open_tab }
 import ./advice
-import ./answers { places_in }
+import ./answers { certain_places, places_in }
 import ./fixtures { begun, whole }
 import ./report
+import ./typesetter { Engine, Step, typeset }
+import ./wording
 
 const chapters = "(./thesis.aux) (./chapters/intro.tex [1]) (./chapters/methods.tex [2])"
 
@@ -77,4 +79,33 @@ test "aftermath goes by where TeX stopped, and not by the line of the \\begin" {
     (`A \begin and its \end don't match`, none),
     ("A brace or bracket has no partner", `A \begin and its \end don't match`),
   ]
+}
+
+test "an environment that's left open is given a file just if no other of hers could hold it" (
+  steps: List<Step>,
+  is_terminal: Bool,
+  names_files: Bool,
+  engine: Engine,
+) {
+  var tex = typeset(steps, is_terminal, names_files, engine: engine)
+  tex.print_on_new_line("\n(/texmf/pgf.code.tex) (./uni.sty) (./thesis.bbl)")
+  tex.end_inside("proof", 57)
+  tex.print("(./later.tex)")
+  tex.finish()
+  found = report.decode(tex.log()).complaints.sorted_by(it => it.entry)
+  expect found.map(it => it.kind) == tex.truths.map(truth => truth.0)
+  error = found[found.size - 1]
+  if tex.sources.size == 1 {
+    expect wording.describe_place(error.place) == "thesis.tex, line 57"
+  } else {
+    expect wording.describe_place(error.place) == "Unknown file, line 57 (uncertain)"
+    expect advice.for_error(error, [error]).contains(": {tex.sources.join(", ")}. ")
+  }
+}
+
+test "an environment that's left open is seen wherever the margin falls, though rows are trimmed" {
+  var tex = typeset([], false, each(true, false), engine: each(:pdftex, :xetex, :luatex))
+  tex.end_inside("x".repeat(each(1..81)), 57)
+  tex.finish()
+  expect certain_places(each(tex.log(), tex.trimmed_log())) == [(:error, "thesis.tex", 57)]
 }

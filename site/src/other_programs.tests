@@ -1,7 +1,7 @@
 // Whatever a thesis runs, it has to get the answers that it gets when that program prints nothing.
 import ./complaints { Complaint, Place }
 import ./report { Report }
-import ./typesetter { Engine, Step, Truth, typeset }
+import ./typesetter { Engine, Step, Truth, Typesetter, typeset }
 
 table Job  | main: Str    | name: Str {
   figure   | "figure.tex" | "figure"
@@ -103,4 +103,35 @@ test "what other programs print never hides or moves a complaint, and their erro
   expect decoded.run.pages == alone.run.pages
   expect (decoded.run.ending == :finished) == is_finished
   expect decoded.run.earlier_runs == if earlier == :nothing { 0 } else { 1 }
+}
+
+type EarlierRun { steps: List<Step>, is_finished: Bool }
+
+test "the last run is read whole, whatever ran before it or inside it" (
+  earlier: EarlierRun?,
+  stretches: List<List<Step>>,
+  is_finished: Bool,
+) {
+  set_time_limit(120s)
+  var above = ""
+  if earlier is some(run) {
+    var first = typeset(run.steps, true, false)
+    if run.is_finished { first.finish() }
+    above = "{first.log()}\n"
+  }
+
+  var tex = Typesetter(is_terminal: true, names_files: false)
+  for steps in stretches {
+    for step in steps { tex.perform(step, 1) }
+    tex.print_on_new_line("\n===== Invoking 'pdflatex -interaction=batchmode' =====\n")
+    tex.print_banner()
+  }
+
+  if is_finished { tex.finish() }
+  decoded = report.decode(above + tex.log())
+  expect decoded.run.earlier_runs == if earlier is none { 0 } else { 1 }
+  expect decoded.complaints
+      .sorted_by(it => it.entry)
+      .map(it => (it.kind, it.place.file, it.place.line))
+    == tex.truths
 }

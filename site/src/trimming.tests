@@ -1,7 +1,8 @@
+import ./answers { certain_places }
 import ./complaints { Kind, Place }
 import ./fixtures { begun, whole }
 import ./report
-import ./typesetter { Engine, Spelling, Step, Word, certain_places, typeset }
+import ./typesetter { Engine, Spelling, Step, Word, typeset }
 import ./wording
 
 fn trimmed(log: Str) -> Text { log.lines().map(row => row.trim_end()).join("\n") }

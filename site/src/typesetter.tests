@@ -1,10 +1,7 @@
 // A stand-in for TeX writes logs of generated theses, and notes where each complaint really came
 // from. It shares no code with the decoder, which has to agree with its notes.
-import ./advice
 import ./complaints { Kind }
 import ./log_file
-import ./report
-import ./wording
 
 // Pieces of a document that could be mistaken for the log's own structure.
 pub table Word | text: Str {
@@ -96,25 +93,31 @@ pub type Typesetter {
   is_terminal: Bool,  // A terminal gets no help after an error, and no outline after a box.
   names_files: Bool,  // It was run with -file-line-error.
   engine: Engine,
-  is_wrapped: Bool = true,
-  bytes: List<u8> = [],
+  pub is_wrapped: Bool = true,
+  pub readonly bytes: List<u8> = [],
   column: Int = 0,
   open: List<Source> = [Source { printed: "./thesis.tex", shown: "thesis.tex" }],
-  sources: List<Text> = ["thesis.tex"],  // Her files that have been opened, each once.
+  pub sources: List<Text> = ["thesis.tex"],  // Her files that have been opened, each once.
   pub truths: List<Truth> = [],
   // The truths that the log can't show, by their index, each with words that its reason has to
   // have.
-  guesses: Map<Int, Text> = Map(),
+  pub guesses: Map<Int, Text> = Map(),
   closed: Closed? = none,
   // Where the log had got to, after a box a column short of the margin.
   short_box_end: Int? = none,
   closes_below_short_box: Bool = false,
 }
 
-fn Typesetter.new(is_terminal: Bool, names_files: Bool, engine: Engine = :pdftex) -> Typesetter {
+// `main` is the main file's path, as it's printed.
+pub fn Typesetter.new(
+  is_terminal: Bool,
+  names_files: Bool,
+  engine: Engine = :pdftex,
+  main: Str = "./thesis.tex",
+) -> Typesetter {
   var tex = Typesetter { is_terminal, names_files, engine }
   tex.print_banner()
-  tex.print("(./thesis.tex")
+  tex.print("({main}")
   tex
 }
 
@@ -145,7 +148,7 @@ fn Typesetter.put(edit self, bytes: [u8], columns: Int, margin: Int) {
 
 // pdfTeX wraps between a character's bytes, XeTeX counts characters, and LuaTeX ends a row early to
 // keep a character whole.
-fn Typesetter.print(edit self, text: Str, margin: Int = 79) {
+pub fn Typesetter.print(edit self, text: Str, margin: Int = 79) {
   for c in text.chars {
     bytes = "{c}".into_bytes()
     match @engine {
@@ -165,7 +168,7 @@ fn Typesetter.print_path(edit self, path: Str) {
   @print(path, margin: if @engine == :luatex { 80 } else { 79 })
 }
 
-fn Typesetter.print_banner(edit self) { @print("This is {@engine.title}, Version 3.141592653\n") }
+pub fn Typesetter.print_banner(edit self) { @print("This is {@engine.title}, Version 3.141592653\n") }
 
 pub fn Typesetter.print_on_new_line(edit self, text: Str) {
   if @column > 0 { @print("\n") }
@@ -183,14 +186,14 @@ fn Typesetter.complain(edit self, kind: Kind, line: Int?, text: Str) {
   @print_on_new_line(text)
 }
 
-fn Typesetter.input(edit self, printed: Str, shown: Str) {
+pub fn Typesetter.input(edit self, printed: Str, shown: Str) {
   @sources.push_unique(shown)
   @print(" (")
   @print_path(printed)
   @open.push(Source { printed, shown })
 }
 
-fn Typesetter.input_padded(edit self, spelling: Spelling, padding: Int) {
+pub fn Typesetter.input_padded(edit self, spelling: Spelling, padding: Int) {
   filler = "x".repeat(padding + 1)
   @input(spelling.printed.replace("%", filler), spelling.shown.replace("%", filler))
 
@@ -291,7 +294,7 @@ fn Typesetter.end_file_inside_if(edit self, line: Int) {
 }
 
 // pdfTeX neither begins a line for its own warnings nor ends one.
-fn Typesetter.warn_of_anchor(
+pub fn Typesetter.warn_of_anchor(
   edit self,
   line: Int,
   name: Str,
@@ -428,7 +431,7 @@ pub fn Typesetter.finish(edit self, job: Str = "thesis") {
 }
 
 // LaTeX only misses an \end as the document ends, when the file with the \begin may be long closed.
-fn Typesetter.end_inside(edit self, environment: Str, begun_at: Int) {
+pub fn Typesetter.end_inside(edit self, environment: Str, begun_at: Int) {
   while @open.size > 1 { @perform(:finish_file, 0) }
   @print_on_new_line("\n")
   opening = "\\begin\{{environment}} on input line {begun_at}"
@@ -438,348 +441,7 @@ fn Typesetter.end_inside(edit self, environment: Str, begun_at: Int) {
 }
 
 // Whether this is also the trimmed log of another thesis, where a box's text goes on with " )".
-fn Typesetter.has_second_reading(self) -> Bool {
+pub fn Typesetter.has_second_reading(self) -> Bool {
   @closes_below_short_box and not @log().contains(" \n")
 }
 
-test "every complaint is found in its true file and line, whatever the document says" (
-  steps: List<Step>,
-  is_terminal: Bool,
-  names_files: Bool,
-  engine: Engine,
-  is_finished: Bool,
-) {
-  var tex = typeset(steps, is_terminal, names_files, engine: engine)
-  if is_finished { tex.finish() }
-  decoded = report.decode(tex.log())
-  found = decoded.complaints.sorted_by(it => it.entry)
-  expect found.map(it => (it.kind, it.place.file, it.place.line)) == tex.truths
-  for index, complaint in found {
-    match tex.guesses.get(index) {
-      some(clue) => expect complaint.place.doubt?.reason().contains(clue) == true
-      none => expect complaint.place.doubt is none or tex.has_second_reading()
-    }
-  }
-
-  expect (decoded.run.ending == :finished) == is_finished
-}
-
-test "with one stray parenthesis in a whole log, a place is either right or marked uncertain" (
-  steps: List<Step>,
-  is_terminal: Bool,
-  names_files: Bool,
-  engine: Engine,
-  at: u8,
-) {
-  aside = each("Step 1) done", ")", "sad :(", "(./never-read.tex")
-  var tex = typeset(
-    steps,
-    is_terminal,
-    names_files,
-    engine: engine,
-    aside: aside,
-    aside_at: at % max(steps.size, 1),
-  )
-  tex.finish()
-  found = report.decode(tex.log()).complaints.sorted_by(it => it.entry)
-  expect found.size == tex.truths.size
-  for index, complaint in found {
-    expect complaint.place.doubt is not none or complaint.place.file == tex.truths[index].1
-  }
-}
-
-test "an environment that's left open is given a file just if no other of hers could hold it" (
-  steps: List<Step>,
-  is_terminal: Bool,
-  names_files: Bool,
-  engine: Engine,
-) {
-  var tex = typeset(steps, is_terminal, names_files, engine: engine)
-  tex.print_on_new_line("\n(/texmf/pgf.code.tex) (./uni.sty) (./thesis.bbl)")
-  tex.end_inside("proof", 57)
-  tex.print("(./later.tex)")
-  tex.finish()
-  found = report.decode(tex.log()).complaints.sorted_by(it => it.entry)
-  expect found.map(it => it.kind) == tex.truths.map(truth => truth.0)
-  error = found[found.size - 1]
-  if tex.sources.size == 1 {
-    expect wording.describe_place(error.place) == "thesis.tex, line 57"
-  } else {
-    expect wording.describe_place(error.place) == "Unknown file, line 57 (uncertain)"
-    expect advice.for_error(error, [error]).contains(": {tex.sources.join(", ")}. ")
-  }
-}
-
-test "an environment that's left open is seen wherever the margin falls, though rows are trimmed" {
-  var tex = typeset([], false, each(true, false), engine: each(:pdftex, :xetex, :luatex))
-  tex.end_inside("x".repeat(each(1..81)), 57)
-  tex.finish()
-  expect certain_places(each(tex.log(), tex.trimmed_log())) == [(:error, "thesis.tex", 57)]
-}
-
-// Files whose parentheses look like a remark's.
-type Oddity = usual(Step) | unfamiliar_name | close_after_words
-
-test "however many files open or close oddly, a place is either right or marked uncertain" (
-  oddities: List<Oddity>,
-  is_terminal: Bool,
-) {
-  var tex = Typesetter(is_terminal, names_files: false)
-  for at, oddity in oddities {
-    match oddity {
-      :usual(step) => tex.perform(step, at + 1)
-      :unfamiliar_name => {
-        tex.input("plots/melt.dat", "plots/melt.dat")
-        tex.perform(:cite([]), at + 1)
-        tex.perform(:finish_file, at + 1)
-      }
-      :close_after_words => {
-        tex.print(" (/texmf/xy.tex")
-        tex.print_on_new_line("Xy-pic loaded)")
-      }
-    }
-
-    tex.perform(:cite([]), at + 1)
-  }
-
-  tex.finish()
-  found = report.decode(tex.log()).complaints.sorted_by(it => it.entry)
-  expect found.size == tex.truths.size
-  for index, complaint in found {
-    expect complaint.place.doubt is not none or complaint.place.file == tex.truths[index].1
-  }
-}
-
-// One of each kind of message, with words that grow with the padding.
-fn messages_padded(padding: Int) -> List<Step> {
-  words: List<Word> = List.filled(padding / 2, Word.letter)
-    + List.filled(padding % 2, Word.open)
-    + [Word.bang, Word.close]
-  [
-    Step.cite(words),
-    Step.missing_character(u8(padding)),
-    Step.repeated_anchor_in_macro(words),
-    Step.note(words),
-    Step.overfull(words),
-    Step.error(words, words),
-    Step.bare_error(:lua_call, words),
-    Step.latex_error(words),
-    Step.package_error(words, true),
-    Step.package_warning(words),
-    Step.runaway(words, true),
-    Step.repeated_anchor(words),
-    Step.page_group(u8(padding)),
-  ]
-}
-
-test "a message is found whichever column the line above it ends in" {
-  padding = each(0..80)
-  last = each(messages_padded(padding) + [Step.finish_file])
-  var tex =
-    typeset([:input(:short), :ship_page(u8(padding)), last], each(true, false), each(true, false))
-  tex.finish()
-  decoded = report.decode(tex.log())
-  expect decoded.complaints.map(it => (it.kind, it.place.file, it.place.line)) == tex.truths
-  expect decoded.run.ending == :finished and decoded.complaints.all(it => it.place.doubt is none)
-}
-
-test "no message hides a change of chapter below it, whatever that row begins with" {
-  set_time_limit(120s)
-  var tex = typeset([:input(:short)], each(true, false), false)
-  tex.perform(each(messages_padded(each(0..80))), 2)
-  if each(true, false) { tex.perform(:skip_comment, 3) }
-  tex.perform(:finish_file, 4)
-  if each(true, false) { tex.input_padded(:shared, 0) }
-  tex.perform(:cite([]), 5)
-  found = report.decode(tex.log()).complaints.sorted_by(it => it.entry)
-  expect found.map(it => (it.kind, it.place.file, it.place.line)) == tex.truths
-  expect found.all(it => it.place.doubt is none) or tex.has_second_reading()
-}
-
-test "in a log that isn't wrapped, no row is joined, though a long message is repeated" {
-  var tex = Typesetter { ..Typesetter(is_terminal: false, names_files: false), is_wrapped: false }
-  tex.input_padded(:relative, 90)
-  message = each(messages_padded(each(0, 79, 200)))
-  for _ in 0..3 { tex.perform(message, 2) }
-  for step in [Step.skip_comment, :finish_file, :input(:short), :cite([])] { tex.perform(step, 3) }
-  tex.finish()
-  expect certain_places(tex.log()) == tex.truths
-}
-
-type Earlier { steps: List<Step>, is_finished: Bool }
-
-test "the last run is read whole, whatever ran before it or inside it" (
-  earlier: Earlier?,
-  stretches: List<List<Step>>,
-  is_finished: Bool,
-) {
-  set_time_limit(120s)
-  var above = ""
-  if earlier is some(run) {
-    var first = typeset(run.steps, true, false)
-    if run.is_finished { first.finish() }
-    above = "{first.log()}\n"
-  }
-
-  var tex = Typesetter(is_terminal: true, names_files: false)
-  for steps in stretches {
-    for step in steps { tex.perform(step, 1) }
-    tex.print_on_new_line("\n===== Invoking 'pdflatex -interaction=batchmode' =====\n")
-    tex.print_banner()
-  }
-
-  if is_finished { tex.finish() }
-  decoded = report.decode(above + tex.log())
-  expect decoded.run.earlier_runs == if earlier is none { 0 } else { 1 }
-  expect decoded.complaints
-      .sorted_by(it => it.entry)
-      .map(it => (it.kind, it.place.file, it.place.line))
-    == tex.truths
-}
-
-test "where chatter runs on from a quote, a place is either right or marked uncertain" (
-  quoted: List<Word>,
-  steps: List<Step>,
-  is_finished: Bool,
-) {
-  var tex = typeset([:input(:short)], false, false)
-  is_about_page = each(true, false)
-  tex.warn_of_anchor(1, if is_about_page { "page.1" } else { "table.1" }, [], quoted)
-  if is_about_page { tex.print(" [1]") }
-  for step in steps + [Step.cite([])] { tex.perform(step, 2) }
-  if is_finished { tex.finish() }
-  found = report.decode(tex.log()).complaints.sorted_by(it => it.entry)
-  expect found.map(it => it.kind) == tex.truths.map(truth => truth.0)
-  for index, complaint in found {
-    expect complaint.place.doubt is not none or complaint.place.file == tex.truths[index].1
-  }
-}
-
-test "pdfTeX's own warning may follow a file's name in any column" {
-  input = Step.input_padded(Spelling.all[each(0..Spelling.all.size)], u8(each(0..80)))
-  tex = typeset([:error([], []), input, :repeated_anchor([]), :error([], [])], true, true)
-  expect certain_places(tex.log()) == tex.truths
-}
-
-test "each engine may wrap a path or a quote at any character, however many bytes that has" {
-  padding = each(0..80)
-  words: List<Word> = List.filled(padding, Word.open) + [Word.accented, :wide, :widest, :close]
-  steps: List<Step> = [
-    :input_padded(:accented, u8(padding)), :overfull(words), :note(words), :latex_error(words),
-    :overfull(words), :finish_file, :cite(words),
-  ]
-  tex = typeset(steps, each(true, false), true, engine: each(:pdftex, :xetex, :luatex))
-  expect certain_places(tex.log()) == tex.truths
-}
-
-test "a paste loses only the character that pdfTeX cut in two" {
-  // The error comes last, since its path may lose another character and so cast doubt on the file.
-  steps: List<Step> = [:input_padded(:accented, u8(each(0..80))), :cite([]), :error([], [])]
-  tex = typeset(steps, true, true)
-  expect certain_places(tex.bytes.utf8_lossy()).map(ascii_path) == tex.truths.map(ascii_path)
-}
-
-fn ascii_path(truth: Truth) -> List<u8> { (truth.1 else "").bytes.filter(byte => byte < 0x80) }
-
-pub fn certain_places(log: Str) -> List<Truth> {
-  report.decode(log).complaints
-    .filter(it => it.place.doubt is none)
-    .sorted_by(it => it.entry)
-    .map(it => (it.kind, it.place.file, it.place.line))
-}
-
-test "an error gets its whole path, wherever the margin falls in it or in the line above" {
-  var tex = Typesetter(is_terminal: false, names_files: true)
-  tex.input_padded(Spelling.all[each(0..Spelling.all.size)], each(0..240))
-  if each(true, false) { tex.print_on_new_line("Chapter 1.\n") }
-  tex.perform(:error([], []), 12)
-  tex.perform(:cite([]), 30)
-  tex.finish()
-  expect certain_places(tex.log()) == tex.truths
-}
-
-test "a row that fills the margin isn't taken for the start of the path below it" {
-  var tex = Typesetter(is_terminal: false, names_files: true)
-  tex.input_padded(Spelling.all[each(0..Spelling.all.size)], each(0, 60, 70, 160))
-  row = each("%", "see %", "figures/%", "./figures/%/", "/usr/my %.sty", "[1 <./%.png>]")
-  tex.print_on_new_line(row.replace("%", "y".repeat(each(79, 158) + 1 - row.size)))
-  tex.perform(:error([], []), 12)
-  tex.perform(:cite([]), 30)
-  tex.finish()
-  expect certain_places(tex.log()) == tex.truths
-}
-
-test "a usual path is still whole if the log has lost the line that opens it" {
-  spelling: Spelling = each(:relative, :synced, :drive, :quoted, :bare)
-  var tex = Typesetter(is_terminal: false, names_files: true)
-  tex.input_padded(spelling, each(0..160))
-  tex.print("\n")
-  lost = tex.log().size
-  tex.print(each("", "y".repeat(79), "[1 <./{"y/".repeat(72)}yy.png>]"))
-  tex.perform(:error([], []), 12)
-  expect certain_places(tex.log()[lost..]) == tex.truths
-}
-
-test "a path may be longer than any system allows" {
-  var tex = Typesetter(is_terminal: false, names_files: true)
-  tex.input_padded(Spelling.all[each(0..Spelling.all.size)], each(400, 1000, 5000))
-  tex.perform(:error([], []), 12)
-  tex.perform(:cite([]), 30)
-  tex.finish()
-  expect certain_places(tex.log()) == tex.truths
-}
-
-type Chapter { is_included: Bool, has_aux: Bool }
-
-// These names end alike, so that one could be mistaken for another.
-const chapter_names: List<Text> = ["results", "appendix/results", "more results", "./v1.2/results"]
-
-// The "%" in `spelling` stands for a file's name.
-fn Typesetter.open_as(edit self, spelling: Str, name: Str) {
-  @print(" ({spelling.replace("%", name)}")
-}
-
-fn Typesetter.read_aux_files(edit self, chapters: [Chapter], spelling: Str) {
-  @open_as(spelling, "thesis.aux")
-  for at, chapter in chapters {
-    if chapter.has_aux {
-      @open_as(spelling, "{chapter_names[at]}.aux")
-      @print(")")
-    } else {
-      @print_on_new_line("No file {chapter_names[at]}.aux.\n")
-    }
-  }
-
-  @print(")")
-}
-
-// Returns the log of a run, which writes an .aux file for each chapter that it includes.
-fn run_includes(edit chapters: List<Chapter>, spelling: Str) -> Text {
-  var tex = Typesetter { is_terminal: false, names_files: false, engine: :pdftex }
-  tex.print_banner()
-  tex.open_as(spelling, "thesis.tex")
-  tex.read_aux_files(chapters, spelling)
-  for at in 0..chapters.size {
-    if not chapters[at].is_included { continue }
-    tex.open_as(spelling, "{chapter_names[at]}.tex")
-    tex.print(" [{at + 1}])")
-    chapters[at].has_aux = true
-  }
-
-  tex.read_aux_files(chapters, spelling)
-  tex.finish()
-  tex.log()
-}
-
-test "whichever chapters are included, another run is advised just if it would change something" (
-  drawn: List<Chapter>,
-) {
-  spelling = each("./%", `"%"`, "/Users/ann/OneDrive - University/%", `"C:\My Thesis\%"`)
-  var chapters = drawn.first_items(chapter_names.size).list()
-  log = run_includes(edit chapters, spelling)
-  decoded = report.decode(log)
-  expect (decoded.verdict == :rerun) == (run_includes(edit chapters, spelling) != log)
-  expect decoded.complaints.count(it => it.kind == :warning)
-    == 2 * chapters.count(it => not it.has_aux)
-  expect decoded.complaints.all(it => it.place == complaints.Place {})
-}
