@@ -1,3 +1,6 @@
+import ./answers { run_and_places }
+import ./fixtures { begun, foo_error, whole, wrap }
+
 const banner = "This is XeTeX, Version 3.141592653"
 const written = "Output written on a (1).pdf (12 pages, 900 bytes)."
 
@@ -29,8 +32,15 @@ test "the document's own text can't end a run" {
   expect last_run("{banner}\nOverfull \\hbox (1pt too wide)\n{quoted}\n []\n").ending == :cut_off
 }
 
-test "a run that's started inside another doesn't hide that one's errors" {
-  inner = "===== Invoking 'xelatex -interaction=batchmode' =====\n{banner}\nentering extended mode"
-  run = last_run("{banner}\n(./t.tex (./a.tex\n! Oh.\nl.3 a\n\n{inner}\n[3]) (./b.tex))\n{written}")
-  expect run.entries.any(entry => entry.text == "! Oh.") and run.earlier_runs == 0
+test "a run replaces one that broke off, wherever the margin cuts their names" {
+  folder = "/{"x".repeat(each(55..85))}/My Thesis"
+  (top, end) = ("({folder}/thesis.tex", "Output written on {folder}/thesis.pdf (2 pages, 9 bytes).")
+  log = begun("{wrap(top)}\n{foo_error}") + begun("{wrap(top)}\n)\n{wrap(end)}\n")
+  expect run_and_places(log) == ["pdfTeX · 2 pages · the last of 2 runs"]
+}
+
+test "a program that latexmk runs after LaTeX changes nothing" {
+  index = "This is makeindex, version 2.17\nTranscript written in thesis.ilg.\n"
+  log = "{index}{whole("(./thesis.tex\n{foo_error})")}{index}{whole("(./thesis.tex)")}{index}"
+  expect run_and_places(log) == ["pdfTeX · 3 pages · the last of 2 runs"]
 }
