@@ -95,6 +95,8 @@ fn list_parts(report: Report, headings: Headings) -> Outline {
   blamed = Set.of(report.complaints.filter_map(complaint => complaint.place.file))
   var parts = Outline()
   for visit in report.files.visits {
+    invariant every _, part in parts { part.complaints.is_empty() }
+
     if parts.has(visit.path) { continue }
     if paths.origin(visit.path) == :own or blamed.has(visit.path) {
       add_file(
