@@ -85,6 +85,7 @@ fn choose_latex(files: [Contents]) -> Int? {
     file.latex_rank is none or file.latex_rank == naming(file.log.name).rank
   }
 
+  // A .log has rank 0. One that holds LaTeX's is chosen, and only that lets a stray be passed over.
   claim if succeeds {
     every at, file in files {
       (file.latex_rank != 0 or result == at)

@@ -168,7 +168,9 @@ fn Typesetter.print_path(edit self, path: Str) {
   @print(path, margin: if @engine == :luatex { 80 } else { 79 })
 }
 
-pub fn Typesetter.print_banner(edit self) { @print("This is {@engine.title}, Version 3.141592653\n") }
+pub fn Typesetter.print_banner(edit self) {
+  @print("This is {@engine.title}, Version 3.141592653\n")
+}
 
 pub fn Typesetter.print_on_new_line(edit self, text: Str) {
   if @column > 0 { @print("\n") }
@@ -444,4 +446,3 @@ pub fn Typesetter.end_inside(edit self, environment: Str, begun_at: Int) {
 pub fn Typesetter.has_second_reading(self) -> Bool {
   @closes_below_short_box and not @log().contains(" \n")
 }
-
